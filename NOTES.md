@@ -1,0 +1,18 @@
+# Notes
+
+## Open questions
+- **Which bytecode?** SPEC.md names no format. The command reads a register bytecode of its own,
+  written as text with one instruction on each line, and has no binary form.
+- **What is the outcome of a combination that never ends?** SPEC.md gives each combination exactly
+  one outcome. So a run that takes more backward jumps than a limit, which the user can set, has
+  "too many backward jumps" as its outcome, alone or together.
+
+## Rules that must always hold
+1. Every combination of flags is counted under exactly one outcome, the one it gets when run alone.
+2. The counts add up to the number of combinations, exactly.
+3. The example beside an outcome really leads to it.
+4. A register never holds two alternatives with the same value.
+5. Branches rejoin at the first instruction that they share, wherever it is in the file.
+6. The diagrams never hold more nodes than the budget. If they need more, the command says so, and
+   claims nothing about the combinations that it hasn't finished.
+7. Arithmetic is exact, or the run ends in a fault. It never wraps.
