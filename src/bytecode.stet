@@ -1,4 +1,5 @@
 // A program for a register machine whose instructions can also read feature flags.
+import graph { Graph }
 import ./arithmetic { Operator }
 
 // Each of these is a position in one of a Program's lists.
@@ -28,3 +29,28 @@ pub data Program {
 }
 
 pub fn Program.inputs(self) -> [Text] { @registers[..@input_count] }
+
+// Has an edge from each instruction to those that can run right after it.
+pub fn Program.flow(self) -> Graph {
+  Graph.filled_by(@code.size, (edit edges, address) => {
+    match @code[address] {
+      :set(_, _) | :compute(_, _, _, _) => edges.add(address + 1)
+      :jump(to) => edges.add(to)
+      :branch(_, if_true, if_false) => edges.add_all([if_true, if_false])
+      :finish(_, _) => {}
+    }
+  })
+}
+
+pub fn Instruction.operands(self) -> List<Operand> {
+  match self {
+    :set(_, operand) | :branch(operand, _, _) => [operand]
+    :compute(_, _, left, right) => [left, right]
+    :jump(_) => []
+    :finish(_, fields) => fields
+  }
+}
+
+pub fn Instruction.destination(self) -> Register? {
+  if self is :set(to, _) | :compute(_, to, _, _) { to } else { none }
+}

@@ -1,6 +1,7 @@
 // Reads bytecode from its text, which README.md describes.
 import ./arithmetic { Operator }
 import ./bytecode { Address, Flag, Instruction, Operand, Program, Register, Verdict }
+import ./liveness
 import ./source { Line, Mistake, quoted }
 
 type Parser {
@@ -46,7 +47,15 @@ pub fn parse(text: Str) -> Program {
     fail Mistake { line, message: "a program has to end with 'return' or 'jump'" }
   }
 
+  refuse_unset_reads(parser.program)
   take parser.program
+}
+
+fn refuse_unset_reads(program: Program) {
+  if liveness.analyze(program).unset_read is some((address, register)) {
+    message = "{quoted(program.registers[register])} may be read before it's set"
+    fail Mistake { line: program.lines[address], message }
+  }
 }
 
 fn Parser.declare_flag(edit self, line: Line, word: Str) {

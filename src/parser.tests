@@ -76,3 +76,10 @@ test "a program can't run off its end" {
   expect refusal("top:\njump_if 1 top") == "2: a program has to end with 'return' or 'jump'"
   expect refusal("jump end\nend:") == "2: no instruction follows this label"
 }
+
+test "a register has to be set on every path to where it's read" {
+  expect refusal("flag strict\nreturn ok a=strcit") == "2: 'strcit' may be read before it's set"
+  expect refusal("add x x 1\nreturn ok") == "1: 'x' may be read before it's set"
+  expect refusal("flag a\njump_if a end\nset x 1\nadd y x 1\nend:\nreturn ok x=x")
+    == "6: 'x' may be read before it's set"
+}
