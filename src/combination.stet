@@ -1,0 +1,23 @@
+// A combination as people read and type it: the flags that are on, with commas between them.
+
+const all_off = "-"
+
+pub data UnknownFlag { name: Text }
+
+// Returns whether each flag is on.
+pub fn parse(text: Str, flag_names: [Text]) -> List<Bool> {
+  var flags = List.filled(flag_names.size, false)
+  if text == all_off { return flags }
+  for name in text.split(',') {
+    flag = flag_names.find_where(known => known == name) else fail UnknownFlag { name }
+    flags[flag] = true
+  }
+
+  flags
+}
+
+test "a combination lists the flags that are on" {
+  expect parse("c,a", ["a", "b", "c"]) == [true, false, true]
+  expect parse("-", ["a"]) == [false]
+  expect parse("a,x", ["a"]) fails UnknownFlag { name: "x" }
+}
