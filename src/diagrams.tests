@@ -1,0 +1,53 @@
+import ./truth_tables { diagram_of, new_store, table_of, table_where }
+
+type SmallFlag = Int where 0 <= it < 6
+
+// A number picks one of the sets that have been made so far.
+type Step =
+  | flag(SmallFlag)
+  | any_set(u64)
+  | complement(u8)
+  | intersection(u8, u8)
+  | union(u8, u8)
+  | difference(u8, u8)
+
+test "diagrams agree with truth tables, and equal sets have equal diagrams" (steps: List<Step>) {
+  var store = new_store(), made: List<(Diagram, u64)> = [(nothing, 0), (everything, ~u64(0))]
+  for step in steps {
+    (set, bits) = match step {
+      :flag(flag) => (store.with_flag(flag), table_where(flags => flags[flag]))
+      :any_set(members) => (diagram_of(edit store, members), members)
+      :complement(i) => (pick(made, i).0.complement(), ~pick(made, i).1)
+      :intersection(i, j) =>
+        (store.intersection(pick(made, i).0, pick(made, j).0), pick(made, i).1 & pick(made, j).1)
+      :union(i, j) =>
+        (store.union(pick(made, i).0, pick(made, j).0), pick(made, i).1 | pick(made, j).1)
+      :difference(i, j) =>
+        (store.difference(pick(made, i).0, pick(made, j).0), pick(made, i).1 & ~pick(made, j).1)
+    }
+
+    expect table_of(store, set) == bits
+    expect made.all(((other, other_bits)) => (other == set) == (other_bits == bits))
+    made.push((set, bits))
+  }
+}
+
+fn pick(made: [(Diagram, u64)], n: u8) -> (Diagram, u64) { made[Int(n) % made.size] }
+
+test "a set keeps its diagram while the tables grow" {
+  var store = new_store()
+  tables = List.filled_by(100, i => hash(u32(i), nothing, everything))
+  sets = tables.map(bits => diagram_of(edit store, bits))
+  expect store.buckets.size >= 8 * initial_buckets
+  expect tables.map(bits => diagram_of(edit store, bits)) == sets
+  expect sets.map(set => table_of(store, set)) == tables
+}
+
+test "the budget allows exactly that many nodes" {
+  var store = new_store(budget: 3)
+  (a, b) = (store.with_flag(0), store.with_flag(1))
+  both = store.intersection(a, b)
+  expect store.union(a, b) fails OverBudget {}
+  expect store.union(a.complement(), b.complement()) == both.complement()
+  expect store.node_count == 3
+}
