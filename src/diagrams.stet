@@ -89,6 +89,15 @@ pub fn Store.union(edit self, a: Diagram, b: Diagram) -> Diagram {
   @intersection(a.complement(), b.complement()).complement()
 }
 
+// Going by halves keeps both sides of each union small, which leaves fewer useless nodes behind.
+pub fn Store.union_of<T>(edit self, items: [T], set_of: fn(T) -> Diagram) -> Diagram {
+  if items.is_empty() { return nothing }
+  if items.size == 1 { return set_of(items[0]) }
+  first = @union_of(items[..items.size / 2], set_of)
+  second = @union_of(items[items.size / 2..], set_of)
+  @union(first, second)
+}
+
 // The first question that a diagram asks, and the sets that each answer leads to.
 pub data Question { flag: Flag, off: Diagram, on: Diagram }
 

@@ -1,0 +1,73 @@
+// What a register holds for a whole set of combinations.
+//
+// A value may cover more combinations than those that are running, and is only narrowed when it's
+// used. So a branch costs nothing for the registers that it leaves alone.
+import ./bytecode { Flag }
+import ./diagrams { Diagram, Store, everything, nothing }
+
+pub type Value = same(Int) | split(Frozen<Split>)
+
+pub data Alternative { number: Int, when: Diagram }
+
+// The alternatives' sets aren't empty, don't overlap, and together make up `covers`.
+pub type Split { pub readonly alternatives: List<Alternative>, covers: Diagram }
+  // No number comes twice, and a value that doesn't vary isn't split at all.
+  claim is_increasing(@alternatives)
+  claim @alternatives.size >= 2
+
+spec fn is_increasing(alternatives: [Alternative]) -> Bool {
+  every j in 0..alternatives.size {
+    every i in 0..j { alternatives[i].number < alternatives[j].number }
+  }
+}
+
+pub fn of_flag(edit store: Store, flag: Flag) -> Value {
+  on = store.with_flag(flag)
+  alternatives: List<Alternative> = [
+    Alternative { number: 0, when: on.complement() },
+    Alternative { number: 1, when: on },
+  ]
+  :split(Frozen.of(Split { alternatives, covers: everything }))
+}
+
+// Makes a value from pieces whose sets divide up `covers`, merging those that have equal numbers.
+pub fn of_pieces(edit store: Store, take pieces: List<Alternative>, covers: Diagram) -> Value {
+  require not pieces.is_empty()
+
+  number = pieces[0].number
+  if pieces.all(piece => piece.number == number) { return :same(number) }
+
+  pieces.sort_by_int(piece => piece.number)
+  var alternatives = List<Alternative>(), start = 0
+  for end in 1..=pieces.size {
+    if end < pieces.size and pieces[end].number == pieces[start].number { continue }
+    when = store.union_of(pieces[start..end], piece => piece.when)
+    alternatives.push(Alternative { number: pieces[start].number, when })
+    start = end
+  }
+
+  :split(Frozen.of(Split { alternatives, covers }))
+}
+
+// Returns alternatives that divide up just this set, which the value has to cover.
+pub fn Value.within(self, edit store: Store, set: Diagram) -> List<Alternative> {
+  match self {
+    :same(number) => [Alternative { number, when: set }]
+    :split(split) if split.covers == set => split.alternatives
+    :split(split) => split.alternatives.filter_map(alternative => {
+      when = store.intersection(alternative.when, set)
+      if when == nothing { none } else { Alternative { ..alternative, when } }
+    })
+  }
+}
+
+// Returns the part of the set in which the value isn't 0.
+pub fn Value.where_true(self, edit store: Store, set: Diagram) -> Diagram {
+  match self {
+    :same(number) => if number == 0 { nothing } else { set }
+    :split(split) => {
+      zero = split.alternatives.first_where(alternative => alternative.number == 0) else return set
+      store.difference(set, zero.when)
+    }
+  }
+}
