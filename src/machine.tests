@@ -1,0 +1,83 @@
+import random
+import ./alone
+import ./parser
+import ./random_programs { random_program }
+import ./truth_tables { flags_of, has }
+
+const ample: Budget = 1_000_000
+
+fn explore_text(text: Str, inputs: [Int] = [], budget: Budget = ample) -> Exploration {
+  program = parser.parse(text)
+  explore(program, Schedule.of(program), inputs, budget)
+}
+
+// Expects each combination to be in just one set, and any outcome to be the one that it gets alone.
+fn expect_agreement(text: Str, inputs: [Int], found: Exploration) {
+  program = parser.parse(text)
+  expect found.outcomes.all((_, set) => set != nothing)
+  for number in 0..1 << program.flags.size {
+    flags = flags_of(number, program.flags.size)
+    outcomes = found.outcomes.keys().filter(key => has(found.store, found.outcomes[key], flags))
+    expect outcomes.size + found.unfinished.count(set => has(found.store, set, flags)) == 1
+    if outcomes is [outcome] { expect outcome == alone.run(program, inputs, flags, 1000) }
+  }
+}
+
+test "each combination gets the outcome that it gets alone" (seed: u64, input: Int) {
+  var rng = random.new(seed)
+  for _ in 0..10 {
+    text = random_program(edit rng)
+    found = explore_text(text, [input])
+    expect found.unfinished.is_empty()
+    expect_agreement(text, [input], found)
+  }
+}
+
+test "whenever the budget runs out, what has been found so far is right" (seed: u64, input: i8) {
+  var rng = random.new(seed)
+  text = random_program(edit rng)
+  for budget in 0..100 by 7 {
+    found = explore_text(text, [input], budget)
+    expect found.store.node_count <= budget
+    expect_agreement(text, [input], found)
+  }
+}
+
+test "with no loops, no instruction runs twice" (seed: u64, input: i8) {
+  var rng = random.new(seed)
+  text = random_program(edit rng)
+  expect explore_text(text, [input]).instructions_run <= parser.parse(text).code.size
+}
+
+test "branches rejoin even if one side is out of line" {
+  var text = "set total 0\n", rare = ""
+  for i in 0..8 {
+    text.add("flag f{i}\njump_if f{i} rare{i}\nback{i}:\n")
+    rare.add("rare{i}:\nadd total total 1\njump back{i}\n")
+  }
+
+  text.add("return ok total=total\n{rare}")
+  found = explore_text(text)
+  expect found.instructions_run == parser.parse(text).code.size
+  expect_agreement(text, [], found)
+}
+
+test "branches in a loop rejoin each time round, and again when they've all left it" {
+  text = """
+    flag longer
+    flag skip
+    add left 3 longer
+    set total 0
+    top:
+    jump_unless left end
+    sub left left 1
+    jump_if skip top
+    add total total 10
+    jump top
+    end:
+    return ok total=total
+    """
+  found = explore_text(text)
+  expect found.instructions_run == 2 + 4 * 5 + 2
+  expect_agreement(text, [], found)
+}
