@@ -29,6 +29,7 @@ pub fn run(program: Program, inputs: [Int], flags: [Bool], max_jumps: Size) -> O
       }
       :finish(verdict, fields) =>
         return :returned(verdict, fields.map(field => value_of(field, registers, flags)))
+      :give_up => return :gave_up(line)
     }
 
     if next <= address {

@@ -15,6 +15,7 @@ pub type Instruction =
   | jump(to: Address)
   | branch(condition: Operand, if_true: Address, if_false: Address)
   | finish(verdict: Size, fields: List<Operand>)
+  | give_up  // This has no text form. It's added to enforce the limit on backward jumps.
 
 // The name that a `return` gives its outcome, and the names of the numbers that come with it.
 pub data Verdict { name: Text, fields: List<Text> }
@@ -37,7 +38,7 @@ pub fn Program.flow(self) -> Graph {
       :set(_, _) | :compute(_, _, _, _) => edges.add(address + 1)
       :jump(to) => edges.add(to)
       :branch(_, if_true, if_false) => edges.add_all([if_true, if_false])
-      :finish(_, _) => {}
+      :finish(_, _) | :give_up => {}
     }
   })
 }
@@ -46,7 +47,7 @@ pub fn Instruction.operands(self) -> List<Operand> {
   match self {
     :set(_, operand) | :branch(operand, _, _) => [operand]
     :compute(_, _, left, right) => [left, right]
-    :jump(_) => []
+    :jump(_) | :give_up => []
     :finish(_, fields) => fields
   }
 }

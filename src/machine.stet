@@ -25,6 +25,7 @@ type Machine {
   waiting: Heap<Lane> = Heap(),
   outcomes: Map<Outcome, Diagram> = Map(),
   instructions_run: Size = 0,
+  backward_jumps: Size = 0,
 }
 
 // What an instruction does to a lane. Working it out can run out of nodes, but applying it can't.
@@ -35,8 +36,12 @@ type Effect {
   outcomes: List<(Outcome, Diagram)> = [],
 }
 
-pub fn explore(program: Program, schedule: Schedule, inputs: [Int], budget: Budget) -> Exploration {
+// Returns none if there are more than `max_jumps` backward jumps in all. A jump that many
+// combinations take together counts once.
+pub fn explore(program: Program, inputs: [Int], budget: Budget, max_jumps: Size?) -> Exploration? {
   require inputs.size == program.input_count
+
+  schedule = Schedule.of(program)
 
   // A flag that's used later is tested sooner, so that bringing it in puts one node on top of a
   // diagram and doesn't rebuild the rest.
@@ -49,6 +54,7 @@ pub fn explore(program: Program, schedule: Schedule, inputs: [Int], budget: Budg
 
   while not machine.running.is_empty() {
     machine.advance() catch _ { break }
+    if max_jumps is some(limit) and machine.backward_jumps > limit { return none }
   }
 
   unfinished =
@@ -97,12 +103,12 @@ fn join(edit store: Store, lanes: [Lane]) -> Lane {
 fn Machine.next_effect(edit self) -> Effect {
   set = @running[0].set
   address = @schedule.steps[@running[0].slot].address
+  line = @program.lines[address]
   match @program.code[address] {
     :set(to, from) => Effect { write: (to, @value(from)), by_exit: [set, nothing] }
     :compute(operator, to, left, right) => {
       (a, b) = (@value(left), @value(right))
       computed = pairing.compute(edit @store, operator, a, b, set)
-      line = @program.lines[address]
       Effect {
         write: computed.value.map(answer => (to, answer)),
         by_exit: [computed.survivors, nothing],
@@ -119,6 +125,7 @@ fn Machine.next_effect(edit self) -> Effect {
       rows = pairing.rows(edit @store, values, set)
       Effect { outcomes: rows.map(row => @extended(:returned(verdict, row.numbers), row.when)) }
     }
+    :give_up => Effect { outcomes: [@extended(:gave_up(line), set)] }
   }
 }
 
@@ -158,6 +165,7 @@ fn Machine.apply(edit self, take effect: Effect) {
 }
 
 fn Machine.send(edit self, exit: Exit, set: Diagram, take registers: List<Value?>) {
+  if exit.is_backward { @backward_jumps += 1 }
   for register in exit.dying { registers[register] = none }
   @waiting.push(Lane { slot: exit.to, set, registers }, is_earlier)
 }

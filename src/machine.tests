@@ -2,40 +2,55 @@ import random
 import ./alone
 import ./parser
 import ./random_programs { random_program }
+import ./together
 import ./truth_tables { flags_of, has }
 
 const ample: Budget = 1_000_000
 
-fn explore_text(text: Str, inputs: [Int] = [], budget: Budget = ample) -> Exploration {
-  program = parser.parse(text)
-  explore(program, Schedule.of(program), inputs, budget)
+const usual_jumps = 20
+
+type FewJumps = Int where 0 <= it <= usual_jumps
+
+fn explore_text(
+  text: Str,
+  inputs: [Int] = [],
+  budget: Budget = ample,
+  max_jumps: Size = usual_jumps,
+) -> Exploration {
+  together.run(parser.parse(text), inputs, max_jumps, budget)
 }
 
 // Expects each combination to be in just one set, and any outcome to be the one that it gets alone.
-fn expect_agreement(text: Str, inputs: [Int], found: Exploration) {
+fn expect_agreement(text: Str, inputs: [Int], found: Exploration, max_jumps: Size = usual_jumps) {
   program = parser.parse(text)
   expect found.outcomes.all((_, set) => set != nothing)
   for number in 0..1 << program.flags.size {
     flags = flags_of(number, program.flags.size)
     outcomes = found.outcomes.keys().filter(key => has(found.store, found.outcomes[key], flags))
     expect outcomes.size + found.unfinished.count(set => has(found.store, set, flags)) == 1
-    if outcomes is [outcome] { expect outcome == alone.run(program, inputs, flags, 1000) }
+    if outcomes is [outcome] {
+      expect outcome == alone.run(program, inputs, flags, max_jumps)
+    }
   }
 }
 
-test "each combination gets the outcome that it gets alone" (seed: u64, input: Int) {
+test "each combination gets the outcome that it gets alone" (
+  seed: u64,
+  input: Int,
+  max_jumps: FewJumps,
+) {
   var rng = random.new(seed)
-  for _ in 0..10 {
-    text = random_program(edit rng)
-    found = explore_text(text, [input])
+  for i in 0..10 {
+    text = random_program(edit rng, backward: F64(i) / 10.0)
+    found = explore_text(text, [input], max_jumps: max_jumps)
     expect found.unfinished.is_empty()
-    expect_agreement(text, [input], found)
+    expect_agreement(text, [input], found, max_jumps)
   }
 }
 
 test "whenever the budget runs out, what has been found so far is right" (seed: u64, input: i8) {
   var rng = random.new(seed)
-  text = random_program(edit rng)
+  text = random_program(edit rng, backward: 0.3)
   for budget in 0..100 by 7 {
     found = explore_text(text, [input], budget)
     expect found.store.node_count <= budget
@@ -45,7 +60,7 @@ test "whenever the budget runs out, what has been found so far is right" (seed: 
 
 test "with no loops, no instruction runs twice" (seed: u64, input: i8) {
   var rng = random.new(seed)
-  text = random_program(edit rng)
+  text = random_program(edit rng, backward: 0.0)
   expect explore_text(text, [input]).instructions_run <= parser.parse(text).code.size
 }
 
@@ -80,4 +95,27 @@ test "branches in a loop rejoin each time round, and again when they've all left
   found = explore_text(text)
   expect found.instructions_run == 2 + 4 * 5 + 2
   expect_agreement(text, [], found)
+}
+
+test "the limit on backward jumps is each combination's own" {
+  // The two loops take six jumps between them, but only `a` with `b` takes them all.
+  text = """
+    flag a
+    flag b
+    mul left a 3
+    first:
+    sub left left 1
+    ge again left 0
+    jump_if again first
+    mul left b 3
+    second:
+    sub left left 1
+    ge again left 0
+    jump_if again second
+    return ok
+    """
+  max_jumps = each(0..=7)
+  found = explore_text(text, max_jumps: max_jumps)
+  expect found.outcomes.has(:gave_up(12)) == (max_jumps < 6)
+  expect_agreement(text, [], found, max_jumps)
 }

@@ -6,14 +6,16 @@ import ./truth_tables { flag_count }
 // With only a few, an instruction often reads what another wrote.
 const registers: List<Text> = ["n", "x", "y", "z"]
 
-pub fn random_program(edit rng: Rng) -> Text {
+// `backward` is the chance that a jump may go anywhere, and not just forward.
+pub fn random_program(edit rng: Rng, backward: F64) -> Text {
   var text = "input n\n"
   for flag in 0..flag_count { text.add("flag f{flag}\n") }
   text.add("set x f0\nadd y f1 f2\nset z 2\n")
 
   size = rng.between(1, 30)
   for at in 0..size {
-    target = rng.between(at + 1, size)
+    earliest = if rng.chance(backward) { 0 } else { at + 1 }
+    target = rng.between(earliest, size)
     text.add("at{at}:\n{instruction(edit rng, "at{target}")}\n")
   }
 

@@ -12,9 +12,13 @@ import ./liveness
 // A position in a Schedule's steps.
 pub type Slot = Size
 
-pub data Exit { to: Slot, dying: List<Register> }
+pub data Exit {
+  to: Slot,
+  dying: List<Register>,
+  is_backward: Bool,  // In the file, whatever the order here.
+}
 
-// A branch has its true exit and then its false one. A return has none, and the rest have one.
+// A branch has its true exit and then its false one. One that ends the run has none.
 pub data Step { address: Address, exits: List<Exit> }
 
 pub data Schedule { entry: Exit, steps: List<Step>, flags_by_first_use: List<Flag> }
@@ -34,14 +38,14 @@ pub fn Schedule.of(program: Program) -> Schedule {
     exits = flow.successors(address).map(next => {
       goes_round = first_slots[next] <= first_slots[address]
       to = if goes_round { last_slots[next] } else { first_slots[next] }
-      Exit { to, dying: live.dying.get((address, next)) else [] }
+      Exit { to, dying: live.dying.get((address, next)) else [], is_backward: next <= address }
     })
 
     Step { address, exits }
   })
 
   Schedule {
-    entry: Exit { to: 0, dying: live.unread_inputs },
+    entry: Exit { to: 0, dying: live.unread_inputs, is_backward: false },
     steps,
     flags_by_first_use: flags_by_first_use(program, order),
   }

@@ -1,0 +1,52 @@
+// Runs a program under all combinations, with the same limit on backward jumps that each has alone.
+import ./bytecode { Address, Instruction, Program }
+import ./diagrams { Budget }
+import ./machine { Exploration }
+
+pub fn run(program: Program, inputs: [Int], max_jumps: Size, budget: Budget) -> Exploration {
+  // Counting each combination's jumps splits a value where the program itself doesn't. So count
+  // them only if there are too many in all, since until then no one combination can have too many.
+  machine.explore(program, inputs, budget, max_jumps)
+    else machine.explore(with_jump_counter(program, max_jumps), inputs, budget, none)
+    else panic("a run with no limit can't pass it")
+}
+
+// Returns a program that does the same, but counts its own backward jumps and gives up at the
+// limit.
+fn with_jump_counter(program: Program, max_jumps: Size) -> Program {
+  (count, is_spent) = (program.registers.size, program.registers.size + 1)
+
+  // The first instruction is new, so each of the others moves up by one.
+  var code: List<Instruction> = [:set(count, :number(0))]
+  var lines = [program.lines[0]] + program.lines
+  var detours = List<Instruction>()
+  for address, instruction in program.code {
+    code.push(retarget(instruction, to => {
+      if to > address { return to + 1 }
+
+      detour = 1 + program.code.size + detours.size
+      steps: List<Instruction> = [
+        :compute(:ge, is_spent, :register(count), :number(max_jumps)),
+        :branch(:register(is_spent), detour + 2, detour + 3),
+        :give_up,
+        :compute(:add, count, :register(count), :number(1)),
+        :jump(to + 1),
+      ]
+      lines.grow_by(steps.size, program.lines[address])
+      detours.append(steps)
+      detour
+    }))
+  }
+
+  registers = program.registers + ["(jumps)", "(is spent)"]
+  Program { ..program, registers, code: code + detours, lines }
+}
+
+fn retarget(instruction: Instruction, new_target: fn(Address) -> Address) -> Instruction {
+  match instruction {
+    :jump(to) => :jump(new_target(to))
+    :branch(condition, if_true, if_false) =>
+      :branch(condition, new_target(if_true), new_target(if_false))
+    :set(_, _) | :compute(_, _, _, _) | :finish(_, _) | :give_up => instruction
+  }
+}
