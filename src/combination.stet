@@ -4,6 +4,15 @@ const all_off = "-"
 
 pub data UnknownFlag { name: Text }
 
+pub fn text(flags: [Bool], flag_names: [Text]) -> Text {
+  var names = List<Str>()
+  for flag, is_on in flags {
+    if is_on { names.push(flag_names[flag]) }
+  }
+
+  if names.is_empty() { all_off } else { names.join(",") }
+}
+
 // Returns whether each flag is on.
 pub fn parse(text: Str, flag_names: [Text]) -> List<Bool> {
   var flags = List.filled(flag_names.size, false)
@@ -20,4 +29,8 @@ test "a combination lists the flags that are on" {
   expect parse("c,a", ["a", "b", "c"]) == [true, false, true]
   expect parse("-", ["a"]) == [false]
   expect parse("a,x", ["a"]) fails UnknownFlag { name: "x" }
+}
+
+test "a combination reads back from its text" (a: Bool, b: Bool, c: Bool) {
+  expect parse(text([a, b, c], ["a", "b", "c"]), ["a", "b", "c"]) == [a, b, c]
 }

@@ -5,15 +5,21 @@ import system
 import ./alone
 import ./bytecode { Program }
 import ./combination
+import ./diagrams { Budget }
 import ./parser
+import ./report
 import ./samples { Sample }
 import ./source { Mistake, quoted }
+import ./tally { Tally }
+import ./together
 
-// Runs a bytecode program under a combination of its feature flags.
+// Runs a bytecode program under every combination of its feature flags at once.
 data Options {
-  program: cli.File,          // the bytecode
-  samples: cli.File?,         // values for its inputs, if it has any
-  alone: Text,                // run with just these flags on, as in a,b or - for none
+  program: cli.File,  // the bytecode
+  samples: cli.File?,  // values for its inputs, if it has any
+  budget: Budget = 10_000_000,  // how many nodes the diagrams may have
+  stats: Bool,  // also say how much work each sample took
+  alone: Text?,  // run just the combination with these flags on, as in a,b or - for none
   max_jumps: Size = 100_000,  // how many backward jumps one run may take
 }
 
@@ -55,9 +61,33 @@ fn run_alone(job: Job, flag_list: Str, max_jumps: Size) {
   }
 }
 
+// Returns false if any sample ran out of budget.
+fn run_together(job: Job, options: Options) -> Bool {
+  var is_complete = true
+  for index, sample in job.samples {
+    found = together.run(job.program, sample.inputs, options.max_jumps, options.budget)
+    if not found.unfinished.is_empty() { is_complete = false }
+
+    if index > 0 { Console.print("") }
+    tally = Tally.of(job.program, found)
+    report.write(sample.name, tally, job.program.flags, options.budget, line => Console.print(line))
+    if options.stats {
+      instructions = found.instructions_run.with_noun("instruction")
+      Console.print("  It took {instructions} and {found.store.node_count.with_noun("node")}.")
+    }
+  }
+
+  is_complete
+}
+
 fn run(options: Options) -> u8 {
-  run_alone(load(options), options.alone, options.max_jumps)
-  0
+  job = load(options)
+  if options.alone is some(flag_list) {
+    run_alone(job, flag_list, options.max_jumps)
+    return 0
+  }
+
+  if run_together(job, options) { 0 } else { 1 }
 }
 
 fn main() -> u8 {

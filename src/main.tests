@@ -23,6 +23,8 @@ fn with_tool(scene: fn()) {
     ("signup", signup),
     ("people", "teen age=17\nadult age=30\n"),
     ("spin", "flag stuck\ntop:\njump_if stuck top\nreturn ok\n"),
+    ("plain", "return ok"),
+    ("gated", "flag a\nflag b\njump_unless a end\nreturn on b=b\nend:\nreturn ok"),
     ("broken", "flag a\npush a\n"),
   ]
   scenarios.run(main, autostart: false, files: files.map(x => (x.0, x.1.bytes)), scene)
@@ -32,6 +34,61 @@ fn printed(text: Str) -> CommandResult { CommandResult { stdout: "{text}\n" } }
 
 fn refused(message: Str) -> CommandResult {
   CommandResult { exit_code: 2, stderr: "allflags: {message}\n" }
+}
+
+test "each outcome has its count and its simplest example" with scenarios {
+  with_tool(() => {
+    expect run_command("signup people") == printed("""
+      teen: 2 outcomes in 8 combinations
+        count  outcome             example
+            6  accepted            -
+            2  refused minimum=18  strict
+
+      adult: 1 outcome in 8 combinations
+        count  outcome   example
+            8  accepted  -
+      """)
+  })
+}
+
+test "a combination that never ends doesn't hold up the others" with scenarios {
+  with_tool(() => {
+    expect run_command("spin --max-jumps 50") == printed("""
+      main: 2 outcomes in 2 combinations
+        count  outcome                                   example
+            1  fault: too many backward jumps at line 3  stuck
+            1  ok                                        -
+      """)
+  })
+}
+
+test "a program needs no flags, and no nodes if it has none" with scenarios {
+  with_tool(() => {
+    expect run_command("plain --budget 0 --stats") == printed("""
+      main: 1 outcome in 1 combination
+        count  outcome  example
+            1  ok       -
+        It took 1 instruction and 0 nodes.
+      """)
+  })
+}
+
+test "running out of budget is reported, and the counts are only lower bounds" with scenarios {
+  with_tool(() => {
+    partial = """
+      main: INCOMPLETE, as the diagrams outgrew their budget of 1 node
+        at least  outcome  example
+               2  ok       -
+        Nothing is claimed about 2 of the 4 combinations.
+      """
+    expect run_command("gated --budget 1") == CommandResult { ..printed(partial), exit_code: 1 }
+
+    empty = """
+      main: INCOMPLETE, as the diagrams outgrew their budget of 0 nodes
+        Nothing is claimed about 4 of the 4 combinations.
+      """
+    expect run_command("gated --budget 0") == CommandResult { ..printed(empty), exit_code: 1 }
+  })
 }
 
 test "--alone runs one combination on each sample" with scenarios {
@@ -46,19 +103,17 @@ test "--alone runs one combination on each sample" with scenarios {
 
 test "bad input is refused, with the place and the reason" with scenarios {
   with_tool(() => {
-    expect run_command("missing --alone -") == refused("missing: no such file or folder")
-    expect run_command("broken --alone -") == refused("broken:2: 'push' isn't an instruction")
-    expect run_command("signup spin --alone -")
-      == refused("spin:1: expected NAME=VALUE, but found 'stuck'")
-    expect run_command("signup --alone -")
-      == refused("the program has inputs, so it needs a file of samples")
+    expect run_command("missing") == refused("missing: no such file or folder")
+    expect run_command("broken") == refused("broken:2: 'push' isn't an instruction")
+    expect run_command("signup spin") == refused("spin:1: expected NAME=VALUE, but found 'stuck'")
+    expect run_command("signup") == refused("the program has inputs, so it needs a file of samples")
     expect run_command("spin --alone strict") == refused("the program has no flag 'strict'")
   })
 }
 
 test "a reader that goes away ends the tool with 141" with scenarios {
   with_tool(() => {
-    process = start_command("signup people --alone -")
+    process = start_command("signup people")
     process.close_output()
     expect process.wait_for_exit(1m) == 141
   })
