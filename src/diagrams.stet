@@ -25,10 +25,16 @@ const leaf = Node { level: 0, off: nothing, on: nothing, next: 0 }
 const no_memo = Memo { a: nothing, b: nothing, both: nothing }
 const initial_buckets = 256
 
+// Fewer nodes than this fit in the processor's cache, so freeing some would gain nothing.
+const first_collection = 1 << 16
+
 pub type Store {
   levels: List<u32>,  // By flag.
   flags: List<Flag>,  // By level, from 1.
   nodes: List<Node>,
+  // The free nodes have level 0, and are chained through `next`, which ends at index 0.
+  first_free: u32 = 0,
+  next_collection: Size = first_collection,  // A node count.
   // A hash table of the nodes. Each bucket is a chain through `next`, which ends at index 0.
   buckets: List<u32>,
   // A hash table in which a new entry replaces the old one. Both tables' sizes are powers of two.
@@ -134,23 +140,64 @@ fn Store.intern(edit self, level: u32, off: Diagram, on: Diagram) -> u32 {
 
   if @node_count == @budget { fail OverBudget {} }
   @node_count += 1
-  index = u32(@nodes.size)
-  @nodes.push(Node { level, off, on, next: @buckets[bucket] })
+  if @first_free == 0 {
+    index = u32(@nodes.size)
+    @nodes.push(leaf)
+  } else {
+    index = @first_free
+    @first_free = @nodes[index].next
+  }
+
+  @nodes[index] = Node { level, off, on, next: @buckets[bucket] }
   @buckets[bucket] = index
   if @node_count > @buckets.size { @rebuild_tables(2 * @buckets.size) }
   index
 }
 
+// The most nodes that it has held at once.
+pub fn Store.peak_node_count(self) -> Int { @nodes.size - 1 }
+
+// Says whether enough nodes have been made since the last collection to pay for another.
+pub fn Store.is_due_for_collection(self) -> Bool { @node_count >= @next_collection }
+
+// Frees every node that the roots don't need. They stay as they are, and any other Diagram is void.
+pub fn Store.collect(edit self, roots: [Diagram]) {
+  var is_needed = List.filled(@nodes.size, false)
+  is_needed[0] = true
+  for root in roots { mark(@nodes, root, edit is_needed) }
+
+  for index in reverse 1..@nodes.size {
+    if is_needed[index] or @nodes[index].is_free() { continue }
+    @nodes[index] = Node { ..leaf, next: @first_free }
+    @first_free = u32(index)
+    @node_count -= 1
+  }
+
+  @next_collection = max(max(first_collection, 2 * @node_count), @nodes.size - 1)
+  @rebuild_tables(@buckets.size)
+}
+
+fn mark(nodes: [Node], set: Diagram, edit is_needed: [Bool]) {
+  if is_needed[set.index()] { return }
+  is_needed[set.index()] = true
+  mark(nodes, nodes[set.index()].off, edit is_needed)
+  mark(nodes, nodes[set.index()].on, edit is_needed)
+}
+
+// This drops the memos too, since they may name nodes that have been freed.
 fn Store.rebuild_tables(edit self, size: Size) {
   @buckets = List.filled(size, u32(0))
   @memos = List.filled(size, no_memo)
   for index in 1..@nodes.size {
     edit node = @nodes[index]
+    if node.is_free() { continue }
     bucket = slot(hash(node.level, node.off, node.on), size)
     node.next = @buckets[bucket]
     @buckets[bucket] = u32(index)
   }
 }
+
+inline fn Node.is_free(self) -> Bool { @level == 0 }
 
 inline fn Diagram.index(self) -> Int { Int(self >> 1) }
 

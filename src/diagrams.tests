@@ -10,11 +10,18 @@ type Step =
   | intersection(u8, u8)
   | union(u8, u8)
   | difference(u8, u8)
+  | forget(u8)
 
 test "diagrams agree with truth tables, and equal sets have equal diagrams" (steps: List<Step>) {
   var store = new_store(), made: List<(Diagram, u64)> = [(nothing, 0), (everything, ~u64(0))]
   for step in steps {
     (set, bits) = match step {
+      :forget(i) => {
+        _ = made.remove(Int(i) % made.size)
+        store.collect(made.map(each => each.0))
+        expect made.all(each => table_of(store, each.0) == each.1)
+        (everything, ~u64(0))
+      }
       :flag(flag) => (store.with_flag(flag), table_where(flags => flags[flag]))
       :any_set(members) => (diagram_of(edit store, members), members)
       :complement(i) => (pick(made, i).0.complement(), ~pick(made, i).1)
@@ -50,4 +57,15 @@ test "the budget allows exactly that many nodes" {
   expect store.union(a, b) fails OverBudget {}
   expect store.union(a.complement(), b.complement()) == both.complement()
   expect store.node_count == 3
+}
+
+test "nodes that are freed can be used again" {
+  var store = new_store(budget: 3)
+  (a, b) = (store.with_flag(0), store.with_flag(1))
+  _ = store.intersection(a, b)
+  store.collect([a, b])
+  expect store.node_count == 2
+  either = store.union(a, b)
+  expect table_of(store, either) == table_where(flags => flags[0] or flags[1])
+  expect store.peak_node_count() == 3
 }

@@ -53,7 +53,7 @@ pub fn explore(program: Program, inputs: [Int], budget: Budget, max_jumps: Size?
   machine.gather()
 
   while not machine.running.is_empty() {
-    machine.advance() catch _ { break }
+    machine.advance_within_budget() catch _ { break }
     if max_jumps is some(limit) and machine.backward_jumps > limit { return none }
   }
 
@@ -64,6 +64,29 @@ pub fn explore(program: Program, inputs: [Int], budget: Budget, max_jumps: Size?
     outcomes: take machine.outcomes,
     unfinished,
     instructions_run: machine.instructions_run,
+  }
+}
+
+// Only fails if there's no room even without the nodes that earlier steps left behind.
+fn Machine.advance_within_budget(edit self) {
+  if @store.is_due_for_collection() { @collect() }
+  @advance() catch _ {
+    @collect()
+    @advance()
+  }
+}
+
+fn Machine.collect(edit self) {
+  var roots = @outcomes.values()
+  for lane in @running { lane.add_roots(edit roots) }
+  for lane in @waiting.unordered() { lane.add_roots(edit roots) }
+  @store.collect(roots)
+}
+
+fn Lane.add_roots(self, edit roots: List<Diagram>) {
+  roots.push(@set)
+  for register in @registers {
+    if register is some(held) { held.add_roots(edit roots) }
   }
 }
 

@@ -53,7 +53,7 @@ test "whenever the budget runs out, what has been found so far is right" (seed: 
   text = random_program(edit rng, backward: 0.3)
   for budget in 0..100 by 7 {
     found = explore_text(text, [input], budget)
-    expect found.store.node_count <= budget
+    expect found.store.peak_node_count() <= budget
     expect_agreement(text, [input], found)
   }
 }
@@ -118,4 +118,24 @@ test "the limit on backward jumps is each combination's own" {
   found = explore_text(text, max_jumps: max_jumps)
   expect found.outcomes.has(:gave_up(12)) == (max_jumps < 6)
   expect_agreement(text, [], found, max_jumps)
+}
+
+test "nodes that are no longer needed don't count against the budget" {
+  // Each round compares the flags, as a number, with another threshold.
+  var text = "set number 0\n"
+  for i in 0..6 {
+    text.add("flag f{i}\nadd number number number\nadd number number f{i}\n")
+  }
+
+  for threshold in 1..64 {
+    text.add("mul mixed number {2 * threshold + 1}\nrem mixed mixed 67\nlt low mixed {threshold}\n")
+  }
+
+  text.add("return ok low=low\n")
+  expect explore_text(text).store.peak_node_count() > 5000
+
+  // The number's own 64 alternatives take 125 nodes, and one comparison's unions take up to 175.
+  found = explore_text(text, budget: 400)
+  expect found.unfinished.is_empty()
+  expect_agreement(text, [], found)
 }

@@ -73,7 +73,8 @@ fn run_together(job: Job, options: Options) -> Bool {
     report.write(sample.name, tally, job.program.flags, options.budget, line => Console.print(line))
     if options.stats {
       instructions = found.instructions_run.with_noun("instruction")
-      Console.print("  It took {instructions} and {found.store.node_count.with_noun("node")}.")
+      nodes = found.store.peak_node_count().with_noun("node")
+      Console.print("  It took {instructions} and {nodes}.")
     }
   }
 

@@ -55,6 +55,7 @@ type Work = place(Address) | arrange(List<Address>)
 
 // Leaves out the instructions that can't be reached.
 fn running_order(flow: Graph) -> List<Address> {
+  // allow(slow-guard): The check loops over one item.
   nearest_first: List<Address> = flow.reachable([0]).map(address => Size(address))
   var distance_rank = List.filled(flow.node_count, 0)
   for rank, address in nearest_first { distance_rank[address] = rank }

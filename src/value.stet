@@ -61,6 +61,13 @@ pub fn Value.within(self, edit store: Store, set: Diagram) -> List<Alternative> 
   }
 }
 
+// Adds each diagram that the value needs.
+pub fn Value.add_roots(self, edit roots: List<Diagram>) {
+  :split(split) = self else return
+  roots.push(split.covers)
+  for alternative in split.alternatives { roots.push(alternative.when) }
+}
+
 // Returns the part of the set in which the value isn't 0.
 pub fn Value.where_true(self, edit store: Store, set: Diagram) -> Diagram {
   match self {
