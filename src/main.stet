@@ -5,6 +5,7 @@ import system
 import ./alone
 import ./bytecode { Program }
 import ./combination
+import ./demo
 import ./diagrams { Budget }
 import ./parser
 import ./report
@@ -15,13 +16,14 @@ import ./together
 
 // Runs a bytecode program under every combination of its feature flags at once.
 data Options {
-  program: cli.File,  // the bytecode
+  program: cli.File?,  // the bytecode
   samples: cli.File?,  // values for its inputs, if it has any
+  demo: Bool,  // run the built-in enrollment example in place of PROGRAM
   budget: Budget = 10_000_000,  // how many nodes the diagrams may have
   stats: Bool,  // also say how much work each sample took
   alone: Text?,  // run just the combination with these flags on, as in a,b or - for none
   max_jumps: Size = 100_000,  // how many backward jumps one run may take
-}
+} where demo != (program is not none), "give either PROGRAM or --demo"
 
 Options is cli.Cli {
   program as "PROGRAM", samples as "SAMPLES", alone as "--alone FLAGS"
@@ -33,7 +35,12 @@ type Refusal { message: Text }
 type Job { program: Program, samples: List<Sample> }
 
 fn load(options: Options) -> Job {
-  program = parse_file(options.program, text => parser.parse(text))
+  program_file = options.program else {
+    (program, people) = demo.load()
+    return Job { program, samples: people }
+  }
+
+  program = parse_file(program_file, text => parser.parse(text))
   if options.samples is some(file) {
     return Job { program, samples: parse_file(file, text => samples.parse(text, program.inputs())) }
   }

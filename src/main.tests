@@ -101,6 +101,24 @@ test "--alone runs one combination on each sample" with scenarios {
   })
 }
 
+test "--demo needs no files" with scenarios {
+  with_tool(() => {
+    expect run_command("--demo").stdout
+      .starts_with("employee: 9 outcomes in 1,048,576 combinations")
+    expect run_command("--demo --alone invite_only,raise_minimum_age,retire_passwords,retire_sms")
+      == printed("""
+        employee: refused_uninvited
+        teenager: refused_too_young minimum_age=16
+        traveler: refused_too_few_factors
+        """)
+
+    for arguments in ["", "--demo signup"] {
+      answer = run_command(arguments)
+      expect answer.exit_code == 2 and answer.stderr.contains("give either PROGRAM or --demo")
+    }
+  })
+}
+
 test "bad input is refused, with the place and the reason" with scenarios {
   with_tool(() => {
     expect run_command("missing") == refused("missing: no such file or folder")
