@@ -47,14 +47,12 @@ pub data Row { numbers: List<Int>, when: Diagram }
 pub fn rows(edit store: Store, values: [Value], set: Diagram) -> List<Row> {
   var found: List<Row> = [Row { numbers: [], when: set }]
   for column in values {
+    positions = List.filled_by(found.size, i => Alternative { number: i, when: found[i].when })
     alternatives = column.within(edit store, set)
-    finder = Finder.new(edit store, alternatives)
     var longer = List<Row>()
-    for row in found {
-      finder.divide(edit store, row.when, (number, when) => {
-        longer.push(Row { numbers: row.numbers + [number], when })
-      })
-    }
+    each_overlap(edit store, positions, alternatives, (position, number, when) => {
+      longer.push(Row { numbers: found[position].numbers + [number], when })
+    })
 
     found = longer
   }
@@ -69,12 +67,39 @@ fn each_overlap(
   rights: [Alternative],
   visit: fn(Int, Int, Diagram),
 ) {
-  is_swapped = lefts.size < rights.size
-  finder = Finder.new(edit store, if is_swapped { lefts } else { rights })
-  for outer in if is_swapped { rights } else { lefts } {
-    finder.divide(edit store, outer.when, (inner, when) => {
-      if is_swapped { visit(inner, outer.number, when) } else { visit(outer.number, inner, when) }
-    })
+  if lefts.size >= rights.size {
+    each_overlap_with_fewer(edit store, lefts, rights, visit)
+  } else {
+    each_overlap_with_fewer(edit store, rights, lefts, (y, x, when) => visit(x, y, when))
+  }
+}
+
+fn each_overlap_with_fewer(
+  edit store: Store,
+  more: [Alternative],
+  fewer: [Alternative],
+  visit: fn(Int, Int, Diagram),
+) {
+  if fewer is [only] {
+    for each in more { visit(each.number, only.number, each.when) }
+    return
+  }
+
+  // A value that was computed from another often has the very same sets, which need no search.
+  var unpaired = Map.of(fewer, each => (each.when, each.number)), rest = List<Alternative>()
+  for each in more {
+    if unpaired.swap_remove(each.when) is some(twin) {
+      visit(each.number, twin, each.when)
+    } else {
+      rest.push(each)
+    }
+  }
+
+  // Taking away the same sets from both lists leaves them dividing up the same set.
+  candidates = fewer.filter(each => unpaired.has(each.when))
+  finder = Finder.new(edit store, candidates)
+  for each in rest {
+    finder.divide(edit store, each.when, (number, when) => visit(each.number, number, when))
   }
 }
 

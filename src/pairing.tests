@@ -1,3 +1,4 @@
+import ./diagrams { everything }
 import ./small_values { expect_numbers, spread, value_of }
 import ./truth_tables { diagram_of, flags_of, has, new_store }
 
@@ -51,4 +52,14 @@ test "each combination is in just one row, which has its numbers" (
       expect own.is_empty()
     }
   }
+}
+
+test "values that divide the combinations in the same way are paired with no new nodes" {
+  var store = new_store()
+  a = value_of(edit store, List.filled_by(64, i => i))
+  b = value_of(edit store, List.filled_by(64, i => 100 - 2 * i))
+  before = store.node_count
+  answer = compute(edit store, :sub, a, b, everything).value else panic("no faults")
+  expect store.node_count == before
+  expect_numbers(edit store, answer, everything, List.filled_by(64, i => 3 * i - 100))
 }
