@@ -139,3 +139,23 @@ test "nodes that are no longer needed don't count against the budget" {
   expect found.unfinished.is_empty()
   expect_agreement(text, [], found)
 }
+
+// Changes one byte of a program, or cuts the program short there.
+test "a damaged program is refused, or else runs as it does alone" (seed: u64) {
+  var rng = random.new(seed)
+  original = random_program(edit rng, backward: 0.3)
+  for _ in 0..20 {
+    var bytes = copy original.bytes
+    at = rng.below(bytes.size)
+    if rng.chance(0.2) {
+      bytes.truncate(at)
+    } else {
+      bytes[at] = if rng.chance(0.5) { bytes[rng.below(bytes.size)] } else { u8(rng.below(256)) }
+    }
+
+    text = bytes.utf8_lossy()
+    program = parser.parse(text) catch _ { continue }
+    inputs = List.filled(program.input_count, 3)
+    expect_agreement(text, inputs, explore_text(text, inputs))
+  }
+}

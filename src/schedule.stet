@@ -60,12 +60,14 @@ fn running_order(flow: Graph) -> List<Address> {
   var distance_rank = List.filled(flow.node_count, 0)
   for rank, address in nearest_first { distance_rank[address] = rank }
 
+  heights = heights_of(flow)
+
   // Work is taken from the end, so what comes last in the order is pushed first.
   var order = List<Address>(), work: List<Work> = [:arrange(nearest_first)]
   while work.pop() is some(next) {
     match next {
       :place(address) => order.push(address)
-      :arrange(region) => for group in groups_last_first(flow, region) {
+      :arrange(region) => for group in groups_last_first(flow, region, heights) {
         // The member that's nearest to the start is one by which a loop is entered.
         head = group.min_by(address => distance_rank[address]) else panic("a group has members")
         if group.size > 1 or flow.successors(head).has(u32(head)) {
@@ -82,7 +84,7 @@ fn running_order(flow: Graph) -> List<Address> {
 }
 
 // Divides a region into loops and single instructions, each ahead of those that lead to it.
-fn groups_last_first(flow: Graph, region: [Address]) -> List<List<Address>> {
+fn groups_last_first(flow: Graph, region: [Address], heights: [Int]) -> List<List<Address>> {
   members = Set.of(region)
   var edges = List<(Address, Address)>()
   for from in region {
@@ -91,7 +93,22 @@ fn groups_last_first(flow: Graph, region: [Address]) -> List<List<Address>> {
     }
   }
 
+  // What the search follows last runs first. Letting the shorter side of a branch finish first
+  // means that more is known if the budget runs out.
+  edges.sort_by_int(((_, to)) => -heights[to])
   graph.strongly_connected_components(region, edges)
+}
+
+// Estimates how many instructions can follow each one, without going round a loop.
+fn heights_of(flow: Graph) -> List<Int> {
+  var heights = List.filled(flow.node_count, 0)
+
+  // allow(slow-guard): The check loops over one item.
+  for from in flow.postorder([0]) {
+    for to in flow.successors(from) { heights[from] = max(heights[from], heights[to] + 1) }
+  }
+
+  heights
 }
 
 // Flags that are never used come last.

@@ -45,6 +45,17 @@ test "an inner loop is finished before the outer one goes on" {
     == [[1], [2, 3], [2, 3], [4, 5], [1], []]
 }
 
+test "the shorter side of a branch runs first" {
+  text = """
+    {each("jump_if", "jump_unless")} 1 early
+    set x 1
+    return late
+    early:
+    return early
+    """
+  expect lines_in_order(text) == [1, 5, 2, 3]
+}
+
 test "flags are listed as they're first used" {
   program = parser.parse("flag a\nflag b\nflag c\nadd x c b\nreturn ok c=c")
   expect Schedule.of(program).flags_by_first_use == [2, 1, 0]

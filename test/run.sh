@@ -22,7 +22,13 @@ printf 'flag a\nreturn seen a=a\n' > program
 expect_exit 0 "$PROGRAM" program --alone a
 expect_text out 'main: seen a=1'
 
-expect_exit 2 "$PROGRAM" missing --alone a
+expect_exit 1 "$PROGRAM" program --budget 0
+expect_text out 'Nothing is claimed about 2 of the 2 combinations.'
+
+expect_exit 0 "$PROGRAM" --demo
+expect_text out 'traveler: 10 outcomes in 1,048,576 combinations'
+
+expect_exit 2 "$PROGRAM" missing
 expect_text err 'no such file or folder'
 
 expect_exit 0 "$PROGRAM" --help
