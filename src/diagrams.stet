@@ -42,7 +42,10 @@ pub type Store {
   pub readonly node_count: Size,  // The leaf isn't counted.
   pub readonly budget: Budget,
 }
-  claim @node_count <= @budget
+  claim every method { @budget == old @budget }
+
+  // The list never has more nodes than the budget, whether they're in use or free.
+  claim @nodes.size - 1 <= @budget
 
 // `order` has each flag once, starting with the one that's tested last.
 pub fn Store.new(order: [Flag], budget: Budget) -> Store {
@@ -138,9 +141,8 @@ fn Store.intern(edit self, level: u32, off: Diagram, on: Diagram) -> u32 {
     index = node.next
   }
 
-  if @node_count == @budget { fail OverBudget {} }
-  @node_count += 1
   if @first_free == 0 {
+    if @nodes.size > @budget { fail OverBudget {} }
     index = u32(@nodes.size)
     @nodes.push(leaf)
   } else {
@@ -150,6 +152,7 @@ fn Store.intern(edit self, level: u32, off: Diagram, on: Diagram) -> u32 {
 
   @nodes[index] = Node { level, off, on, next: @buckets[bucket] }
   @buckets[bucket] = index
+  @node_count += 1
   if @node_count > @buckets.size { @rebuild_tables(2 * @buckets.size) }
   index
 }

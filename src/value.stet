@@ -21,6 +21,13 @@ spec fn is_increasing(alternatives: [Alternative]) -> Bool {
   }
 }
 
+spec fn offers(value: Value, number: Int) -> Bool {
+  match value {
+    :same(only) => only == number
+    :split(split) => any each in split.alternatives { each.number == number }
+  }
+}
+
 pub fn of_flag(edit store: Store, flag: Flag) -> Value {
   on = store.with_flag(flag)
   alternatives: List<Alternative> = [
@@ -34,13 +41,34 @@ pub fn of_flag(edit store: Store, flag: Flag) -> Value {
 pub fn of_pieces(edit store: Store, take pieces: List<Alternative>, covers: Diagram) -> Value {
   require not pieces.is_empty()
 
+  // Merging loses no number.
+  claim if succeeds {
+    every piece in old pieces { offers(result, piece.number) }
+  }
+
   number = pieces[0].number
   if pieces.all(piece => piece.number == number) { return :same(number) }
 
   pieces.sort_by_int(piece => piece.number)
   var alternatives = List<Alternative>(), start = 0
-  for end in 1..=pieces.size {
-    if end < pieces.size and pieces[end].number == pieces[start].number { continue }
+  while start < pieces.size {
+    invariant 0 <= start <= pieces.size and is_increasing(alternatives)
+    invariant every each in alternatives {
+      every i in start..pieces.size { each.number < pieces[i].number }
+    }
+
+    invariant every i in 0..start {
+      any each in alternatives { each.number == pieces[i].number }
+    }
+
+    var end = start + 1
+    while end < pieces.size and pieces[end].number == pieces[start].number {
+      invariant start < end <= pieces.size
+      invariant every i in start..end { pieces[i].number == pieces[start].number }
+
+      end += 1
+    }
+
     when = store.union_of(pieces[start..end], piece => piece.when)
     alternatives.push(Alternative { number: pieces[start].number, when })
     start = end
