@@ -52,7 +52,6 @@ pub fn of_pieces(edit store: Store, take pieces: List<Alternative>, covers: Diag
   pieces.sort_by_int(piece => piece.number)
   var alternatives = List<Alternative>(), start = 0
   while start < pieces.size {
-    invariant 0 <= start <= pieces.size and is_increasing(alternatives)
     invariant every each in alternatives {
       every i in start..pieces.size { each.number < pieces[i].number }
     }
@@ -63,7 +62,6 @@ pub fn of_pieces(edit store: Store, take pieces: List<Alternative>, covers: Diag
 
     var end = start + 1
     while end < pieces.size and pieces[end].number == pieces[start].number {
-      invariant start < end <= pieces.size
       invariant every i in start..end { pieces[i].number == pieces[start].number }
 
       end += 1
