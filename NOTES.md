@@ -16,3 +16,16 @@
 6. The diagrams never hold more nodes than the budget. If they need more, the command says so, and
    claims nothing about the combinations that it hasn't finished.
 7. Arithmetic is exact, or the run ends in a fault. It never wraps.
+
+## Other rules
+- Outcomes are listed commonest first, and those with equal counts in the order of their text.
+- The same fault on two lines is two outcomes.
+- Every declared flag doubles the combinations, even if the program never reads it.
+- If several examples have equally few flags on, any one may be shown, but always the same one.
+- In a loop, branches rejoin in each round, and those that leave wait until all have left.
+- Each sample has the whole budget, and one that outgrows it doesn't stop the next.
+- Nodes that are no longer needed don't count against the budget, but those that one instruction or
+  one join makes along the way do.
+- A program's last instruction has to be `return` or `jump`.
+- A file of samples needs at least one, and their names have to differ. With no file, the one sample
+  is called `main`.
