@@ -1,0 +1,90 @@
+// Counts the combinations in each overlap of two partitions and picks an example, in one sweep that
+// never holds more than two layers.
+import ./diagrams { OverBudget }
+import ./numbering { Numbering }
+import ./partitions { Descent, Partition }
+
+// With any more, an Example would need over 64 bits.
+pub const max_flags = 58
+
+pub type FlagCount = Int where 0 <= it <= max_flags
+
+// A combination, with a bit for each flag that's on, and above those how many they are. So the
+// least of several has the fewest flags on.
+pub type Example = u64
+
+pub fn example_of_flag(bit: Size) -> Example {
+  require bit < max_flags
+
+  (u64(1) << max_flags) | (u64(1) << bit)
+}
+
+pub fn flag_bits(example: Example) -> u64 { example & ((u64(1) << max_flags) - 1) }
+
+// What's reported of a set of combinations.
+pub data Weight { count: u64, simplest: Example }
+
+pub const weightless = Weight { count: 0, simplest: u64.max_value() }
+
+// The two sets mustn't overlap.
+pub inline fn Weight.plus(self, other: Weight) -> Weight {
+  Weight { count: @count + other.count, simplest: min(@simplest, other.simplest) }
+}
+
+// Its lists only grow, so that they're allocated just once.
+pub type Scale {
+  descent: Descent = Descent.new(),
+  edges: List<u32> = [],
+  reached: List<Weight> = [weightless],
+  spare: List<Weight> = [weightless],
+}
+
+pub fn Scale.new() -> Scale { Scale {} }
+
+// The pairs of parts that overlap.
+pub fn Scale.pairs(self) -> [u64] { @descent.pairs() }
+
+// The weight of each pair's overlap.
+pub fn Scale.weights(self) -> [Weight] { @reached[..@descent.width] }
+
+// `flags` has, by level, the example with just that flag on. A layer may have `room` nodes. Returns
+// the size of the widest.
+pub fn Scale.weigh(
+  edit self,
+  edit numbering: Numbering,
+  a: Partition,
+  b: Partition,
+  flags: [Example],
+  room: Int,
+) -> Size {
+  require flags.size <= max_flags
+
+  @descent.restart()
+  @reached[0] = Weight { count: u64(1) << flags.size, simplest: 0 }
+  var widest: Size = 0
+  while @descent.next_level(a, b) is some(level) {
+    above = @descent.width
+    if above > room { fail OverBudget {} }
+    widest = max(widest, above)
+    if @edges.size < 2 * above { @edges.grow_to(2 * above, 0) }
+    @descent.step(edit numbering, a, b, level, edit @edges[..2 * above])
+    if @spare.size < @descent.width { @spare.grow_to(@descent.width, weightless) }
+    hand_down(@reached[..above], @edges[..2 * above], flags[level], edit @spare[..@descent.width])
+    swap(edit @reached, edit @spare)
+  }
+
+  widest
+}
+
+inline fn hand_down(above: [Weight], edges: [u32], flag: Example, edit below: [Weight]) {
+  require edges.size == 2 * above.size
+
+  below.fill(weightless)
+  for i, weight in above {
+    // Nothing above asked about this flag, so it's on in just half of the combinations.
+    count = weight.count / 2
+    (off, on) = (edges[2 * i], edges[2 * i + 1])
+    below[off] = below[off].plus(Weight { count, simplest: weight.simplest })
+    below[on] = below[on].plus(Weight { count, simplest: weight.simplest + flag })
+  }
+}
