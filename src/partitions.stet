@@ -132,6 +132,16 @@ pub fn Overlay.new() -> Overlay { Overlay {} }
 // For each part, the pair of parts that it's the overlap of.
 pub fn Overlay.pairs(self) -> [u64] { @descent.pairs() }
 
+// Returns a copy with no spare room.
+pub fn Overlay.to_partition(self) -> Partition {
+  Partition {
+    layers: @partition.layers,
+    edges: @partition.edges[..2 * @partition.node_count],
+    node_count: @partition.node_count,
+    part_count: @partition.part_count,
+  }
+}
+
 // Makes a part for each overlap of a part of `a` with a part of `b`, in at most `room` nodes.
 pub fn Overlay.lay(edit self, edit numbering: Numbering, a: Partition, b: Partition, room: Int) {
   edit made = @partition
