@@ -1,0 +1,392 @@
+// Keeps the values that registers hold, from one sample to the next.
+//
+// Small values are *shared*: equal ones are stored once, and what's computed from them is
+// remembered, since other samples are likely to need it too. Large ones seldom come again, so
+// they're *private*, and are freed once nothing holds them.
+import ./arithmetic { Fault, Operator }
+import ./diagrams { Budget }
+import ./numbering { hash }
+import ./partitions { Level }
+import ./splits { Split, Workshop }
+import ./weights { Example, Weight }
+
+// What a register holds. The lowest two bits are a tag, and the rest are a number or a position in
+// the pool. A number that doesn't fit is a split with one alternative.
+pub type Held = distinct Int
+
+const number_tag = 0
+const shared_tag = 1
+const private_tag = 2
+const code_tag = 3  // Not a value. It names an operation, or the lack of an answer.
+
+pub const zero = Held(0)
+pub const one = Held(4)
+const no_answer = Held(code_tag)
+
+inline fn tagged(payload: Int, tag: Int) -> Held { Held(4 * payload + tag) }
+
+inline fn Held.tag(self) -> Int { Int(self) & 3 }
+
+inline fn Held.payload(self) -> Int { Int(self) >> 2 }
+
+pub inline fn Held.is_number(self) -> Bool { @tag() == number_tag }
+
+pub inline fn Held.is_private(self) -> Bool { @tag() == private_tag }
+
+// What's asked about an operator's answers.
+type Question =
+  | answer  // There's none if any is a fault.
+  | answer_or_zero
+  | overflows
+  | divides_by_zero
+
+// The third operand is an operation's code, unless the operation is a choice.
+type Memo { a: Held, b: Held, c: Held, answer: Held }
+
+const no_memo = Memo { a: no_answer, b: no_answer, c: no_answer, answer: no_answer }
+const flag_code = Held(-1)
+const first_memos = 1 << 8
+const max_memos = 1 << 15
+
+// The first few splits stand in for an operation's plain numbers.
+const reserved = 3
+
+// When to do what. Tests use lower limits, so that small programs reach all of the code.
+pub data Limits {
+  small_nodes: Size = 100,       // A value with any more nodes is private.
+  spare_nodes: Size = 1 << 14,   // This many may be made before unneeded ones are looked for.
+  shared_nodes: Size = 1 << 18,  // Shared values with more than this in all are forgotten.
+}
+
+pub type Pool {
+  limits: Limits,
+  workshop: Workshop,
+  splits: List<Split>,
+  free: List<u32> = [],
+  private: List<u32> = [],
+  shared: Map<u64, u32> = Map(),  // By hash. If two collide, the later one replaces the other.
+  all_shared: List<u32> = [],
+  shared_nodes: Size = 0,
+  memos: List<Memo>,  // A hash table in which a new entry replaces the old one.
+  new_memos: Size = 0,
+  // How many numbers and cells private values have taken since a collection.
+  new_entries: Size = 0,
+  next_collection: Size,  // A count of those and of nodes.
+  // It goes up whenever a shared value is freed, after which its Held may be used for another.
+  pub readonly generation: Int = 0,
+}
+
+pub fn Pool.new(budget: Budget, limits: Limits = Limits {}) -> Pool {
+  workshop = Workshop.new(budget, limits.small_nodes)
+  Pool {
+    // What other samples left behind mustn't crowd this one out.
+    limits: Limits {
+      ..limits,
+      spare_nodes: min(limits.spare_nodes, budget / 4),
+      shared_nodes: min(limits.shared_nodes, budget / 4),
+    },
+    splits: List.filled(reserved, workshop.constant(0)),
+    workshop,
+    memos: List.filled(first_memos, no_memo),
+    next_collection: min(limits.spare_nodes, budget / 4),
+  }
+}
+
+// An upper bound on the most nodes that it has held at once.
+pub fn Pool.peak_node_count(self) -> Size { @workshop.peak_node_count }
+
+pub inline fn Pool.number(edit self, number: Int) -> Held {
+  if -(1 << 61) <= number < 1 << 61 { tagged(number, number_tag) } else { @wide_number(number) }
+}
+
+fn Pool.wide_number(edit self, number: Int) -> Held { @share(@workshop.constant(number)) }
+
+pub inline fn Pool.flag(edit self, level: Level) -> Held {
+  key = tagged(level, number_tag)
+  @recall(key, zero, flag_code) else @new_flag(level)
+}
+
+fn Pool.new_flag(edit self, level: Level) -> Held {
+  split = @workshop.flag(level)
+  held = @share(split)
+  @remember(tagged(level, number_tag), zero, flag_code, held)
+  held
+}
+
+// Returns none if it faults, or seems to, in any combination.
+pub inline fn Pool.compute(edit self, operator: Operator, a: Held, b: Held) -> Held? {
+  if a.is_number() and b.is_number() {
+    :number(number) = operator.apply(a.payload(), b.payload()) else return none
+    return @number(number)
+  }
+
+  answer = @ask(:answer, operator, a, b)
+  if answer == no_answer { none } else { answer }
+}
+
+// Gives 0 wherever it faults.
+pub inline fn Pool.compute_or_zero(edit self, operator: Operator, a: Held, b: Held) -> Held {
+  @ask(:answer_or_zero, operator, a, b)
+}
+
+// Gives 1 wherever it has this fault, and 0 elsewhere.
+pub fn Pool.faults(edit self, fault: Fault, operator: Operator, a: Held, b: Held) -> Held {
+  match fault {
+    :overflow => @ask(:overflows, operator, a, b)
+    :division_by_zero => @ask(:divides_by_zero, operator, a, b)
+  }
+}
+
+inline fn Pool.ask(edit self, question: Question, operator: Operator, a: Held, b: Held) -> Held {
+  code = tagged(4 * Int(operator) + Int(question), code_tag)
+  @recall(a, b, code) else @work_out(question, operator, a, b, code)
+}
+
+fn Pool.work_out(
+  edit self,
+  question: Question,
+  operator: Operator,
+  a: Held,
+  b: Held,
+  code: Held,
+) -> Held {
+  chosen = @line_up([a, b])
+  var has_fault = false
+  split = if b.is_number() {
+    @workshop.map(@splits[chosen[0]], x => {
+      reply(question, operator, x, b.payload(), edit has_fault)
+    })
+  } else if a.is_number() {
+    @workshop.map(@splits[chosen[1]], y => {
+      reply(question, operator, a.payload(), y, edit has_fault)
+    })
+  } else {
+    @workshop.combine(@splits, chosen, (x, y, _) => reply(question, operator, x, y, edit has_fault))
+  }
+
+  answer = if has_fault and question is :answer { no_answer } else { @keep(split) }
+  @remember(a, b, code, answer)
+  answer
+}
+
+inline fn reply(
+  question: Question,
+  operator: Operator,
+  x: Int,
+  y: Int,
+  edit has_fault: Bool,
+) -> Int {
+  match operator.apply(x, y) {
+    :number(number) => if question is :answer | :answer_or_zero { number } else { 0 }
+    :fault(fault) => {
+      has_fault = true
+      Int((question, fault) is (:overflows, :overflow) | (:divides_by_zero, :division_by_zero))
+    }
+  }
+}
+
+// Gives `b` where the condition is 0, and `a` elsewhere.
+pub inline fn Pool.choose(edit self, condition: Held, a: Held, b: Held) -> Held {
+  @recall(condition, a, b) else @work_out_choice(condition, a, b)
+}
+
+fn Pool.work_out_choice(edit self, condition: Held, a: Held, b: Held) -> Held {
+  chosen = @line_up([condition, a, b])
+  split = @workshop.combine(@splits, chosen, (x, y, z) => if x != 0 { y } else { z })
+  answer = @keep(split)
+  @remember(condition, a, b, answer)
+  answer
+}
+
+// Finds the operands' places. Changes can only go on waiting if they're all to one large diagram.
+fn Pool.line_up<n>(edit self, operands: [Held; n]) -> [u32; n] {
+  var chosen = [u32(0); n], large: Int? = none, has_several = false
+  for k, held in operands {
+    if held.is_number() { @splits[k].numbers[0] = held.payload() }
+    chosen[k] = u32(if held.is_number() { k } else { held.payload() })
+    split = @splits[chosen[k]]
+    if not @workshop.is_large(split) { continue }
+    if large is some(serial) and serial != split.shape.serial { has_several = true }
+    large = split.shape.serial
+  }
+
+  if has_several {
+    for id in chosen { @settle(id) }
+  }
+
+  chosen
+}
+
+fn Pool.settle(edit self, id: u32) {
+  if @splits[id].pending is not none { @splits[id] = @workshop.settled(@splits[id]) }
+}
+
+// Visits each list of numbers that the values have together where `set` is 1. It's 0 elsewhere.
+// `flags` is as for Scale.weigh.
+pub fn Pool.weigh(
+  edit self,
+  set: Held,
+  values: [Held],
+  flags: [Example],
+  visit: fn([Int], Weight),
+) {
+  var numbers = values.map(held => held.payload()), varying = List<Size>()
+  for k, held in values {
+    if held.is_number() { continue }
+    @settle(u32(held.payload()))
+    varying.push(k)
+  }
+
+  // The set is folded into the largest value, as a number that it doesn't have. That keeps the
+  // other values, which are laid over one another first, from being multiplied by the set.
+  largest = varying.max_by(k => @splits[values[k].payload()].node_count())
+  var masked = set, outside = 0
+  if largest is some(k) {
+    outside = absent_from(@splits[values[k].payload()].numbers)
+    masked = if set == one { values[k] } else { @choose(set, values[k], @number(outside)) }
+    varying.retain(other => other != k)
+  }
+
+  var chosen = @line_up([masked]).list()
+  @settle(chosen[0])
+  for k in varying { chosen.push(u32(values[k].payload())) }
+  @workshop.weigh(@splits, chosen, flags, (found, weight) => {
+    if found[0] == outside { return }
+    if largest is some(k) { numbers[k] = found[0] }
+    for i, k in varying { numbers[k] = found[i + 1] }
+    visit(numbers, weight)
+  })
+}
+
+// Returns the negative number nearest to 0 that isn't in the list.
+fn absent_from(numbers: [Int]) -> Int {
+  var absent = -1
+  for number in reverse numbers.filter(number => number < 0).sorted() {
+    if number == absent { absent -= 1 }
+  }
+
+  absent
+}
+
+fn Pool.keep(edit self, take split: Split) -> Held {
+  if split.numbers is [only] { return @number(only) }
+  if not @workshop.is_large(split) { return @share(split) }
+  @new_entries += split.numbers.size
+  if split.pending is some(pending) { @new_entries += pending.cells.size }
+  id = @store(split)
+  @private.push(id)
+  tagged(id, private_tag)
+}
+
+// The split has to be settled, as a small one always is.
+fn Pool.share(edit self, take split: Split) -> Held {
+  key = fingerprint(split)
+  if @shared.get(key) is some(id)
+      and @splits[id].numbers == split.numbers
+      and @splits[id].shape.partition == split.shape.partition {
+    return tagged(id, shared_tag)
+  }
+
+  @shared_nodes += cost_to_share(split)
+  id = @store(split)
+  @shared[key] = id
+  @all_shared.push(id)
+  tagged(id, shared_tag)
+}
+
+// Even a value with no nodes takes memory.
+fn cost_to_share(split: Split) -> Size { split.node_count() + 1 }
+
+fn fingerprint(split: Split) -> u64 {
+  var sum = u64(0)
+  for number in split.numbers { sum = hash(sum +% u64.wrap(number) +% 1) }
+  for layer in split.shape.partition.layers { sum = sum *% 67 +% u64(layer.level) }
+  for edge in split.shape.partition.edges { sum = sum *% 1_000_003 +% u64(edge) }
+  sum
+}
+
+fn Pool.store(edit self, take split: Split) -> u32 {
+  if @free.pop() is some(id) {
+    @splits[id] = split
+    return id
+  }
+
+  @splits.push(split)
+  u32(@splits.size - 1)
+}
+
+inline fn Pool.recall(self, a: Held, b: Held, c: Held) -> Held? {
+  memo = @memos[memo_slot(a, b, c, @memos.size)]
+  if (memo.a ^ a) | (memo.b ^ b) | (memo.c ^ c) == zero { memo.answer } else { none }
+}
+
+fn Pool.remember(edit self, a: Held, b: Held, c: Held, answer: Held) {
+  if a.is_private() or b.is_private() or c.is_private() or answer.is_private() { return }
+  @new_memos += 1
+  if 4 * @new_memos > @memos.size and @memos.size < max_memos {
+    for memo in replace(edit @memos, List.filled(2 * @memos.size, no_memo)) {
+      if memo != no_memo {
+        @memos[memo_slot(memo.a, memo.b, memo.c, @memos.size)] = memo
+      }
+    }
+  }
+
+  @memos[memo_slot(a, b, c, @memos.size)] = Memo { a, b, c, answer }
+}
+
+inline fn memo_slot(a: Held, b: Held, c: Held, size: Size) -> Int {
+  key = u64.wrap(Int(a)) ^ u64.wrap(Int(b)).rotate_left(21) ^ u64.wrap(Int(c)).rotate_left(42)
+  Int(hash(key) >> 32) & (size - 1)
+}
+
+// Says whether enough has been made since the last collection to pay for another.
+pub inline fn Pool.is_due_for_collection(self) -> Bool {
+  @workshop.node_count + @new_entries > @next_collection or @shared_nodes > @limits.shared_nodes
+}
+
+// Frees the private values that aren't among the roots, and the shared ones too if they've grown
+// too many. The roots stay as they are, and so does any shared value until `generation` changes.
+pub fn Pool.collect(edit self, roots: [Held]) {
+  var is_needed = List.filled(@splits.size, false)
+  for root in roots {
+    if not root.is_number() { is_needed[root.payload()] = true }
+  }
+
+  @private = @sweep(@private.take(), is_needed)
+  if @shared_nodes > @limits.shared_nodes { @forget(is_needed) }
+
+  var serials = Set<Int>(), nodes = @shared_nodes
+  for id in @private {
+    split = @splits[id]
+    if split.pending is some(pending) { nodes += pending.rows.partition.node_count }
+    if not serials.has(split.shape.serial) { nodes += split.node_count() }
+    serials.add(split.shape.serial)
+  }
+
+  @workshop.node_count = min(nodes, @workshop.node_count)
+  @new_entries = 0
+
+  // A collection's own time depends on how many roots and values there are.
+  @next_collection =
+    @workshop.node_count + max(@limits.spare_nodes, (roots.size + @private.size) / 4)
+}
+
+fn Pool.forget(edit self, is_needed: [Bool]) {
+  @all_shared = @sweep(@all_shared.take(), is_needed)
+  @shared.retain((_, id) => is_needed[id])
+  @shared_nodes = @all_shared.sum(id => cost_to_share(@splits[id]))
+  @limits.shared_nodes = max(@limits.shared_nodes, 2 * @shared_nodes)
+  @memos.fill(no_memo)
+  @generation += 1
+}
+
+// Returns those that are needed, and frees the others.
+fn Pool.sweep(edit self, take ids: List<u32>, is_needed: [Bool]) -> List<u32> {
+  for id in ids {
+    if is_needed[id] { continue }
+    @splits[id] = @workshop.constant(0)
+    @free.push(id)
+  }
+
+  ids.into_filtered(id => is_needed[id])
+}
