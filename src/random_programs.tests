@@ -45,3 +45,44 @@ fn operand(edit rng: Rng) -> Text {
     else => registers[rng.below(registers.size)]
   }
 }
+
+// A service's rules, each of which tests one of two inputs and some flags, in one of several ways.
+pub fn random_service(edit rng: Rng, flags: Size, rules: Size) -> Text {
+  var text = "input a\ninput b\n"
+  for flag in 0..flags { text.add("flag f{flag}\n") }
+  text.add("set risk 60\nset factors 1\nset days 30\n")
+  for rule in 0..rules {
+    var tests: List<Text> = ["ge t {if rng.chance(0.5) { "a" } else { "b" }} {rng.below(70)}\n"]
+    for _ in 0..rng.between(1, 2) {
+      near = (rule * flags / rules + rng.below(3)) % flags
+      flag = "f{if rng.chance(0.2) { rng.below(flags) } else { near }}"
+      match rng.below(4) {
+        0 => tests[0].add("both t t {flag}\n")
+        1 => tests[0].add("either t t {flag}\n")
+        2 => tests.push("jump_if {flag} after{rule}\n")
+        else => tests.push("jump_unless {flag} after{rule}\n")
+      }
+    }
+
+    tests[0].add("jump_unless t after{rule}\n")
+    rng.shuffle(edit tests)
+    text.add("{tests.join("")}{action(edit rng, rule)}\nafter{rule}:\n")
+  }
+
+  text + "div band risk 20\nreturn ok band=band factors=factors days=days\nrefuse:\nreturn no\n"
+}
+
+fn action(edit rng: Rng, rule: Int) -> Text {
+  points = rng.between(1, 12)
+  match rng.below(12) {
+    0..=2 => "add risk risk {points}\nmin risk risk 100"
+    3..=4 => "sub risk risk {points}\nmax risk risk 0"
+    5 => "add risk risk {points}\nle t risk 100\njump_if t after{rule}\nset risk 100"
+    6 => "add factors factors 1\nmin factors factors 4"
+    7 => "sub factors factors 1\nmax factors factors 0"
+    8 => "set days {points % 5}"
+    9 => "div share days factors"
+    10 => "gt t risk {70 + points}\njump_if t refuse"
+    else => "gt t risk {70 + points}\njump_unless t after{rule}\nreturn risky factors=factors"
+  }
+}

@@ -1,0 +1,232 @@
+// Runs a program with no loops under all combinations together, each instruction at most once.
+//
+// Like src/machine.stet, it always runs the earliest step that any combinations have reached, and
+// joins all that are there. But a value here covers every combination, and a set isn't worked out
+// until it ends. So an alternative, or a whole lane, may turn out to have no combinations.
+import ./arithmetic { Fault, Operator }
+import ./bytecode { Operand }
+import ./diagrams { Budget }
+import ./outcome { Outcome }
+import ./partitions { Level }
+import ./plan { Edge, Plan }
+import ./pool { Held, Limits, Pool, one, zero }
+import ./schedule { Slot }
+import ./trails { Trail, Trails, everyone }
+import ./weights { Example, Weight, example_of_flag, weightless }
+
+// Some combinations that are at the same step. `frame` is where their cells start. A cell that
+// isn't live holds 0.
+type Lane { trail: Trail, frame: Size }
+
+// Some combinations that have ended at a step. `values` is a range of the list of that name, which
+// has their set and then any fields.
+type Ending { slot: Slot, fault: Fault?, values: (Size, Size) }
+
+// It's reused from one sample to the next, and only for one plan.
+pub type Pass {
+  pool: Pool,
+  trails: Trails = Trails.new(),
+  cells: List<Held> = [],
+  free_frames: List<Size> = [],
+  waiting: List<Lane?>,  // By slot.
+  waiting_slots: Heap<Slot> = Heap(),
+  endings: List<Ending> = [],
+  values: List<Held> = [],
+  pub readonly instructions_run: Size = 0,
+}
+
+pub fn Pass.new(plan: Plan, budget: Budget, limits: Limits = Limits {}) -> Pass {
+  Pass { pool: Pool.new(budget, limits), waiting: List.filled(plan.stages.size, none) }
+}
+
+pub fn Pass.peak_node_count(self) -> Size { @pool.peak_node_count() }
+
+// `levels` has each flag's level. After it has run out of budget, it mustn't be used again.
+pub fn Pass.run(edit self, plan: Plan, inputs: [Int], levels: [Level]) {
+  var lane = @start(plan, inputs), slot: Slot = 0
+  loop {
+    @instructions_run += 1
+    if @pool.is_due_for_collection() { @collect(lane) }
+    if @execute(plan, levels, slot, edit lane) is some(edge) {
+      @clear_dying(plan, lane, edge)
+      if edge.to < (@waiting_slots.peek() else plan.stages.size) {
+        slot = edge.to
+        continue
+      }
+
+      @park(plan, lane, edge.to)
+    } else {
+      @free_frames.push(lane.frame)
+    }
+
+    slot = @waiting_slots.pop((a, b) => a < b) else return
+    lane = @waiting[slot].take() else panic("a lane waits at each of the slots")
+  }
+}
+
+fn Pass.start(edit self, plan: Plan, inputs: [Int]) -> Lane {
+  require inputs.size == plan.input_cells.size
+
+  @trails.clear()
+  @free_frames.clear()
+  @endings.clear()
+  @values.clear()
+  @instructions_run = 0
+  @cells.clear()
+  @cells.grow_to(plan.cell_count, zero)
+  for input, cell in plan.input_cells {
+    if cell is some(at) { @cells[at] = @pool.number(inputs[input]) }
+  }
+
+  Lane { trail: everyone, frame: 0 }
+}
+
+// Returns the edge that the lane goes on by, or none if it has ended.
+inline fn Pass.execute(
+  edit self,
+  plan: Plan,
+  levels: [Level],
+  slot: Slot,
+  edit lane: Lane,
+) -> Edge? {
+  stage = plan.stages[slot]
+  match stage.instruction {
+    :set(to, from) => @cells[lane.frame + to] = @value(lane, from, levels)
+    :compute(operator, to, left, right) => {
+      (a, b) = (@value(lane, left, levels), @value(lane, right, levels))
+      answer = @pool.compute(operator, a, b) else try @drop_faults(slot, edit lane, operator, a, b)
+      @cells[lane.frame + to] = answer
+    }
+    :jump(_) => {}
+    :branch(condition, _, _) => {
+      held = @value(lane, condition, levels)
+      return if held.is_number() {
+        stage.edges[Int(held == zero)]
+      } else {
+        @fork(plan, stage.edges, edit lane, held)
+      }
+    }
+    :finish(_, fields) => {
+      @end(slot, none, lane.trail)
+      for field in fields { @values.push(@value(lane, field, levels)) }
+      @endings[@endings.size - 1].values.1 = @values.size
+      return none
+    }
+    :give_up => panic("a program with no loops has no jumps to count")
+  }
+
+  stage.edges[0]
+}
+
+inline fn Pass.value(edit self, lane: Lane, operand: Operand, levels: [Level]) -> Held {
+  match operand {
+    :number(number) => @pool.number(number)
+    :flag(flag) => @pool.flag(levels[flag])
+    :register(cell) => @cells[lane.frame + cell]
+  }
+}
+
+// Ends the combinations that fault. Returns the others' answer, or none if there are no others.
+fn Pass.drop_faults(
+  edit self,
+  slot: Slot,
+  edit lane: Lane,
+  operator: Operator,
+  a: Held,
+  b: Held,
+) -> Held? {
+  for fault in Fault.all {
+    faulty = @pool.faults(fault, operator, a, b)
+    if faulty == zero { continue }
+    @end(slot, fault, @trails.narrowed(lane.trail, faulty))
+    if faulty == one { return none }
+    lane.trail = @trails.narrowed(lane.trail, @pool.compute_or_zero(:eq, faulty, zero))
+  }
+
+  @pool.compute_or_zero(operator, a, b)
+}
+
+// Parks the side of a branch that comes later, and returns the edge of the other.
+fn Pass.fork(edit self, plan: Plan, edges: [Edge; 2], edit lane: Lane, condition: Held) -> Edge {
+  sides = [@pool.compute_or_zero(:ne, condition, zero), @pool.compute_or_zero(:eq, condition, zero)]
+  if sides[0].is_number() { return edges[Int(sides[0] == zero)] }
+
+  later = Int(edges[1].to > edges[0].to)
+  frame = @free_frames.pop() else @cells.size
+  @cells.grow_to(frame + plan.cell_count, zero)
+  @cells.copy_items(lane.frame, frame, plan.cell_count)
+  other = Lane { trail: @trails.narrowed(lane.trail, sides[later]), frame }
+  lane.trail = @trails.narrowed(lane.trail, sides[1 - later])
+  @clear_dying(plan, other, edges[later])
+  @park(plan, other, edges[later].to)
+  edges[1 - later]
+}
+
+inline fn Pass.clear_dying(edit self, plan: Plan, lane: Lane, edge: Edge) {
+  for i in edge.dying.0..edge.dying.1 { @cells[lane.frame + plan.dying[i]] = zero }
+}
+
+// Has the lane wait at the slot, joined with any that's there already.
+fn Pass.park(edit self, plan: Plan, lane: Lane, slot: Slot) {
+  earlier = @waiting[slot] else {
+    @waiting[slot] = lane
+    @waiting_slots.push(slot, (a, b) => a < b)
+    return
+  }
+
+  parting = @trails.parting(earlier.trail, lane.trail)
+  theirs = @trails.since(edit @pool, parting, earlier.trail)
+  ours = @trails.since(edit @pool, parting, lane.trail)
+  for cell in 0..plan.cell_count {
+    (mine, other) = (@cells[lane.frame + cell], @cells[earlier.frame + cell])
+    if mine != other {
+      @cells[earlier.frame + cell] = @pool.choose(ours, mine, other)
+    }
+  }
+
+  trail = @trails.narrowed(parting, @pool.compute_or_zero(:either, theirs, ours))
+  @waiting[slot] = Lane { ..earlier, trail }
+  @free_frames.push(lane.frame)
+}
+
+fn Pass.end(edit self, slot: Slot, fault: Fault?, trail: Trail) {
+  @values.push(@trails.since(edit @pool, everyone, trail))
+  @endings.push(Ending { slot, fault, values: (@values.size - 1, @values.size) })
+}
+
+fn Pass.collect(edit self, running: Lane) {
+  var trails: List<Trail> = [running.trail]
+  for slot in @waiting_slots.unordered() {
+    trails.push((@waiting[slot] else panic("a lane waits at each of the slots")).trail)
+  }
+
+  // A free frame may name values that have been freed.
+  cell_count = @cells.size / (trails.size + @free_frames.size)
+  for frame in @free_frames { @cells[frame..frame + cell_count].fill(zero) }
+
+  var roots = @cells + @values
+  @trails.add_roots(trails, edit roots)
+  @pool.collect(roots)
+}
+
+// Returns the last run's outcomes. An example's bits are in the order of the flags' first uses.
+pub fn Pass.outcomes(edit self, plan: Plan, levels: [Level]) -> Map<Outcome, Weight> {
+  var flags = List.filled(levels.size, Example(0)), found = Map<Outcome, Weight>()
+  for bit, flag in plan.flags_by_first_use { flags[levels[flag]] = example_of_flag(bit) }
+  for ending in @endings {
+    stage = plan.stages[ending.slot]
+    values = @values[ending.values.0..ending.values.1]
+    @pool.weigh(values[0], values[1..], flags, (fields, weight) => {
+      outcome: Outcome = match (ending.fault, stage.instruction) {
+        (some(fault), _) => :faulted(fault, stage.line)
+        (none, :finish(verdict, _)) => :returned(verdict, fields)
+        else => panic("a run ends at a fault or a return")
+      }
+
+      edit total = found.get_or_insert(outcome, weightless)
+      total = total.plus(weight)
+    })
+  }
+
+  found
+}
