@@ -1,6 +1,6 @@
 // A combination as people read and type it: the flags that are on, with commas between them.
 
-const all_off = "-"
+pub const all_off = "-"
 
 pub data UnknownFlag { name: Text }
 

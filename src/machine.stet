@@ -38,10 +38,14 @@ type Effect {
 
 // Returns none if there are more than `max_jumps` backward jumps in all. A jump that many
 // combinations take together counts once.
-pub fn explore(program: Program, inputs: [Int], budget: Budget, max_jumps: Size?) -> Exploration? {
+pub fn explore(
+  program: Program,
+  schedule: Schedule,
+  inputs: [Int],
+  budget: Budget,
+  max_jumps: Size?,
+) -> Exploration? {
   require inputs.size == program.input_count
-
-  schedule = Schedule.of(program)
 
   // A flag that's used later is tested sooner, so that bringing it in puts one node on top of a
   // diagram and doesn't rebuild the rest.

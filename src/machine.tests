@@ -17,7 +17,8 @@ fn explore_text(
   budget: Budget = ample,
   max_jumps: Size = usual_jumps,
 ) -> Exploration {
-  together.run(parser.parse(text), inputs, max_jumps, budget)
+  program = parser.parse(text)
+  together.run(program, Schedule.of(program), inputs, max_jumps, budget)
 }
 
 // Expects each combination to be in just one set, and any outcome to be the one that it gets alone.

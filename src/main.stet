@@ -8,11 +8,9 @@ import ./combination
 import ./demo
 import ./diagrams { Budget }
 import ./parser
-import ./report
+import ./reporter { Reporter, Setup }
 import ./samples { Sample }
 import ./source { Mistake, quoted }
-import ./tally { Tally }
-import ./together
 
 // Runs a bytecode program under every combination of its feature flags at once.
 data Options {
@@ -70,19 +68,14 @@ fn run_alone(job: Job, flag_list: Str, max_jumps: Size) {
 
 // Returns false if any sample ran out of budget.
 fn run_together(job: Job, options: Options) -> Bool {
-  var is_complete = true
+  setup = Setup.new(job.program, options.max_jumps, options.stats)
+  var reporter = Reporter.new(options.budget), is_complete = true, out = ""
   for index, sample in job.samples {
-    found = together.run(job.program, sample.inputs, options.max_jumps, options.budget)
-    if not found.unfinished.is_empty() { is_complete = false }
-
-    if index > 0 { Console.print("") }
-    tally = Tally.of(job.program, found)
-    report.write(sample.name, tally, job.program.flags, options.budget, line => Console.print(line))
-    if options.stats {
-      instructions = found.instructions_run.with_noun("instruction")
-      nodes = found.store.peak_node_count().with_noun("node")
-      Console.print("  It took {instructions} and {nodes}.")
-    }
+    out.clear()
+    if index > 0 { out.push('\n') }
+    out.add(sample.name)
+    if not reporter.add_report(setup, sample.inputs, edit out) { is_complete = false }
+    Stdout.write(out)
   }
 
   is_complete

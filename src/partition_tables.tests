@@ -24,7 +24,10 @@ pub fn partition_by(key_of: fn(Int) -> Int) -> Partition {
   }
 
   var keys = List.filled(64, u64(0))
-  for combination in 0..64 { keys[part_of(finest, combination)] = u64.wrap(key_of(combination)) }
+  for combination in 0..64 {
+    keys[part_of(finest, combination)] = u64.wrap(key_of(combination))
+  }
+
   merged(finest, keys)
 }
 

@@ -5,6 +5,7 @@ import ./alone
 import ./diagrams { everything }
 import ./parser
 import ./random_programs { random_program }
+import ./schedule { Schedule }
 import ./together
 import ./truth_tables { flags_of }
 
@@ -15,7 +16,7 @@ test "counts and examples agree with running each combination alone" (seed: u64,
     .filled_by(64, number => flags_of(number))
     .group_by(flags => alone.run(program, [input], flags, 10).describe(program))
 
-  tally = Tally.of(program, together.run(program, [input], 10, 100_000))
+  tally = Tally.of(program, together.run(program, Schedule.of(program), [input], 10, 100_000))
   expect tally.unfinished.is_zero() and tally.total.to_u64() == 64
   expect tally.entries.map(entry => (-by_outcome[entry.outcome].size, entry.outcome))
     == by_outcome.map((outcome, members) => (-members.size, outcome)).sorted()
@@ -30,7 +31,7 @@ test "counts and examples agree with running each combination alone" (seed: u64,
 
 test "counts that don't add up are never reported" {
   program = parser.parse("flag a\nreturn ok")
-  var found = together.run(program, [], 0, 10)
+  var found = together.run(program, Schedule.of(program), [], 0, 10)
   found.unfinished.push(everything)
   sim.allow_panics(1)
   expect tasks.isolated(() => Tally.of(program, found).entries.size) fails _

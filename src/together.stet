@@ -2,12 +2,20 @@
 import ./bytecode { Address, Instruction, Program }
 import ./diagrams { Budget }
 import ./machine { Exploration }
+import ./schedule { Schedule }
 
-pub fn run(program: Program, inputs: [Int], max_jumps: Size, budget: Budget) -> Exploration {
+pub fn run(
+  program: Program,
+  schedule: Schedule,
+  inputs: [Int],
+  max_jumps: Size,
+  budget: Budget,
+) -> Exploration {
   // Counting each combination's jumps splits a value where the program itself doesn't. So count
   // them only if there are too many in all, since until then no one combination can have too many.
-  machine.explore(program, inputs, budget, max_jumps)
-    else machine.explore(with_jump_counter(program, max_jumps), inputs, budget, none)
+  if machine.explore(program, schedule, inputs, budget, max_jumps) is some(found) { return found }
+  counting = with_jump_counter(program, max_jumps)
+  machine.explore(counting, Schedule.of(counting), inputs, budget, none)
     else panic("a run with no limit can't pass it")
 }
 

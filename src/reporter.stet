@@ -1,0 +1,133 @@
+// Runs a sample on whichever machine suits it, and writes its report.
+//
+// The one-pass machine is far faster, but takes only some programs, and learns nothing if it runs
+// out of budget. The general one takes over then.
+import ./bytecode { Program }
+import ./census
+import ./combination
+import ./diagrams { Budget }
+import ./one_pass { Pass }
+import ./outcome { Outcome }
+import ./partitions { Level }
+import ./plan { Plan }
+import ./report
+import ./schedule { Schedule }
+import ./tally { Tally }
+import ./together
+import ./weights { Example, Weight, flag_bits }
+
+// What's worked out once for all the samples.
+pub type Setup {
+  program: Program,
+  schedule: Schedule,
+  plan: Plan?,
+  levels: List<Level>,  // By flag.
+  combinations: Text,
+  max_jumps: Size,
+  has_stats: Bool,
+}
+
+pub fn Setup.new(take program: Program, max_jumps: Size, has_stats: Bool) -> Setup {
+  schedule = Schedule.of(program)
+  plan = Plan.of(program, schedule, max_jumps)
+  var levels = List<Level>()
+  if plan is not none {
+    levels.grow_to(program.flags.size, 0)
+    for level, flag in schedule.flags_by_first_use { levels[flag] = Level(level) }
+  }
+
+  combinations = report.combinations_text(census.combination_count(program.flags.size))
+  Setup { program, schedule, plan, levels, combinations, max_jumps, has_stats }
+}
+
+// It's reused from one sample to the next, and only for one setup.
+pub type Reporter { budget: Budget, pass: Pass? = none }
+
+pub fn Reporter.new(budget: Budget) -> Reporter { Reporter { budget } }
+
+// Adds what follows the sample's name. Returns false if the diagrams outgrew the budget.
+pub fn Reporter.add_report(edit self, setup: Setup, inputs: [Int], edit out: Text) -> Bool {
+  @try_one_pass(setup, inputs, edit out) or add_general(setup, inputs, @budget, edit out)
+}
+
+// Adds nothing if it returns false.
+fn Reporter.try_one_pass(edit self, setup: Setup, inputs: [Int], edit out: Text) -> Bool {
+  plan = setup.plan else return false
+
+  // What a sample took mustn't depend on which came before it.
+  if @pass is none or setup.has_stats { @pass = Pass.new(plan, @budget) }
+  edit pass = @pass else panic("it has just been made")
+  found = {
+    pass.run(plan, inputs, setup.levels)
+    pass.outcomes(plan, setup.levels)
+  } catch _ {
+    @pass = none
+    return false
+  }
+
+  add_outcomes(edit out, setup, found)
+  if setup.has_stats {
+    report.add_stats(edit out, pass.instructions_run, pass.peak_node_count())
+  }
+
+  true
+}
+
+fn add_general(setup: Setup, inputs: [Int], budget: Budget, edit out: Text) -> Bool {
+  found = together.run(setup.program, setup.schedule, inputs, setup.max_jumps, budget)
+  report.add_tally(edit out, Tally.of(setup.program, found), setup.program.flags, budget)
+  if setup.has_stats {
+    report.add_stats(edit out, found.instructions_run, found.store.peak_node_count())
+  }
+
+  found.unfinished.is_empty()
+}
+
+type Entry { outcome: Text, weight: Weight }
+
+fn add_outcomes(edit out: Text, setup: Setup, found: Map<Outcome, Weight>) {
+  var entries =
+    found.map((outcome, weight) => { Entry { outcome: outcome.describe(setup.program), weight } })
+
+  // Each ending's set was counted by itself, so this catches one that a bug has lost or doubled.
+  if entries.sum(entry => entry.weight.count) != u64(1) << setup.program.flags.size {
+    panic("the counts don't add up")
+  }
+
+  entries.sort_with((a, b) => {
+    a.weight.count > b.weight.count or (a.weight.count == b.weight.count and a.outcome < b.outcome)
+  })
+
+  var outcomes = List<Str>()
+  for entry in entries { outcomes.push(entry.outcome) }
+  report.add_complete(
+    edit out,
+    setup.combinations,
+    outcomes,
+    (edit cell, row) => add_with_commas(edit cell, entries[row].weight.count),
+    (edit cell, row) => add_example(edit cell, setup, entries[row].weight.simplest),
+  )
+}
+
+fn add_with_commas(edit out: Text, count: u64) {
+  if count < 1000 { return out.add_u64(count) }
+  add_with_commas(edit out, count / 1000)
+  out.push(',')
+  out.add_padded_u64(count % 1000, 3)
+}
+
+fn add_example(edit out: Text, setup: Setup, example: Example) {
+  // The flags are listed as they're declared.
+  var by_use = flag_bits(example), on = u64(0)
+  while by_use != 0 {
+    on |= u64(1) << setup.schedule.flags_by_first_use[by_use.trailing_zeros()]
+    by_use &= by_use - 1
+  }
+
+  if on == 0 { out.add(combination.all_off) }
+  while on != 0 {
+    out.add(setup.program.flags[on.trailing_zeros()])
+    on &= on - 1
+    if on != 0 { out.push(',') }
+  }
+}

@@ -1,0 +1,67 @@
+import random
+import ./demo
+import ./parser
+import ./random_programs { random_program, random_service }
+
+const ample: Budget = 1_000_000
+
+// Expects the very text that the general machine's tally gives, which is the plain version.
+fn Reporter.expect_plain_report(edit self, setup: Setup, inputs: [Int]) {
+  var fast = "", plain = ""
+  expect @try_one_pass(setup, inputs, edit fast)
+  expect add_general(setup, inputs, ample, edit plain)
+  expect fast == plain
+}
+
+test "both machines report a random program alike" (seed: u64, input: Int) {
+  var rng = random.new(seed), reporter = Reporter.new(ample)
+  setup = Setup.new(parser.parse(random_program(edit rng, backward: 0.0)), 0, false)
+  for each in [input, 0, 1, input] { reporter.expect_plain_report(setup, [each]) }
+}
+
+test "both machines report a random service alike" (seed: u64) {
+  var rng = random.new(seed), reporter = Reporter.new(ample)
+  setup = Setup.new(parser.parse(random_service(edit rng, flags: 11, rules: 40)), 0, false)
+  for _ in 0..2 {
+    reporter.expect_plain_report(setup, [rng.below(101), rng.below(101)])
+  }
+}
+
+test "both machines report the demonstration alike" {
+  (program, people) = demo.load()
+  setup = Setup.new(program, 100, false)
+  var rng = random.new(1), reporter = Reporter.new(ample)
+  for person in people { reporter.expect_plain_report(setup, person.inputs) }
+  for _ in 0..200 {
+    inputs = [20, 2, 2, 101, 2, 2, 2].map(choices => rng.below(choices))
+    reporter.expect_plain_report(setup, inputs)
+  }
+}
+
+test "both machines report the most flags that a pass takes alike" {
+  var text = "set all 1\n", reporter = Reporter.new(ample)
+  for i in 0..weights.max_flags { text.add("flag f{i}\nboth all all f{i}\n") }
+  reporter.expect_plain_report(Setup.new(parser.parse(text + "return ok all=all"), 0, false), [])
+}
+
+test "a tight budget leaves the report as the general machine has it, or complete" (
+  seed: u64,
+  input: i8,
+) {
+  var rng = random.new(seed), complete = ""
+  setup = Setup.new(parser.parse(random_program(edit rng, backward: 0.1)), 20, false)
+  expect add_general(setup, [input], ample, edit complete)
+  for budget in 0..100 by 7 {
+    var reporter = Reporter.new(budget), found = "", plain = ""
+    is_complete = reporter.add_report(setup, [input], edit found)
+    is_plain_complete = add_general(setup, [input], budget, edit plain)
+    expect is_complete or not is_plain_complete
+    expect found == if is_complete { complete } else { plain }
+  }
+}
+
+test "counts have commas between the thousands" (count: u64) {
+  var text = ""
+  add_with_commas(edit text, count)
+  expect text == "{count}".with_commas()
+}
