@@ -54,6 +54,11 @@ pub fn Operator.apply(self, a: Int, b: Int) -> Answer {
   }
 }
 
+// Says whether it always gives 1 or 0.
+pub fn Operator.is_test(self) -> Bool {
+  self is :eq | :ne | :lt | :le | :gt | :ge | :both | :either
+}
+
 fn unless_overflow(checked: Int?) -> Answer {
   if checked is some(n) { :number(n) } else { :fault(:overflow) }
 }

@@ -94,12 +94,14 @@ inline fn Pass.execute(
     :set(to, from) => @cells[lane.frame + to] = @value(lane, from, levels)
     :compute(operator, to, left, right) => {
       (a, b) = (@value(lane, left, levels), @value(lane, right, levels))
+      if stage.is_parting and (a.is_private() or b.is_private()) { @catch_up(operator, a, b) }
       answer = @pool.compute(operator, a, b) else try @drop_faults(slot, edit lane, operator, a, b)
       @cells[lane.frame + to] = answer
     }
     :jump(_) => {}
     :branch(condition, _, _) => {
       held = @value(lane, condition, levels)
+      if stage.is_parting { @pool.catch_up(held) }
       return if held.is_number() {
         stage.edges[Int(held == zero)]
       } else {
@@ -124,6 +126,14 @@ inline fn Pass.value(edit self, lane: Lane, operand: Operand, levels: [Level]) -
     :flag(flag) => @pool.flag(levels[flag])
     :register(cell) => @cells[lane.frame + cell]
   }
+}
+
+// A set that parts from the others needs a diagram of its own. If that came from a large value with
+// changes pending, they'd be worked in once for the set and then again for the value.
+fn Pass.catch_up(edit self, operator: Operator, a: Held, b: Held) {
+  if @pool.compute_or_zero(operator, a, b).is_number() { return }
+  @pool.catch_up(a)
+  @pool.catch_up(b)
 }
 
 // Ends the combinations that fault. Returns the others' answer, or none if there are no others.

@@ -7,7 +7,14 @@ import ./weights { max_flags }
 pub data Edge { to: Slot = 0, dying: (Size, Size) = (0, 0) }
 
 // A branch has its true edge and then its false one. The instruction's own addresses aren't used.
-pub data Stage { instruction: Instruction, line: Int, edges: [Edge; 2] }
+pub data Stage {
+  instruction: Instruction,
+  line: Int,
+  edges: [Edge; 2],
+  // It's a branch whose sides don't soon rejoin, such as a refusal, or a comparison that leads up
+  // to one. This only affects speed.
+  is_parting: Bool = false,
+}
 
 // Registers whose lives don't overlap share a *cell*, and the instructions name cells. So a branch
 // copies only as many as are in use at once.
@@ -39,12 +46,33 @@ pub fn Plan.of(program: Program, schedule: Schedule, max_jumps: Size) -> Plan? {
     stages.push(Stage { instruction, line: program.lines[step.address], edges })
   }
 
+  mark_partings(edit stages)
   unread = Set.of(schedule.entry.dying)
   input_cells = List.filled_by(program.input_count, input => {
     if unread.has(input) { none } else { some(cells[input]) }
   })
 
   Plan { stages, dying, cell_count, input_cells, flags_by_first_use: schedule.flags_by_first_use }
+}
+
+// The sides of a branch that skips more steps than this aren't expected to rejoin soon.
+const short_skip = 8
+
+fn mark_partings(edit stages: [Stage]) {
+  var next_branch_parts = false
+  for slot in reverse 0..stages.size {
+    match stages[slot].instruction {
+      :branch(_, _, _) => {
+        far = max(stages[slot].edges[0].to, stages[slot].edges[1].to)
+        next_branch_parts = far > slot + short_skip
+          or stages[slot..far].any(stage => stage.instruction is :finish(_, _))
+        stages[slot].is_parting = next_branch_parts
+      }
+      :compute(operator, _, _, _) =>
+        stages[slot].is_parting = next_branch_parts and operator.is_test()
+      :set(_, _) | :jump(_) | :finish(_, _) | :give_up => {}
+    }
+  }
 }
 
 // Returns none if there's a loop.

@@ -29,3 +29,20 @@ test "registers that aren't in use at the same time share a cell" {
   expect plan.cell_count == 3
   expect plan.input_cells == [none, 1]
 }
+
+test "a refusal and its comparison are parting, but a limit on a score isn't" {
+  text = """
+    input risk
+    gt high risk 100
+    jump_unless high held
+    set risk 100
+    held:
+    gt high risk 90
+    jump_unless high fine
+    return refused
+    fine:
+    return ok risk=risk
+    """
+  plan = plan_of(text) else panic("it has no loop")
+  expect plan.stages.filter(stage => stage.is_parting).map(stage => stage.line) == [6, 7]
+}

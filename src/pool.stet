@@ -217,6 +217,11 @@ fn Pool.line_up<n>(edit self, operands: [Held; n]) -> [u32; n] {
   chosen
 }
 
+// Works a value's pending changes into its diagram now. It stays the same value.
+pub inline fn Pool.catch_up(edit self, held: Held) {
+  if held.is_private() { @settle(u32(held.payload())) }
+}
+
 fn Pool.settle(edit self, id: u32) {
   if @splits[id].pending is not none { @splits[id] = @workshop.settled(@splits[id]) }
 }
