@@ -11,6 +11,7 @@ pub data Stage {
   instruction: Instruction,
   line: Int,
   edges: [Edge; 2],
+  changed: Register?,  // The program's own register, if the step does arithmetic into one.
   // It's a branch whose sides don't soon rejoin, such as a refusal, or a comparison that leads up
   // to one. This only affects speed.
   is_parting: Bool = false,
@@ -43,7 +44,12 @@ pub fn Plan.of(program: Program, schedule: Schedule, max_jumps: Size) -> Plan? {
     }
 
     instruction = renamed(program.code[step.address], cells)
-    stages.push(Stage { instruction, line: program.lines[step.address], edges })
+    changed = match program.code[step.address] {
+      :compute(operator, to, _, _) if not operator.is_test() => some(to)
+      else => none
+    }
+
+    stages.push(Stage { instruction, line: program.lines[step.address], edges, changed })
   }
 
   mark_partings(edit stages)

@@ -7,8 +7,8 @@ import ./census
 import ./combination
 import ./diagrams { Budget }
 import ./one_pass { Pass }
+import ./ordering { Ordering }
 import ./outcome { Outcome }
-import ./partitions { Level }
 import ./plan { Plan }
 import ./report
 import ./schedule { Schedule }
@@ -21,7 +21,6 @@ pub type Setup {
   program: Program,
   schedule: Schedule,
   plan: Plan?,
-  levels: List<Level>,  // By flag.
   combinations: Text,
   max_jumps: Size,
   has_stats: Bool,
@@ -30,18 +29,12 @@ pub type Setup {
 pub fn Setup.new(take program: Program, max_jumps: Size, has_stats: Bool) -> Setup {
   schedule = Schedule.of(program)
   plan = Plan.of(program, schedule, max_jumps)
-  var levels = List<Level>()
-  if plan is not none {
-    levels.grow_to(program.flags.size, 0)
-    for level, flag in schedule.flags_by_first_use { levels[flag] = Level(level) }
-  }
-
   combinations = report.combinations_text(census.combination_count(program.flags.size))
-  Setup { program, schedule, plan, levels, combinations, max_jumps, has_stats }
+  Setup { program, schedule, plan, combinations, max_jumps, has_stats }
 }
 
 // It's reused from one sample to the next, and only for one setup.
-pub type Reporter { budget: Budget, pass: Pass? = none }
+pub type Reporter { budget: Budget, pass: Pass? = none, ordering: Ordering? = none }
 
 pub fn Reporter.new(budget: Budget) -> Reporter { Reporter { budget } }
 
@@ -57,9 +50,12 @@ fn Reporter.try_one_pass(edit self, setup: Setup, inputs: [Int], edit out: Text)
   // What a sample took mustn't depend on which came before it.
   if @pass is none or setup.has_stats { @pass = Pass.new(plan, @budget) }
   edit pass = @pass else panic("it has just been made")
+  if @ordering is none { @ordering = Ordering.new(plan) }
+  edit ordering = @ordering else panic("it has just been made")
+  ordering.suit(plan, inputs)
   found = {
-    pass.run(plan, inputs, setup.levels)
-    pass.outcomes(plan, setup.levels)
+    pass.run(plan, inputs, ordering.levels)
+    pass.outcomes(plan, ordering.levels)
   } catch _ {
     @pass = none
     return false
