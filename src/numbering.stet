@@ -1,14 +1,11 @@
 // Finds the distinct keys in a list, and numbers them in the order that they first come.
 //
-// Nearly all of the time on a large program goes here. Whether a key is new can't be predicted, so
-// neither loop branches on it.
+// Nearly all of the time on a large program goes here. Whether a key is new usually can't be
+// predicted, so the loops only branch on that if they're told that new ones are rare.
 
 // The table isn't cleared between lists. An entry is a key's number plus `base`, which grows after
 // each list, so one that's below `base` is empty.
 pub type Numbering { table: List<u32> = [], base: u32 = 1 }
-
-// A larger table than this misses the cache so often that hashing is faster.
-const max_direct_entries = 1 << 17
 
 pub fn Numbering.new() -> Numbering { Numbering {} }
 
@@ -19,30 +16,109 @@ pub inline fn first(key: u64) -> u32 { u32(key >> 32) }
 
 pub inline fn second(key: u64) -> u32 { u32.wrap(key) }
 
-// Moves the distinct keys to the front and returns how many there are. Each of `ids` is set to the
-// new position of the key that was in its place.
-pub fn Numbering.assign(edit self, edit keys: [u64], edit ids: [u32]) -> Size {
-  require ids.size == keys.size
+// Sets each of `ids` to the number of the key at its position. Returns how many distinct keys there
+// are, and leaves them at the front of `distinct`.
+pub inline fn Numbering.assign(
+  edit self,
+  key_at: fn(Size) -> u64,
+  edit ids: [u32],
+  edit distinct: [u64],
+  new_is_rare: Bool,
+) -> Size {
+  require distinct.size == ids.size
 
-  // A collision is the one branch, so the table is kept nearly empty while it's small.
-  bits = keys.size.bit_width() + if keys.size < 1 << 13 { 3 } else { 1 }
-  base = @prepare(1 << bits, keys.size)
-  assign_hashed(edit @table[..1 << bits], base, edit keys, edit ids)
+  // A collision is a mispredicted branch, so the table is kept nearly empty while it's small.
+  bits = ids.size.bit_width() + if ids.size < 1 << 14 { 3 } else { 1 }
+  base = @prepare(1 << bits, ids.size)
+  if new_is_rare {
+    assign_by_branching(edit @table[..1 << bits], base, key_at, edit ids, edit distinct)
+  } else {
+    assign_evenly(edit @table[..1 << bits], base, key_at, edit ids, edit distinct)
+  }
 }
 
-// Does the same for pairs whose halves are below these two counts.
-pub fn Numbering.assign_pairs(
-  edit self,
-  edit keys: [u64],
+inline fn assign_evenly(
+  edit table: [u32],
+  base: u32,
+  key_at: fn(Size) -> u64,
   edit ids: [u32],
-  firsts: Size,
-  seconds: Size,
+  edit distinct: [u64],
 ) -> Size {
-  require ids.size == keys.size
+  require distinct.size == ids.size, table.size.is_power_of_two()
 
-  if firsts * seconds > max_direct_entries { return @assign(edit keys, edit ids) }
-  base = @prepare(firsts * seconds, keys.size)
-  assign_direct(edit @table, base, u32(seconds), edit keys, edit ids)
+  var count: u32 = 0
+  for i in 0..ids.size {
+    key = key_at(i)
+    distinct[count] = key
+    var at = slot(key, table.size)
+
+    // An empty entry wraps to a large number, and so leads to the key's own place.
+    var id = min(table[at] -% base, count)
+    while distinct[id] != key {
+      at = (at + 1) & (table.size - 1)
+      id = min(table[at] -% base, count)
+    }
+
+    ids[i] = id
+    table[at] = id +% base
+    count +%= u32(id == count)
+  }
+
+  count
+}
+
+inline fn assign_by_branching(
+  edit table: [u32],
+  base: u32,
+  key_at: fn(Size) -> u64,
+  edit ids: [u32],
+  edit distinct: [u64],
+) -> Size {
+  require distinct.size == ids.size, table.size.is_power_of_two()
+
+  var count: u32 = 0
+  for i in 0..ids.size {
+    key = key_at(i)
+    var at = slot(key, table.size)
+    loop {
+      id = table[at] -% base
+      if id >= count {
+        (table[at], distinct[count], ids[i]) = (count + base, key, count)
+        count += 1
+        break
+      }
+
+      if distinct[id] == key {
+        ids[i] = id
+        break
+      }
+
+      at = (at + 1) & (table.size - 1)
+    }
+  }
+
+  count
+}
+
+// Lends the table to a caller whose keys are all below `key_limit`, and so need no hashing. It may
+// then call `number_directly` this many times, with the base that's returned.
+pub inline fn Numbering.lend<R: Owned>(
+  edit self,
+  key_limit: Size,
+  calls: Size,
+  use: fn(edit [u32], u32) -> R,
+) -> R {
+  base = @prepare(key_limit, calls)
+  use(edit @table, base)
+}
+
+// Returns the key's number. If it's new, that's the count so far, which goes up by one.
+pub inline fn number_directly(edit table: [u32], base: u32, key: u64, edit count: u64) -> u32 {
+  seen = u64(table[key] -% base)
+  id = u32.wrap(min(seen, count))
+  table[key] = id +% base
+  count +%= u64(seen > count)
+  id
 }
 
 // Returns a base that's above every entry.
@@ -58,58 +134,13 @@ inline fn Numbering.prepare(edit self, entries: Int, key_count: Size) -> u32 {
   base
 }
 
-inline fn assign_hashed(edit table: [u32], base: u32, edit keys: [u64], edit ids: [u32]) -> Size {
-  require ids.size == keys.size, table.size > 0
+const golden = u64(0x9e37_79b9_7f4a_7c15)  // 2^64 over the golden ratio.
 
-  mask = table.size - 1
-  var count: u32 = 0
-  for i in 0..keys.size {
-    key = keys[i]
-    keys[count] = key
-    var at = Int(hash(key) >> 32) & mask
-    var entry = table[at]
+inline fn slot(key: u64, table_size: Size) -> Int {
+  require table_size.is_power_of_two()
 
-    // An empty entry wraps to a large number, and so leads to the key's own place.
-    while keys[min(entry -% base, count)] != key {
-      at = (at + 1) & mask
-      entry = table[at]
-    }
-
-    id = min(entry -% base, count)
-    ids[i] = id
-    table[at] = id + base
-    count += u32(entry < base)
-  }
-
-  count
-}
-
-inline fn assign_direct(
-  edit table: [u32],
-  base: u32,
-  seconds: u32,
-  edit keys: [u64],
-  edit ids: [u32],
-) -> Size {
-  require ids.size == keys.size
-
-  var count: u32 = 0
-  for i in 0..keys.size {
-    key = keys[i]
-    keys[count] = key
-    at = u64(first(key)) * u64(seconds) + u64(second(key))
-    entry = table[Int(at)]
-    id = min(entry -% base, count)
-    ids[i] = id
-    table[Int(at)] = id + base
-    count += u32(entry < base)
-  }
-
-  count
+  Int(hash(key) >> 32) & (table_size - 1)
 }
 
 // Each bit of the upper half depends on all of the key's.
-pub inline fn hash(key: u64) -> u64 {
-  factor = u64(0x9e37_79b9_7f4a_7c15)  // 2^64 over the golden ratio.
-  (key *% factor) ^ key.mul_high(factor)
-}
+pub inline fn hash(key: u64) -> u64 { (key *% golden) ^ key.mul_high(golden) }

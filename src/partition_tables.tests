@@ -1,6 +1,6 @@
 // For tests: a Partition beside the plain list of its part in each combination of six flags, in
 // which bit i of a combination's number is the flag of level i.
-import ./numbering { Numbering }
+import ./numbering { Numbering, first, second }
 import ./partitions { Merger, Overlay, Partition }
 import ./truth_tables { flag_count }
 
@@ -9,7 +9,8 @@ pub const ample = 1_000_000
 pub fn part_of(partition: Partition, combination: Int) -> Int {
   var at = 0
   for layer in partition.layers {
-    at = partition.edges[Int(layer.start) + 2 * at + ((combination >> Int(layer.level)) & 1)]
+    node = partition.nodes_of(layer)[at]
+    at = if (combination >> Int(layer.level)) & 1 == 0 { first(node) } else { second(node) }
   }
 
   at
@@ -32,9 +33,10 @@ pub fn partition_by(key_of: fn(Int) -> Int) -> Partition {
 }
 
 // Merges the parts that have the same key.
-pub fn merged(partition: Partition, take keys: List<u64>) -> Partition {
+pub fn merged(partition: Partition, keys: [u64]) -> Partition {
   var numbering = Numbering.new(), merger = Merger.new(), labels = List.filled(keys.size, u32(0))
-  count = numbering.assign(edit keys, edit labels)
+  var distinct = copy keys
+  count = numbering.assign(i => keys[i], edit labels, edit distinct, new_is_rare: false)
   merger.merge(edit numbering, partition, labels, count)
 }
 

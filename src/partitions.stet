@@ -4,22 +4,25 @@
 //
 // The nodes are kept in layers, one for each flag that matters, and an edge always leads to the
 // next layer. So an operation is a sweep over arrays, with no recursion and no table that lasts.
+import hint
 import ./diagrams { OverBudget }
-import ./numbering { Numbering, first, pair, second }
+import ./numbering { Numbering, first, number_directly, pair, second }
 
 // A flag's place in the order of the questions. Level 0 is asked first.
 pub type Level = u8
 
-// `start` is a position in the edges, and `size` is a number of nodes.
+// A pair of edges, for off and for on. Each is a position in the next layer, or from the last layer
+// a part.
+pub type Node = u64
+
+// `start` is a position in the partition's nodes.
 pub data Layer { level: Level, start: u32, size: u32 }
 
 // A layer's nodes differ, and both they and the parts are numbered in the order that edges first
 // lead to them. So there's only one way to write each partition.
 pub type Partition {
   pub readonly layers: List<Layer> = [],  // The top one is first, and has one node.
-  // Each node has its edge for off and then the one for on, as a position in the next layer, or
-  // from the last layer as a part.
-  pub readonly edges: List<u32> = [],
+  pub readonly nodes: List<Node> = [],
   pub readonly node_count: Size = 0,
   pub readonly part_count: Size = 1,
 }
@@ -32,14 +35,14 @@ pub fn Partition.undivided() -> Partition { Partition {} }
 pub fn Partition.by_flag(level: Level) -> Partition {
   Partition {
     layers: [Layer { level, start: 0, size: 1 }],
-    edges: [0, 1],
+    nodes: [pair(0, 1)],
     node_count: 1,
     part_count: 2,
   }
 }
 
-inline fn Partition.edges_of(self, layer: Layer) -> [u32] {
-  @edges[layer.start..Int(layer.start) + 2 * Int(layer.size)]
+pub inline fn Partition.nodes_of(self, layer: Layer) -> [Node] {
+  @nodes[layer.start..Int(layer.start) + Int(layer.size)]
 }
 
 // Returns the number of nodes in a layer, or of parts if it's below the last.
@@ -47,25 +50,30 @@ inline fn Partition.width(self, depth: Size) -> Size {
   if depth < @layers.size { @layers[depth].size } else { @part_count }
 }
 
+// A node or a part from each of two partitions.
+pub data Pair { a: u32, b: u32 }
+
+const top = Pair { a: 0, b: 0 }
+
 // Goes down two partitions together, and finds the pairs of their nodes that occur together.
 pub type Descent {
   a_depth: Size = 0,
   b_depth: Size = 0,
   pub readonly width: Size = 1,
   // These only grow, so that they're allocated just once.
-  reached: List<u64> = [0],
-  spare: List<u64> = [0],
+  reached: List<Pair> = [top],
+  spare: List<Pair> = [top],
 }
 
 pub fn Descent.new() -> Descent { Descent {} }
 
 pub fn Descent.restart(edit self) {
   (@a_depth, @b_depth, @width) = (0, 0, 1)
-  @reached[0] = pair(0, 0)
+  @reached[0] = top
 }
 
 // The pairs of nodes that have been reached, which at the bottom are pairs of parts.
-pub fn Descent.pairs(self) -> [u64] { @reached[..@width] }
+pub fn Descent.pairs(self) -> [Pair] { @reached[..@width] }
 
 // Returns none at the bottom.
 pub inline fn Descent.next_level(self, a: Partition, b: Partition) -> Level? {
@@ -76,67 +84,153 @@ pub inline fn Descent.next_level(self, a: Partition, b: Partition) -> Level? {
   }
 }
 
-// Goes down past the next level, and writes where each pair's two edges lead.
+// A larger table than this misses the cache so often that hashing is faster.
+const max_direct_entries = 1 << 18
+
+// Goes down past the next level, and writes the node of each pair that had been reached.
 pub fn Descent.step(
   edit self,
   edit numbering: Numbering,
   a: Partition,
   b: Partition,
   level: Level,
-  edit edges: [u32],
+  edit nodes: [Node],
 ) {
-  require edges.size == 2 * @width
+  require nodes.size == @width
 
-  if @spare.size < edges.size { @spare.grow_to(edges.size, 0) }
-  from = @reached[..@width]
-  edit keys = @spare[..edges.size]
   a_asks = @a_depth < a.layers.size and a.layers[@a_depth].level == level
   b_asks = @b_depth < b.layers.size and b.layers[@b_depth].level == level
-  if a_asks and b_asks {
-    (xs, ys) = (a.edges_of(a.layers[@a_depth]), b.edges_of(b.layers[@b_depth]))
-    follow(from, edit keys, (x, on) => xs[2 * Int(x) + on], (y, on) => ys[2 * Int(y) + on])
-  } else if a_asks {
-    xs = a.edges_of(a.layers[@a_depth])
-    follow(from, edit keys, (x, on) => xs[2 * Int(x) + on], (y, _) => y)
-  } else {
-    ys = b.edges_of(b.layers[@b_depth])
-    follow(from, edit keys, (x, _) => x, (y, on) => ys[2 * Int(y) + on])
-  }
-
+  xs = if a_asks { a.nodes_of(a.layers[@a_depth]) } else { a.nodes[..0] }
+  ys = if b_asks { b.nodes_of(b.layers[@b_depth]) } else { b.nodes[..0] }
   @a_depth += Int(a_asks)
   @b_depth += Int(b_asks)
-  @width = numbering.assign_pairs(edit keys, edit edges, a.width(@a_depth), b.width(@b_depth))
+  (a_width, b_width) = (a.width(@a_depth), b.width(@b_depth))
+  if @spare.size < 2 * nodes.size { @spare.grow_to(2 * nodes.size, top) }
+  from = @reached[..nodes.size]
+  edit to = @spare[..2 * nodes.size]
+  if a_width * b_width > max_direct_entries {
+    @width = follow_by_hashing(edit numbering, from, xs, ys, edit nodes, edit to)
+  } else {
+    @width = numbering.lend(a_width * b_width, to.size, (edit table, base) => {
+      stride = u32(b_width)
+      if a_asks and b_asks {
+        return follow_both(edit table, base, stride, from, xs, ys, edit nodes, edit to)
+      }
+
+      if a_asks {
+        return follow_a(edit table, base, stride, from, xs, edit nodes, edit to)
+      }
+
+      follow_b(edit table, base, stride, from, ys, edit nodes, edit to)
+    })
+  }
+
   swap(edit @reached, edit @spare)
 }
 
-inline fn follow(
-  from: [u64],
-  edit to: [u64],
-  in_a: fn(u32, Int) -> u32,
-  in_b: fn(u32, Int) -> u32,
-) {
-  require to.size == 2 * from.size
-
-  for i, both in from {
-    (x, y) = (first(both), second(both))
-    to[2 * i] = pair(in_a(x, 0), in_b(y, 0))
-    to[2 * i + 1] = pair(in_a(x, 1), in_b(y, 1))
-  }
+fn follow_both(
+  edit table: [u32],
+  base: u32,
+  stride: u32,
+  from: [Pair],
+  xs: [Node],
+  ys: [Node],
+  edit nodes: [Node],
+  edit to: [Pair],
+) -> Size {
+  hint.no_inline()
+  follow(edit table, base, stride, from, x => edges(xs[x]), y => edges(ys[y]), edit nodes, edit to)
 }
 
-// Two partitions laid over each other. It's reused, so its edges may have spare room at the end.
+fn follow_a(
+  edit table: [u32],
+  base: u32,
+  stride: u32,
+  from: [Pair],
+  xs: [Node],
+  edit nodes: [Node],
+  edit to: [Pair],
+) -> Size {
+  hint.no_inline()
+  follow(edit table, base, stride, from, x => edges(xs[x]), y => (y, y), edit nodes, edit to)
+}
+
+fn follow_b(
+  edit table: [u32],
+  base: u32,
+  stride: u32,
+  from: [Pair],
+  ys: [Node],
+  edit nodes: [Node],
+  edit to: [Pair],
+) -> Size {
+  hint.no_inline()
+  follow(edit table, base, stride, from, x => (x, x), y => edges(ys[y]), edit nodes, edit to)
+}
+
+inline fn follow(
+  edit table: [u32],
+  base: u32,
+  stride: u32,
+  from: [Pair],
+  in_a: fn(u32) -> (u32, u32),
+  in_b: fn(u32) -> (u32, u32),
+  edit nodes: [Node],
+  edit to: [Pair],
+) -> Size {
+  require nodes.size == from.size, to.size == 2 * from.size
+
+  var count = u64(0)
+  for i, pair_above in from {
+    (x, y) = (in_a(pair_above.a), in_b(pair_above.b))
+    to[count] = Pair { a: x.0, b: y.0 }
+    off = number_directly(edit table, base, u64(x.0) * u64(stride) + u64(y.0), edit count)
+    to[count] = Pair { a: x.1, b: y.1 }
+    on = number_directly(edit table, base, u64(x.1) * u64(stride) + u64(y.1), edit count)
+    nodes[i] = pair(off, on)
+  }
+
+  Size(count)
+}
+
+// A side whose nodes are left out doesn't ask about the flag.
+fn follow_by_hashing(
+  edit numbering: Numbering,
+  from: [Pair],
+  xs: [Node],
+  ys: [Node],
+  edit nodes: [Node],
+  edit to: [Pair],
+) -> Size {
+  var keys = List.filled(to.size, u64(0)), ids = List.filled(to.size, u32(0))
+  for i, above in from {
+    x = if xs.is_empty() { (above.a, above.a) } else { edges(xs[above.a]) }
+    y = if ys.is_empty() { (above.b, above.b) } else { edges(ys[above.b]) }
+    (keys[2 * i], keys[2 * i + 1]) = (pair(x.0, y.0), pair(x.1, y.1))
+  }
+
+  var distinct = List.filled(to.size, u64(0))
+  count = numbering.assign(i => keys[i], edit ids, edit distinct, new_is_rare: false)
+  for i, edit node in nodes { node = pair(ids[2 * i], ids[2 * i + 1]) }
+  for i, key in distinct[..count] { to[i] = Pair { a: first(key), b: second(key) } }
+  count
+}
+
+inline fn edges(node: Node) -> (u32, u32) { (first(node), second(node)) }
+
+// Two partitions laid over each other. It's reused, so its nodes may have spare room at the end.
 pub type Overlay { pub readonly partition: Partition = Partition {}, descent: Descent = Descent {} }
 
 pub fn Overlay.new() -> Overlay { Overlay {} }
 
 // For each part, the pair of parts that it's the overlap of.
-pub fn Overlay.pairs(self) -> [u64] { @descent.pairs() }
+pub fn Overlay.pairs(self) -> [Pair] { @descent.pairs() }
 
 // Returns a copy with no spare room.
 pub fn Overlay.to_partition(self) -> Partition {
   Partition {
     layers: @partition.layers,
-    edges: @partition.edges[..2 * @partition.node_count],
+    nodes: @partition.nodes[..@partition.node_count],
     node_count: @partition.node_count,
     part_count: @partition.part_count,
   }
@@ -149,13 +243,12 @@ pub fn Overlay.lay(edit self, edit numbering: Numbering, a: Partition, b: Partit
   made.node_count = 0
   @descent.restart()
   while @descent.next_level(a, b) is some(level) {
-    start = 2 * made.node_count
-    if made.node_count + @descent.width > room { fail OverBudget {} }
-    made.node_count += @descent.width
-    end = 2 * made.node_count
-    if made.edges.size < end { made.edges.grow_to(end, 0) }
+    (start, end) = (made.node_count, made.node_count + @descent.width)
+    if end > room { fail OverBudget {} }
+    made.node_count = end
+    if made.nodes.size < end { made.nodes.grow_to(end, 0) }
     made.layers.push(Layer { level, start: u32(start), size: u32(@descent.width) })
-    @descent.step(edit numbering, a, b, level, edit made.edges[start..end])
+    @descent.step(edit numbering, a, b, level, edit made.nodes[start..end])
   }
 
   made.part_count = @descent.width
@@ -163,10 +256,10 @@ pub fn Overlay.lay(edit self, edit numbering: Numbering, a: Partition, b: Partit
 
 // Space for merging parts, which only grows.
 pub type Merger {
-  keys: List<u64> = [],
+  below: List<u32> = [],
   ids: List<u32> = [],
   layers: List<Layer> = [],
-  edges: List<u32> = [],
+  nodes: List<Node> = [],
 }
 
 pub fn Merger.new() -> Merger { Merger {} }
@@ -182,43 +275,59 @@ pub fn Merger.merge(
   require labels.size == from.part_count
 
   if label_count == 1 { return Partition {} }
-  if @ids.size < labels.size { @ids.grow_to(labels.size, 0) }
-  @ids[..labels.size].copy_from(labels)
+  if @below.size < labels.size { @below.grow_to(labels.size, 0) }
+  @below[..labels.size].copy_from(labels)
   @layers.clear()
-  var below = label_count, end = 0
+
+  // The width of the layer below, before and after merging.
+  var was = labels.size, width = label_count, end = 0
   for layer in reverse from.layers {
-    if @keys.size < layer.size { @keys.grow_to(layer.size, 0) }
     if @ids.size < layer.size { @ids.grow_to(layer.size, 0) }
-    edit keys = @keys[..layer.size]
-    relabel(from.edges_of(layer), @ids, edit keys)
-    size = numbering.assign_pairs(edit keys, edit @ids[..layer.size], below, below)
+    if @nodes.size < end + layer.size { @nodes.grow_to(end + layer.size, 0) }
+    edit nodes = @nodes[end..end + layer.size]
+    size = merge_layer(
+      edit numbering,
+      from.nodes_of(layer),
+      @below,
+      edit @ids[..layer.size],
+      edit nodes,
+      new_is_rare: 8 * width < was,
+    )
+
+    swap(edit @below, edit @ids)
+    was = layer.size
 
     // A flag that no longer makes a difference needs no layer.
-    if size == below and keys[..size].all(key => first(key) == second(key)) { continue }
-    if @edges.size < end + 2 * size { @edges.grow_to(end + 2 * size, 0) }
-    unpack(keys[..size], edit @edges[end..end + 2 * size])
+    if size == width and nodes[..size].all(node => first(node) == second(node)) { continue }
     @layers.push(Layer { level: layer.level, start: u32(end), size: u32(size) })
-    end += 2 * size
-    below = size
+    end += size
+    width = size
     if size == 1 { break }
   }
 
   Partition {
     layers: @layers.reversed(),
-    edges: @edges[..end],
-    node_count: end / 2,
+    nodes: @nodes[..end],
+    node_count: end,
     part_count: label_count,
   }
 }
 
-inline fn relabel(edges: [u32], ids: [u32], edit keys: [u64]) {
-  require edges.size == 2 * keys.size
+fn merge_layer(
+  edit numbering: Numbering,
+  nodes: [Node],
+  below: [u32],
+  edit ids: [u32],
+  edit merged: [Node],
+  new_is_rare: Bool,
+) -> Size {
+  require ids.size == nodes.size, merged.size == nodes.size
 
-  for i in 0..keys.size { keys[i] = pair(ids[edges[2 * i + 1]], ids[edges[2 * i]]) }
-}
-
-inline fn unpack(keys: [u64], edit edges: [u32]) {
-  require edges.size == 2 * keys.size
-
-  for i, key in keys { (edges[2 * i], edges[2 * i + 1]) = (second(key), first(key)) }
+  hint.no_inline()
+  numbering.assign(
+    i => pair(below[first(nodes[i])], below[second(nodes[i])]),
+    edit ids,
+    edit merged,
+    new_is_rare,
+  )
 }

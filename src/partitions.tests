@@ -21,7 +21,7 @@ test "an overlay has a part for each pair that occurs, and no other" (x: Pattern
   var numbering = Numbering.new(), overlay = Overlay.new()
   overlay.lay(edit numbering, b, b, ample)
   overlay.lay(edit numbering, a, b, ample)
-  pairs = List.filled_by(64, n => pair(u32(part_of(a, n)), u32(part_of(b, n))))
+  pairs = List.filled_by(64, n => Pair { a: u32(part_of(a, n)), b: u32(part_of(b, n)) })
   expect List.filled_by(64, n => overlay.pairs()[part_of(overlay.partition, n)]) == pairs
   expect overlay.partition.part_count == Set.of(pairs).size
 }
@@ -30,8 +30,9 @@ test "a partition is written the same way however it was made" (x: Pattern, y: P
   (a, b) = (x.partition(), y.partition())
   var numbering = Numbering.new(), overlay = Overlay.new()
   overlay.lay(edit numbering, a, b, ample)
-  expect merged(overlay.partition, overlay.pairs().map(both => u64(second(both)))) == b
-  expect merged(overlay.partition, overlay.pairs()) == partition_by(n => 5 * x.key(n) + y.key(n))
+  expect merged(overlay.partition, overlay.pairs().map(both => u64(both.b))) == b
+  expect merged(overlay.partition, overlay.pairs().map(both => pair(both.a, both.b)))
+    == partition_by(n => 5 * x.key(n) + y.key(n))
 }
 
 test "an overlay needs room for each of its nodes" {

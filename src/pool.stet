@@ -306,7 +306,7 @@ fn fingerprint(split: Split) -> u64 {
   var sum = u64(0)
   for number in split.numbers { sum = hash(sum +% u64.wrap(number) +% 1) }
   for layer in split.shape.partition.layers { sum = sum *% 67 +% u64(layer.level) }
-  for edge in split.shape.partition.edges { sum = sum *% 1_000_003 +% u64(edge) }
+  for node in split.shape.partition.nodes { sum = sum *% 1_000_003 +% node }
   sum
 }
 

@@ -4,8 +4,8 @@
 // would take most of the time, so a large value notes its latest changes in a small table, and
 // several rules then share one rebuild.
 import ./diagrams { Budget, OverBudget }
-import ./numbering { Numbering, first, pair, second }
-import ./partitions { Level, Merger, Overlay, Partition }
+import ./numbering { Numbering }
+import ./partitions { Level, Merger, Overlay, Pair, Partition }
 import ./weights { Example, Scale, Weight }
 
 // A partition that values can share. No two have the same serial number.
@@ -44,10 +44,11 @@ pub type Workshop {
   merger: Merger = Merger.new(),
   scale: Scale = Scale.new(),
   // The rest is scratch space. A cell is a pair of a column and a row.
-  cells: List<u64> = [],
+  cells: List<Pair> = [],
   offsets: List<u32> = [],
   operands: [List<Int>; 3] = [[], [], []],
   keys: List<u64> = [],
+  distinct: List<u64> = [],
   labels: List<u32> = [],
 }
 
@@ -100,9 +101,11 @@ pub fn Workshop.combine(
     and rows * columns <= free_cells + major.partition.node_count
   is_table = rows == 1 or can_wait
   if is_table {
-    resize(edit @cells, rows * columns, 0)
+    resize(edit @cells, rows * columns, Pair { a: 0, b: 0 })
     for row in 0..rows {
-      for column, edit cell in @cells.chunk(row, columns) { cell = pair(u32(column), u32(row)) }
+      for column, edit cell in @cells.chunk(row, columns) {
+        cell = Pair { a: u32(column), b: u32(row) }
+      }
     }
   } else {
     @lay(major.partition, minor.shape.partition)
@@ -138,7 +141,7 @@ pub fn Workshop.settled(edit self, split: Split) -> Split {
   columns = split.shape.partition.part_count
   resize(edit @keys, @overlay.pairs().size, 0)
   for i, cell in @overlay.pairs() {
-    alternative = pending.cells[Int(second(cell)) * columns + Int(first(cell))]
+    alternative = pending.cells[Int(cell.b) * columns + Int(cell.a)]
     @keys[i] = u64.wrap(split.numbers[alternative])
   }
 
@@ -166,7 +169,7 @@ pub fn Workshop.weigh(
   var numbers = List.filled(chosen.size, 0)
   for i, cell in @scale.pairs() {
     for k, id in chosen {
-      part = if places[k] is some(place) { minor.parts[place][second(cell)] } else { first(cell) }
+      part = if places[k] is some(place) { minor.parts[place][cell.b] } else { cell.a }
       numbers[k] = splits[id].numbers[if splits[id].numbers.size == 1 { 0 } else { part }]
     }
 
@@ -194,8 +197,8 @@ fn Workshop.add_shape(edit self, edit stack: Stack, shape: Frozen<Shape>) {
     stack.parts.push(List.filled_by(shape.partition.part_count, part => u32(part)))
   } else {
     @lay(stack.shape.partition, shape.partition)
-    for edit parts in stack.parts { parts = @overlay.pairs().map(cell => parts[first(cell)]) }
-    stack.parts.push(@overlay.pairs().map(cell => second(cell)))
+    for edit parts in stack.parts { parts = @overlay.pairs().map(cell => parts[cell.a]) }
+    stack.parts.push(@overlay.pairs().map(cell => cell.b))
 
     // If the overlay divides no part of one side, then it's that side over again.
     part_count = @overlay.partition.part_count
@@ -239,19 +242,26 @@ fn add_offsets(edit offsets: [u32], serial: Int, step: u32, major: Int, minor: S
   0
 }
 
-inline fn gather(cells: [u64], offsets: [u32], stride: u32, edit out: [Int], at: fn(Int) -> Int) {
+inline fn gather(cells: [Pair], offsets: [u32], stride: u32, edit out: [Int], at: fn(Int) -> Int) {
   require out.size == cells.size
 
   for i, cell in cells {
-    out[i] = at(Int(offsets[second(cell)]) + Int(first(cell)) * Int(stride))
+    out[i] = at(Int(offsets[cell.b]) + Int(cell.a) * Int(stride))
   }
 }
 
 // Merges the keys that are equal, and labels each with its place among those that it returns.
 fn Workshop.distinct_numbers(edit self) -> List<Int> {
   resize(edit @labels, @keys.size, 0)
-  count = @numbering.assign(edit @keys, edit @labels)
-  @keys[..count].map(key => Int.wrap(key))
+  if @distinct.size < @keys.size { @distinct.grow_to(@keys.size, 0) }
+  keys = @keys[..]
+  count = @numbering.assign(
+    i => keys[i],
+    edit @labels,
+    edit @distinct[..keys.size],
+    new_is_rare: keys.size > 200,
+  )
+  @distinct[..count].map(key => Int.wrap(key))
 }
 
 // Makes a value whose table is the labels.

@@ -1,8 +1,8 @@
 // Counts the combinations in each overlap of two partitions and picks an example, in one sweep that
 // never holds more than two layers.
 import ./diagrams { OverBudget }
-import ./numbering { Numbering }
-import ./partitions { Descent, Partition }
+import ./numbering { Numbering, first, second }
+import ./partitions { Descent, Node, Pair, Partition }
 
 // With any more, an Example would need over 64 bits.
 pub const max_flags = 58
@@ -34,7 +34,7 @@ pub inline fn Weight.plus(self, other: Weight) -> Weight {
 // Its lists only grow, so that they're allocated just once.
 pub type Scale {
   descent: Descent = Descent.new(),
-  edges: List<u32> = [],
+  nodes: List<Node> = [],
   reached: List<Weight> = [weightless],
   spare: List<Weight> = [weightless],
 }
@@ -42,7 +42,7 @@ pub type Scale {
 pub fn Scale.new() -> Scale { Scale {} }
 
 // The pairs of parts that overlap.
-pub fn Scale.pairs(self) -> [u64] { @descent.pairs() }
+pub fn Scale.pairs(self) -> [Pair] { @descent.pairs() }
 
 // The weight of each pair's overlap.
 pub fn Scale.weights(self) -> [Weight] { @reached[..@descent.width] }
@@ -66,24 +66,24 @@ pub fn Scale.weigh(
     above = @descent.width
     if above > room { fail OverBudget {} }
     widest = max(widest, above)
-    if @edges.size < 2 * above { @edges.grow_to(2 * above, 0) }
-    @descent.step(edit numbering, a, b, level, edit @edges[..2 * above])
+    if @nodes.size < above { @nodes.grow_to(above, 0) }
+    @descent.step(edit numbering, a, b, level, edit @nodes[..above])
     if @spare.size < @descent.width { @spare.grow_to(@descent.width, weightless) }
-    hand_down(@reached[..above], @edges[..2 * above], flags[level], edit @spare[..@descent.width])
+    hand_down(@reached[..above], @nodes[..above], flags[level], edit @spare[..@descent.width])
     swap(edit @reached, edit @spare)
   }
 
   widest
 }
 
-inline fn hand_down(above: [Weight], edges: [u32], flag: Example, edit below: [Weight]) {
-  require edges.size == 2 * above.size
+inline fn hand_down(above: [Weight], nodes: [Node], flag: Example, edit below: [Weight]) {
+  require nodes.size == above.size
 
   below.fill(weightless)
   for i, weight in above {
     // Nothing above asked about this flag, so it's on in just half of the combinations.
     count = weight.count / 2
-    (off, on) = (edges[2 * i], edges[2 * i + 1])
+    (off, on) = (first(nodes[i]), second(nodes[i]))
     below[off] = below[off].plus(Weight { count, simplest: weight.simplest })
     below[on] = below[on].plus(Weight { count, simplest: weight.simplest + flag })
   }

@@ -1,4 +1,3 @@
-import ./numbering { pair }
 import ./partition_tables { Pattern, ample, part_of }
 
 test "counts and examples agree with a list of the members" (x: Pattern, y: Pattern) {
@@ -8,7 +7,8 @@ test "counts and examples agree with a list of the members" (x: Pattern, y: Patt
   _ = scale.weigh(edit numbering, b, b, flags, ample)
   _ = scale.weigh(edit numbering, a, b, flags, ample)
 
-  members = List.filled_by(64, n => n).group_by(n => pair(u32(part_of(a, n)), u32(part_of(b, n))))
+  members =
+    List.filled_by(64, n => n).group_by(n => Pair { a: u32(part_of(a, n)), b: u32(part_of(b, n)) })
   expect scale.pairs().size == members.size
   for i, weight in scale.weights() {
     own = members[scale.pairs()[i]]
