@@ -219,6 +219,20 @@ fn Pass.collect(edit self, running: Lane) {
   @pool.collect(roots)
 }
 
+// Sums up how the last run ended, so that two with the same signature and levels have the same
+// outcomes. Returns false if it can't, since some of its values won't last.
+pub fn Pass.sign(self, edit signature: List<Int>) -> Bool {
+  if @values.any(held => held.is_private()) { return false }
+  signature.clear()
+  signature.push(@pool.generation)
+  for ending in @endings {
+    signature.push(3 * ending.slot + (ending.fault.map(fault => Int(fault)) else 2))
+    for held in @values[ending.values.0..ending.values.1] { signature.push(Int(held)) }
+  }
+
+  true
+}
+
 // Returns the last run's outcomes. An example's bits are in the order of the flags' first uses.
 pub fn Pass.outcomes(edit self, plan: Plan, levels: [Level]) -> Map<Outcome, Weight> {
   var flags = List.filled(levels.size, Example(0)), found = Map<Outcome, Weight>()

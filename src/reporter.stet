@@ -10,6 +10,7 @@ import ./one_pass { Pass }
 import ./ordering { Ordering }
 import ./outcome { Outcome }
 import ./plan { Plan }
+import ./pool { Limits }
 import ./report
 import ./schedule { Schedule }
 import ./tally { Tally }
@@ -34,7 +35,18 @@ pub fn Setup.new(take program: Program, max_jumps: Size, has_stats: Bool) -> Set
 }
 
 // It's reused from one sample to the next, and only for one setup.
-pub type Reporter { budget: Budget, pass: Pass? = none, ordering: Ordering? = none }
+pub type Reporter { budget: Budget, limits: Limits = Limits {}, quick: Quick? = none }
+
+// The one-pass machine, and the reports that it has made lately.
+type Quick {
+  pass: Pass,
+  ordering: Ordering,
+  signature: List<Int> = [],
+  reports: Map<List<Int>, Text> = Map(),  // By signature.
+  report_bytes: Size = 0,
+}
+
+const max_report_bytes = 1 << 21
 
 pub fn Reporter.new(budget: Budget) -> Reporter { Reporter { budget } }
 
@@ -48,25 +60,37 @@ fn Reporter.try_one_pass(edit self, setup: Setup, inputs: [Int], edit out: Text)
   plan = setup.plan else return false
 
   // What a sample took mustn't depend on which came before it.
-  if @pass is none or setup.has_stats { @pass = Pass.new(plan, @budget) }
-  edit pass = @pass else panic("it has just been made")
-  if @ordering is none { @ordering = Ordering.new(plan) }
-  edit ordering = @ordering else panic("it has just been made")
-  ordering.suit(plan, inputs)
-  found = {
-    pass.run(plan, inputs, ordering.levels)
-    pass.outcomes(plan, ordering.levels)
-  } catch _ {
-    @pass = none
+  if @quick is none or setup.has_stats {
+    @quick = Quick { pass: Pass.new(plan, @budget, @limits), ordering: Ordering.new(plan) }
+  }
+
+  edit quick = @quick else panic("it has just been made")
+  quick.add_report(setup, plan, inputs, edit out) catch _ {
+    @quick = none
     return false
   }
 
-  add_outcomes(edit out, setup, found)
   if setup.has_stats {
-    report.add_stats(edit out, pass.instructions_run, pass.peak_node_count())
+    report.add_stats(edit out, quick.pass.instructions_run, quick.pass.peak_node_count())
   }
 
   true
+}
+
+// Many samples end in the very same way, and then the counting and writing needn't be done again.
+fn Quick.add_report(edit self, setup: Setup, plan: Plan, inputs: [Int], edit out: Text) {
+  @ordering.suit(plan, inputs)
+  @pass.run(plan, inputs, @ordering.levels)
+  is_signed = @ordering.is_fixed() and @pass.sign(edit @signature)
+  if is_signed and @reports.get(@signature) is some(text) { return out.add(text) }
+
+  start = out.size
+  add_outcomes(edit out, setup, @pass.outcomes(plan, @ordering.levels))
+  size = out.size - start + 8 * @signature.size
+  if not is_signed or size > max_report_bytes { return }
+  if @report_bytes + size > max_report_bytes { (@reports, @report_bytes) = (Map(), 0) }
+  @reports[@signature] = out[start..]
+  @report_bytes += size
 }
 
 fn add_general(setup: Setup, inputs: [Int], budget: Budget, edit out: Text) -> Bool {

@@ -30,12 +30,27 @@ test "both machines report a random service alike" (seed: u64) {
 test "both machines report the demonstration alike" {
   (program, people) = demo.load()
   setup = Setup.new(program, 100, false)
-  var rng = random.new(1), reporter = Reporter.new(ample)
+
+  // With the lower limit, shared values are forgotten every few samples, and their places reused.
+  limits = Limits { shared_nodes: each(1500, Limits {}.shared_nodes) }
+  var rng = random.new(1), reporter = Reporter { budget: ample, limits }
   for person in people { reporter.expect_plain_report(setup, person.inputs) }
   for _ in 0..200 {
     inputs = [20, 2, 2, 101, 2, 2, 2].map(choices => rng.below(choices))
     reporter.expect_plain_report(setup, inputs)
   }
+}
+
+test "samples that end in the same way share a report" {
+  (program, people) = demo.load()
+  setup = Setup.new(program, 100, false)
+  var reporter = Reporter.new(ample), inputs = copy people[0].inputs
+  for age in [41, 14, 67, 15, 30] {
+    inputs[0] = age
+    reporter.expect_plain_report(setup, inputs)
+  }
+
+  expect reporter.quick?.reports.size == 2
 }
 
 test "both machines report the most flags that a pass takes alike" {
