@@ -9,6 +9,7 @@ import ./demo
 import ./diagrams { Budget }
 import ./parser
 import ./reporter { Reporter, Setup }
+import ./roster { Roster }
 import ./samples { Sample }
 import ./source { Mistake, quoted }
 
@@ -30,24 +31,24 @@ Options is cli.Cli {
 // A reason why nothing can be run.
 type Refusal { message: Text }
 
-type Job { program: Program, samples: List<Sample> }
+type Job { program: Program, samples: Roster }
 
 fn load(options: Options) -> Job {
   program_file = options.program else {
     (program, people) = demo.load()
-    return Job { program, samples: people }
+    return Job { program, samples: Roster.of(people, program.input_count) }
   }
 
   program = parse_file(program_file, text => parser.parse(text))
   if options.samples is some(file) {
-    return Job { program, samples: parse_file(file, text => samples.parse(text, program.inputs())) }
+    return Job { program, samples: parse_file(file, text => roster.parse(text, program.inputs())) }
   }
 
   if program.input_count > 0 {
     fail Refusal { message: "the program has inputs, so it needs a file of samples" }
   }
 
-  Job { program, samples: [Sample { name: "main", inputs: [] }] }
+  Job { program, samples: Roster.of([Sample { name: "main", inputs: [] }], 0) }
 }
 
 fn parse_file<T: Owned>(file: cli.File, parse: fn(Str) -> T fails Mistake) -> T {
@@ -60,9 +61,11 @@ fn run_alone(job: Job, flag_list: Str, max_jumps: Size) {
     fail Refusal { message: "the program has no flag {quoted(e.name)}" }
   }
 
-  for sample in job.samples {
-    outcome = alone.run(job.program, sample.inputs, flags, max_jumps)
-    Console.print("{sample.name}: {outcome.describe(job.program)}")
+  var inputs = List<Int>()
+  for index in 0..job.samples.count() {
+    name = job.samples.read(index, edit inputs)
+    outcome = alone.run(job.program, inputs, flags, max_jumps)
+    Console.print("{name}: {outcome.describe(job.program)}")
   }
 }
 
@@ -70,11 +73,12 @@ fn run_alone(job: Job, flag_list: Str, max_jumps: Size) {
 fn run_together(job: Job, options: Options) -> Bool {
   setup = Setup.new(job.program, options.max_jumps, options.stats)
   var reporter = Reporter.new(options.budget), is_complete = true, out = ""
-  for index, sample in job.samples {
+  var inputs = List<Int>()
+  for index in 0..job.samples.count() {
     out.clear()
     if index > 0 { out.push('\n') }
-    out.add(sample.name)
-    if not reporter.add_report(setup, sample.inputs, edit out) { is_complete = false }
+    out.add(job.samples.read(index, edit inputs))
+    if not reporter.add_report(setup, inputs, edit out) { is_complete = false }
     Stdout.write(out)
   }
 
