@@ -1,14 +1,16 @@
 // The command line: reads the files, runs each sample, and prints what came of it.
 import cli
+import cores
 import io
 import system
 import ./alone
+import ./batches
 import ./bytecode { Program }
 import ./combination
 import ./demo
 import ./diagrams { Budget }
 import ./parser
-import ./reporter { Reporter, Setup }
+import ./reporter { Setup }
 import ./roster { Roster }
 import ./samples { Sample }
 import ./source { Mistake, quoted }
@@ -72,17 +74,10 @@ fn run_alone(job: Job, flag_list: Str, max_jumps: Size) {
 // Returns false if any sample ran out of budget.
 fn run_together(job: Job, options: Options) -> Bool {
   setup = Setup.new(job.program, options.max_jumps, options.stats)
-  var reporter = Reporter.new(options.budget), is_complete = true, out = ""
-  var inputs = List<Int>()
-  for index in 0..job.samples.count() {
-    out.clear()
-    if index > 0 { out.push('\n') }
-    out.add(job.samples.read(index, edit inputs))
-    if not reporter.add_report(setup, inputs, edit out) { is_complete = false }
-    Stdout.write(out)
-  }
 
-  is_complete
+  // What a sample took depends on its budget, so --stats gives each the whole of it.
+  core_count = if options.stats { 1 } else { cores.count() }
+  batches.report_all(setup, job.samples, options.budget, core_count, text => Stdout.write(text))
 }
 
 fn run(options: Options) -> u8 {

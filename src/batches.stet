@@ -1,0 +1,157 @@
+// Reports all of the samples in order, with batches of them running on several cores.
+//
+// The cores divide the budget between them, so that the diagrams never hold more in all. A sample
+// that outgrows its core's share is run again by itself, with the whole of it.
+import cores
+import ./diagrams { Budget }
+import ./reporter { Reporter, Setup }
+import ./roster { Roster }
+
+// A batch should make about this much text, and is cut short if it makes far more.
+const batch_bytes = 1 << 16
+const max_batch_bytes = 1 << 23
+
+// Returns false if any sample outgrew the budget.
+pub fn report_all(
+  setup: Setup,
+  samples: Roster,
+  budget: Budget,
+  core_count: Size,
+  write: concurrent fn(Str),
+) -> Bool {
+  var next: Size = 0, is_complete = true, alone_count = 1
+  while next < samples.count() {
+    var end = samples.count()
+    if core_count > 1 and next + 1 < end {
+      stopped_at = report_side_by_side(setup, samples, next, budget / core_count, core_count, write)
+
+      // If hardly any fit in a share, then trying is wasted work, so it's done less and less often.
+      alone_count = if stopped_at - next < core_count { 2 * alone_count } else { 1 }
+      (next, end) = (stopped_at, min(stopped_at + alone_count, end))
+    }
+
+    if not report_alone(setup, samples, next, end, budget, write) { is_complete = false }
+    next = end
+  }
+
+  is_complete
+}
+
+fn report_alone(
+  setup: Setup,
+  samples: Roster,
+  start: Size,
+  end: Size,
+  budget: Budget,
+  write: fn(Str),
+) -> Bool {
+  var reporter = Reporter.new(budget), out = "", inputs = List<Int>(), is_complete = true
+  for index in start..end {
+    add_name(samples, index, edit inputs, edit out)
+    if not reporter.add_report(setup, inputs, edit out) { is_complete = false }
+
+    // The next sample may be slow, and this one's report shouldn't wait for it.
+    write(out)
+    out.clear()
+  }
+
+  is_complete
+}
+
+fn add_name(samples: Roster, index: Size, edit inputs: List<Int>, edit out: Text) {
+  if index > 0 { out.push('\n') }
+  out.add(samples.read(index, edit inputs))
+}
+
+type Batch { start: Size, end: Size }
+
+// `text` has the reports of the batch's samples up to `reached`.
+type Reports { batch: Batch, reached: Size, text: Text }
+
+// Hands out batches, and keeps the reporters that aren't in use.
+type Dispatcher {
+  next: Size,
+  end: Size,
+  core_count: Size,
+  batch_size: Size = 1,
+  idle: List<Box<Reporter>> = [],
+}
+
+locked port Dispatch = Dispatcher { next_batch, borrow_reporter, finish_batch }
+
+fn Dispatcher.next_batch(edit self) -> Batch? {
+  if @next >= @end { return none }
+
+  // Batches get smaller toward the end, so that the cores finish together.
+  start = @next
+  @next += min(@batch_size, (@end - start).ceil_div(2 * @core_count))
+  Batch { start, end: @next }
+}
+
+fn Dispatcher.borrow_reporter(edit self) -> Box<Reporter>? { @idle.pop() }
+
+fn Dispatcher.finish_batch(
+  edit self,
+  take reporter: Box<Reporter>,
+  batch: Batch,
+  reached: Size,
+  bytes: Size,
+) {
+  @idle.push(reporter)
+  if reached < batch.end {
+    @end = min(@end, reached)
+  } else {
+    size = batch.end - batch.start
+    @batch_size = min(2 * @batch_size, batch_bytes * size / bytes + 1)
+  }
+}
+
+// Returns the first sample that it hasn't reported.
+fn report_side_by_side(
+  setup: Setup,
+  samples: Roster,
+  start: Size,
+  share: Budget,
+  core_count: Size,
+  write: concurrent fn(Str),
+) -> Size {
+  with Dispatch = Dispatcher { next: start, end: samples.count(), core_count } {
+    (reported, _) = cores.fold_stream(
+      0,
+      (edit _) => Dispatch.next_batch(),
+      :in_order,
+      start,
+      (take batch) => {
+        var reporter = Dispatch.borrow_reporter() else Box.of(Reporter.new(share))
+        reports = report_batch(setup, samples, batch, edit reporter.value)
+        Dispatch.finish_batch(reporter, batch, reports.reached, reports.text.size)
+        reports
+      },
+      (edit reported, take reports) => {
+        // Once a batch has been cut short, those after it are dropped.
+        if reports.batch.start != reported { return }
+        write(reports.text)
+        reported = reports.reached
+      },
+    )
+
+    reported
+  }
+}
+
+fn report_batch(setup: Setup, samples: Roster, batch: Batch, edit reporter: Reporter) -> Reports {
+  var text = "", inputs = List<Int>(), reached = batch.start
+  text.reserve(batch_bytes + batch_bytes / 4)
+  while reached < batch.end and text.size < max_batch_bytes {
+    finished = text.size
+    add_name(samples, reached, edit inputs, edit text)
+    if not reporter.add_report(setup, inputs, edit text) {
+      text.truncate(finished)
+      break
+    }
+
+    reached += 1
+  }
+
+  Reports { batch, reached, text }
+}
