@@ -18,9 +18,8 @@ import ./weights { Example, Weight, example_of_flag, weightless }
 // isn't live holds 0.
 type Lane { trail: Trail, frame: Size }
 
-// Some combinations that have ended at a step. `values` is a range of the list of that name, which
-// has their set and then any fields.
-type Ending { slot: Slot, fault: Fault?, values: (Size, Size) }
+// Some combinations that have ended at a step. `fields` is a range of the list of that name.
+type Ending { slot: Slot, fault: Fault?, trail: Trail, fields: (Size, Size) }
 
 // It's reused from one sample to the next, and only for one plan.
 pub type Pass {
@@ -31,7 +30,7 @@ pub type Pass {
   waiting: List<Lane?>,  // By slot.
   waiting_slots: Heap<Slot> = Heap(),
   endings: List<Ending> = [],
-  values: List<Held> = [],
+  fields: List<Held> = [],
   pub readonly instructions_run: Size = 0,
 }
 
@@ -70,7 +69,7 @@ fn Pass.start(edit self, plan: Plan, inputs: [Int]) -> Lane {
   @trails.clear()
   @free_frames.clear()
   @endings.clear()
-  @values.clear()
+  @fields.clear()
   @instructions_run = 0
   @cells.clear()
   @cells.grow_to(plan.cell_count, zero)
@@ -109,9 +108,9 @@ inline fn Pass.execute(
       }
     }
     :finish(_, fields) => {
-      @end(slot, none, lane.trail)
-      for field in fields { @values.push(@value(lane, field, levels)) }
-      @endings[@endings.size - 1].values.1 = @values.size
+      start = @fields.size
+      for field in fields { @fields.push(@value(lane, field, levels)) }
+      @endings.push(Ending { slot, fault: none, trail: lane.trail, fields: (start, @fields.size) })
       return none
     }
     :give_up => panic("a program with no loops has no jumps to count")
@@ -148,7 +147,8 @@ fn Pass.drop_faults(
   for fault in Fault.all {
     faulty = @pool.faults(fault, operator, a, b)
     if faulty == zero { continue }
-    @end(slot, fault, @trails.narrowed(lane.trail, faulty))
+    trail = @trails.narrowed(lane.trail, faulty)
+    @endings.push(Ending { slot, fault, trail, fields: (0, 0) })
     if faulty == one { return none }
     lane.trail = @trails.narrowed(lane.trail, @pool.compute_or_zero(:eq, faulty, zero))
   }
@@ -158,7 +158,7 @@ fn Pass.drop_faults(
 
 // Parks the side of a branch that comes later, and returns the edge of the other.
 fn Pass.fork(edit self, plan: Plan, edges: [Edge; 2], edit lane: Lane, condition: Held) -> Edge {
-  sides = [@pool.compute_or_zero(:ne, condition, zero), @pool.compute_or_zero(:eq, condition, zero)]
+  sides = @pool.sides(condition)
   if sides[0].is_number() { return edges[Int(sides[0] == zero)] }
 
   later = Int(edges[1].to > edges[0].to)
@@ -199,11 +199,6 @@ fn Pass.park(edit self, plan: Plan, lane: Lane, slot: Slot) {
   @free_frames.push(lane.frame)
 }
 
-fn Pass.end(edit self, slot: Slot, fault: Fault?, trail: Trail) {
-  @values.push(@trails.since(edit @pool, everyone, trail))
-  @endings.push(Ending { slot, fault, values: (@values.size - 1, @values.size) })
-}
-
 fn Pass.collect(edit self, running: Lane) {
   var trails: List<Trail> = [running.trail]
   for slot in @waiting_slots.unordered() {
@@ -214,20 +209,27 @@ fn Pass.collect(edit self, running: Lane) {
   cell_count = @cells.size / (trails.size + @free_frames.size)
   for frame in @free_frames { @cells[frame..frame + cell_count].fill(zero) }
 
-  var roots = @cells + @values
+  @collect_with(@cells, trails)
+}
+
+// Keeps these cells and trails, and whatever the endings need.
+fn Pass.collect_with(edit self, take cells: List<Held>, take trails: List<Trail>) {
+  var roots = cells + @fields
+  for ending in @endings { trails.push(ending.trail) }
   @trails.add_roots(trails, edit roots)
   @pool.collect(roots)
 }
 
-// Sums up how the last run ended, so that two with the same signature and levels have the same
-// outcomes. Returns false if it can't, since some of its values won't last.
-pub fn Pass.sign(self, edit signature: List<Int>) -> Bool {
-  if @values.any(held => held.is_private()) { return false }
+// Sums up how the last run ended, once, so that two with the same signature and levels have the
+// same outcomes. Returns false if it can't, since some of its values won't last.
+pub fn Pass.sign(edit self, edit signature: List<Int>) -> Bool {
+  if @fields.any(held => held.is_private()) { return false }
   signature.clear()
   signature.push(@pool.generation)
   for ending in @endings {
     signature.push(3 * ending.slot + (ending.fault.map(fault => Int(fault)) else 2))
-    for held in @values[ending.values.0..ending.values.1] { signature.push(Int(held)) }
+    for held in @fields[ending.fields.0..ending.fields.1] { signature.push(Int(held)) }
+    if not @trails.sign(ending.trail, edit signature) { return false }
   }
 
   true
@@ -237,10 +239,12 @@ pub fn Pass.sign(self, edit signature: List<Int>) -> Bool {
 pub fn Pass.outcomes(edit self, plan: Plan, levels: [Level]) -> Map<Outcome, Weight> {
   var flags = List.filled(levels.size, Example(0)), found = Map<Outcome, Weight>()
   for bit, flag in plan.flags_by_first_use { flags[levels[flag]] = example_of_flag(bit) }
-  for ending in @endings {
+  for index in 0..@endings.size {
+    if @pool.is_due_for_collection() { @collect_with([], []) }
+    ending = @endings[index]
     stage = plan.stages[ending.slot]
-    values = @values[ending.values.0..ending.values.1]
-    @pool.weigh(values[0], values[1..], flags, (fields, weight) => {
+    set = @trails.since(edit @pool, everyone, ending.trail)
+    @pool.weigh(set, @fields[ending.fields.0..ending.fields.1], flags, (fields, weight) => {
       outcome: Outcome = match (ending.fault, stage.instruction) {
         (some(fault), _) => :faulted(fault, stage.line)
         (none, :finish(verdict, _)) => :returned(verdict, fields)

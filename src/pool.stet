@@ -8,7 +8,7 @@ import ./diagrams { Budget }
 import ./numbering { hash }
 import ./partitions { Level }
 import ./splits { Split, Workshop }
-import ./weights { Example, Weight }
+import ./weights { Example, Weight, max_flags }
 
 // What a register holds. The lowest two bits are a tag, and the rest are a number or a position in
 // the pool. A number that doesn't fit is a split with one alternative.
@@ -44,7 +44,6 @@ type Question =
 type Memo { a: Held, b: Held, c: Held, answer: Held }
 
 const no_memo = Memo { a: no_answer, b: no_answer, c: no_answer, answer: no_answer }
-const flag_code = Held(-1)
 const first_memos = 1 << 8
 const max_memos = 1 << 15
 
@@ -69,6 +68,9 @@ pub type Pool {
   shared_nodes: Size = 0,
   memos: List<Memo>,  // A hash table in which a new entry replaces the old one.
   new_memos: Size = 0,
+  // These two are asked for so often that they have places of their own.
+  flags: [Held; max_flags] = [no_answer; max_flags],  // By level.
+  known_sides: List<[Held; 2]> = [],                  // By shared value.
   // How many numbers and cells private values have taken since a collection.
   new_entries: Size = 0,
   next_collection: Size,  // A count of those and of nodes.
@@ -102,14 +104,13 @@ pub inline fn Pool.number(edit self, number: Int) -> Held {
 fn Pool.wide_number(edit self, number: Int) -> Held { @share(@workshop.constant(number)) }
 
 pub inline fn Pool.flag(edit self, level: Level) -> Held {
-  key = tagged(level, number_tag)
-  @recall(key, zero, flag_code) else @new_flag(level)
+  if @flags[level] == no_answer { @new_flag(level) } else { @flags[level] }
 }
 
 fn Pool.new_flag(edit self, level: Level) -> Held {
   split = @workshop.flag(level)
   held = @share(split)
-  @remember(tagged(level, number_tag), zero, flag_code, held)
+  @flags[level] = held
   held
 }
 
@@ -135,6 +136,27 @@ pub fn Pool.faults(edit self, fault: Fault, operator: Operator, a: Held, b: Held
     :overflow => @ask(:overflows, operator, a, b)
     :division_by_zero => @ask(:divides_by_zero, operator, a, b)
   }
+}
+
+// Gives 1 where the condition is true and 0 elsewhere, and then the opposite.
+pub inline fn Pool.sides(edit self, condition: Held) -> [Held; 2] {
+  if condition.tag() == shared_tag
+      and @known_sides.get(condition.payload()) is some(sides)
+      and sides[0] != no_answer {
+    return sides
+  }
+
+  @work_out_sides(condition)
+}
+
+fn Pool.work_out_sides(edit self, condition: Held) -> [Held; 2] {
+  sides = [@compute_or_zero(:ne, condition, zero), @compute_or_zero(:eq, condition, zero)]
+  if condition.tag() == shared_tag and not sides.any(side => side.is_private()) {
+    @known_sides.grow_to(condition.payload() + 1, [no_answer; 2])
+    @known_sides[condition.payload()] = sides
+  }
+
+  sides
 }
 
 inline fn Pool.ask(edit self, question: Question, operator: Operator, a: Held, b: Held) -> Held {
@@ -382,6 +404,8 @@ fn Pool.forget(edit self, is_needed: [Bool]) {
   @shared_nodes = @all_shared.sum(id => cost_to_share(@splits[id]))
   @limits.shared_nodes = max(@limits.shared_nodes, 2 * @shared_nodes)
   @memos.fill(no_memo)
+  @flags.fill(no_answer)
+  @known_sides.clear()
   @generation += 1
 }
 

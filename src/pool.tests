@@ -35,6 +35,12 @@ fn Pool.expect_right(edit self, made: Made) {
   expect @numbers_of(made.held) == made.numbers.map(number => some(number))
 }
 
+fn Pool.expect_sides(edit self, made: Made) {
+  [if_true, if_false] = @sides(made.held)
+  @expect_right(Made { held: if_true, numbers: made.numbers.map(number => Int(number != 0)) })
+  @expect_right(Made { held: if_false, numbers: made.numbers.map(number => Int(number == 0)) })
+}
+
 fn Pool.try_operator(edit self, operator: Operator, a: Made, b: Made) -> Made {
   answers = List.filled_by(64, n => operator.apply(a.numbers[n], b.numbers[n]))
   numbers = answers.map(answer => if answer is :number(number) { number } else { 0 })
@@ -80,10 +86,14 @@ test "each combination gets its own answer or fault, whatever is remembered or f
       }
     }
 
+    pool.expect_sides(next)
     made.push(next)
   }
 
-  for each in made { pool.expect_right(each) }
+  for each in made {
+    pool.expect_right(each)
+    pool.expect_sides(each)
+  }
 }
 
 test "only the combinations in the set are weighed" {

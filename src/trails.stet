@@ -10,8 +10,15 @@ pub type Trail = u32
 pub const everyone: Trail = 0
 
 // The part of the parent's set in which the condition is 1. It's 0 elsewhere. The same set is also
-// the part of an ancestor's, `shortcut`, in which `since_shortcut` is 1.
-type Link { parent: Trail, shortcut: Trail, condition: Held, since_shortcut: Held }
+// the part of an ancestor's, `shortcut`, in which `since_shortcut` is 1. `signed_at` is where the
+// link's condition is in a signature, or 0.
+type Link {
+  parent: Trail,
+  shortcut: Trail,
+  condition: Held,
+  since_shortcut: Held,
+  signed_at: u32 = 0,
+}
 
 const root = Link { parent: everyone, shortcut: everyone, condition: one, since_shortcut: one }
 
@@ -67,6 +74,24 @@ fn Trails.fold(edit self, edit pool: Pool, ancestor: Trail, trail: Trail) -> Hel
   }
 
   whole
+}
+
+// Adds the conditions that led to a trail, up to the first that's already in the signature, and
+// then where that one is. Returns false if one of them won't last. All calls until the next `clear`
+// have to be for one signature, which can't start out empty.
+pub inline fn Trails.sign(edit self, trail: Trail, edit signature: List<Int>) -> Bool {
+  var at = trail
+  while at != everyone and @links[at].signed_at == 0 {
+    edit link = @links[at]
+    if link.condition.is_private() { return false }
+    link.signed_at = u32(signature.size)
+    signature.push(Int(link.condition))
+    at = link.parent
+  }
+
+  // A condition is never negative.
+  signature.push(-1 - Int(@links[at].signed_at))
+  true
 }
 
 // Adds each value that these trails need.
