@@ -66,6 +66,7 @@ pub fn Pass.run(edit self, plan: Plan, inputs: [Int], levels: [Level]) {
 fn Pass.start(edit self, plan: Plan, inputs: [Int]) -> Lane {
   require inputs.size == plan.input_cells.size
 
+  @pool.is_sharing = true
   @trails.clear()
   @free_frames.clear()
   @endings.clear()
@@ -239,6 +240,9 @@ pub fn Pass.sign(edit self, edit signature: List<Int>) -> Bool {
 pub fn Pass.outcomes(edit self, plan: Plan, levels: [Level]) -> Map<Outcome, Weight> {
   var flags = List.filled(levels.size, Example(0)), found = Map<Outcome, Weight>()
   for bit, flag in plan.flags_by_first_use { flags[levels[flag]] = example_of_flag(bit) }
+
+  // If these sets come again, then so will the whole report.
+  @pool.is_sharing = false
   for index in 0..@endings.size {
     if @pool.is_due_for_collection() { @collect_with([], []) }
     ending = @endings[index]

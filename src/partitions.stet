@@ -85,7 +85,7 @@ pub inline fn Descent.next_level(self, a: Partition, b: Partition) -> Level? {
 }
 
 // A larger table than this misses the cache so often that hashing is faster.
-const max_direct_entries = 1 << 18
+const max_direct_entries = 1 << 17
 
 // Goes down past the next level, and writes the node of each pair that had been reached.
 pub fn Descent.step(

@@ -54,7 +54,7 @@ const reserved = 3
 pub data Limits {
   small_nodes: Size = 100,       // A value with any more nodes is private.
   spare_nodes: Size = 1 << 14,   // This many may be made before unneeded ones are looked for.
-  shared_nodes: Size = 1 << 18,  // Shared values with more than this in all are forgotten.
+  shared_nodes: Size = 1 << 17,  // Shared values with more than this in all are forgotten.
 }
 
 pub type Pool {
@@ -66,6 +66,9 @@ pub type Pool {
   shared: Map<u64, u32> = Map(),  // By hash. If two collide, the later one replaces the other.
   all_shared: List<u32> = [],
   shared_nodes: Size = 0,
+  kept_nodes: Size = 0,  // Those of the shared values that were still needed when last it forgot.
+  pub is_sharing: Bool = true,  // While it's false, new values are private even if they're small.
+  has_had_large: Bool = false,  // Since it last forgot.
   memos: List<Memo>,  // A hash table in which a new entry replaces the old one.
   new_memos: Size = 0,
   // These two are asked for so often that they have places of their own.
@@ -297,7 +300,12 @@ fn absent_from(numbers: [Int]) -> Int {
 
 fn Pool.keep(edit self, take split: Split) -> Held {
   if split.numbers is [only] { return @number(only) }
-  if not @workshop.is_large(split) { return @share(split) }
+  if @workshop.is_large(split) {
+    @has_had_large = true
+  } else if @is_sharing {
+    return @share(split)
+  }
+
   @new_entries += split.numbers.size
   if split.pending is some(pending) { @new_entries += pending.cells.size }
   id = @store(split)
@@ -350,7 +358,7 @@ inline fn Pool.recall(self, a: Held, b: Held, c: Held) -> Held? {
 fn Pool.remember(edit self, a: Held, b: Held, c: Held, answer: Held) {
   if a.is_private() or b.is_private() or c.is_private() or answer.is_private() { return }
   @new_memos += 1
-  if 4 * @new_memos > @memos.size and @memos.size < max_memos {
+  if 2 * @new_memos > @memos.size and @memos.size < max_memos {
     for memo in replace(edit @memos, List.filled(2 * @memos.size, no_memo)) {
       if memo != no_memo {
         @memos[memo_slot(memo.a, memo.b, memo.c, @memos.size)] = memo
@@ -368,7 +376,12 @@ inline fn memo_slot(a: Held, b: Held, c: Held, size: Size) -> Int {
 
 // Says whether enough has been made since the last collection to pay for another.
 pub inline fn Pool.is_due_for_collection(self) -> Bool {
-  @workshop.node_count + @new_entries > @next_collection or @shared_nodes > @limits.shared_nodes
+  @workshop.node_count + @new_entries > @next_collection or @has_too_many_shared()
+}
+
+// Where there are large values, they take nearly all of the time, and few small ones come again.
+inline fn Pool.has_too_many_shared(self) -> Bool {
+  @shared_nodes - 2 * @kept_nodes > @limits.shared_nodes >> if @has_had_large { 3 } else { 0 }
 }
 
 // Frees the private values that aren't among the roots, and the shared ones too if they've grown
@@ -380,7 +393,7 @@ pub fn Pool.collect(edit self, roots: [Held]) {
   }
 
   @private = @sweep(@private.take(), is_needed)
-  if @shared_nodes > @limits.shared_nodes { @forget(is_needed) }
+  if @has_too_many_shared() { @forget(is_needed) }
 
   var serials = Set<Int>(), nodes = @shared_nodes
   for id in @private {
@@ -402,7 +415,7 @@ fn Pool.forget(edit self, is_needed: [Bool]) {
   @all_shared = @sweep(@all_shared.take(), is_needed)
   @shared.retain((_, id) => is_needed[id])
   @shared_nodes = @all_shared.sum(id => cost_to_share(@splits[id]))
-  @limits.shared_nodes = max(@limits.shared_nodes, 2 * @shared_nodes)
+  (@kept_nodes, @has_had_large, @new_memos) = (@shared_nodes, false, 0)
   @memos.fill(no_memo)
   @flags.fill(no_answer)
   @known_sides.clear()
