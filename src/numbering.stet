@@ -2,6 +2,7 @@
 //
 // Nearly all of the time on a large program goes here. Whether a key is new usually can't be
 // predicted, so the loops only branch on that if they're told that new ones are rare.
+import ./scratch { make_room }
 
 // The table isn't cleared between lists. An entry is a key's number plus `base`, which grows after
 // each list, so one that's below `base` is empty.
@@ -123,7 +124,7 @@ pub inline fn number_directly(edit table: [u32], base: u32, key: u64, edit count
 
 // Returns a base that's above every entry.
 inline fn Numbering.prepare(edit self, entries: Int, key_count: Size) -> u32 {
-  if @table.size < entries { @table.grow_to(entries, 0) }
+  make_room(edit @table, entries, 0)
   if Int(@base) + key_count > u32.max_value() {
     @table.fill(0)
     @base = 1

@@ -7,6 +7,7 @@
 import hint
 import ./diagrams { OverBudget }
 import ./numbering { Numbering, first, number_directly, pair, second }
+import ./scratch { make_room }
 
 // A flag's place in the order of the questions. Level 0 is asked first.
 pub type Level = u8
@@ -56,27 +57,26 @@ pub data Pair { a: u32, b: u32 }
 const top = Pair { a: 0, b: 0 }
 
 // Goes down two partitions together, and finds the pairs of their nodes that occur together.
-pub type Descent {
+type Descent {
   a_depth: Size = 0,
   b_depth: Size = 0,
-  pub readonly width: Size = 1,
+  width: Size = 1,
   // These only grow, so that they're allocated just once.
   reached: List<Pair> = [top],
   spare: List<Pair> = [top],
+  hashing: Hashing = Hashing {},
 }
 
-pub fn Descent.new() -> Descent { Descent {} }
-
-pub fn Descent.restart(edit self) {
+fn Descent.restart(edit self) {
   (@a_depth, @b_depth, @width) = (0, 0, 1)
   @reached[0] = top
 }
 
 // The pairs of nodes that have been reached, which at the bottom are pairs of parts.
-pub fn Descent.pairs(self) -> [Pair] { @reached[..@width] }
+fn Descent.pairs(self) -> [Pair] { @reached[..@width] }
 
 // Returns none at the bottom.
-pub inline fn Descent.next_level(self, a: Partition, b: Partition) -> Level? {
+inline fn Descent.next_level(self, a: Partition, b: Partition) -> Level? {
   match (a.layers.get(@a_depth), b.layers.get(@b_depth)) {
     (some(x), some(y)) => min(x.level, y.level)
     (some(x), none) | (none, some(x)) => x.level
@@ -85,10 +85,10 @@ pub inline fn Descent.next_level(self, a: Partition, b: Partition) -> Level? {
 }
 
 // A larger table than this misses the cache so often that hashing is faster.
-const max_direct_entries = 1 << 17
+const max_direct_entries = 1 << 18
 
 // Goes down past the next level, and writes the node of each pair that had been reached.
-pub fn Descent.step(
+fn Descent.step(
   edit self,
   edit numbering: Numbering,
   a: Partition,
@@ -105,11 +105,11 @@ pub fn Descent.step(
   @a_depth += Int(a_asks)
   @b_depth += Int(b_asks)
   (a_width, b_width) = (a.width(@a_depth), b.width(@b_depth))
-  if @spare.size < 2 * nodes.size { @spare.grow_to(2 * nodes.size, top) }
+  make_room(edit @spare, 2 * nodes.size, top)
   from = @reached[..nodes.size]
   edit to = @spare[..2 * nodes.size]
   if a_width * b_width > max_direct_entries {
-    @width = follow_by_hashing(edit numbering, from, xs, ys, edit nodes, edit to)
+    @width = @hashing.follow(edit numbering, from, xs, ys, edit nodes, edit to)
   } else {
     @width = numbering.lend(a_width * b_width, to.size, (edit table, base) => {
       stride = u32(b_width)
@@ -193,8 +193,12 @@ inline fn follow(
   Size(count)
 }
 
+// Space for layers that are too wide to have an entry for each pair.
+type Hashing { keys: List<u64> = [], distinct: List<u64> = [], ids: List<u32> = [] }
+
 // A side whose nodes are left out doesn't ask about the flag.
-fn follow_by_hashing(
+fn Hashing.follow(
+  edit self,
   edit numbering: Numbering,
   from: [Pair],
   xs: [Node],
@@ -202,17 +206,20 @@ fn follow_by_hashing(
   edit nodes: [Node],
   edit to: [Pair],
 ) -> Size {
-  var keys = List.filled(to.size, u64(0)), ids = List.filled(to.size, u32(0))
+  make_room(edit @keys, to.size, 0)
+  make_room(edit @distinct, to.size, 0)
+  make_room(edit @ids, to.size, 0)
+  edit keys = @keys[..to.size]
   for i, above in from {
     x = if xs.is_empty() { (above.a, above.a) } else { edges(xs[above.a]) }
     y = if ys.is_empty() { (above.b, above.b) } else { edges(ys[above.b]) }
     (keys[2 * i], keys[2 * i + 1]) = (pair(x.0, y.0), pair(x.1, y.1))
   }
 
-  var distinct = List.filled(to.size, u64(0))
-  count = numbering.assign(i => keys[i], edit ids, edit distinct, new_is_rare: false)
+  edit ids = @ids[..to.size]
+  count = numbering.assign(i => keys[i], edit ids, edit @distinct[..to.size], new_is_rare: false)
   for i, edit node in nodes { node = pair(ids[2 * i], ids[2 * i + 1]) }
-  for i, key in distinct[..count] { to[i] = Pair { a: first(key), b: second(key) } }
+  for i, key in @distinct[..count] { to[i] = Pair { a: first(key), b: second(key) } }
   count
 }
 
@@ -246,12 +253,32 @@ pub fn Overlay.lay(edit self, edit numbering: Numbering, a: Partition, b: Partit
     (start, end) = (made.node_count, made.node_count + @descent.width)
     if end > room { fail OverBudget {} }
     made.node_count = end
-    if made.nodes.size < end { made.nodes.grow_to(end, 0) }
+    make_room(edit made.nodes, end, 0)
     made.layers.push(Layer { level, start: u32(start), size: u32(@descent.width) })
     @descent.step(edit numbering, a, b, level, edit made.nodes[start..end])
   }
 
   made.part_count = @descent.width
+}
+
+// Goes down as `lay` does and leaves the same pairs, but keeps no partition. `visit` is given each
+// layer's level and nodes, and the width below it. A layer may have `room` nodes.
+pub fn Overlay.visit_layers(
+  edit self,
+  edit numbering: Numbering,
+  a: Partition,
+  b: Partition,
+  room: Int,
+  visit: fn(Level, [Node], Size),
+) {
+  @descent.restart()
+  while @descent.next_level(a, b) is some(level) {
+    width = @descent.width
+    if width > room { fail OverBudget {} }
+    make_room(edit @partition.nodes, width, 0)
+    @descent.step(edit numbering, a, b, level, edit @partition.nodes[..width])
+    visit(level, @partition.nodes[..width], @descent.width)
+  }
 }
 
 // Space for merging parts, which only grows.
@@ -275,15 +302,15 @@ pub fn Merger.merge(
   require labels.size == from.part_count
 
   if label_count == 1 { return Partition {} }
-  if @below.size < labels.size { @below.grow_to(labels.size, 0) }
+  make_room(edit @below, labels.size, 0)
   @below[..labels.size].copy_from(labels)
   @layers.clear()
 
   // The width of the layer below, before and after merging.
   var was = labels.size, width = label_count, end = 0
   for layer in reverse from.layers {
-    if @ids.size < layer.size { @ids.grow_to(layer.size, 0) }
-    if @nodes.size < end + layer.size { @nodes.grow_to(end + layer.size, 0) }
+    make_room(edit @ids, layer.size, 0)
+    make_room(edit @nodes, end + layer.size, 0)
     edit nodes = @nodes[end..end + layer.size]
     size = merge_layer(
       edit numbering,

@@ -6,6 +6,7 @@
 import ./diagrams { Budget, OverBudget }
 import ./numbering { Numbering }
 import ./partitions { Level, Merger, Overlay, Pair, Partition }
+import ./scratch { make_room }
 import ./weights { Example, Scale, Weight }
 
 // A partition that values can share. No two have the same serial number.
@@ -162,12 +163,19 @@ pub fn Workshop.weigh(
   major = splits[largest].shape
   minor = @stack(splits, chosen, major.serial)
   room = @budget - @node_count
-  widest = @scale.weigh(edit @numbering, major.partition, minor.shape.partition, flags, room)
+  widest = @scale.weigh(
+    edit @numbering,
+    edit @overlay,
+    major.partition,
+    minor.shape.partition,
+    flags,
+    room,
+  )
   @peak_node_count = max(@peak_node_count, @node_count + widest)
 
   places = chosen.map(id => minor.serials.find(splits[id].shape.serial))
   var numbers = List.filled(chosen.size, 0)
-  for i, cell in @scale.pairs() {
+  for i, cell in @overlay.pairs() {
     for k, id in chosen {
       part = if places[k] is some(place) { minor.parts[place][cell.b] } else { cell.a }
       numbers[k] = splits[id].numbers[if splits[id].numbers.size == 1 { 0 } else { part }]
@@ -253,7 +261,7 @@ inline fn gather(cells: [Pair], offsets: [u32], stride: u32, edit out: [Int], at
 // Merges the keys that are equal, and labels each with its place among those that it returns.
 fn Workshop.distinct_numbers(edit self) -> List<Int> {
   resize(edit @labels, @keys.size, 0)
-  if @distinct.size < @keys.size { @distinct.grow_to(@keys.size, 0) }
+  make_room(edit @distinct, @keys.size, 0)
   keys = @keys[..]
   count = @numbering.assign(
     i => keys[i],

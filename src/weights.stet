@@ -1,8 +1,8 @@
 // Counts the combinations in each overlap of two partitions and picks an example, in one sweep that
 // never holds more than two layers.
-import ./diagrams { OverBudget }
 import ./numbering { Numbering, first, second }
-import ./partitions { Descent, Node, Pair, Partition }
+import ./partitions { Node, Overlay, Partition }
+import ./scratch { make_room }
 
 // With any more, an Example would need over 64 bits.
 pub const max_flags = 58
@@ -33,25 +33,22 @@ pub inline fn Weight.plus(self, other: Weight) -> Weight {
 
 // Its lists only grow, so that they're allocated just once.
 pub type Scale {
-  descent: Descent = Descent.new(),
-  nodes: List<Node> = [],
   reached: List<Weight> = [weightless],
   spare: List<Weight> = [weightless],
+  width: Size = 1,
 }
 
 pub fn Scale.new() -> Scale { Scale {} }
 
-// The pairs of parts that overlap.
-pub fn Scale.pairs(self) -> [Pair] { @descent.pairs() }
-
-// The weight of each pair's overlap.
-pub fn Scale.weights(self) -> [Weight] { @reached[..@descent.width] }
+// The weight of each of the overlay's pairs.
+pub fn Scale.weights(self) -> [Weight] { @reached[..@width] }
 
 // `flags` has, by level, the example with just that flag on. A layer may have `room` nodes. Returns
 // the size of the widest.
 pub fn Scale.weigh(
   edit self,
   edit numbering: Numbering,
+  edit overlay: Overlay,
   a: Partition,
   b: Partition,
   flags: [Example],
@@ -59,19 +56,14 @@ pub fn Scale.weigh(
 ) -> Size {
   require flags.size <= max_flags
 
-  @descent.restart()
-  @reached[0] = Weight { count: u64(1) << flags.size, simplest: 0 }
+  (@reached[0], @width) = (Weight { count: u64(1) << flags.size, simplest: 0 }, 1)
   var widest: Size = 0
-  while @descent.next_level(a, b) is some(level) {
-    above = @descent.width
-    if above > room { fail OverBudget {} }
-    widest = max(widest, above)
-    if @nodes.size < above { @nodes.grow_to(above, 0) }
-    @descent.step(edit numbering, a, b, level, edit @nodes[..above])
-    if @spare.size < @descent.width { @spare.grow_to(@descent.width, weightless) }
-    hand_down(@reached[..above], @nodes[..above], flags[level], edit @spare[..@descent.width])
+  overlay.visit_layers(edit numbering, a, b, room, (level, nodes, width_below) => {
+    make_room(edit @spare, width_below, weightless)
+    hand_down(@reached[..nodes.size], nodes, flags[level], edit @spare[..width_below])
     swap(edit @reached, edit @spare)
-  }
+    (@width, widest) = (width_below, max(widest, nodes.size))
+  })
 
   widest
 }
