@@ -104,3 +104,24 @@ test "values that are no longer needed don't count against the budget" {
   expect roomy.peak_node_count() > 1000
   tight.expect_agreement(program, plan, [], edit rng)
 }
+
+test "the sets that a long run of refusals leaves behind don't count against the budget" {
+  var text = "", rng = random.new(1)
+  for i in 0..8 { text.add("flag f{i}\n") }
+  for i in 0..400 {
+    text.add("set hit 1\n")
+    for flag in 0..8 {
+      text.add("eq same f{flag} {rng.below(2)}\nboth hit hit same\n")
+    }
+
+    text.add(
+      ["jump_if hit a\n", "jump_if hit b\n", "jump_unless hit l{i}\nreturn c\nl{i}:\n"][i % 3]
+    )
+  }
+
+  program = parser.parse(text + "return ok\na:\nreturn a\nb:\nreturn b\n")
+  plan = plan_of(program) else panic("it has no loop")
+  var pass =
+    Pass.new(plan, 22_000, Limits { small_nodes: 20, spare_nodes: 1000, shared_nodes: 1000 })
+  pass.expect_agreement(program, plan, [], edit rng)
+}

@@ -10,19 +10,26 @@ pub type Trail = u32
 pub const everyone: Trail = 0
 
 // The part of the parent's set in which the condition is 1. It's 0 elsewhere. The same set is also
-// the part of an ancestor's, `shortcut`, in which `since_shortcut` is 1. `signed_at` is where the
-// link's condition is in a signature, or 0.
+// the part of an ancestor's, `shortcut`, in which `since_shortcut` is 1.
 type Link {
   parent: Trail,
   shortcut: Trail,
   condition: Held,
   since_shortcut: Held,
-  signed_at: u32 = 0,
+  used_at: Size = 0,   // The number of costly folds, when the shortcut was last made or taken.
+  signed_at: u32 = 0,  // Where the condition is in a signature, or 0.
 }
 
 const root = Link { parent: everyone, shortcut: everyone, condition: one, since_shortcut: one }
 
-pub type Trails { links: List<Link> = [root], unfolded: List<(Trail, Held)> = [] }
+// A shortcut can hold a large diagram, so it's dropped if this many costly folds haven't taken it.
+const shortcut_life = 64
+
+pub type Trails {
+  links: List<Link> = [root],
+  unfolded: List<(Trail, Held)> = [],
+  costly_folds: Size = 0,  // Those whose answers were private.
+}
 
 pub fn Trails.new() -> Trails { Trails {} }
 
@@ -69,10 +76,16 @@ fn Trails.fold(edit self, edit pool: Pool, ancestor: Trail, trail: Trail) -> Hel
   var whole = one
   for (passed, condition) in reverse @unfolded {
     whole = if whole == one { condition } else { pool.compute_or_zero(:both, whole, condition) }
-    @links[passed].shortcut = ancestor
-    @links[passed].since_shortcut = whole
+    edit link = @links[passed]
+    link.used_at = @costly_folds
+
+    // One that was taken is kept, since refusals for two reasons may take turns.
+    if link.shortcut == link.parent or link.shortcut < ancestor {
+      (link.shortcut, link.since_shortcut) = (ancestor, whole)
+    }
   }
 
+  @costly_folds += Int(whole.is_private())
   whole
 }
 
@@ -95,14 +108,19 @@ pub inline fn Trails.sign(edit self, trail: Trail, edit signature: List<Int>) ->
 }
 
 // Adds each value that these trails need.
-pub fn Trails.add_roots(self, trails: [Trail], edit roots: List<Held>) {
+pub fn Trails.add_roots(edit self, trails: [Trail], edit roots: List<Held>) {
   var is_seen = List.filled(@links.size, false)
   for trail in trails {
     var at = trail
     while not is_seen[at] {
       is_seen[at] = true
-      roots.extend([@links[at].condition, @links[at].since_shortcut])
-      at = @links[at].parent
+      edit link = @links[at]
+      if link.used_at + shortcut_life < @costly_folds {
+        (link.shortcut, link.since_shortcut) = (link.parent, link.condition)
+      }
+
+      roots.extend([link.condition, link.since_shortcut])
+      at = link.parent
     }
   }
 }
