@@ -22,7 +22,9 @@ pub fn report_all(
   var next: Size = 0, is_complete = true, alone_count = 1
   while next < samples.count() {
     var end = samples.count()
-    if core_count > 1 and next + 1 < end {
+
+    // Starting the cores takes longer than a few small samples do.
+    if 1 < core_count <= end - next {
       stopped_at = report_side_by_side(setup, samples, next, budget / core_count, core_count, write)
 
       // If hardly any fit in a share, then trying is wasted work, so it's done less and less often.

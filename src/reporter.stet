@@ -35,7 +35,55 @@ pub fn Setup.new(take program: Program, max_jumps: Size, has_stats: Bool) -> Set
 }
 
 // It's reused from one sample to the next, and only for one setup.
-pub type Reporter { budget: Budget, limits: Limits = Limits {}, quick: Quick? = none }
+pub type Reporter {
+  budget: Budget,
+  limits: Limits = Limits {},
+  quick: Quick? = none,
+  favors_general: Bool = false,
+}
+
+// The machines ask about the flags in opposite orders, so a few programs that are huge for one are
+// tiny for the other. Before the one-pass machine goes past the first of these budgets, the general
+// one is tried with the second.
+const usual_budget = 1 << 19
+const trial_budget = 1 << 14
+
+pub fn Reporter.new(budget: Budget) -> Reporter { Reporter { budget } }
+
+// Adds what follows the sample's name. Returns false if the diagrams outgrew the budget.
+pub fn Reporter.add_report(edit self, setup: Setup, inputs: [Int], edit out: Text) -> Bool {
+  // What a sample took mustn't depend on which came before it.
+  if setup.has_stats { (@quick, @favors_general) = (none, false) }
+  if @favors_general and @try_general(setup, inputs, edit out) { return true }
+  if @try_one_pass(setup, inputs, edit out) { return true }
+  if setup.plan is some(plan) and @budget > usual_budget {
+    if @try_general(setup, inputs, edit out) { return true }
+    var roomy = Quick.new(plan, @budget, @limits)
+    if roomy.try_report(setup, plan, inputs, edit out) { return true }
+  }
+
+  add_general(setup, inputs, @budget, edit out)
+}
+
+// This adds nothing if it returns false, and nor do the others that try.
+fn Reporter.try_general(edit self, setup: Setup, inputs: [Int], edit out: Text) -> Bool {
+  start = out.size
+  @favors_general = add_general(setup, inputs, trial_budget, edit out)
+  if not @favors_general { out.truncate(start) }
+  @favors_general
+}
+
+fn Reporter.try_one_pass(edit self, setup: Setup, inputs: [Int], edit out: Text) -> Bool {
+  plan = setup.plan else return false
+  if @quick is none {
+    @quick = Quick.new(plan, min(@budget, usual_budget), @limits)
+  }
+
+  edit quick = @quick else panic("it has just been made")
+  if quick.try_report(setup, plan, inputs, edit out) { return true }
+  @quick = none
+  false
+}
 
 // The one-pass machine, and the reports that it has made lately.
 type Quick {
@@ -48,30 +96,15 @@ type Quick {
 
 const max_report_bytes = 1 << 21
 
-pub fn Reporter.new(budget: Budget) -> Reporter { Reporter { budget } }
-
-// Adds what follows the sample's name. Returns false if the diagrams outgrew the budget.
-pub fn Reporter.add_report(edit self, setup: Setup, inputs: [Int], edit out: Text) -> Bool {
-  @try_one_pass(setup, inputs, edit out) or add_general(setup, inputs, @budget, edit out)
+fn Quick.new(plan: Plan, budget: Budget, limits: Limits) -> Quick {
+  Quick { pass: Pass.new(plan, budget, limits), ordering: Ordering.new(plan) }
 }
 
-// Adds nothing if it returns false.
-fn Reporter.try_one_pass(edit self, setup: Setup, inputs: [Int], edit out: Text) -> Bool {
-  plan = setup.plan else return false
-
-  // What a sample took mustn't depend on which came before it.
-  if @quick is none or setup.has_stats {
-    @quick = Quick { pass: Pass.new(plan, @budget, @limits), ordering: Ordering.new(plan) }
-  }
-
-  edit quick = @quick else panic("it has just been made")
-  quick.add_report(setup, plan, inputs, edit out) catch _ {
-    @quick = none
-    return false
-  }
-
+// After it has returned false, it mustn't be used again.
+fn Quick.try_report(edit self, setup: Setup, plan: Plan, inputs: [Int], edit out: Text) -> Bool {
+  @add_report(setup, plan, inputs, edit out) catch _ { return false }
   if setup.has_stats {
-    report.add_stats(edit out, quick.pass.instructions_run, quick.pass.peak_node_count())
+    report.add_stats(edit out, @pass.instructions_run, @pass.peak_node_count())
   }
 
   true

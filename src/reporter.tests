@@ -80,3 +80,20 @@ test "counts have commas between the thousands" (count: u64) {
   add_with_commas(edit text, count)
   expect text == "{count}".with_commas()
 }
+
+test "a program that's only small for the general machine stays with it" {
+  // The choices come last, so the one-pass machine would have to tell all the data flags apart.
+  var text = "input x\n", choices = ""
+  for i in 0..24 {
+    text.add("flag data{i}\nflag choice{i}\nset r{i} data{i}\n")
+    choices.add("jump_unless choice{i} l{i}\nset x r{i}\nl{i}:\n")
+  }
+
+  setup = Setup.new(parser.parse("{text}{choices}return ok x=x"), 0, false)
+  var reporter = Reporter.new(ample)
+  for input in [7, 0] {
+    var found = "", plain = ""
+    expect reporter.add_report(setup, [input], edit found) and reporter.favors_general
+    expect add_general(setup, [input], ample, edit plain) and found == plain
+  }
+}
