@@ -108,7 +108,12 @@ fn Descent.step(
   make_room(edit @spare, 2 * nodes.size, top)
   from = @reached[..nodes.size]
   edit to = @spare[..2 * nodes.size]
-  if a_width * b_width > max_direct_entries {
+  if @b_depth == 0 {
+    // Above all of b's layers, the pairs are just a's nodes.
+    nodes.copy_from(xs)
+    for i, edit reached in to[..a_width] { reached = Pair { a: u32(i), b: 0 } }
+    @width = a_width
+  } else if a_width * b_width > max_direct_entries {
     @width = @hashing.follow(edit numbering, from, xs, ys, edit nodes, edit to)
   } else {
     @width = numbering.lend(a_width * b_width, to.size, (edit table, base) => {
@@ -312,6 +317,15 @@ pub fn Merger.merge(
     make_room(edit @ids, layer.size, 0)
     make_room(edit @nodes, end + layer.size, 0)
     edit nodes = @nodes[end..end + layer.size]
+
+    // Above a layer in which nothing merged, nothing changes.
+    if width == was {
+      nodes.copy_from(from.nodes_of(layer))
+      @layers.push(Layer { ..layer, start: u32(end) })
+      end += layer.size
+      continue
+    }
+
     size = merge_layer(
       edit numbering,
       from.nodes_of(layer),
