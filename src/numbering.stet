@@ -61,8 +61,8 @@ inline fn assign_evenly(
     }
 
     ids[i] = id
-    table[at] = id +% base
-    count +%= u32(id == count)
+    table[at] = id + base
+    count += u32(id == count)
   }
 
   count
@@ -116,9 +116,9 @@ pub inline fn Numbering.lend<R: Owned>(
 // Returns the key's number. If it's new, that's the count so far, which goes up by one.
 pub inline fn number_directly(edit table: [u32], base: u32, key: u64, edit count: u64) -> u32 {
   seen = u64(table[key] -% base)
-  id = u32.wrap(min(seen, count))
-  table[key] = id +% base
-  count +%= u64(seen > count)
+  id = u32(min(seen, count))
+  table[key] = id + base
+  count += u64(seen > count)
   id
 }
 
