@@ -1,6 +1,10 @@
 # Notes
 
 ## Open questions
+- **May a register's labels share one diagram?** SPEC.md has each alternative labeled by a binary
+  decision diagram. For speed, the one-pass machine keeps one diagram for each register, with the
+  alternatives as its leaves, so an alternative's label is the paths that lead to its leaf. That's
+  taken to be the same method. The general machine still has a separate diagram for each.
 - **Which bytecode?** SPEC.md names no format. The command reads a register bytecode of its own,
   written as text with one instruction on each line, and has no binary form.
 - **What is the outcome of a combination that never ends?** SPEC.md gives each combination exactly
@@ -23,7 +27,12 @@
 - Every declared flag doubles the combinations, even if the program never reads it.
 - If several examples have equally few flags on, any one may be shown, but always the same one.
 - In a loop, branches rejoin in each round, and those that leave wait until all have left.
-- Each sample has the whole budget, and one that outgrows it doesn't stop the next.
+- Each sample has the whole budget, and one that outgrows it doesn't stop the next. It's only
+  INCOMPLETE if neither machine can finish it, and then the general one's findings are listed.
+- The report is the same on any number of cores, and from either machine, apart from `--stats`.
+- `--stats` describes the machine that wrote the report, and doesn't depend on earlier samples. The
+  one-pass machine's nodes are an upper bound, and its instructions may include some that no
+  combination reaches.
 - Nodes that are no longer needed don't count against the budget, but those that one instruction or
   one join makes along the way do.
 - A program's last instruction has to be `return` or `jump`.

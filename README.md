@@ -6,8 +6,8 @@ distinct outcome, how many combinations lead there, and an example with the fewe
     stet build && cp tmp/main tmp/allflags
     tmp/allflags --demo
 
-The demonstration is an identity service's enrollment logic, with twenty flags. It takes about two
-milliseconds, and finds that a few harmless settings together lock people out, or crash:
+The demonstration is an identity service's enrollment logic, with twenty flags. It takes about a
+millisecond, and finds that a few harmless settings together lock people out, or crash:
 
     employee: 9 outcomes in 1,048,576 combinations
         count  outcome                                       example
@@ -70,31 +70,59 @@ A file of samples has a line for each, with its name and all of the inputs, such
 program with no inputs doesn't need one.
 
 ## How it works
-A register holds either one number, or alternatives that are each labeled by a binary decision
-diagram (src/value.stet, src/diagrams.stet). A branch divides the set of running combinations, and
-the machine always runs the earliest step that any have reached, joining all that are there
-(src/machine.stet). The steps are ordered by the program's flow and not its layout, so in a program
-with no loops each instruction runs at most once (src/schedule.stet).
+A register holds either one number, or alternatives that are labeled by binary decision diagrams. A
+branch divides the set of running combinations, and the earliest step that any have reached always
+runs next, joining all that are there. The steps are ordered by the program's flow and not its
+layout, so in a program with no loops each instruction runs at most once (src/schedule.stet).
+
+Two machines work that way, and write the same report (src/reporter.stet).
+- **The one-pass machine** takes programs with no loops and up to 58 flags (src/one_pass.stet). A
+  register's alternatives are the leaves of one diagram, so that their labels share every node
+  (src/partitions.stet). Several rules share one rebuild of a large diagram (src/splits.stet), the
+  flags are ordered for each sample (src/ordering.stet), and small results are remembered from one
+  sample to the next (src/pool.stet).
+- **The general machine** takes every other program, and any sample that outgrows the budget on the
+  first (src/machine.stet). Each alternative has a diagram of its own (src/value.stet,
+  src/diagrams.stet). It can be a thousand times slower, but knows what it has finished when it stops.
+
+Samples run on all cores, which divide the budget, and one that needs more is run again by itself
+(src/batches.stet). Set `STET_CORES` to use fewer. `--stats` uses one, and counts the work of the
+machine that wrote the report.
+
+These times are for four cores, with the report written to a file. bench/loads.py makes the files.
+
+| Program | Samples | Time | Memory |
+|-|-|-|-|
+| 20 flags and 200 rules | 2,000 | 0.7 s | 38 MB |
+| 40 flags and 120 rules | 2,000 | 0.7 s | 49 MB |
+| The demonstration's | 80,000 | 0.055 s | 24 MB |
 
 The work depends on how many different values the flags make. A hundred flags that are only counted
-take a moment. Twenty that give each combination its own outcome take about 2 seconds and 450 MB, and
-filling the default budget takes about 5 seconds and 600 MB. The budget only counts nodes, and other
-memory comes on top. A diagram that tests hundreds of thousands of flags in a row exhausts the stack,
-which stops the command with an error.
+take a moment. Twenty that give each combination its own outcome take about half a second and 370 MB,
+and filling the default budget takes about 7 seconds and 600 MB. The budget only counts nodes, and
+other memory comes on top. A diagram that tests hundreds of thousands of flags in a row exhausts the
+stack, which stops the command with an error.
 
 ## What's proved and what's tested
 **Proved:**
 - Each operator gives the exact answer, and faults just when that doesn't fit or it divides by zero.
-- A register's alternatives never have the same number twice, and merging them loses no number. That
-  each number has the right combinations is only tested.
-- A store of diagrams never holds more nodes than its budget.
+- In the general machine, a register's alternatives never have the same number twice, and merging
+  them loses no number. That each number has the right combinations is only tested.
+- The general machine's store of diagrams never holds more nodes than its budget.
 
-**Checked on every run:** the counts, with any unfinished combinations, add up to the number of
-combinations. If they didn't, the command would stop before it printed them.
+Those last two aren't proved for the one-pass machine, which is the one that most programs get.
+
+**Checked on every report that's worked out:** the counts, with any unfinished combinations, add up
+to the number of combinations. If they didn't, the command would stop before it printed them. A
+sample that ends just as an earlier one did reuses that report.
 
 **Only tested,** as is everything else:
 - Each combination is in exactly one outcome, the one that it gets alone, even when the budget runs
   out. Random programs with six flags, loops and faults are compared with the plain interpreter.
 - The counts and examples are right, on those programs and on the demonstration, which is compared
   with a million separate runs of the same logic written as ordinary code.
+- The one-pass machine merges equal alternatives and keeps within the budget. It agrees with the
+  plain interpreter on random programs and services. It writes the same text as the general machine
+  on those, on the demonstration, and on services with 20 and 40 flags.
+- Several cores write what one does, and the fast reader of samples accepts what the plain one does.
 - Branches rejoin as early as they can, and the diagrams agree with truth tables.
