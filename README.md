@@ -83,7 +83,8 @@ Two machines work that way, and write the same report (src/reporter.stet).
   sample to the next (src/pool.stet).
 - **The general machine** takes every other program, and any sample that outgrows the budget on the
   first (src/machine.stet). Each alternative has a diagram of its own (src/value.stet,
-  src/diagrams.stet). It can be a thousand times slower, but knows what it has finished when it stops.
+  src/diagrams.stet). It can be a thousand times slower, but knows what it has finished when it
+  stops.
 
 Samples run on all cores, which divide the budget, and one that needs more is run again by itself
 (src/batches.stet). Set `STET_CORES` to use fewer. `--stats` uses one, and counts the work of the
@@ -98,10 +99,10 @@ These times are for four cores, with the report written to a file. bench/loads.p
 | The demonstration's | 80,000 | 0.055 s | 24 MB |
 
 The work depends on how many different values the flags make. A hundred flags that are only counted
-take a moment. Twenty that give each combination its own outcome take about half a second and 370 MB,
-and filling the default budget takes about 7 seconds and 600 MB. The budget only counts nodes, and
-other memory comes on top. A diagram that tests hundreds of thousands of flags in a row exhausts the
-stack, which stops the command with an error.
+take a moment. Twenty that give each combination its own outcome take about half a second and
+370 MB, and filling the default budget takes about 7 seconds and 600 MB. The budget only counts
+nodes, and other memory comes on top. A diagram that tests hundreds of thousands of flags in a row
+exhausts the stack, which stops the command with an error.
 
 ## What's proved and what's tested
 **Proved:**

@@ -4,7 +4,6 @@
 //
 // The nodes are kept in layers, one for each flag that matters, and an edge always leads to the
 // next layer. So an operation is a sweep over arrays, with no recursion and no table that lasts.
-import hint
 import ./diagrams { OverBudget }
 import ./numbering { Numbering, first, number_directly, pair, second }
 import ./scratch { make_room }
@@ -119,58 +118,25 @@ fn Descent.step(
     @width = numbering.lend(a_width * b_width, to.size, (edit table, base) => {
       stride = u32(b_width)
       if a_asks and b_asks {
-        return follow_both(edit table, base, stride, from, xs, ys, edit nodes, edit to)
+        follow(
+          edit table,
+          base,
+          stride,
+          from,
+          x => edges(xs[x]),
+          y => edges(ys[y]),
+          edit nodes,
+          edit to,
+        )
+      } else if a_asks {
+        follow(edit table, base, stride, from, x => edges(xs[x]), y => (y, y), edit nodes, edit to)
+      } else {
+        follow(edit table, base, stride, from, x => (x, x), y => edges(ys[y]), edit nodes, edit to)
       }
-
-      if a_asks {
-        return follow_a(edit table, base, stride, from, xs, edit nodes, edit to)
-      }
-
-      follow_b(edit table, base, stride, from, ys, edit nodes, edit to)
     })
   }
 
   swap(edit @reached, edit @spare)
-}
-
-fn follow_both(
-  edit table: [u32],
-  base: u32,
-  stride: u32,
-  from: [Pair],
-  xs: [Node],
-  ys: [Node],
-  edit nodes: [Node],
-  edit to: [Pair],
-) -> Size {
-  hint.no_inline()
-  follow(edit table, base, stride, from, x => edges(xs[x]), y => edges(ys[y]), edit nodes, edit to)
-}
-
-fn follow_a(
-  edit table: [u32],
-  base: u32,
-  stride: u32,
-  from: [Pair],
-  xs: [Node],
-  edit nodes: [Node],
-  edit to: [Pair],
-) -> Size {
-  hint.no_inline()
-  follow(edit table, base, stride, from, x => edges(xs[x]), y => (y, y), edit nodes, edit to)
-}
-
-fn follow_b(
-  edit table: [u32],
-  base: u32,
-  stride: u32,
-  from: [Pair],
-  ys: [Node],
-  edit nodes: [Node],
-  edit to: [Pair],
-) -> Size {
-  hint.no_inline()
-  follow(edit table, base, stride, from, x => (x, x), y => edges(ys[y]), edit nodes, edit to)
 }
 
 inline fn follow(
@@ -364,7 +330,6 @@ fn merge_layer(
 ) -> Size {
   require ids.size == nodes.size, merged.size == nodes.size
 
-  hint.no_inline()
   numbering.assign(
     i => pair(below[first(nodes[i])], below[second(nodes[i])]),
     edit ids,
