@@ -28,7 +28,8 @@
 - If several examples have equally few flags on, any one may be shown, but always the same one.
 - In a loop, branches rejoin in each round, and those that leave wait until all have left.
 - Each sample has the whole budget, and one that outgrows it doesn't stop the next. It's only
-  INCOMPLETE if neither machine can finish it, and then the general one's findings are listed.
+  INCOMPLETE if neither machine can finish it from a fresh start, and then the general one's
+  findings are listed. So its report is the one that it gets in a file of its own.
 - The report is the same on any number of cores, and from either machine, apart from `--stats`.
 - `--stats` describes the machine that wrote the report, and doesn't depend on earlier samples. The
   one-pass machine's nodes are an upper bound, and its instructions may include some that no

@@ -25,7 +25,7 @@ pub fn report_all(
 
     // Starting the cores takes longer than a few small samples do.
     if 1 < core_count <= end - next {
-      stopped_at = report_side_by_side(setup, samples, next, budget / core_count, core_count, write)
+      stopped_at = report_side_by_side(setup, samples, next, budget, core_count, write)
 
       // If hardly any fit in a share, then trying is wasted work, so it's done less and less often.
       alone_count = if stopped_at - next < core_count { 2 * alone_count } else { 1 }
@@ -113,7 +113,7 @@ fn report_side_by_side(
   setup: Setup,
   samples: Roster,
   start: Size,
-  share: Budget,
+  budget: Budget,
   core_count: Size,
   write: concurrent fn(Str),
 ) -> Size {
@@ -124,7 +124,7 @@ fn report_side_by_side(
       :in_order,
       start,
       (take batch) => {
-        var reporter = Dispatch.borrow_reporter() else Box.of(Reporter.new(share))
+        var reporter = Dispatch.borrow_reporter() else Box.of(Reporter.new(budget, core_count))
         reports = report_batch(setup, samples, batch, edit reporter.value)
         Dispatch.finish_batch(reporter, batch, reports.reached, reports.text.size)
         reports

@@ -67,7 +67,7 @@ test "it either keeps within the budget or says that it can't" (seed: u64, input
   program = parser.parse(random_program(edit rng, backward: 0.0))
   plan = plan_of(program) else panic("it has no loop")
   for budget in 0..200 by 13 {
-    var pass = Pass.new(plan, budget)
+    var pass = Pass.new(plan, budget, Limits {}.fitted(budget))
     pass.expect_agreement(program, plan, [input], edit rng) catch _ {}
     expect pass.peak_node_count() <= budget
   }
@@ -99,7 +99,7 @@ test "values that are no longer needed don't count against the budget" {
 
   program = parser.parse(text + "return ok low=low\n")
   plan = plan_of(program) else panic("it has no loop")
-  var roomy = Pass.new(plan, ample), tight = Pass.new(plan, 600)
+  var roomy = Pass.new(plan, ample), tight = Pass.new(plan, 600, Limits {}.fitted(600))
   roomy.expect_agreement(program, plan, [], edit rng)
   expect roomy.peak_node_count() > 1000
   tight.expect_agreement(program, plan, [], edit rng)

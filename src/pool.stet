@@ -57,6 +57,15 @@ pub data Limits {
   shared_nodes: Size = 1 << 17,  // Shared values with more than this in all are forgotten.
 }
 
+// Lowers the limits, so that values which aren't needed can't take up much of this budget.
+pub fn Limits.fitted(self, budget: Budget) -> Limits {
+  Limits {
+    ..self,
+    spare_nodes: min(@spare_nodes, budget / 4),
+    shared_nodes: min(@shared_nodes, budget / 4),
+  }
+}
+
 pub type Pool {
   limits: Limits,
   workshop: Workshop,
@@ -81,19 +90,15 @@ pub type Pool {
   pub readonly generation: Int = 0,
 }
 
+// The budget only decides where it fails. So what it can do on one, it can do on any larger one.
 pub fn Pool.new(budget: Budget, limits: Limits = Limits {}) -> Pool {
   workshop = Workshop.new(budget, limits.small_nodes)
   Pool {
-    // What other samples left behind mustn't crowd this one out.
-    limits: Limits {
-      ..limits,
-      spare_nodes: min(limits.spare_nodes, budget / 4),
-      shared_nodes: min(limits.shared_nodes, budget / 4),
-    },
+    limits,
     splits: List.filled(reserved, workshop.constant(0)),
     workshop,
     memos: List.filled(first_memos, no_memo),
-    next_collection: min(limits.spare_nodes, budget / 4),
+    next_collection: limits.spare_nodes,
   }
 }
 

@@ -36,7 +36,8 @@ pub fn Setup.new(take program: Program, max_jumps: Size, has_stats: Bool) -> Set
 
 // It's reused from one sample to the next, and only for one setup.
 pub type Reporter {
-  budget: Budget,
+  budget: Budget,  // The user's, which decides whether a sample is finished.
+  share: Budget,   // As much of that as this reporter's diagrams may hold.
   limits: Limits = Limits {},
   quick: Quick? = none,
   favors_general: Bool = false,
@@ -48,21 +49,35 @@ pub type Reporter {
 const usual_budget = 1 << 19
 const trial_budget = 1 << 14
 
-pub fn Reporter.new(budget: Budget) -> Reporter { Reporter { budget } }
+// What earlier samples left in a machine can make the next take more nodes, or fewer. So one that's
+// reused gets just a fraction of the budget, and only finishes what a new one easily would.
+const reuse_margin = 16
 
-// Adds what follows the sample's name. Returns false if the diagrams outgrew the budget.
+// It's one of `core_count` reporters that divide the budget.
+pub fn Reporter.new(budget: Budget, core_count: Size = 1) -> Reporter {
+  require core_count > 0
+
+  Reporter { budget, share: budget / core_count }
+}
+
+// Adds what follows the sample's name. Returns false if the diagrams outgrew its share.
+//
+// A sample is finished if a new machine of either kind can finish it, whatever came before. The
+// earlier tries only save time.
 pub fn Reporter.add_report(edit self, setup: Setup, inputs: [Int], edit out: Text) -> Bool {
   // What a sample took mustn't depend on which came before it.
   if setup.has_stats { (@quick, @favors_general) = (none, false) }
   if @favors_general and @try_general(setup, inputs, edit out) { return true }
   if @try_one_pass(setup, inputs, edit out) { return true }
-  if setup.plan is some(plan) and @budget > usual_budget {
-    if @try_general(setup, inputs, edit out) { return true }
-    var roomy = Quick.new(plan, @budget, @limits)
-    if roomy.try_report(setup, plan, inputs, edit out) { return true }
+  if setup.plan is some(plan) {
+    if @share > usual_budget and @try_general(setup, inputs, edit out) { return true }
+
+    // With the whole budget's limits, it takes the same steps on any share.
+    var fresh = Quick.new(plan, @share, @limits.fitted(@budget))
+    if fresh.try_report(setup, plan, inputs, edit out) { return true }
   }
 
-  add_general(setup, inputs, @budget, edit out)
+  add_general(setup, inputs, @share, edit out)
 }
 
 // This adds nothing if it returns false, and nor do the others that try.
@@ -76,7 +91,9 @@ fn Reporter.try_general(edit self, setup: Setup, inputs: [Int], edit out: Text) 
 fn Reporter.try_one_pass(edit self, setup: Setup, inputs: [Int], edit out: Text) -> Bool {
   plan = setup.plan else return false
   if @quick is none {
-    @quick = Quick.new(plan, min(@budget, usual_budget), @limits)
+    safe = if setup.has_stats { @budget } else { @budget / reuse_margin }
+    room = min(min(safe, @share), usual_budget)
+    @quick = Quick.new(plan, room, @limits.fitted(room))
   }
 
   edit quick = @quick else panic("it has just been made")

@@ -3,7 +3,7 @@ import ./demo
 import ./parser
 import ./random_programs { random_program, random_service }
 
-const ample: Budget = 1_000_000
+const ample: Budget = 10_000_000
 
 // Expects the very text that the general machine's tally gives, which is the plain version.
 fn Reporter.expect_plain_report(edit self, setup: Setup, inputs: [Int]) {
@@ -33,7 +33,7 @@ test "both machines report the demonstration alike" {
 
   // With the lower limit, shared values are forgotten every few samples, and their places reused.
   limits = Limits { shared_nodes: each(1500, Limits {}.shared_nodes) }
-  var rng = random.new(1), reporter = Reporter { budget: ample, limits }
+  var rng = random.new(1), reporter = Reporter { budget: ample, share: ample, limits }
   for person in people { reporter.expect_plain_report(setup, person.inputs) }
   for _ in 0..200 {
     inputs = [20, 2, 2, 101, 2, 2, 2].map(choices => rng.below(choices))
@@ -95,5 +95,57 @@ test "a program that's only small for the general machine stays with it" {
     var found = "", plain = ""
     expect reporter.add_report(setup, [input], edit found) and reporter.favors_general
     expect add_general(setup, [input], ample, edit plain) and found == plain
+  }
+}
+
+fn Reporter.report(edit self, setup: Setup, inputs: [Int]) -> (Bool, Text) {
+  var text = ""
+  is_complete = @add_report(setup, inputs, edit text)
+  (is_complete, text)
+}
+
+fn first_report(setup: Setup, inputs: [Int], budget: Budget) -> (Bool, Text) {
+  var reporter = Reporter.new(budget)
+  reporter.report(setup, inputs)
+}
+
+// Returns a budget on which the sample is finished if it comes first, and isn't with a node less.
+fn tightest_budget(setup: Setup, inputs: [Int]) -> Budget {
+  var low: Budget = 0, high: Budget = 1 << 14
+  while low < high {
+    middle = (low + high) / 2
+    if first_report(setup, inputs, middle).0 { high = middle } else { low = middle + 1 }
+  }
+
+  low
+}
+
+test "on the edge of the budget, neither earlier samples nor a share changes a report" (seed: u64) {
+  var rng = random.new(seed)
+  setup = Setup.new(parser.parse(random_service(edit rng, flags: 9, rules: 30)), 0, false)
+  samples = List.filled_by(4, _ => [rng.below(101), rng.below(101)])
+  edge = tightest_budget(setup, samples[0])
+  for budget in [edge, max(edge - 1, 0), 2 * edge] {
+    expected = samples.map(inputs => first_report(setup, inputs, budget))
+    var whole = Reporter.new(budget), half = Reporter.new(budget, 2)
+    for i in [1, 0, 2, 0, 0, 3, 1, 0] {
+      expect whole.report(setup, samples[i]) == expected[i]
+      on_half = half.report(setup, samples[i])
+      expect on_half == expected[i] or not on_half.0
+    }
+  }
+}
+
+test "a reused machine only finishes what a new one could with half of the margin" (seed: u64) {
+  var rng = random.new(seed)
+  setup = Setup.new(parser.parse(random_service(edit rng, flags: 9, rules: 20)), 0, false)
+  plan = setup.plan else panic("it has no loop")
+  budget = reuse_margin * rng.below(1 << rng.between(4, 11))
+  var reporter = Reporter.new(budget), text = ""
+  for _ in 0..30 {
+    inputs = [rng.below(8) * 10, rng.below(8) * 10]
+    if not reporter.try_one_pass(setup, inputs, edit text) { continue }
+    var fresh = Quick.new(plan, budget / 2, Limits {}.fitted(budget))
+    expect fresh.try_report(setup, plan, inputs, edit text)
   }
 }
