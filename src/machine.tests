@@ -1,7 +1,7 @@
 import random
 import ./alone
 import ./parser
-import ./random_programs { random_program }
+import ./random_programs { random_loops, random_program }
 import ./together
 import ./truth_tables { flags_of, has }
 
@@ -26,12 +26,21 @@ fn expect_agreement(text: Str, inputs: [Int], found: Exploration, max_jumps: Siz
   program = parser.parse(text)
   expect found.outcomes.all((_, set) => set != nothing)
   for number in 0..1 << program.flags.size {
-    flags = flags_of(number, program.flags.size)
-    outcomes = found.outcomes.keys().filter(key => has(found.store, found.outcomes[key], flags))
-    expect outcomes.size + found.unfinished.count(set => has(found.store, set, flags)) == 1
-    if outcomes is [outcome] {
-      expect outcome == alone.run(program, inputs, flags, max_jumps)
-    }
+    expect_own_outcome(program, inputs, flags_of(number, program.flags.size), found, max_jumps)
+  }
+}
+
+fn expect_own_outcome(
+  program: Program,
+  inputs: [Int],
+  flags: [Bool],
+  found: Exploration,
+  max_jumps: Size,
+) {
+  outcomes = found.outcomes.keys().filter(key => has(found.store, found.outcomes[key], flags))
+  expect outcomes.size + found.unfinished.count(set => has(found.store, set, flags)) == 1
+  if outcomes is [outcome] {
+    expect outcome == alone.run(program, inputs, flags, max_jumps)
   }
 }
 
@@ -57,6 +66,41 @@ test "whenever the budget runs out, what has been found so far is right" (seed: 
     expect found.store.peak_node_count() <= budget
     expect_agreement(text, [input], found)
   }
+}
+
+test "so it is in nested loops, with more flags and inputs" (seed: u64, inputs: [i8; 3]) {
+  var rng = random.new(seed)
+  text = random_loops(edit rng, flags: rng.between(7, 9), inputs: 3)
+  numbers = [Int(inputs[0]), inputs[1], inputs[2]]
+  peak = explore_text(text, numbers).store.peak_node_count()
+
+  // Smaller budgets have nodes freed in the middle of a loop, and then stop the run there.
+  for budget in [peak, peak / 2, peak / 5] {
+    found = explore_text(text, numbers, budget)
+    expect found.unfinished.is_empty() or budget < peak
+    expect_agreement(text, numbers, found)
+  }
+}
+
+test "with far too many flags to try, some combinations are checked" (seed: u64, inputs: [Int; 4]) {
+  var rng = random.new(seed)
+  text = random_loops(edit rng, flags: rng.between(20, 80), inputs: 4)
+  program = parser.parse(text)
+  found = explore_text(text, inputs, budget: 20_000)
+  for _ in 0..100 {
+    density = rng.float()
+    flags = List.filled_by(program.flags.size, _ => rng.chance(density))
+    expect_own_outcome(program, inputs, flags, found, usual_jumps)
+  }
+}
+
+test "a sample that's finished on one budget is finished on any larger one" (seed: u64, input: i8) {
+  var rng = random.new(seed)
+  text = random_loops(edit rng, flags: 7, inputs: 1)
+  peak = explore_text(text, [input]).store.peak_node_count()
+  expect List
+    .filled_by(12, i => explore_text(text, [input], peak / (12 - i)).unfinished.is_empty())
+    .is_sorted()
 }
 
 test "with no loops, no instruction runs twice" (seed: u64, input: i8) {

@@ -1,4 +1,4 @@
-// For tests: programs with an input and six flags, whose jumps follow no structure.
+// For tests: generated programs, of several kinds.
 import random { Rng }
 import ./arithmetic { Operator }
 import ./truth_tables { flag_count }
@@ -6,7 +6,8 @@ import ./truth_tables { flag_count }
 // With only a few, an instruction often reads what another wrote.
 const registers: List<Text> = ["n", "x", "y", "z"]
 
-// `backward` is the chance that a jump may go anywhere, and not just forward.
+// It has an input and six flags, and its jumps follow no structure. `backward` is the chance that
+// one may go anywhere, and not just forward.
 pub fn random_program(edit rng: Rng, backward: F64) -> Text {
   var text = "input n\n"
   for flag in 0..flag_count { text.add("flag f{flag}\n") }
@@ -85,4 +86,73 @@ fn action(edit rng: Rng, rule: Int) -> Text {
     10 => "gt t risk {70 + points}\njump_if t refuse"
     else => "gt t risk {70 + points}\njump_unless t after{rule}\nreturn risky factors=factors"
   }
+}
+
+// Writes nested branches and loops, which go round as often as the flags and inputs say. Its
+// numbers stay small, so that it can have many flags.
+type Writer { flags: Size, inputs: Size, text: Text = "", labels: Size = 0 }
+
+const variables = 5
+
+pub fn random_loops(edit rng: Rng, flags: Size, inputs: Size) -> Text {
+  var writer = Writer { flags, inputs }
+  for flag in 0..flags { writer.line("flag f{flag}") }
+  for input in 0..inputs { writer.line("input in{input}") }
+  for i in 0..variables { writer.line("set v{i} {writer.given(edit rng)}") }
+  writer.line("jump start\nleave:\nreturn left v=v0\nstart:")
+  for _ in 0..2 {
+    writer.block(edit rng, 1, "leave")
+    writer.repeat(edit rng, 0)
+  }
+
+  writer.text + "return end a=v1 b=v2\n"
+}
+
+fn Writer.line(edit self, line: Str) { @text.add("{line}\n") }
+
+fn Writer.label(edit self) -> Text {
+  @labels += 1
+  "l{@labels}"
+}
+
+fn Writer.given(self, edit rng: Rng) -> Text {
+  if rng.chance(0.3) { "in{rng.below(@inputs)}" } else { "f{rng.below(@flags)}" }
+}
+
+fn Writer.operand(self, edit rng: Rng) -> Text {
+  if rng.chance(0.6) { @given(edit rng) } else { "v{rng.below(variables)}" }
+}
+
+// `escape` is a label outside the block, to which it may jump.
+fn Writer.block(edit self, edit rng: Rng, depth: Size, escape: Str) {
+  for _ in 0..rng.between(1, 4) {
+    (to, a, b) = ("v{rng.below(variables)}", @operand(edit rng), @operand(edit rng))
+    match rng.below(if depth < 3 { 12 } else { 8 }) {
+      0..=3 => @line("add {to} {to} {a}\nrem {to} {to} 4")
+      4..=6 =>
+        @line("{Operator.all[rng.below(Operator.all.size)].name} {to} {a} {b}\nrem {to} {to} 4")
+      7 => @line("gt t {a} {b}\njump_if t {escape}")
+      8 => @repeat(edit rng, depth)
+      else => {
+        (other, end) = (@label(), @label())
+        @line("jump_unless {a} {other}")
+        @block(edit rng, depth + 1, escape)
+        @line("jump {end}\n{other}:")
+        @block(edit rng, depth + 1, escape)
+        @line("{end}:")
+      }
+    }
+  }
+}
+
+// Some loops can also be entered in the middle.
+fn Writer.repeat(edit self, edit rng: Rng, depth: Size) {
+  (top, middle, end, left) = (@label(), @label(), @label(), "left{depth}")
+  @line("add {left} {@operand(edit rng)} {@given(edit rng)}\nrem {left} {left} 4")
+  if rng.chance(0.3) { @line("jump_if {@operand(edit rng)} {middle}") }
+  @line("{top}:\nlt t {left} 0\njump_if t {end}\nsub {left} {left} 1")
+  @block(edit rng, depth + 1, if rng.chance(0.5) { top } else { end })
+  @line("{middle}:")
+  @block(edit rng, depth + 1, if rng.chance(0.2) { "leave" } else { end })
+  @line("jump {top}\n{end}:")
 }

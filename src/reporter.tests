@@ -1,7 +1,9 @@
 import random
+import ./alone
 import ./demo
 import ./parser
-import ./random_programs { random_program, random_service }
+import ./plain_reports { expect_true_report, rows_of }
+import ./random_programs { random_loops, random_program, random_service }
 
 const ample: Budget = 10_000_000
 
@@ -147,5 +149,32 @@ test "a reused machine only finishes what a new one could with half of the margi
     if not reporter.try_one_pass(setup, inputs, edit text) { continue }
     var fresh = Quick.new(plan, budget / 2, Limits {}.fitted(budget))
     expect fresh.try_report(setup, plan, inputs, edit text)
+  }
+}
+
+test "a report on nested loops is what running each combination alone gives" (seed: u64) {
+  var rng = random.new(seed), reporter = Reporter.new(ample)
+  program = parser.parse(random_loops(edit rng, flags: rng.between(7, 10), inputs: 3))
+  setup = Setup.new(program, rng.below(25), false)
+  for _ in 0..2 {
+    inputs = List.filled_by(3, _ => rng.between(-1, 3))
+    expect_true_report(reporter.report(setup, inputs).1, program, inputs, setup.max_jumps)
+  }
+}
+
+test "with far too many flags to try, each example leads to its outcome" (seed: u64) {
+  var rng = random.new(seed)
+  flags = rng.between(40, 70)
+  has_loops = rng.chance(0.5)
+  program = parser.parse(
+    if has_loops { random_loops(edit rng, flags, 2) } else { random_service(edit rng, flags, 12) }
+  )
+
+  inputs = [rng.below(101), rng.below(101)]
+
+  // Some outgrow any budget, and their examples have to be right too.
+  (_, text) = first_report(Setup.new(program, 10, false), inputs, 20_000)
+  for row in rows_of(text, program) {
+    expect alone.run(program, inputs, row.example, 10).describe(program) == row.outcome
   }
 }

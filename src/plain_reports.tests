@@ -1,0 +1,33 @@
+// For tests: holds the text of a report to what the plain interpreter does. It shares no code with
+// either machine, or with what counts their sets or writes their reports.
+import ./alone
+import ./bytecode { Program }
+import ./combination
+import ./truth_tables { flags_of }
+
+pub data Row { count: Text, outcome: Text, example: List<Bool> }
+
+pub fn rows_of(report: Str, program: Program) -> List<Row> {
+  report.lines()[2..].filter(line => not line.starts_with("  Nothing is claimed")).map(line => {
+    cells = line.split_text("  ").map(cell => cell.trim()).filter(cell => not cell.is_empty())
+    [count, outcome, example] = cells else panic("a row has three cells")
+    Row { count, outcome, example: combination.parse(example, program.flags) }
+  })
+}
+
+// Runs each combination alone, and expects a row for each outcome, in order.
+pub fn expect_true_report(report: Str, program: Program, inputs: [Int], max_jumps: Size) {
+  members = List
+    .filled_by(1 << program.flags.size, number => flags_of(number, program.flags.size))
+    .group_by(flags => alone.run(program, inputs, flags, max_jumps).describe(program))
+  expected = members.map((outcome, own) => (-own.size, outcome)).sorted()
+  rows = rows_of(report, program)
+  expect rows.map(row => (row.count, row.outcome))
+    == expected.map(((count, outcome)) => ((-count).with_commas(), outcome))
+
+  for row in rows {
+    own = members[row.outcome]
+    expect own.has(row.example)
+    expect own.all(member => member.count(on => on) >= row.example.count(on => on))
+  }
+}
