@@ -178,3 +178,139 @@ test "with far too many flags to try, each example leads to its outcome" (seed: 
     expect alone.run(program, inputs, row.example, 10).describe(program) == row.outcome
   }
 }
+
+// Each sample differs from some earlier one in just one way, which its signature has to show.
+const near_misses = """
+  flag a
+  flag b
+  flag c
+  input way
+  input n
+    add on a b
+    eq t way 0
+    jump_if t field
+    eq t way 1
+    jump_if t varying_field
+    eq t way 2
+    jump_if t fault
+    eq t way 3
+    jump_if t step
+    eq t way 4
+    jump_if t condition
+    jump_if c inner
+    jump_if n outer
+    return one
+  inner:
+    jump_unless n outer
+    return one
+  outer:
+    jump_if a other
+    return two
+  field:
+    return seen n=n
+  varying_field:
+    mul n n on
+    return seen n=n
+  fault:
+    sub n n 1
+    div n -9223372036854775808 n
+    return one
+  step:
+    jump_if n other
+    return one
+  condition:
+    ge t on n
+    jump_if t other
+    return one
+  other:
+    return other
+  """
+
+// Reports each of the samples in turn, under limits that make values private or soon forgotten.
+fn expect_own_reports(text: Str, samples: [List<Int>]) {
+  program = parser.parse(text)
+  setup = Setup.new(program, 0, false)
+  for small_nodes in [0, 1, 100] {
+    for most in [0, 5, 20, 1000] {
+      for spare_nodes in [0, 1000] {
+        limits = Limits { small_nodes, spare_nodes, shared_nodes: most }
+        var reporter = Reporter { budget: ample, share: ample, limits }
+        for inputs in samples + samples.reversed() {
+          expect_true_report(reporter.report(setup, inputs).1, program, inputs, 0)
+        }
+      }
+    }
+  }
+}
+
+test "a report isn't reused for a sample that ends a little differently" {
+  var samples = List<List<Int>>()
+  for way in 0..6 {
+    for n in [0, 1, 2, 3, -1, 1 << 61, (1 << 61) + 1, -(1 << 62)] { samples.push([way, n]) }
+  }
+
+  expect_own_reports(near_misses, samples)
+}
+
+test "nor if its condition only has the place of an earlier one that was freed" {
+  var text = "input n\nset on 0\n"
+  for i in 0..4 { text.add("flag f{i}\nadd on on f{i}\n") }
+  text.add("ge t on n\njump_if t many\nreturn few\nmany:\nreturn many")
+  expect_own_reports(text, List.filled_by(24, i => [1 + i * i % 7 % 4]))
+}
+
+test "nor if the same conditions branch off at other places" {
+  text = """
+    flag a
+    flag b
+    input n
+      jump_if a second
+      jump_if b first_rest
+      return first
+    second:
+      jump_if b second_rest
+      return second
+    first_rest:
+      jump_if n left
+      jump right
+    second_rest:
+      jump_if n right
+      jump left
+    left:
+      return left
+    right:
+      return right
+    """
+  expect_own_reports(text, [[0], [1]])
+}
+
+test "nor if the same levels stand for other flags" {
+  choice = "flag a\nflag b\ninput n\njump_if n other\nset x a\njump end\nother:\nset x b\nend:\n"
+  expect_own_reports(choice + "add x x 1\n".repeat(20) + "return ok x=x", [[0], [1]])
+}
+
+test "each of many samples gets its own report, whatever is remembered or forgotten" (seed: u64) {
+  var rng = random.new(seed)
+  program = parser.parse(
+    if rng.chance(0.5) {
+      random_program(edit rng, backward: 0.0)
+    } else {
+      random_service(edit rng, flags: 4, rules: rng.between(1, 8))
+    }
+  )
+
+  setup = Setup.new(program, 0, false)
+  limits = Limits {
+    small_nodes: [2, 6, 100][rng.below(3)],
+    spare_nodes: rng.below(50),
+    shared_nodes: rng.below(1 << rng.between(3, 10)),
+  }
+
+  var reporter = Reporter { budget: ample, share: ample, limits }
+  for _ in 0..40 {
+    inputs = List.filled_by(program.input_count, _ => rng.between(-2, 4) * [1, 20][rng.below(2)])
+    var text = ""
+    expect reporter.try_one_pass(setup, inputs, edit text)
+    expect_true_report(text, program, inputs, 0)
+  }
+}
