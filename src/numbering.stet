@@ -2,11 +2,14 @@
 //
 // Nearly all of the time on a large program goes here. Whether a key is new usually can't be
 // predicted, so the loops only branch on that if they're told that new ones are rare.
+part proofs/numbering
+
 import ./scratch { make_room }
 
 // The table isn't cleared between lists. An entry is a key's number plus `base`, which grows after
 // each list, so one that's below `base` is empty.
 pub type Numbering { table: List<u32> = [], base: u32 = 1 }
+  claim @base >= 1 and are_below(@table, @base)
 
 pub fn Numbering.new() -> Numbering { Numbering {} }
 
@@ -16,6 +19,21 @@ pub inline fn pair(first: u32, second: u32) -> u64 { (u64(first) << 32) | u64(se
 pub inline fn first(key: u64) -> u32 { u32(key >> 32) }
 
 pub inline fn second(key: u64) -> u32 { u32.wrap(key) }
+
+pub spec fn all_differ<T: Exact>(items: [T]) -> Bool {
+  every j in 0..items.size {
+    every i in 0..j { items[i] != items[j] }
+  }
+}
+
+// Each is its own position.
+pub spec fn are_in_place(ids: [u32]) -> Bool {
+  every i, id in ids { id == i }
+}
+
+pub spec fn are_below(ids: [u32], limit: Int) -> Bool {
+  every id in ids { id < limit }
+}
 
 // Sets each of `ids` to the number of the key at its position. Returns how many distinct keys there
 // are, and leaves them at the front of `distinct`.
@@ -27,6 +45,9 @@ pub inline fn Numbering.assign(
   new_is_rare: Bool,
 ) -> Size {
   require distinct.size == ids.size
+  claim result <= ids.size and all_differ(distinct[..result])
+  claim every i, id in ids { id < result and distinct[id] == key_at(i) }
+  claim if result == ids.size { are_in_place(ids) }
 
   // A collision is a mispredicted branch, so the table is kept nearly empty while it's small.
   bits = ids.size.bit_width() + if ids.size < 1 << 14 { 3 } else { 1 }
@@ -46,9 +67,18 @@ inline fn assign_evenly(
   edit distinct: [u64],
 ) -> Size {
   require distinct.size == ids.size, table.size.is_power_of_two()
+  proved require are_below(table, base) and base + ids.size < 1 << 32
+  claim result <= ids.size and all_differ(distinct[..result]) and are_below(table, base + result)
+  claim every i, id in ids { id < result and distinct[id] == key_at(i) }
+  claim if result == ids.size { are_in_place(ids) }
 
   var count: u32 = 0
+  spec var places: List<Int> = []
   for i in 0..ids.size {
+    invariant count <= i and places.size == count and is_indexed(table, base, distinct, places)
+    invariant every j in 0..i { ids[j] < count and distinct[ids[j]] == key_at(j) }
+    invariant if count == i { are_in_place(ids[..i]) }
+
     key = key_at(i)
     distinct[count] = key
     var at = slot(key, table.size)
@@ -56,10 +86,16 @@ inline fn assign_evenly(
     // An empty entry wraps to a large number, and so leads to the key's own place.
     var id = min(table[at] -% base, count)
     while distinct[id] != key {
+      invariant 0 <= at < table.size
+        and id == if table[at] < base { count } else { table[at] - base }
+      invariant has_missed(table, base, distinct, key, at)
+
       at = (at + 1) & (table.size - 1)
       id = min(table[at] -% base, count)
     }
 
+    proof if id == count { is_new(table, base, distinct, places, key, at) }
+    spec places = if id == count { places + [at] } else { places }
     ids[i] = id
     table[at] = id + base
     count += u32(id == count)
@@ -76,14 +112,27 @@ inline fn assign_by_branching(
   edit distinct: [u64],
 ) -> Size {
   require distinct.size == ids.size, table.size.is_power_of_two()
+  proved require are_below(table, base) and base + ids.size < 1 << 32
+  claim result <= ids.size and all_differ(distinct[..result]) and are_below(table, base + result)
+  claim every i, id in ids { id < result and distinct[id] == key_at(i) }
+  claim if result == ids.size { are_in_place(ids) }
 
   var count: u32 = 0
+  spec var places: List<Int> = []
   for i in 0..ids.size {
+    invariant count <= i and places.size == count and is_indexed(table, base, distinct, places)
+    invariant every j in 0..i { ids[j] < count and distinct[ids[j]] == key_at(j) }
+    invariant if count == i { are_in_place(ids[..i]) }
+
     key = key_at(i)
     var at = slot(key, table.size)
     loop {
+      invariant 0 <= at < table.size and has_missed(table, base, distinct, key, at)
+
       id = table[at] -% base
       if id >= count {
+        proof is_new(table, base, distinct, places, key, at)
+        spec places = places + [at]
         (table[at], distinct[count], ids[i]) = (count + base, key, count)
         count += 1
         break
@@ -124,6 +173,8 @@ pub inline fn number_directly(edit table: [u32], base: u32, key: u64, edit count
 
 // Returns a base that's above every entry.
 inline fn Numbering.prepare(edit self, entries: Int, key_count: Size) -> u32 {
+  claim are_below(@table, result) and @base == result + key_count and @table.size >= entries
+
   make_room(edit @table, entries, 0)
   if Int(@base) + key_count > u32.max_value() {
     @table.fill(0)

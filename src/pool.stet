@@ -232,7 +232,7 @@ fn Pool.work_out_choice(edit self, condition: Held, a: Held, b: Held) -> Held {
 fn Pool.line_up<n>(edit self, operands: [Held; n]) -> [u32; n] {
   var chosen = [u32(0); n], large: Int? = none, has_several = false
   for k, held in operands {
-    if held.is_number() { @splits[k].numbers[0] = held.payload() }
+    if held.is_number() { @splits[k].set_only(held.payload()) }
     chosen[k] = u32(if held.is_number() { k } else { held.payload() })
     split = @splits[chosen[k]]
     if not @workshop.is_large(split) { continue }

@@ -4,7 +4,7 @@
 // would take most of the time, so a large value notes its latest changes in a small table, and
 // several rules then share one rebuild.
 import ./diagrams { Budget, OverBudget }
-import ./numbering { Numbering }
+import ./numbering { Numbering, all_differ }
 import ./partitions { Level, Merger, Overlay, Pair, Partition }
 import ./scratch { make_room }
 import ./weights { Example, Scale, Weight }
@@ -16,9 +16,22 @@ pub data Shape { serial: Int, partition: Partition }
 // value's own shape.
 pub data Pending { rows: Frozen<Shape>, cells: List<u32> }
 
-// The numbers all differ. If nothing is pending it's *settled*, and part i has number i. Otherwise
-// a number may turn out to belong to no combination.
-pub data Split { shape: Frozen<Shape>, pending: Frozen<Pending>?, numbers: List<Int> }
+// If nothing is pending it's *settled*, and part i has number i. Otherwise a number may turn out to
+// belong to no combination.
+pub type Split {
+  pub readonly shape: Frozen<Shape>,
+  pub readonly pending: Frozen<Pending>?,
+  pub readonly numbers: List<Int>,
+}
+  // No number comes twice.
+  claim all_differ(@numbers)
+
+// Changes a value that doesn't vary, without making a new one.
+pub inline fn Split.set_only(edit self, number: Int) {
+  require @numbers.size == 1
+
+  @numbers[0] = number
+}
 
 pub inline fn Split.node_count(self) -> Size { @shape.partition.node_count }
 
@@ -260,6 +273,8 @@ inline fn gather(cells: [Pair], offsets: [u32], stride: u32, edit out: [Int], at
 
 // Merges the keys that are equal, and labels each with its place among those that it returns.
 fn Workshop.distinct_numbers(edit self) -> List<Int> {
+  claim all_differ(result)
+
   resize(edit @labels, @keys.size, 0)
   make_room(edit @distinct, @keys.size, 0)
   keys = @keys[..]
@@ -279,6 +294,8 @@ fn Workshop.of_table(
   rows: Frozen<Shape>,
   take numbers: List<Int>,
 ) -> Split {
+  proved require all_differ(numbers)
+
   if rows.serial == @undivided.serial {
     if numbers.size == shape.partition.part_count { return Split { shape, pending: none, numbers } }
     if shape.partition.node_count <= @small_nodes { return @merged(shape, numbers) }
@@ -289,6 +306,8 @@ fn Workshop.of_table(
 
 // Makes a value in which each part of the shape has its label's number.
 fn Workshop.merged(edit self, shape: Frozen<Shape>, take numbers: List<Int>) -> Split {
+  proved require all_differ(numbers)
+
   @claim_room(shape.partition.node_count)
   partition = @merger.merge(edit @numbering, shape.partition, @labels, numbers.size)
   Split { shape: @new_shape(partition), pending: none, numbers }
@@ -296,6 +315,8 @@ fn Workshop.merged(edit self, shape: Frozen<Shape>, take numbers: List<Int>) -> 
 
 // Does the same for the overlay's parts.
 fn Workshop.of_overlay(edit self, take numbers: List<Int>) -> Split {
+  proved require all_differ(numbers)
+
   @claim_room(2 * @overlay.partition.node_count)
   partition = if numbers.size == @overlay.partition.part_count {
     @overlay.to_partition()
