@@ -7,7 +7,7 @@ import ./arithmetic { Fault, Operator }
 import ./diagrams { Budget }
 import ./numbering { hash }
 import ./partitions { Level }
-import ./splits { Split, Workshop }
+import ./splits { Split, Workshop, all_among }
 import ./weights { Example, Weight, max_flags }
 
 // What a register holds. The lowest two bits are a tag, and the rest are a number or a position in
@@ -89,9 +89,16 @@ pub type Pool {
   // It goes up whenever a shared value is freed, after which its Held may be used for another.
   pub readonly generation: Int = 0,
 }
+  // Each diagram that it holds is one of those that the workshop counts against the budget.
+  claim all_among(@splits, @workshop.counted)
+  claim every method { @workshop.budget == old @workshop.budget }
+
+pub spec fn Pool.budget(self) -> Int { @workshop.budget }
 
 // The budget only decides where it fails. So what it can do on one, it can do on any larger one.
 pub fn Pool.new(budget: Budget, limits: Limits = Limits {}) -> Pool {
+  claim result.budget() == budget
+
   workshop = Workshop.new(budget, limits.small_nodes)
   Pool {
     limits,
@@ -304,6 +311,8 @@ fn absent_from(numbers: [Int]) -> Int {
 }
 
 fn Pool.keep(edit self, take split: Split) -> Held {
+  proved require split.is_among(@workshop.counted)
+
   if split.numbers is [only] { return @number(only) }
   if @workshop.is_large(split) {
     @has_had_large = true
@@ -320,6 +329,8 @@ fn Pool.keep(edit self, take split: Split) -> Held {
 
 // The split has to be settled, as a small one always is.
 fn Pool.share(edit self, take split: Split) -> Held {
+  proved require split.is_among(@workshop.counted)
+
   key = fingerprint(split)
   if @shared.get(key) is some(id)
       and @splits[id].numbers == split.numbers
@@ -346,6 +357,8 @@ fn fingerprint(split: Split) -> u64 {
 }
 
 fn Pool.store(edit self, take split: Split) -> u32 {
+  proved require split.is_among(@workshop.counted)
+
   if @free.pop() is some(id) {
     @splits[id] = split
     return id
@@ -400,15 +413,7 @@ pub fn Pool.collect(edit self, roots: [Held]) {
   @private = @sweep(@private.take(), is_needed)
   if @has_too_many_shared() { @forget(is_needed) }
 
-  var serials = Set<Int>(), nodes = @shared_nodes
-  for id in @private {
-    split = @splits[id]
-    if split.pending is some(pending) { nodes += pending.rows.partition.node_count }
-    if not serials.has(split.shape.serial) { nodes += split.node_count() }
-    serials.add(split.shape.serial)
-  }
-
-  @workshop.node_count = min(nodes, @workshop.node_count)
+  @workshop.recount(@splits)
   @new_entries = 0
 
   // A collection's own time depends on how many roots and values there are.

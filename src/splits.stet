@@ -10,7 +10,8 @@ import ./scratch { make_room }
 import ./weights { Example, Scale, Weight }
 
 // A partition that values can share. No two have the same serial number.
-pub data Shape { serial: Int, partition: Partition }
+pub type Shape { pub readonly serial: Int, pub readonly partition: Partition }
+  claim @partition.nodes.size == @partition.node_count
 
 // A table of alternatives, with a row for each part of `rows`, and a column for each part of the
 // value's own shape.
@@ -49,10 +50,12 @@ type Stack {
 pub type Workshop {
   pub readonly budget: Budget,
   pub readonly small_nodes: Size,  // A shape with any more nodes is large.
-  pub node_count: Size = 0,  // Each new shape is added, and whoever frees some takes them off.
+  // Each new shape is added, and a recount takes off those freed.
+  pub readonly node_count: Size = 0,
   pub readonly peak_node_count: Size = 0,
   last_serial: Int = 0,
   undivided: Frozen<Shape>,
+  pub readonly counted: ProofOnly<List<Shape>>,
   numbering: Numbering = Numbering.new(),
   overlay: Overlay = Overlay.new(),
   merger: Merger = Merger.new(),
@@ -65,17 +68,50 @@ pub type Workshop {
   distinct: List<u64> = [],
   labels: List<u32> = [],
 }
+  // The shapes that are counted have no more nodes in all than the budget.
+  claim nodes_in(@counted) <= @node_count <= @peak_node_count <= @budget
+  claim every method { @budget == old @budget and @small_nodes == old @small_nodes }
+  claim every method except [recount] { keeps(old @counted, @counted) }
+
+  // A serial number stands for one shape.
+  claim @counted.has(@undivided) and @undivided.serial == 0 and @undivided.partition.node_count == 0
+  claim every shape in @counted { shape.serial <= @last_serial }
+  claim every a in @counted {
+    every b in @counted {
+      if a.serial == b.serial { a == b }
+    }
+  }
+
+pub spec fn nodes_in(shapes: [Shape]) -> Int { shapes.sum(shape => shape.partition.nodes.size) }
+
+pub spec fn keeps(before: [Shape], after: [Shape]) -> Bool {
+  every shape in before { after.has(shape) }
+}
+
+pub spec fn Split.is_among(self, shapes: [Shape]) -> Bool {
+  shapes.has(@shape) and if @pending is some(pending) { shapes.has(pending.rows) } else { true }
+}
+
+pub spec fn all_among(splits: [Split], shapes: [Shape]) -> Bool {
+  every split in splits { split.is_among(shapes) }
+}
 
 pub fn Workshop.new(budget: Budget, small_nodes: Size) -> Workshop {
+  claim result.budget == budget
+
   undivided = Frozen.of(Shape { serial: 0, partition: Partition.undivided() })
-  Workshop { budget, small_nodes, undivided }
+  Workshop { budget, small_nodes, undivided, counted: proof_only([undivided]) }
 }
 
 pub fn Workshop.constant(self, number: Int) -> Split {
+  claim result.is_among(@counted)
+
   Split { shape: @undivided, pending: none, numbers: [number] }
 }
 
 pub fn Workshop.flag(edit self, level: Level) -> Split {
+  claim if succeeds { result.is_among(@counted) }
+
   Split { shape: @new_shape(Partition.by_flag(level)), pending: none, numbers: [0, 1] }
 }
 
@@ -83,6 +119,9 @@ pub inline fn Workshop.is_large(self, split: Split) -> Bool { split.node_count()
 
 // Changes each number, and merges the alternatives that become equal.
 pub fn Workshop.map(edit self, split: Split, f: fn(Int) -> Int) -> Split {
+  proved require split.is_among(@counted)
+  claim if succeeds { result.is_among(@counted) }
+
   resize(edit @keys, split.numbers.size, 0)
   for i, number in split.numbers { @keys[i] = u64.wrap(f(number)) }
   numbers = @distinct_numbers()
@@ -105,6 +144,8 @@ pub fn Workshop.combine(
   f: fn(Int, Int, Int) -> Int,
 ) -> Split {
   require 2 <= chosen.size <= 3
+  proved require all_among(splits, @counted)
+  claim if succeeds { result.is_among(@counted) }
 
   largest = chosen.max_by(id => splits[id].node_count()) else panic("there are operands")
   major = splits[largest].shape
@@ -143,6 +184,9 @@ inline fn apply(a: [Int], b: [Int], c: [Int], edit out: [u64], f: fn(Int, Int, I
 
 // Returns the same value, with nothing pending.
 pub fn Workshop.settled(edit self, split: Split) -> Split {
+  proved require split.is_among(@counted)
+  claim if succeeds { result.is_among(@counted) }
+
   pending = split.pending else return split
   if pending.rows.serial == @undivided.serial {
     resize(edit @keys, pending.cells.size, 0)
@@ -172,6 +216,8 @@ pub fn Workshop.weigh(
   flags: [Example],
   visit: fn([Int], Weight),
 ) {
+  proved require all_among(splits, @counted)
+
   largest = chosen.max_by(id => splits[id].node_count()) else panic("there's a split to weigh")
   major = splits[largest].shape
   minor = @stack(splits, chosen, major.serial)
@@ -200,6 +246,9 @@ pub fn Workshop.weigh(
 
 // Lays all of the splits' shapes over one another, apart from one.
 fn Workshop.stack(edit self, splits: [Split], chosen: [u32], left_out: Int) -> Stack {
+  proved require all_among(splits, @counted)
+  claim if succeeds { @counted.has(result.shape) }
+
   var stack = Stack { shape: @undivided }
   for id in chosen {
     if splits[id].shape.serial != left_out { @add_shape(edit stack, splits[id].shape) }
@@ -212,6 +261,9 @@ fn Workshop.stack(edit self, splits: [Split], chosen: [u32], left_out: Int) -> S
 }
 
 fn Workshop.add_shape(edit self, edit stack: Stack, shape: Frozen<Shape>) {
+  proved require @counted.has(stack.shape) and @counted.has(shape)
+  claim @counted.has(stack.shape)
+
   if shape.serial == @undivided.serial or stack.serials.has(shape.serial) { return }
   if stack.serials.is_empty() {
     stack.shape = shape
@@ -294,7 +346,8 @@ fn Workshop.of_table(
   rows: Frozen<Shape>,
   take numbers: List<Int>,
 ) -> Split {
-  proved require all_differ(numbers)
+  proved require all_differ(numbers) and @counted.has(shape) and @counted.has(rows)
+  claim if succeeds { result.is_among(@counted) }
 
   if rows.serial == @undivided.serial {
     if numbers.size == shape.partition.part_count { return Split { shape, pending: none, numbers } }
@@ -307,6 +360,7 @@ fn Workshop.of_table(
 // Makes a value in which each part of the shape has its label's number.
 fn Workshop.merged(edit self, shape: Frozen<Shape>, take numbers: List<Int>) -> Split {
   proved require all_differ(numbers)
+  claim if succeeds { result.is_among(@counted) }
 
   @claim_room(shape.partition.node_count)
   partition = @merger.merge(edit @numbering, shape.partition, @labels, numbers.size)
@@ -316,6 +370,7 @@ fn Workshop.merged(edit self, shape: Frozen<Shape>, take numbers: List<Int>) -> 
 // Does the same for the overlay's parts.
 fn Workshop.of_overlay(edit self, take numbers: List<Int>) -> Split {
   proved require all_differ(numbers)
+  claim if succeeds { result.is_among(@counted) }
 
   @claim_room(2 * @overlay.partition.node_count)
   partition = if numbers.size == @overlay.partition.part_count {
@@ -328,16 +383,56 @@ fn Workshop.of_overlay(edit self, take numbers: List<Int>) -> Split {
 }
 
 fn Workshop.lay(edit self, a: Partition, b: Partition) {
+  // The overlay only has what the shapes have left of the budget, even if that isn't enough.
+  claim @node_count + @overlay.partition.node_count <= @budget
+
   @overlay.lay(edit @numbering, a, b, @budget - @node_count)
   @claim_room(@overlay.partition.node_count)
 }
 
 fn Workshop.new_shape(edit self, take partition: Partition) -> Frozen<Shape> {
+  proved require partition.nodes.size == partition.node_count
+  claim if succeeds { @counted.has(result) }
+
   if partition.node_count == 0 { return @undivided }
   @claim_room(partition.node_count)
   @node_count += partition.node_count
   @last_serial += 1
-  Frozen.of(Shape { serial: @last_serial, partition })
+  shape = Frozen.of(Shape { serial: @last_serial, partition })
+  @counted = proof_only(@counted + [shape])
+  shape
+}
+
+// Stops counting the shapes that none of these splits has. No other split may be used again.
+pub fn Workshop.recount(edit self, splits: [Split]) {
+  proved require all_among(splits, @counted)
+  claim all_among(splits, @counted)
+
+  var nodes = 0, serials = Set<Int>()
+  spec var kept: List<Shape> = [@undivided]
+  for done, split in splits {
+    invariant nodes_in(kept) <= nodes and keeps(kept, @counted) and kept.has(@undivided)
+    invariant all_among(splits[..done], kept)
+    invariant every serial in serials {
+      any shape in kept { shape.serial == serial }
+    }
+
+    if split.pending is some(pending) {
+      nodes += pending.rows.partition.node_count
+      spec kept = kept + [pending.rows]
+    }
+
+    // Counting a small shape twice is quicker than looking it up.
+    if @is_large(split) {
+      if serials.has(split.shape.serial) { continue }
+      serials.add(split.shape.serial)
+    }
+
+    nodes += split.node_count()
+    spec kept = kept + [split.shape]
+  }
+
+  if nodes < @node_count { (@node_count, @counted) = (nodes, proof_only(kept)) }
 }
 
 fn Workshop.claim_room(edit self, nodes: Int) {
