@@ -88,7 +88,8 @@ Two machines work that way, and write the same report (src/reporter.stet).
 
 Samples run on all cores, which divide the budget, and one that needs more is run again by itself
 (src/batches.stet). Set `STET_CORES` to use fewer. `--stats` uses one, and counts the work of the
-machine that wrote the report.
+machine that wrote the report. A machine that's reused from sample to sample only gets a sixteenth
+of the budget, and a sample that needs more starts afresh, so a tight budget takes longer.
 
 These times are for four cores, with the report written to a file. bench/loads.py makes the files.
 
@@ -107,11 +108,12 @@ exhausts the stack, which stops the command with an error.
 ## What's proved and what's tested
 **Proved:**
 - Each operator gives the exact answer, and faults just when that doesn't fit or it divides by zero.
-- In the general machine, a register's alternatives never have the same number twice, and merging
-  them loses no number. That each number has the right combinations is only tested.
-- The general machine's store of diagrams never holds more nodes than its budget.
-
-Those last two aren't proved for the one-pass machine, which is the one that most programs get.
+- In both machines, a register's alternatives never have the same number twice.
+- The diagrams stay within the budget. The general machine's store never has more nodes than it's
+  given, and nor do all the diagrams that the one-pass machine holds. Each core has one machine at a
+  time, with no more than its share of the user's budget. That no more reporters are alive than there
+  are cores is only tested. The one-pass machine's working space isn't counted once an operation has
+  ended, though it's kept for the next.
 
 **Checked on every report that's worked out:** the counts, with any unfinished combinations, add up
 to the number of combinations. If they didn't, the command would stop before it printed them. A
@@ -119,11 +121,16 @@ sample that ends just as an earlier one did reuses that report.
 
 **Only tested,** as is everything else:
 - Each combination is in exactly one outcome, the one that it gets alone, even when the budget runs
-  out. Random programs with six flags, loops and faults are compared with the plain interpreter.
+  out. Random programs with nested loops, faults and three inputs are compared with the plain
+  interpreter, in every combination of up to 10 flags, and in random ones of up to 80.
 - The counts and examples are right, on those programs and on the demonstration, which is compared
   with a million separate runs of the same logic written as ordinary code.
-- The one-pass machine merges equal alternatives and keeps within the budget. It agrees with the
-  plain interpreter on random programs and services. It writes the same text as the general machine
-  on those, on the demonstration, and on services with 20 and 40 flags.
+- The one-pass machine agrees with the plain interpreter on random programs and services. It writes
+  the same text as the general machine on those, on the demonstration, and on services with 20 and
+  40 flags.
+- A report or a result that's reused is the one that the sample would get by itself.
+- Whether a sample is finished doesn't depend on earlier ones or on the cores. Only a new machine's
+  failure makes it INCOMPLETE. A reused one has a sixteenth of the budget, and that it never finishes
+  what a new one couldn't with the whole rests on that margin.
 - Several cores write what one does, and the fast reader of samples accepts what the plain one does.
 - Branches rejoin as early as they can, and the diagrams agree with truth tables.

@@ -1,4 +1,4 @@
-"""Writes the loads that TICKET.md describes into a folder: python3 bench/loads.py FOLDER
+"""Writes the loads that README.md times into a folder: python3 bench/loads.py FOLDER
 
     allflags FOLDER/twenty FOLDER/people-20 > report
     allflags FOLDER/forty FOLDER/people-3 > report

@@ -117,6 +117,8 @@ fn report_side_by_side(
   core_count: Size,
   write: concurrent fn(Str),
 ) -> Size {
+  claim before Reporter.new(_, sharers) { sharers == core_count }
+
   with Dispatch = Dispatcher { next: start, end: samples.count(), core_count } {
     (reported, _) = cores.fold_stream(
       0,

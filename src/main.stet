@@ -8,9 +8,10 @@ import ./batches
 import ./bytecode { Program }
 import ./combination
 import ./demo
-import ./diagrams { Budget }
+import ./diagrams { Budget, Store }
 import ./parser
-import ./reporter { Setup }
+import ./pool { Pool }
+import ./reporter { Reporter, Setup }
 import ./roster { Roster }
 import ./samples { Sample }
 import ./source { Mistake, quoted }
@@ -81,6 +82,11 @@ fn run_together(job: Job, options: Options) -> Bool {
 }
 
 fn run(options: Options) -> u8 {
+  // Diagrams are only made by reporters, and each is given the user's budget.
+  claim before Reporter.new(budget, _) { budget == options.budget }
+  claim never uses Store.new except [Reporter.add_report]
+  claim never uses Pool.new except [Reporter.add_report]
+
   job = load(options)
   if options.alone is some(flag_list) {
     run_alone(job, flag_list, options.max_jumps)

@@ -33,8 +33,13 @@ pub type Pass {
   fields: List<Held> = [],
   pub readonly instructions_run: Size = 0,
 }
+  claim every method { @pool.budget() == (old @pool).budget() }
+
+pub spec fn Pass.budget(self) -> Int { @pool.budget() }
 
 pub fn Pass.new(plan: Plan, budget: Budget, limits: Limits = Limits {}) -> Pass {
+  claim result.budget() == budget
+
   Pass { pool: Pool.new(budget, limits), waiting: List.filled(plan.stages.size, none) }
 }
 

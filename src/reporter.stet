@@ -5,12 +5,12 @@
 import ./bytecode { Program }
 import ./census
 import ./combination
-import ./diagrams { Budget }
+import ./diagrams { Budget, Store }
 import ./one_pass { Pass }
 import ./ordering { Ordering }
 import ./outcome { Outcome }
 import ./plan { Plan }
-import ./pool { Limits }
+import ./pool { Limits, Pool }
 import ./report
 import ./schedule { Schedule }
 import ./tally { Tally }
@@ -42,6 +42,11 @@ pub type Reporter {
   quick: Quick? = none,
   favors_general: Bool = false,
 }
+  claim every method { @budget == old @budget and @share == old @share }
+
+  // The machine that it keeps is within its share, and is dropped before any other is made.
+  claim @share <= @budget and if @quick is some(quick) { quick.pass.budget() <= @share }
+  claim if @favors_general { @quick is none and trial_budget <= @share }
 
 // The machines ask about the flags in opposite orders, so a few programs that are huge for one are
 // tiny for the other. Before the one-pass machine goes past the first of these budgets, the general
@@ -56,6 +61,7 @@ const reuse_margin = 16
 // It's one of `core_count` reporters that divide the budget.
 pub fn Reporter.new(budget: Budget, core_count: Size = 1) -> Reporter {
   require core_count > 0
+  claim result.budget == budget and result.share * core_count <= budget
 
   Reporter { budget, share: budget / core_count }
 }
@@ -65,6 +71,10 @@ pub fn Reporter.new(budget: Budget, core_count: Size = 1) -> Reporter {
 // A sample is finished if a new machine of either kind can finish it, whatever came before. The
 // earlier tries only save time.
 pub fn Reporter.add_report(edit self, setup: Setup, inputs: [Int], edit out: Text) -> Bool {
+  // Every machine that it makes, of either kind, is held to its share.
+  claim before Pool.new(room, _) { room <= old @share }
+  claim before Store.new(_, room) { room <= old @share }
+
   // What a sample took mustn't depend on which came before it.
   if setup.has_stats { (@quick, @favors_general) = (none, false) }
   if @favors_general and @try_general(setup, inputs, edit out) { return true }
@@ -73,33 +83,51 @@ pub fn Reporter.add_report(edit self, setup: Setup, inputs: [Int], edit out: Tex
     if @share > usual_budget and @try_general(setup, inputs, edit out) { return true }
 
     // With the whole budget's limits, it takes the same steps on any share.
-    var fresh = Quick.new(plan, @share, @limits.fitted(@budget))
+    var fresh = @new_quick(plan, @share, @limits.fitted(@budget))
     if fresh.try_report(setup, plan, inputs, edit out) { return true }
   }
 
-  add_general(setup, inputs, @share, edit out)
+  @run_general(setup, inputs, @share, edit out)
 }
 
 // This adds nothing if it returns false, and nor do the others that try.
 fn Reporter.try_general(edit self, setup: Setup, inputs: [Int], edit out: Text) -> Bool {
+  proved require @quick is none and trial_budget <= @share
+
   start = out.size
-  @favors_general = add_general(setup, inputs, trial_budget, edit out)
+  @favors_general = @run_general(setup, inputs, trial_budget, edit out)
   if not @favors_general { out.truncate(start) }
   @favors_general
 }
 
 fn Reporter.try_one_pass(edit self, setup: Setup, inputs: [Int], edit out: Text) -> Bool {
-  plan = setup.plan else return false
-  if @quick is none {
-    safe = if setup.has_stats { @budget } else { @budget / reuse_margin }
-    room = min(min(safe, @share), usual_budget)
-    @quick = Quick.new(plan, room, @limits.fitted(room))
+  proved require not @favors_general
+
+  if setup.plan is some(plan) {
+    if @quick is none {
+      safe = if setup.has_stats { @budget } else { @budget / reuse_margin }
+      room = min(min(safe, @share), usual_budget)
+      @quick = @new_quick(plan, room, @limits.fitted(room))
+    }
+
+    edit quick = @quick else panic("it has just been made")
+    if quick.try_report(setup, plan, inputs, edit out) { return true }
   }
 
-  edit quick = @quick else panic("it has just been made")
-  if quick.try_report(setup, plan, inputs, edit out) { return true }
   @quick = none
   false
+}
+
+fn Reporter.run_general(self, setup: Setup, inputs: [Int], budget: Budget, edit out: Text) -> Bool {
+  proved require @quick is none
+
+  add_general(setup, inputs, budget, edit out)
+}
+
+fn Reporter.new_quick(self, plan: Plan, budget: Budget, limits: Limits) -> Quick {
+  proved require @quick is none
+
+  Quick.new(plan, budget, limits)
 }
 
 // The one-pass machine, and the reports that it has made lately.
