@@ -34,3 +34,9 @@ test "a combination lists the flags that are on" {
 test "a combination reads back from its text" (a: Bool, b: Bool, c: Bool) {
   expect parse(text([a, b, c], ["a", "b", "c"]), ["a", "b", "c"]) == [a, b, c]
 }
+
+// A combination, as claims speak of one. The one-pass machine has the flags in it by level, and the
+// general one as they're declared.
+pub spec data Combination { flags: List<Bool> }
+
+pub spec fn Combination.is_on(self, place: Int) -> Bool { @flags.get(place) else false }

@@ -35,6 +35,17 @@ pub spec fn are_below(ids: [u32], limit: Int) -> Bool {
   every id in ids { id < limit }
 }
 
+pub spec fn are_all_used(ids: [u32], count: Int) -> Bool {
+  every id in 0..count {
+    any i in 0..ids.size { ids[i] == id }
+  }
+}
+
+// They could be the numbers of a list with this many distinct keys.
+pub spec fn are_labels(ids: [u32], count: Int) -> Bool {
+  count <= ids.size and are_below(ids, count) and if count == ids.size { are_in_place(ids) }
+}
+
 // Sets each of `ids` to the number of the key at its position. Returns how many distinct keys there
 // are, and leaves them at the front of `distinct`.
 pub inline fn Numbering.assign(
@@ -47,7 +58,7 @@ pub inline fn Numbering.assign(
   require distinct.size == ids.size
   claim result <= ids.size and all_differ(distinct[..result])
   claim every i, id in ids { id < result and distinct[id] == key_at(i) }
-  claim if result == ids.size { are_in_place(ids) }
+  claim are_all_used(ids, result) and if result == ids.size { are_in_place(ids) }
 
   // A collision is a mispredicted branch, so the table is kept nearly empty while it's small.
   bits = ids.size.bit_width() + if ids.size < 1 << 14 { 3 } else { 1 }
@@ -70,14 +81,14 @@ inline fn assign_evenly(
   proved require are_below(table, base) and base + ids.size < 1 << 32
   claim result <= ids.size and all_differ(distinct[..result]) and are_below(table, base + result)
   claim every i, id in ids { id < result and distinct[id] == key_at(i) }
-  claim if result == ids.size { are_in_place(ids) }
+  claim are_all_used(ids, result) and if result == ids.size { are_in_place(ids) }
 
   var count: u32 = 0
   spec var places: List<Int> = []
   for i in 0..ids.size {
     invariant count <= i and places.size == count and is_indexed(table, base, distinct, places)
     invariant every j in 0..i { ids[j] < count and distinct[ids[j]] == key_at(j) }
-    invariant if count == i { are_in_place(ids[..i]) }
+    invariant are_all_used(ids[..i], count) and if count == i { are_in_place(ids[..i]) }
 
     key = key_at(i)
     distinct[count] = key
@@ -115,14 +126,14 @@ inline fn assign_by_branching(
   proved require are_below(table, base) and base + ids.size < 1 << 32
   claim result <= ids.size and all_differ(distinct[..result]) and are_below(table, base + result)
   claim every i, id in ids { id < result and distinct[id] == key_at(i) }
-  claim if result == ids.size { are_in_place(ids) }
+  claim are_all_used(ids, result) and if result == ids.size { are_in_place(ids) }
 
   var count: u32 = 0
   spec var places: List<Int> = []
   for i in 0..ids.size {
     invariant count <= i and places.size == count and is_indexed(table, base, distinct, places)
     invariant every j in 0..i { ids[j] < count and distinct[ids[j]] == key_at(j) }
-    invariant if count == i { are_in_place(ids[..i]) }
+    invariant are_all_used(ids[..i], count) and if count == i { are_in_place(ids[..i]) }
 
     key = key_at(i)
     var at = slot(key, table.size)

@@ -4,8 +4,14 @@
 //
 // The nodes are kept in layers, one for each flag that matters, and an edge always leads to the
 // next layer. So an operation is a sweep over arrays, with no recursion and no table that lasts.
+part proofs/partitions
+
+import ./combination { Combination }
 import ./diagrams { OverBudget }
-import ./numbering { Numbering, first, number_directly, pair, second }
+import ./numbering {
+  Numbering, all_differ, are_all_used, are_below, are_in_place, are_labels, first, number_directly,
+  pair, second,
+}
 import ./scratch { make_room }
 
 // A flag's place in the order of the questions. Level 0 is asked first.
@@ -29,10 +35,43 @@ pub type Partition {
 
 Partition is Equal
 
+pub spec fn child(node: Node, is_on: Bool) -> u32 {
+  if is_on { second(node) } else { first(node) }
+}
+
+// Where a combination is once it has gone past this many layers.
+pub spec fn position(layers: [Layer], nodes: [Node], depth: Int, c: Combination) -> Int {
+  decreases depth
+  claim 0 <= result < 1 << 32
+
+  if depth <= 0 or depth > layers.size { return 0 }
+  (layer, at) = (layers[depth - 1], position(layers, nodes, depth - 1, c))
+  if at >= layer.size { return 0 }
+  child(nodes.get(layer.start + at) else 0, c.is_on(layer.level))
+}
+
+// The part that a combination is in. This is what a partition means.
+pub spec fn Partition.part(self, c: Combination) -> Int {
+  position(@layers, @nodes, @layers.size, c)
+}
+
+// It has one node at the top, asks about each flag at most once, and no edge leads nowhere.
+pub spec fn Partition.is_sound(self) -> Bool {
+  are_linked(@layers, @nodes, @node_count, @part_count)
+}
+
+pub proof fn every_combination_has_a_part(partition: Partition, c: Combination) {
+  about partition.part(c)
+  claim if partition.is_sound() { partition.part(c) < partition.part_count }
+}
+
 pub fn Partition.undivided() -> Partition { Partition {} }
 
 // The flag is off in part 0, and on in part 1.
 pub fn Partition.by_flag(level: Level) -> Partition {
+  claim result.is_sound() and result.part_count == 2 and result.nodes.size == result.node_count
+  claim every c: Combination { result.part(c) == Int(c.is_on(level)) }
+
   Partition {
     layers: [Layer { level, start: 0, size: 1 }],
     nodes: [pair(0, 1)],
@@ -54,6 +93,8 @@ inline fn Partition.width(self, depth: Size) -> Size {
 pub data Pair { a: u32, b: u32 }
 
 const top = Pair { a: 0, b: 0 }
+
+pub spec fn Pair.is_of(self, a: Int, b: Int) -> Bool { @a == a and @b == b }
 
 // Goes down two partitions together, and finds the pairs of their nodes that occur together.
 type Descent {
@@ -96,6 +137,15 @@ fn Descent.step(
   edit nodes: [Node],
 ) {
   require nodes.size == @width
+  proved require a.is_sound() and b.is_sound() and @is_within(a, b) and @is_next(a, b, level)
+  claim @is_within(a, b) and @is_past(a, b, level) and lead_below(nodes, @width)
+  claim @a_depth == old @a_depth + Int(asks(a, old @a_depth, level))
+  claim @b_depth == old @b_depth + Int(asks(b, old @b_depth, level))
+  claim every i in 0..nodes.size {
+    every c: Combination {
+      if (old self).has_at(i, a, b, c) { @has_at(child(nodes[i], c.is_on(level)), a, b, c) }
+    }
+  }
 
   a_asks = @a_depth < a.layers.size and a.layers[@a_depth].level == level
   b_asks = @b_depth < b.layers.size and b.layers[@b_depth].level == level
@@ -136,6 +186,8 @@ fn Descent.step(
     })
   }
 
+  prove all_differ(to[..@width])
+  prove every p in to[..@width] { p.b < b_width }
   swap(edit @reached, edit @spare)
 }
 
@@ -150,18 +202,45 @@ inline fn follow(
   edit to: [Pair],
 ) -> Size {
   require nodes.size == from.size, to.size == 2 * from.size
+  proved require are_below(table, base) and base + to.size < 1 << 32
+  proved require every above in from { in_b(above.b).0 < stride and in_b(above.b).1 < stride }
 
   var count = u64(0)
   for i, pair_above in from {
+    invariant count <= 2 * i and is_numbered(table, base, stride, to[..count])
+    invariant every j in 0..i {
+      first(nodes[j]) < count
+        and second(nodes[j]) < count
+        and to[first(nodes[j])].is_of(in_a(from[j].a).0, in_b(from[j].b).0)
+        and to[second(nodes[j])].is_of(in_a(from[j].a).1, in_b(from[j].b).1)
+    }
+
     (x, y) = (in_a(pair_above.a), in_b(pair_above.b))
-    to[count] = Pair { a: x.0, b: y.0 }
-    off = number_directly(edit table, base, u64(x.0) * u64(stride) + u64(y.0), edit count)
-    to[count] = Pair { a: x.1, b: y.1 }
-    on = number_directly(edit table, base, u64(x.1) * u64(stride) + u64(y.1), edit count)
+    off = number_pair(edit table, base, stride, Pair { a: x.0, b: y.0 }, edit to, edit count)
+    on = number_pair(edit table, base, stride, Pair { a: x.1, b: y.1 }, edit to, edit count)
     nodes[i] = pair(off, on)
   }
 
   Size(count)
+}
+
+// Returns the pair's place among the first `count`, and adds it to them if it's new.
+inline fn number_pair(
+  edit table: [u32],
+  base: u32,
+  stride: u32,
+  both: Pair,
+  edit pairs: [Pair],
+  edit count: u64,
+) -> u32 {
+  proved require count < pairs.size and base + pairs.size < 1 << 32 and both.b < stride
+  proved require is_numbered(table, base, stride, pairs[..count])
+  claim old count <= count <= old count + 1 and is_numbered(table, base, stride, pairs[..count])
+  claim result < count and pairs[result] == both
+  claim every i in 0..old count { pairs[i] == (old pairs)[i] }
+
+  pairs[count] = both
+  number_directly(edit table, base, u64(both.a) * u64(stride) + u64(both.b), edit count)
 }
 
 // Space for layers that are too wide to have an entry for each pair.
@@ -177,11 +256,24 @@ fn Hashing.follow(
   edit nodes: [Node],
   edit to: [Pair],
 ) -> Size {
+  require nodes.size == from.size, to.size == 2 * from.size
+  claim result <= to.size and are_followed(from, xs, ys, nodes, to[..result])
+  claim all_differ(to[..result])
+  claim every found in to[..result] {
+    any above in from {
+      found == moved(above, xs, ys, false) or found == moved(above, xs, ys, true)
+    }
+  }
+
   make_room(edit @keys, to.size, 0)
   make_room(edit @distinct, to.size, 0)
   make_room(edit @ids, to.size, 0)
   edit keys = @keys[..to.size]
   for i, above in from {
+    invariant every j in 0..2 * i {
+      moved(from[j / 2], xs, ys, j % 2 == 1).is_of(first(keys[j]), second(keys[j]))
+    }
+
     x = if xs.is_empty() { (above.a, above.a) } else { edges(xs[above.a]) }
     y = if ys.is_empty() { (above.b, above.b) } else { edges(ys[above.b]) }
     (keys[2 * i], keys[2 * i + 1]) = (pair(x.0, y.0), pair(x.1, y.1))
@@ -204,8 +296,30 @@ pub fn Overlay.new() -> Overlay { Overlay {} }
 // For each part, the pair of parts that it's the overlap of.
 pub fn Overlay.pairs(self) -> [Pair] { @descent.pairs() }
 
+// Each combination's part stands for its parts in `a` and in `b`, and no two stand for the same.
+pub spec fn Overlay.is_of(self, a: Partition, b: Partition) -> Bool {
+  @partition.is_sound()
+    and @partition.part_count == @descent.width <= @descent.reached.size
+    and all_differ(@descent.reached[..@descent.width])
+    and every c: Combination {
+      @partition.part(c) < @descent.width
+        and @descent.reached[@partition.part(c)].is_of(a.part(c), b.part(c))
+    }
+}
+
 // Returns a copy with no spare room.
 pub fn Overlay.to_partition(self) -> Partition {
+  proved require @partition.is_sound()
+  claim result.is_sound() and result.part_count == @partition.part_count
+  claim every c: Combination { result.part(c) == @partition.part(c) }
+
+  proof same_positions(
+    @partition.layers,
+    @partition.nodes,
+    @partition.layers,
+    @partition.nodes[..@partition.node_count],
+    @partition.layers.size,
+  )
   Partition {
     layers: @partition.layers,
     nodes: @partition.nodes[..@partition.node_count],
@@ -216,17 +330,30 @@ pub fn Overlay.to_partition(self) -> Partition {
 
 // Makes a part for each overlap of a part of `a` with a part of `b`, in at most `room` nodes.
 pub fn Overlay.lay(edit self, edit numbering: Numbering, a: Partition, b: Partition, room: Int) {
+  proved require a.is_sound() and b.is_sound()
+  claim @partition.node_count <= max(room, 0)
+  claim if succeeds { @is_of(a, b) }
+
   edit made = @partition
   made.layers.clear()
   made.node_count = 0
   @descent.restart()
   while @descent.next_level(a, b) is some(level) {
+    invariant @descent.is_within(a, b) and made.node_count <= min(made.nodes.size, max(room, 0))
+    invariant are_linked(made.layers, made.nodes, made.node_count, @descent.width)
+    invariant every layer in made.layers { @descent.is_past(a, b, layer.level) }
+    invariant every c: Combination {
+      @descent.has_at(position(made.layers, made.nodes, made.layers.size, c), a, b, c)
+    }
+
+    spec (layers, nodes) = (made.layers, made.nodes)
     (start, end) = (made.node_count, made.node_count + @descent.width)
     if end > room { fail OverBudget {} }
     made.node_count = end
     make_room(edit made.nodes, end, 0)
     made.layers.push(Layer { level, start: u32(start), size: u32(@descent.width) })
     @descent.step(edit numbering, a, b, level, edit made.nodes[start..end])
+    proof same_positions(layers, nodes, made.layers, made.nodes, layers.size)
   }
 
   made.part_count = @descent.width
@@ -242,8 +369,12 @@ pub fn Overlay.visit_layers(
   room: Int,
   visit: fn(Level, [Node], Size),
 ) {
+  proved require a.is_sound() and b.is_sound()
+
   @descent.restart()
   while @descent.next_level(a, b) is some(level) {
+    invariant @descent.is_within(a, b)
+
     width = @descent.width
     if width > room { fail OverBudget {} }
     make_room(edit @partition.nodes, width, 0)
@@ -271,6 +402,10 @@ pub fn Merger.merge(
   label_count: Size,
 ) -> Partition {
   require labels.size == from.part_count
+  proved require from.is_sound() and are_labels(labels, label_count)
+  claim result.is_sound() and result.part_count == label_count
+  claim result.nodes.size == result.node_count
+  claim every c: Combination { result.part(c) == labels[from.part(c)] }
 
   if label_count == 1 { return Partition {} }
   make_room(edit @below, labels.size, 0)
@@ -279,7 +414,29 @@ pub fn Merger.merge(
 
   // The width of the layer below, before and after merging.
   var was = labels.size, width = label_count, end = 0
-  for layer in reverse from.layers {
+  for depth, layer in reverse from.layers {
+    invariant 0 <= end <= @nodes.size and are_stacked(@layers, @nodes, end, label_count)
+    invariant every made in @layers {
+      every d in 0..depth { from.layers[d].level < made.level }
+    }
+
+    invariant if width == was {
+      width_under(@layers, @layers.size, label_count)
+        == width_at(from.layers, depth, from.part_count)
+    } else {
+      width_under(@layers, @layers.size, label_count) == width
+        and width < was <= @below.size
+        and was == width_at(from.layers, depth, from.part_count)
+        and are_below(@below[..was], width)
+    }
+
+    invariant every c: Combination {
+      at = position(from.layers, from.nodes, depth, c)
+      descend(@layers, @nodes, @layers.size, if width == was { at } else { @below[at] }, c)
+        == labels[from.part(c)]
+    }
+
+    spec (layers_before, nodes_before) = (@layers, @nodes)
     make_room(edit @ids, layer.size, 0)
     make_room(edit @nodes, end + layer.size, 0)
     edit nodes = @nodes[end..end + layer.size]
@@ -288,6 +445,7 @@ pub fn Merger.merge(
     if width == was {
       nodes.copy_from(from.nodes_of(layer))
       @layers.push(Layer { ..layer, start: u32(end) })
+      proof one_more_layer(layers_before, nodes_before, @layers, @nodes, end, label_count)
       end += layer.size
       continue
     }
@@ -301,23 +459,46 @@ pub fn Merger.merge(
       new_is_rare: 8 * width < was,
     )
 
+    prove lead_below(nodes[..size], width)
     swap(edit @below, edit @ids)
     was = layer.size
 
     // A flag that no longer makes a difference needs no layer.
-    if size == width and nodes[..size].all(node => first(node) == second(node)) { continue }
+    if size == width and go_straight_down(nodes[..size]) {
+      proof same_descents(layers_before, nodes_before, @layers, @nodes, layers_before.size)
+      continue
+    }
+
     @layers.push(Layer { level: layer.level, start: u32(end), size: u32(size) })
+    proof one_more_layer(layers_before, nodes_before, @layers, @nodes, end, label_count)
     end += size
     width = size
     if size == 1 { break }
   }
 
+  prove every c: Combination {
+    descend(@layers, @nodes, @layers.size, 0, c) == labels[from.part(c)]
+  }
+
+  proof turned_over(@layers, @nodes, end, label_count, @layers.size)
   Partition {
     layers: @layers.reversed(),
     nodes: @nodes[..end],
     node_count: end,
     part_count: label_count,
   }
+}
+
+inline fn go_straight_down(nodes: [Node]) -> Bool {
+  claim if result {
+    every at, node in nodes { first(node) == at and second(node) == at }
+  }
+
+  for at, node in nodes {
+    if first(node) != at or second(node) != at { return false }
+  }
+
+  true
 }
 
 fn merge_layer(
@@ -329,6 +510,14 @@ fn merge_layer(
   new_is_rare: Bool,
 ) -> Size {
   require ids.size == nodes.size, merged.size == nodes.size
+  proved require lead_below(nodes, below.size)
+  claim result <= ids.size and are_all_used(ids, result)
+  claim if result == ids.size { are_in_place(ids) }
+  claim every i, id in ids {
+    id < result
+      and first(merged[id]) == below[first(nodes[i])]
+      and second(merged[id]) == below[second(nodes[i])]
+  }
 
   numbering.assign(
     i => pair(below[first(nodes[i])], below[second(nodes[i])]),

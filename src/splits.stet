@@ -4,14 +4,14 @@
 // would take most of the time, so a large value notes its latest changes in a small table, and
 // several rules then share one rebuild.
 import ./diagrams { Budget, OverBudget }
-import ./numbering { Numbering, all_differ }
+import ./numbering { Numbering, all_differ, are_labels }
 import ./partitions { Level, Merger, Overlay, Pair, Partition }
 import ./scratch { make_room }
 import ./weights { Example, Scale, Weight }
 
 // A partition that values can share. No two have the same serial number.
 pub type Shape { pub readonly serial: Int, pub readonly partition: Partition }
-  claim @partition.nodes.size == @partition.node_count
+  claim @partition.nodes.size == @partition.node_count and @partition.is_sound()
 
 // A table of alternatives, with a row for each part of `rows`, and a column for each part of the
 // value's own shape.
@@ -325,7 +325,7 @@ inline fn gather(cells: [Pair], offsets: [u32], stride: u32, edit out: [Int], at
 
 // Merges the keys that are equal, and labels each with its place among those that it returns.
 fn Workshop.distinct_numbers(edit self) -> List<Int> {
-  claim all_differ(result)
+  claim all_differ(result) and are_labels(@labels, result.size)
 
   resize(edit @labels, @keys.size, 0)
   make_room(edit @distinct, @keys.size, 0)
@@ -346,7 +346,8 @@ fn Workshop.of_table(
   rows: Frozen<Shape>,
   take numbers: List<Int>,
 ) -> Split {
-  proved require all_differ(numbers) and @counted.has(shape) and @counted.has(rows)
+  proved require all_differ(numbers) and are_labels(@labels, numbers.size)
+  proved require @counted.has(shape) and @counted.has(rows)
   claim if succeeds { result.is_among(@counted) }
 
   if rows.serial == @undivided.serial {
@@ -359,7 +360,7 @@ fn Workshop.of_table(
 
 // Makes a value in which each part of the shape has its label's number.
 fn Workshop.merged(edit self, shape: Frozen<Shape>, take numbers: List<Int>) -> Split {
-  proved require all_differ(numbers)
+  proved require all_differ(numbers) and are_labels(@labels, numbers.size)
   claim if succeeds { result.is_among(@counted) }
 
   @claim_room(shape.partition.node_count)
@@ -369,7 +370,8 @@ fn Workshop.merged(edit self, shape: Frozen<Shape>, take numbers: List<Int>) -> 
 
 // Does the same for the overlay's parts.
 fn Workshop.of_overlay(edit self, take numbers: List<Int>) -> Split {
-  proved require all_differ(numbers)
+  proved require all_differ(numbers) and are_labels(@labels, numbers.size)
+  proved require @overlay.partition.is_sound()
   claim if succeeds { result.is_among(@counted) }
 
   @claim_room(2 * @overlay.partition.node_count)
@@ -383,6 +385,9 @@ fn Workshop.of_overlay(edit self, take numbers: List<Int>) -> Split {
 }
 
 fn Workshop.lay(edit self, a: Partition, b: Partition) {
+  proved require a.is_sound() and b.is_sound()
+  claim if succeeds { @overlay.is_of(a, b) }
+
   // The overlay only has what the shapes have left of the budget, even if that isn't enough.
   claim @node_count + @overlay.partition.node_count <= @budget
 
@@ -391,7 +396,7 @@ fn Workshop.lay(edit self, a: Partition, b: Partition) {
 }
 
 fn Workshop.new_shape(edit self, take partition: Partition) -> Frozen<Shape> {
-  proved require partition.nodes.size == partition.node_count
+  proved require partition.nodes.size == partition.node_count and partition.is_sound()
   claim if succeeds { @counted.has(result) }
 
   if partition.node_count == 0 { return @undivided }

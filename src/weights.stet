@@ -55,6 +55,7 @@ pub fn Scale.weigh(
   room: Int,
 ) -> Size {
   require flags.size <= max_flags
+  proved require a.is_sound() and b.is_sound()
   claim if succeeds { result <= max(room, 0) }
 
   (@reached[0], @width) = (Weight { count: u64(1) << flags.size, simplest: 0 }, 1)
