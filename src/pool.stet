@@ -188,37 +188,25 @@ fn Pool.work_out(
   code: Held,
 ) -> Held {
   chosen = @line_up([a, b])
-  var has_fault = false
   split = if b.is_number() {
-    @workshop.map(@splits[chosen[0]], x => {
-      reply(question, operator, x, b.payload(), edit has_fault)
-    })
+    @workshop.map(@splits[chosen[0]], x => reply(question, operator, x, b.payload()))
   } else if a.is_number() {
-    @workshop.map(@splits[chosen[1]], y => {
-      reply(question, operator, a.payload(), y, edit has_fault)
-    })
+    @workshop.map(@splits[chosen[1]], y => reply(question, operator, a.payload(), y))
   } else {
-    @workshop.combine(@splits, chosen, (x, y, _) => reply(question, operator, x, y, edit has_fault))
+    @workshop.combine(@splits, chosen, (x, y, _) => reply(question, operator, x, y))
   }
 
-  answer = if has_fault and question is :answer { no_answer } else { @keep(split) }
+  answer = if take split is some(whole) { @keep(whole) } else { no_answer }
   @remember(a, b, code, answer)
   answer
 }
 
-inline fn reply(
-  question: Question,
-  operator: Operator,
-  x: Int,
-  y: Int,
-  edit has_fault: Bool,
-) -> Int {
+inline fn reply(question: Question, operator: Operator, x: Int, y: Int) -> Int? {
   match operator.apply(x, y) {
     :number(number) => if question is :answer | :answer_or_zero { number } else { 0 }
-    :fault(fault) => {
-      has_fault = true
+    :fault(_) if question is :answer => none
+    :fault(fault) =>
       Int((question, fault) is (:overflows, :overflow) | (:divides_by_zero, :division_by_zero))
-    }
   }
 }
 
@@ -230,6 +218,7 @@ pub inline fn Pool.choose(edit self, condition: Held, a: Held, b: Held) -> Held 
 fn Pool.work_out_choice(edit self, condition: Held, a: Held, b: Held) -> Held {
   chosen = @line_up([condition, a, b])
   split = @workshop.combine(@splits, chosen, (x, y, z) => if x != 0 { y } else { z })
+    else panic("a choice always has an answer")
   answer = @keep(split)
   @remember(condition, a, b, answer)
   answer

@@ -52,21 +52,23 @@ fn Workshop.try_step(edit self, made: [Split], step: Step) -> (Split, List<Int>)
     :any_value(pattern) => (@of_pattern(pattern), List.filled_by(64, n => pattern.key(n)))
     :clamp(i, most) => {
       (a, limit) = (pick(made, i), Int(most % 8))
-      (@map(made[a], x => min(x + 1, limit)), tables[a].map(x => min(x + 1, limit)))
+      (whole(@map(made[a], x => min(x + 1, limit))), tables[a].map(x => min(x + 1, limit)))
     }
     :mix(i, j) => {
       (a, b) = (pick(made, i), pick(made, j))
       expected = List.filled_by(64, n => mixed(tables[a][n], tables[b][n]))
-      (@combine(made, [a, b], (x, y, _) => mixed(x, y)), expected)
+      (whole(@combine(made, [a, b], (x, y, _) => mixed(x, y))), expected)
     }
     :choose(i, j, k) => {
       (a, b, c) = (pick(made, i), pick(made, j), pick(made, k))
       expected = List.filled_by(64, n => tables[if tables[a][n] != 0 { b } else { c }][n])
-      (@combine(made, [a, b, c], (x, y, z) => if x != 0 { y } else { z }), expected)
+      (whole(@combine(made, [a, b, c], (x, y, z) => if x != 0 { y } else { z })), expected)
     }
     :settle(i) => (@settled(made[pick(made, i)]), tables[pick(made, i)])
   }
 }
+
+fn whole(take split: Split?) -> Split { split else panic("every number has an answer") }
 
 fn pick(made: [Split], n: u8) -> u32 { u32(made.size - 1 - Int(n) % made.size) }
 
@@ -92,6 +94,13 @@ test "a small change to a large value makes no new diagram" {
   var workshop = Workshop.new(ample, 4)
   splits = [workshop.of_pattern(Pattern { keys: [0, 1, 2, 3, 4], flags: 63 }), workshop.flag(2)]
   before = workshop.node_count
-  changed = workshop.combine(splits, [0, 1], (x, y, _) => min(x + y, 4))
+  changed = whole(workshop.combine(splits, [0, 1], (x, y, _) => min(x + y, 4)))
   expect changed.pending is not none and workshop.node_count == before
+}
+
+test "there's no result if any number has no answer" {
+  var workshop = Workshop.new(ample, 4)
+  splits = [workshop.flag(0), workshop.flag(1)]
+  expect workshop.map(splits[0], x => Int(1).checked_div(x)) is none
+  expect workshop.combine(splits, [0, 1], (x, y, _) => x.checked_div(x + y)) is none
 }
