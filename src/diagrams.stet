@@ -1,7 +1,10 @@
 // Binary decision diagrams, each of which stands for a set of combinations of flags.
 //
 // They're reduced and ordered, and share their nodes, so two are equal just when their sets are.
+part proofs/diagrams
+
 import ./bytecode { Flag }
+import ./combination { Combination }
 
 // Twice a node's index. If the lowest bit is set, it's the complement of that node's set.
 pub type Diagram = distinct u32
@@ -41,18 +44,54 @@ pub type Store {
   memos: List<Memo>,
   pub readonly node_count: Size,  // The leaf isn't counted.
   pub readonly budget: Budget,
+  free: ProofOnly<List<u32>> = proof_only([]),  // The chain from `first_free`, backward.
 }
   claim every method { @budget == old @budget }
 
   // The list never has more nodes than the budget, whether they're in use or free.
   claim @nodes.size - 1 <= @budget
 
+  claim are_inverse(@levels, @flags) and are_ordered(@nodes, @flags.size)
+  claim is_chain(@nodes, @first_free, @free)
+
+  // What it remembers is never out of date.
+  claim every memo in @memos { is_right(memo, @nodes, @flags) }
+
+// The diagram's nodes haven't been freed.
+pub spec fn Store.holds(self, set: Diagram) -> Bool { is_live(@nodes, set) }
+
+// The combination is in the set. This is what a diagram means.
+pub spec fn Store.has(self, set: Diagram, c: Combination) -> Bool {
+  is_member(@nodes, @flags, set, c)
+}
+
+// It still holds the diagram, with the same members as before.
+pub spec fn Store.keeps(self, before: Store, set: Diagram) -> Bool {
+  @holds(set) and every c: Combination { @has(set, c) == before.has(set, c) }
+}
+
+pub spec fn Store.keeps_all(self, before: Store) -> Bool {
+  @flags == before.flags and every set: Diagram {
+    if before.holds(set) { @keeps(before, set) }
+  }
+}
+
+pub spec fn Store.flag_count(self) -> Int { @flags.size }
+
 // `order` has each flag once, starting with the one that's tested last.
 pub fn Store.new(order: [Flag], budget: Budget) -> Store {
-  claim result.budget == budget
+  claim result.budget == budget and result.flag_count() == order.size
 
   var levels = List.filled(order.size, u32(0))
-  for index, flag in order { levels[flag] = u32(index + 1) }
+  for index, flag in order {
+    invariant levels.size == order.size and levels.count(level => level == 0) == order.size - index
+    invariant every i in 0..index { levels.get(order[i]) is some(level) and level == i + 1 }
+    invariant every f, level in levels { level == 0 or (level <= index and order[level - 1] == f) }
+
+    if levels[flag] != 0 { panic("the order has each flag once") }
+    levels[flag] = u32(index + 1)
+  }
+
   Store {
     levels,
     flags: order,
@@ -64,14 +103,30 @@ pub fn Store.new(order: [Flag], budget: Budget) -> Store {
   }
 }
 
-pub fn Diagram.complement(self) -> Diagram { self ^ 1 }
+pub fn Diagram.complement(self) -> Diagram {
+  claim result.index() == @index() and result.is_complement() != @is_complement()
+
+  self ^ 1
+}
 
 // Returns the combinations in which the flag is on.
 pub fn Store.with_flag(edit self, flag: Flag) -> Diagram {
+  claim @keeps_all(old self)
+  claim if succeeds {
+    @holds(result) and every c: Combination { @has(result, c) == c.is_on(flag) }
+  }
+
   @decision(@levels[flag], nothing, everything)
 }
 
 pub fn Store.intersection(edit self, a: Diagram, b: Diagram) -> Diagram {
+  claim @keeps_all(old self) and are_among(old @nodes, @nodes)
+  claim if succeeds and (old self).holds(a) and (old self).holds(b) {
+    @holds(result)
+      and level_of(@nodes, result) <= max(level_of(@nodes, a), level_of(@nodes, b))
+      and every c: Combination { @has(result, c) == (@has(a, c) and @has(b, c)) }
+  }
+
   (low, high) = (min(a, b), max(a, b))
   if low == nothing or low == high.complement() { return nothing }
   if low == everything or low == high { return high }
@@ -80,7 +135,9 @@ pub fn Store.intersection(edit self, a: Diagram, b: Diagram) -> Diagram {
   memo = @memos[slot(key, @memos.size)]
   if memo.a == low and memo.b == high { return memo.both }
 
-  level = max(@nodes[low.index()].level, @nodes[high.index()].level)
+  (low_level, high_level) = (@nodes[low.index()].level, @nodes[high.index()].level)
+  if min(low_level, high_level) == 0 { panic("a diagram isn't used once it has been freed") }
+  level = max(low_level, high_level)
   (low_off, low_on) = @halves(low, level)
   (high_off, high_on) = @halves(high, level)
   off = @intersection(low_off, high_off)
@@ -91,10 +148,20 @@ pub fn Store.intersection(edit self, a: Diagram, b: Diagram) -> Diagram {
 }
 
 pub fn Store.difference(edit self, a: Diagram, b: Diagram) -> Diagram {
+  claim @keeps_all(old self)
+  claim if succeeds and (old self).holds(a) and (old self).holds(b) {
+    @holds(result) and every c: Combination { @has(result, c) == (@has(a, c) and not @has(b, c)) }
+  }
+
   @intersection(a, b.complement())
 }
 
 pub fn Store.union(edit self, a: Diagram, b: Diagram) -> Diagram {
+  claim @keeps_all(old self)
+  claim if succeeds and (old self).holds(a) and (old self).holds(b) {
+    @holds(result) and every c: Combination { @has(result, c) == (@has(a, c) or @has(b, c)) }
+  }
+
   @intersection(a.complement(), b.complement()).complement()
 }
 
@@ -120,19 +187,39 @@ pub fn Store.question(self, set: Diagram) -> Question? {
 
 // Returns what's left of the set when the level's flag is off, and when it's on.
 inline fn Store.halves(self, set: Diagram, level: u32) -> (Diagram, Diagram) {
+  proved require @holds(set) and 1 <= level and level_of(@nodes, set) <= level
+  claim are_halves(@nodes, @flags, set, level, result.0, result.1)
+
   node = @nodes[set.index()]
   if node.level != level { return (set, set) }
-  (node.off ^ set.sign(), node.on ^ set.sign())
+  (node.off.signed_as(set), node.on.signed_as(set))
 }
 
 // Finds or makes the one diagram that has these halves.
 inline fn Store.decision(edit self, level: u32, off: Diagram, on: Diagram) -> Diagram {
+  proved require level <= @flags.size
+    and is_below(@nodes, off, level)
+    and is_below(@nodes, on, level)
+  claim @keeps_all(old self) and are_among(old @nodes, @nodes)
+  claim if succeeds {
+    is_below(@nodes, result, level + 1) and are_halves(@nodes, @flags, result, level, off, on)
+  }
+
   if off == on { return off }
-  sign = off.sign()
-  Diagram(@intern(level, off ^ sign, on ^ sign) << 1) ^ sign
+  diagram_at(@intern(level, off.signed_as(off), on.signed_as(off))).signed_as(off)
 }
 
 fn Store.intern(edit self, level: u32, off: Diagram, on: Diagram) -> u32 {
+  proved require level <= @flags.size
+    and is_below(@nodes, off, level)
+    and is_below(@nodes, on, level)
+  proved require off != on
+  claim @keeps_all(old self) and are_among(old @nodes, @nodes)
+  claim if succeeds {
+    @nodes.get(result) is some(node) and node.is_of(level, off, on)
+  }
+
+  spec before = @nodes
   bucket = slot(hash(level, off, on), @buckets.size)
   var index = @buckets[bucket]
   while index != 0 {
@@ -148,12 +235,18 @@ fn Store.intern(edit self, level: u32, off: Diagram, on: Diagram) -> u32 {
   } else {
     index = @first_free
     @first_free = @nodes[index].next
+    @free = proof_only(@free[..@free.size - 1])
   }
 
   @nodes[index] = Node { level, off, on, next: @buckets[bucket] }
   @buckets[bucket] = index
   @node_count += 1
-  if @node_count > @buckets.size { @rebuild_tables(2 * @buckets.size) }
+  if @node_count > @buckets.size {
+    @buckets = new_buckets(edit @nodes, 2 * @buckets.size)
+    @memos = List.filled(@buckets.size, no_memo)
+  }
+
+  proof same_members(before, @nodes, @flags, @flags.size)
   index
 }
 
@@ -165,46 +258,94 @@ pub fn Store.is_due_for_collection(self) -> Bool { @node_count >= @next_collecti
 
 // Frees every node that the roots don't need. They stay as they are, and any other Diagram is void.
 pub fn Store.collect(edit self, roots: [Diagram]) {
+  claim @flags == old @flags
+  claim every root in roots {
+    if (old self).holds(root) { @keeps(old self, root) }
+  }
+
   var is_needed = List.filled(@nodes.size, false)
   is_needed[0] = true
-  for root in roots { mark(@nodes, root, edit is_needed) }
+  for done, root in roots {
+    invariant is_needed.size == @nodes.size and is_needed[0]
+    invariant every i, node in @nodes { i == 0 or not is_needed[i] or is_closed(node, is_needed) }
+    invariant every i in 0..done { is_needed.get(roots[i].index()) == true }
 
+    mark(@nodes, root, edit is_needed)
+  }
+
+  spec before = @nodes
   for index in reverse 1..@nodes.size {
+    invariant @nodes.size == before.size and is_chain(@nodes, @first_free, @free)
+    invariant every i, node in @nodes {
+      if i < index or is_needed[i] { node == before[i] } else { node.is_free() }
+    }
+
     if is_needed[index] or @nodes[index].is_free() { continue }
     @nodes[index] = Node { ..leaf, next: @first_free }
     @first_free = u32(index)
+    @free = proof_only(@free + [@first_free])
     @node_count -= 1
   }
 
   @next_collection = max(max(first_collection, 2 * @node_count), @nodes.size - 1)
-  @rebuild_tables(@buckets.size)
+  @buckets = new_buckets(edit @nodes, @buckets.size)
+
+  // The memos may name nodes that have been freed.
+  @memos.fill(no_memo)
+  proof same_members(@nodes, before, @flags, @flags.size)
 }
 
 fn mark(nodes: [Node], set: Diagram, edit is_needed: [Bool]) {
+  proved require is_needed.size == nodes.size
+  claim is_needed[set.index()]
+  claim every i, node in nodes {
+    if (old is_needed)[i] { is_needed[i] } else { not is_needed[i] or is_closed(node, is_needed) }
+  }
+
   if is_needed[set.index()] { return }
   is_needed[set.index()] = true
   mark(nodes, nodes[set.index()].off, edit is_needed)
   mark(nodes, nodes[set.index()].on, edit is_needed)
 }
 
-// This drops the memos too, since they may name nodes that have been freed.
-fn Store.rebuild_tables(edit self, size: Size) {
-  @buckets = List.filled(size, u32(0))
-  @memos = List.filled(size, no_memo)
-  for index in 1..@nodes.size {
-    edit node = @nodes[index]
+// Chains the nodes that are in use into a hash table of this size.
+fn new_buckets(edit nodes: [Node], size: Size) -> List<u32> {
+  claim every i, node in nodes { is_rechained((old nodes)[i], node) }
+
+  var buckets = List.filled(size, u32(0))
+  for index in 1..nodes.size {
+    invariant every i, node in nodes { is_rechained((old nodes)[i], node) }
+
+    edit node = nodes[index]
     if node.is_free() { continue }
     bucket = slot(hash(node.level, node.off, node.on), size)
-    node.next = @buckets[bucket]
-    @buckets[bucket] = u32(index)
+    node.next = buckets[bucket]
+    buckets[bucket] = u32(index)
   }
+
+  buckets
 }
 
 inline fn Node.is_free(self) -> Bool { @level == 0 }
 
+inline fn diagram_at(index: u32) -> Diagram {
+  proved require index < 1 << 31
+  claim result.index() == index and not result.is_complement()
+
+  Diagram(index << 1)
+}
+
 inline fn Diagram.index(self) -> Int { Int(self >> 1) }
 
-inline fn Diagram.sign(self) -> Diagram { self & 1 }
+spec fn Diagram.is_complement(self) -> Bool { u32(self) % 2 == 1 }
+
+// Complements it if the other is a complement.
+inline fn Diagram.signed_as(self, other: Diagram) -> Diagram {
+  claim result.index() == @index()
+  claim result.is_complement() == (@is_complement() != other.is_complement())
+
+  self ^ (other & 1)
+}
 
 inline fn hash(level: u32, a: Diagram, b: Diagram) -> u64 {
   factor = u64(0x9e37_79b9_7f4a_7c15)  // 2^64 over the golden ratio.
