@@ -5,6 +5,7 @@ part proofs/diagrams
 
 import ./bytecode { Flag }
 import ./combination { Combination }
+import ./counting { differ_only_at, ignores }
 
 // Twice a node's index. If the lowest bit is set, it's the complement of that node's set.
 pub type Diagram = distinct u32
@@ -76,7 +77,12 @@ pub spec fn Store.keeps_all(self, before: Store) -> Bool {
   }
 }
 
-pub spec fn Store.flag_count(self) -> Int { @flags.size }
+// A diagram only asks about the flags whose rank is at most its own.
+pub spec fn Store.rank(self, set: Diagram) -> Int { level_of(@nodes, set) }
+
+pub spec fn Store.rank_of_flag(self, flag: Int) -> Int { @levels.get(flag) else 0 }
+
+pub fn Store.flag_count(self) -> Size { @flags.size }
 
 // `order` has each flag once, starting with the one that's tested last.
 pub fn Store.new(order: [Flag], budget: Budget) -> Store {
@@ -177,8 +183,37 @@ pub fn Store.union_of<T>(edit self, items: [T], set_of: fn(T) -> Diagram) -> Dia
 // The first question that a diagram asks, and the sets that each answer leads to.
 pub data Question { flag: Flag, off: Diagram, on: Diagram }
 
+pub spec fn Store.first_question(self, set: Diagram) -> Question? {
+  node = @nodes.get(set.index()) else leaf
+  if node.is_free() { return none }
+  flag = @flags.get(node.level - 1) else 0
+  Question { flag, off: node.off.signed_as(set), on: node.on.signed_as(set) }
+}
+
+pub spec fn Store.is_answered(self, set: Diagram, asked: Question) -> Bool {
+  asked.flag < @flag_count()
+    and @rank_of_flag(asked.flag) == @rank(set) <= @flag_count()
+    and asked.off != asked.on
+    and are_halves(@nodes, @flags, set, @rank(set), asked.off, asked.on)
+    and @flags.get(@rank(set) - 1) == asked.flag
+}
+
+pub proof fn ignores_higher(store: Store, set: Diagram, flag: Int) {
+  require store.rank(set) < store.rank_of_flag(flag)
+  claim ignores(c => store.has(set, c), flag)
+
+  ignores_below(store, flag, store.rank(set))
+}
+
 // Returns none for `nothing` and `everything`.
 pub fn Store.question(self, set: Diagram) -> Question? {
+  claim result == @first_question(set)
+  claim if result is some(asked) {
+    @holds(set) and @is_answered(set, asked)
+  } else {
+    @rank(set) == 0
+  }
+
   level = @nodes[set.index()].level
   if level == 0 { return none }
   (off, on) = @halves(set, level)

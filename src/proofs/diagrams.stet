@@ -114,3 +114,19 @@ proof fn same_members(few: [Node], many: [Node], flags: [Flag], top: Int) {
 
   if top > 0 { same_members(few, many, flags, top - 1) }
 }
+
+proof fn ignores_below(store: Store, flag: Int, top: Int) {
+  require top < store.rank_of_flag(flag)
+  claim every c: Combination {
+    every d: Combination {
+      every index in 0..1 << 32 {
+        if differ_only_at(c, d, flag) and (store.nodes.get(index) else leaf).level <= top {
+          leads_out(store.nodes, store.flags, index, c)
+            == leads_out(store.nodes, store.flags, index, d)
+        }
+      }
+    }
+  }
+
+  if top > 0 { ignores_below(store, flag, top - 1) }
+}
