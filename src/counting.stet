@@ -39,6 +39,39 @@ pub proof fn counts_constant(left: Int, rest: [Bool], passes: fn(Combination) ->
   }
 }
 
+// Two sets that don't overlap.
+pub proof fn counts_add(
+  left: Int,
+  rest: [Bool],
+  whole: fn(Combination) -> Bool,
+  one: fn(Combination) -> Bool,
+  another: fn(Combination) -> Bool,
+) {
+  require every c: Combination { Int(whole(c)) == Int(one(c)) + Int(another(c)) }
+  claim count_endings(left, rest, whole)
+    == count_endings(left, rest, one) + count_endings(left, rest, another)
+
+  if left > 0 {
+    counts_add(left - 1, [false] + rest, whole, one, another)
+    counts_add(left - 1, [true] + rest, whole, one, another)
+  }
+}
+
+pub proof fn counts_same(
+  left: Int,
+  rest: [Bool],
+  f: fn(Combination) -> Bool,
+  g: fn(Combination) -> Bool,
+) {
+  require every c: Combination { f(c) == g(c) }
+  claim count_endings(left, rest, f) == count_endings(left, rest, g)
+
+  if left > 0 {
+    counts_same(left - 1, [false] + rest, f, g)
+    counts_same(left - 1, [true] + rest, f, g)
+  }
+}
+
 // A set that asks about one flag has half of the members of each of the sets that it leads to.
 pub proof fn counts_halves(
   left: Int,

@@ -7,6 +7,7 @@
 part proofs/partitions
 
 import ./combination { Combination }
+import ./counting { differ_only_at }
 import ./diagrams { OverBudget }
 import ./numbering {
   Numbering, all_differ, are_all_used, are_below, are_in_place, are_labels, first, number_directly,
@@ -359,28 +360,88 @@ pub fn Overlay.lay(edit self, edit numbering: Numbering, a: Partition, b: Partit
   made.part_count = @descent.width
 }
 
-// Goes down as `lay` does and leaves the same pairs, but keeps no partition. `visit` is given each
-// layer's level and nodes, and the width below it. A layer may have `room` nodes.
-pub fn Overlay.visit_layers(
+// Starts to go down as `lay` does, but a layer at a time, and keeping no partition.
+pub fn Overlay.start_down(edit self, a: Partition, b: Partition) {
+  proved require a.is_sound() and b.is_sound()
+  claim @is_below(a, b, -1) and @width() == 1
+  claim every c: Combination { @place(a, b, c) == 0 }
+
+  @descent.restart()
+}
+
+// Goes past the next layer, which may have `room` nodes, and returns its level. At the bottom it
+// returns none, and has the same pairs as after `lay`.
+pub fn Overlay.go_down(
   edit self,
   edit numbering: Numbering,
   a: Partition,
   b: Partition,
   room: Int,
-  visit: fn(Level, [Node], Size),
-) {
-  proved require a.is_sound() and b.is_sound()
-
-  @descent.restart()
-  while @descent.next_level(a, b) is some(level) {
-    invariant @descent.is_within(a, b)
-
-    width = @descent.width
-    if width > room { fail OverBudget {} }
-    make_room(edit @partition.nodes, width, 0)
-    @descent.step(edit numbering, a, b, level, edit @partition.nodes[..width])
-    visit(level, @partition.nodes[..width], @descent.width)
+  above: ProofOnly<Int>,
+) -> Level? {
+  proved require a.is_sound() and b.is_sound() and @is_below(a, b, above)
+  claim if succeeds and result is some(level) {
+    level > above
+      and @is_below(a, b, level)
+      and (old self).width() <= min(room, @partition.nodes.size)
+      and every c: Combination {
+        from = (old self).place(a, b, c)
+        @place(a, b, c) == child(@partition.nodes[from], c.is_on(level))
+      }
   }
+
+  claim if succeeds and result is none { identical(self, old self) and @has_pairs_of(a, b) }
+
+  level = try @descent.next_level(a, b)
+  width = @descent.width
+  if width > room { fail OverBudget {} }
+  make_room(edit @partition.nodes, width, 0)
+  @descent.step(edit numbering, a, b, level, edit @partition.nodes[..width])
+  level
+}
+
+// How many pairs it has reached.
+pub fn Overlay.width(self) -> Size { @descent.width }
+
+// It has gone past the layers down to this level, and no others.
+pub spec fn Overlay.is_below(self, a: Partition, b: Partition, level: Int) -> Bool {
+  @descent.is_within(a, b)
+    and @descent.is_past(a, b, level)
+    and (every depth in 0..@descent.a_depth { a.layers[depth].level <= level })
+    and (every depth in 0..@descent.b_depth { b.layers[depth].level <= level })
+    and every c: Combination { @descent.has_at(@place(a, b, c), a, b, c) }
+}
+
+// Which of its pairs a combination has reached.
+pub spec fn Overlay.place(self, a: Partition, b: Partition, c: Combination) -> Int {
+  x = position(a.layers, a.nodes, @descent.a_depth, c)
+  y = position(b.layers, b.nodes, @descent.b_depth, c)
+  @descent.reached.find_where(both => both.is_of(x, y)) else -1
+}
+
+pub spec fn Overlay.pair_is(self, place: Int, a: Int, b: Int) -> Bool {
+  @descent.reached.get(place) is some(both) and both.is_of(a, b)
+}
+
+// A combination is at a pair just when that has its two parts.
+pub spec fn Overlay.has_pairs_of(self, a: Partition, b: Partition) -> Bool {
+  @descent.width <= @descent.reached.size and every c: Combination {
+    0 <= @place(a, b, c) < @descent.width and every i in 0..@descent.width {
+      (@place(a, b, c) == i) == @pair_is(i, a.part(c), b.part(c))
+    }
+  }
+}
+
+pub proof fn ignores_later(overlay: Overlay, a: Partition, b: Partition, above: Int, level: Int) {
+  require overlay.is_below(a, b, above), level > above
+  claim every c: Combination {
+    every d: Combination {
+      if differ_only_at(c, d, level) { overlay.place(a, b, c) == overlay.place(a, b, d) }
+    }
+  }
+
+  position_ignores(a.layers, a.nodes, overlay.descent.a_depth, level)
+  position_ignores(b.layers, b.nodes, overlay.descent.b_depth, level)
 }
 
 // Space for merging parts, which only grows.

@@ -56,6 +56,19 @@ proof fn same_positions(
   if depth > 0 { same_positions(layers, nodes, others, theirs, depth - 1) }
 }
 
+proof fn position_ignores(layers: [Layer], nodes: [Node], depth: Int, level: Int) {
+  require 0 <= depth <= layers.size, every d in 0..depth { layers[d].level != level }
+  claim every c: Combination {
+    every d: Combination {
+      if differ_only_at(c, d, level) {
+        position(layers, nodes, depth, c) == position(layers, nodes, depth, d)
+      }
+    }
+  }
+
+  if depth > 0 { position_ignores(layers, nodes, depth - 1, level) }
+}
+
 spec fn asks(partition: Partition, depth: Int, level: Level) -> Bool {
   partition.layers.get(depth) is some(layer) and layer.level == level
 }
