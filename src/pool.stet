@@ -3,9 +3,12 @@
 // Small values are *shared*: equal ones are stored once, and what's computed from them is
 // remembered, since other samples are likely to need it too. Large ones seldom come again, so
 // they're *private*, and are freed once nothing holds them.
-import ./arithmetic { Fault, Operator }
+part proofs/pool
+
+import ./arithmetic { Answer, Fault, Operator }
+import ./combination { Combination }
 import ./diagrams { Budget }
-import ./numbering { hash }
+import ./numbering { all_differ, hash }
 import ./partitions { Level }
 import ./splits { Split, Workshop, all_among }
 import ./weights { Example, Weight, max_flags }
@@ -23,7 +26,11 @@ pub const zero = Held(0)
 pub const one = Held(4)
 const no_answer = Held(code_tag)
 
-inline fn tagged(payload: Int, tag: Int) -> Held { Held(4 * payload + tag) }
+inline fn tagged(payload: Int, tag: Int) -> Held {
+  claim if 0 <= tag < 4 { result.payload() == payload and result.tag() == tag }
+
+  Held(4 * payload + tag)
+}
 
 inline fn Held.tag(self) -> Int { Int(self) & 3 }
 
@@ -70,6 +77,7 @@ pub type Pool {
   limits: Limits,
   workshop: Workshop,
   splits: List<Split>,
+  tags: ProofOnly<List<Int>> = proof_only([number_tag, number_tag, number_tag]),  // By split.
   free: List<u32> = [],
   private: List<u32> = [],
   shared: Map<u64, u32> = Map(),  // By hash. If two collide, the later one replaces the other.
@@ -93,7 +101,45 @@ pub type Pool {
   claim all_among(@splits, @workshop.counted)
   claim every method { @workshop.budget == old @workshop.budget }
 
+  claim @tags.size == @splits.size >= reserved
+    and every id in 0..reserved { @tags[id] == number_tag }
+  claim are_tagged(@free, @tags, number_tag)
+  claim are_tagged(@private, @tags, private_tag) and are_tagged(@all_shared, @tags, shared_tag)
+  claim every _, id in @shared { @tags.get(id) == shared_tag and @splits[id].pending is none }
+
+  // What it remembers is right, whichever sample it came from.
+  claim every memo in @memos { memo == no_memo or is_right(memo, @splits, @tags) }
+  claim every level, held in @flags { held == no_answer or is_flag(held, level, @splits, @tags) }
+  claim every id, sides in @known_sides {
+    sides[0] == no_answer or are_sides(sides, id, @splits, @tags)
+  }
+
 pub spec fn Pool.budget(self) -> Int { @workshop.budget }
+
+// It's a value, and hasn't been freed.
+pub spec fn Pool.holds(self, held: Held) -> Bool { is_held(held, @tags) }
+
+// A value's number in a combination. This is what a Held means.
+pub spec fn Pool.at(self, held: Held, c: Combination) -> Int {
+  claim -(1 << 63) <= result < 1 << 63
+
+  number_at(held, @splits, c)
+}
+
+// It still holds the value, with the same numbers as before.
+pub spec fn Pool.keeps(self, before: Pool, held: Held) -> Bool {
+  @holds(held) and every c: Combination { @at(held, c) == before.at(held, c) }
+}
+
+pub spec fn Pool.keeps_all(self, before: Pool) -> Bool {
+  every held: Held {
+    if before.holds(held) { @keeps(before, held) }
+  }
+}
+
+pub spec fn Pool.answer_at(self, operator: Operator, a: Held, b: Held, c: Combination) -> Answer {
+  operator.apply(@at(a, c), @at(b, c))
+}
 
 // The budget only decides where it fails. So what it can do on one, it can do on any larger one.
 pub fn Pool.new(budget: Budget, limits: Limits = Limits {}) -> Pool {
@@ -113,12 +159,21 @@ pub fn Pool.new(budget: Budget, limits: Limits = Limits {}) -> Pool {
 pub fn Pool.peak_node_count(self) -> Size { @workshop.peak_node_count }
 
 pub inline fn Pool.number(edit self, number: Int) -> Held {
+  claim @keeps_all(old self)
+    and @holds(result)
+    and every c: Combination { @at(result, c) == number }
+
   if -(1 << 61) <= number < 1 << 61 { tagged(number, number_tag) } else { @wide_number(number) }
 }
 
 fn Pool.wide_number(edit self, number: Int) -> Held { @share(@workshop.constant(number)) }
 
 pub inline fn Pool.flag(edit self, level: Level) -> Held {
+  claim @keeps_all(old self)
+  claim if succeeds {
+    @holds(result) and every c: Combination { @at(result, c) == Int(c.is_on(level)) }
+  }
+
   if @flags[level] == no_answer { @new_flag(level) } else { @flags[level] }
 }
 
@@ -131,6 +186,12 @@ fn Pool.new_flag(edit self, level: Level) -> Held {
 
 // Returns none if it faults, or seems to, in any combination.
 pub inline fn Pool.compute(edit self, operator: Operator, a: Held, b: Held) -> Held? {
+  proved require @holds(a) and @holds(b)
+  claim @keeps_all(old self)
+  claim if succeeds and result is some(held) {
+    @holds(held) and every c: Combination { @answer_at(operator, a, b, c) == :number(@at(held, c)) }
+  }
+
   if a.is_number() and b.is_number() {
     :number(number) = operator.apply(a.payload(), b.payload()) else return none
     return @number(number)
@@ -142,11 +203,27 @@ pub inline fn Pool.compute(edit self, operator: Operator, a: Held, b: Held) -> H
 
 // Gives 0 wherever it faults.
 pub inline fn Pool.compute_or_zero(edit self, operator: Operator, a: Held, b: Held) -> Held {
+  proved require @holds(a) and @holds(b)
+  claim @keeps_all(old self)
+  claim if succeeds {
+    @holds(result) and every c: Combination {
+      @at(result, c) == if @answer_at(operator, a, b, c) is :number(n) { n } else { 0 }
+    }
+  }
+
   @ask(:answer_or_zero, operator, a, b)
 }
 
 // Gives 1 wherever it has this fault, and 0 elsewhere.
 pub fn Pool.faults(edit self, fault: Fault, operator: Operator, a: Held, b: Held) -> Held {
+  proved require @holds(a) and @holds(b)
+  claim @keeps_all(old self)
+  claim if succeeds {
+    @holds(result) and every c: Combination {
+      @at(result, c) == Int(@answer_at(operator, a, b, c) == :fault(fault))
+    }
+  }
+
   match fault {
     :overflow => @ask(:overflows, operator, a, b)
     :division_by_zero => @ask(:divides_by_zero, operator, a, b)
@@ -155,6 +232,15 @@ pub fn Pool.faults(edit self, fault: Fault, operator: Operator, a: Held, b: Held
 
 // Gives 1 where the condition is true and 0 elsewhere, and then the opposite.
 pub inline fn Pool.sides(edit self, condition: Held) -> [Held; 2] {
+  proved require @holds(condition)
+  claim @keeps_all(old self)
+  claim if succeeds {
+    @holds(result[0]) and @holds(result[1]) and every c: Combination {
+      @at(result[0], c) == Int(@at(condition, c) != 0)
+        and @at(result[1], c) == Int(@at(condition, c) == 0)
+    }
+  }
+
   if condition.tag() == shared_tag
       and @known_sides.get(condition.payload()) is some(sides)
       and sides[0] != no_answer {
@@ -165,6 +251,8 @@ pub inline fn Pool.sides(edit self, condition: Held) -> [Held; 2] {
 }
 
 fn Pool.work_out_sides(edit self, condition: Held) -> [Held; 2] {
+  proved require @holds(condition)
+
   sides = [@compute_or_zero(:ne, condition, zero), @compute_or_zero(:eq, condition, zero)]
   if condition.tag() == shared_tag and not sides.any(side => side.is_private()) {
     @known_sides.grow_to(condition.payload() + 1, [no_answer; 2])
@@ -175,18 +263,22 @@ fn Pool.work_out_sides(edit self, condition: Held) -> [Held; 2] {
 }
 
 inline fn Pool.ask(edit self, question: Question, operator: Operator, a: Held, b: Held) -> Held {
-  code = tagged(4 * Int(operator) + Int(question), code_tag)
-  @recall(a, b, code) else @work_out(question, operator, a, b, code)
+  proved require @holds(a) and @holds(b)
+  claim @keeps_all(old self)
+  claim if succeeds { replies(result, question, operator, a, b, @splits, @tags) }
+
+  @recall(a, b, code_of(question, operator)) else @work_out(question, operator, a, b)
 }
 
-fn Pool.work_out(
-  edit self,
-  question: Question,
-  operator: Operator,
-  a: Held,
-  b: Held,
-  code: Held,
-) -> Held {
+inline fn code_of(question: Question, operator: Operator) -> Held {
+  tagged(4 * Int(operator) + Int(question), code_tag)
+}
+
+fn Pool.work_out(edit self, question: Question, operator: Operator, a: Held, b: Held) -> Held {
+  proved require @holds(a) and @holds(b)
+  claim @keeps_all(old self)
+  claim if succeeds { replies(result, question, operator, a, b, @splits, @tags) }
+
   chosen = @line_up([a, b])
   split = if b.is_number() {
     @workshop.map(@splits[chosen[0]], x => reply(question, operator, x, b.payload()))
@@ -197,7 +289,7 @@ fn Pool.work_out(
   }
 
   answer = if take split is some(whole) { @keep(whole) } else { no_answer }
-  @remember(a, b, code, answer)
+  @remember(a, b, code_of(question, operator), answer)
   answer
 }
 
@@ -212,10 +304,22 @@ inline fn reply(question: Question, operator: Operator, x: Int, y: Int) -> Int? 
 
 // Gives `b` where the condition is 0, and `a` elsewhere.
 pub inline fn Pool.choose(edit self, condition: Held, a: Held, b: Held) -> Held {
+  proved require @holds(condition) and @holds(a) and @holds(b)
+  claim @keeps_all(old self)
+  claim if succeeds {
+    @holds(result) and every c: Combination {
+      @at(result, c) == if @at(condition, c) != 0 { @at(a, c) } else { @at(b, c) }
+    }
+  }
+
   @recall(condition, a, b) else @work_out_choice(condition, a, b)
 }
 
 fn Pool.work_out_choice(edit self, condition: Held, a: Held, b: Held) -> Held {
+  proved require @holds(condition) and @holds(a) and @holds(b)
+  claim @keeps_all(old self)
+  claim if succeeds { is_choice(result, condition, a, b, @splits, @tags) }
+
   chosen = @line_up([condition, a, b])
   split = @workshop.combine(@splits, chosen, (x, y, z) => if x != 0 { y } else { z })
     else panic("a choice always has an answer")
@@ -226,8 +330,19 @@ fn Pool.work_out_choice(edit self, condition: Held, a: Held, b: Held) -> Held {
 
 // Finds the operands' places. Changes can only go on waiting if they're all to one large diagram.
 fn Pool.line_up<n>(edit self, operands: [Held; n]) -> [u32; n] {
+  proved require n <= reserved and every held in operands { @holds(held) }
+  claim @keeps_all(old self)
+  claim if succeeds {
+    every k, id in result { is_at(operands[k], id, @splits) }
+  }
+
   var chosen = [u32(0); n], large: Int? = none, has_several = false
   for k, held in operands {
+    invariant @keeps_all(old self)
+    invariant every j in 0..k {
+      is_at(operands[j], chosen[j], @splits) and (chosen[j] == j or chosen[j] >= reserved)
+    }
+
     if held.is_number() { @splits[k].set_only(held.payload()) }
     chosen[k] = u32(if held.is_number() { k } else { held.payload() })
     split = @splits[chosen[k]]
@@ -237,7 +352,12 @@ fn Pool.line_up<n>(edit self, operands: [Held; n]) -> [u32; n] {
   }
 
   if has_several {
-    for id in chosen { @settle(id) }
+    for id in chosen {
+      invariant @keeps_all(old self)
+        and every k, place in chosen { is_at(operands[k], place, @splits) }
+
+      @settle(id)
+    }
   }
 
   chosen
@@ -245,10 +365,19 @@ fn Pool.line_up<n>(edit self, operands: [Held; n]) -> [u32; n] {
 
 // Works a value's pending changes into its diagram now. It stays the same value.
 pub inline fn Pool.catch_up(edit self, held: Held) {
+  claim @keeps_all(old self)
+
   if held.is_private() { @settle(u32(held.payload())) }
 }
 
 fn Pool.settle(edit self, id: u32) {
+  claim @keeps_all(old self)
+  claim if succeeds {
+    @splits.size == old @splits.size and every i, split in @splits {
+      every c: Combination { split.at(c) == (old @splits)[i].at(c) }
+    }
+  }
+
   if @splits[id].pending is not none { @splits[id] = @workshop.settled(@splits[id]) }
 }
 
@@ -261,8 +390,13 @@ pub fn Pool.weigh(
   flags: [Example],
   visit: fn([Int], Weight),
 ) {
+  proved require @holds(set) and every held in values { @holds(held) }
+  claim @keeps_all(old self)
+
   var numbers = values.map(held => held.payload()), varying = List<Size>()
   for k, held in values {
+    invariant @keeps_all(old self)
+
     if held.is_number() { continue }
     @settle(u32(held.payload()))
     varying.push(k)
@@ -301,24 +435,30 @@ fn absent_from(numbers: [Int]) -> Int {
 
 fn Pool.keep(edit self, take split: Split) -> Held {
   proved require split.is_among(@workshop.counted)
+  claim @keeps_all(old self)
+    and @holds(result)
+    and every c: Combination { @at(result, c) == split.at(c) }
 
   if split.numbers is [only] { return @number(only) }
   if @workshop.is_large(split) {
     @has_had_large = true
-  } else if @is_sharing {
+  } else if @is_sharing and split.pending is none {
     return @share(split)
   }
 
   @new_entries += split.numbers.size
   if split.pending is some(pending) { @new_entries += pending.cells.size }
-  id = @store(split)
+  id = @store(split, proof_only(private_tag))
   @private.push(id)
   tagged(id, private_tag)
 }
 
-// The split has to be settled, as a small one always is.
 fn Pool.share(edit self, take split: Split) -> Held {
-  proved require split.is_among(@workshop.counted)
+  proved require split.is_among(@workshop.counted) and split.pending is none
+  claim @keeps_all(old self)
+    and result.tag() == shared_tag
+    and @holds(result)
+    and every c: Combination { @at(result, c) == split.at(c) }
 
   key = fingerprint(split)
   if @shared.get(key) is some(id)
@@ -328,7 +468,7 @@ fn Pool.share(edit self, take split: Split) -> Held {
   }
 
   @shared_nodes += cost_to_share(split)
-  id = @store(split)
+  id = @store(split, proof_only(shared_tag))
   @shared[key] = id
   @all_shared.push(id)
   tagged(id, shared_tag)
@@ -345,24 +485,40 @@ fn fingerprint(split: Split) -> u64 {
   sum
 }
 
-fn Pool.store(edit self, take split: Split) -> u32 {
+fn Pool.store(edit self, take split: Split, tag: ProofOnly<Int>) -> u32 {
   proved require split.is_among(@workshop.counted)
+  claim @keeps_all(old self)
+    and reserved <= result < @splits.size
+    and @tags[result] == tag
+    and identical(@splits[result], old split)
+  claim not @private.has(result) and not @all_shared.has(result)
 
   if @free.pop() is some(id) {
     @splits[id] = split
+    @tags = proof_only(@tags.with_item_at(id, tag))
     return id
   }
 
   @splits.push(split)
+  @tags = proof_only(@tags + [tag])
   u32(@splits.size - 1)
 }
 
 inline fn Pool.recall(self, a: Held, b: Held, c: Held) -> Held? {
   memo = @memos[memo_slot(a, b, c, @memos.size)]
-  if (memo.a ^ a) | (memo.b ^ b) | (memo.c ^ c) == zero { memo.answer } else { none }
+  if memo.is_for(a, b, c) { memo.answer } else { none }
+}
+
+inline fn Memo.is_for(self, a: Held, b: Held, c: Held) -> Bool {
+  claim result == (@a == a and @b == b and @c == c)
+
+  (@a ^ a) | (@b ^ b) | (@c ^ c) == zero
 }
 
 fn Pool.remember(edit self, a: Held, b: Held, c: Held, answer: Held) {
+  proved require is_true(Memo { a, b, c, answer }, @splits, @tags)
+  claim identical(self, Pool { ..old self, memos: @memos, new_memos: @new_memos })
+
   if a.is_private() or b.is_private() or c.is_private() or answer.is_private() { return }
   @new_memos += 1
   if 2 * @new_memos > @memos.size and @memos.size < max_memos {
@@ -394,12 +550,21 @@ inline fn Pool.has_too_many_shared(self) -> Bool {
 // Frees the private values that aren't among the roots, and the shared ones too if they've grown
 // too many. The roots stay as they are, and so does any shared value until `generation` changes.
 pub fn Pool.collect(edit self, roots: [Held]) {
+  claim every root in roots {
+    if (old self).holds(root) { @keeps(old self, root) }
+  }
+
   var is_needed = List.filled(@splits.size, false)
-  for root in roots {
+  for done, root in roots {
+    invariant is_needed.size == @splits.size
+    invariant every i in 0..done {
+      roots[i].is_number() or is_needed.get(roots[i].payload()) == true
+    }
+
     if not root.is_number() { is_needed[root.payload()] = true }
   }
 
-  @private = @sweep(@private.take(), is_needed)
+  sweep(edit @private, is_needed, @workshop, edit @splits, edit @free, edit @tags)
   if @has_too_many_shared() { @forget(is_needed) }
 
   @workshop.recount(@splits)
@@ -411,7 +576,9 @@ pub fn Pool.collect(edit self, roots: [Held]) {
 }
 
 fn Pool.forget(edit self, is_needed: [Bool]) {
-  @all_shared = @sweep(@all_shared.take(), is_needed)
+  claim stay(is_needed, old @splits, old @tags, @splits, @tags)
+
+  sweep(edit @all_shared, is_needed, @workshop, edit @splits, edit @free, edit @tags)
   @shared.retain((_, id) => is_needed[id])
   @shared_nodes = @all_shared.sum(id => cost_to_share(@splits[id]))
   (@kept_nodes, @has_had_large, @new_memos) = (@shared_nodes, false, 0)
@@ -421,13 +588,31 @@ fn Pool.forget(edit self, is_needed: [Bool]) {
   @generation += 1
 }
 
-// Returns those that are needed, and frees the others.
-fn Pool.sweep(edit self, take ids: List<u32>, is_needed: [Bool]) -> List<u32> {
-  for id in ids {
+// Frees the splits in the list that aren't needed, and leaves it with the others.
+fn sweep(
+  edit ids: List<u32>,
+  is_needed: [Bool],
+  workshop: Workshop,
+  edit splits: [Split],
+  edit free: List<u32>,
+  edit tags: ProofOnly<List<Int>>,
+) {
+  proved require tags.size == splits.size and all_among(splits, workshop.counted)
+  proved require are_tagged(free, tags, number_tag) and all_differ(ids)
+  proved require every id in ids { reserved <= id < tags.size and tags[id] != number_tag }
+  claim all_among(splits, workshop.counted) and are_tagged(free, tags, number_tag)
+  claim all_differ(ids) and every id in ids { (old ids).has(id) and is_needed.get(id) == true }
+  claim are_swept(old ids, is_needed, old splits, old tags, splits, tags)
+
+  for done, id in ids {
+    invariant all_among(splits, workshop.counted) and are_tagged(free, tags, number_tag)
+    invariant are_swept(ids[..done], is_needed, old splits, old tags, splits, tags)
+
     if is_needed[id] { continue }
-    @splits[id] = @workshop.constant(0)
-    @free.push(id)
+    splits[id] = workshop.constant(0)
+    tags = proof_only(tags.with_item_at(id, number_tag))
+    free.push(id)
   }
 
-  ids.into_filtered(id => is_needed[id])
+  ids.retain(id => is_needed[id])
 }

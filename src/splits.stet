@@ -134,7 +134,9 @@ pub fn Workshop.constant(self, number: Int) -> Split {
 
 pub fn Workshop.flag(edit self, level: Level) -> Split {
   claim if succeeds {
-    result.is_among(@counted) and every c: Combination { result.at(c) == Int(c.is_on(level)) }
+    result.is_among(@counted)
+      and result.pending is none
+      and every c: Combination { result.at(c) == Int(c.is_on(level)) }
   }
 
   Split { shape: @new_shape(Partition.by_flag(level)), pending: none, numbers: [0, 1] }
@@ -147,6 +149,10 @@ pub fn Workshop.map(edit self, split: Split, f: fn(Int) -> Int?) -> Split? {
   proved require split.is_among(@counted)
   claim if succeeds and result is some(made) {
     made.is_among(@counted) and every c: Combination { f(split.at(c)) == made.at(c) }
+  }
+
+  claim if succeeds and result is none {
+    any x: Int { f(x) is none }
   }
 
   resize(edit @keys, split.numbers.size, 0)
@@ -194,6 +200,14 @@ pub fn Workshop.combine(
   claim if succeeds and result is some(made) {
     (x, y, z) = (splits[chosen[0]], splits[chosen[1]], splits[chosen[chosen.size - 1]])
     made.is_among(@counted) and every c: Combination { f(x.at(c), y.at(c), z.at(c)) == made.at(c) }
+  }
+
+  claim if succeeds and result is none {
+    any x: Int {
+      any y: Int {
+        any z: Int { f(x, y, z) is none }
+      }
+    }
   }
 
   largest = chosen.max_by(id => splits[id].node_count()) else panic("there are operands")
@@ -283,6 +297,8 @@ inline fn apply(
     invariant if is_whole {
       every j in 0..i { f(a[j], b[j], c[j]) == Int.wrap(out[j]) }
     }
+
+    invariant is_whole or any j in 0..i { f(a[j], b[j], c[j]) is none }
 
     answer = f(a[i], b[i], c[i])
     if answer is none { is_whole = false }
