@@ -72,7 +72,7 @@ fn Pass.start(edit self, plan: Plan, inputs: [Int]) -> Lane {
   require inputs.size == plan.input_cells.size
 
   @pool.is_sharing = true
-  @trails.clear()
+  @trails.clear(@trails.traced)
   @free_frames.clear()
   @endings.clear()
   @fields.clear()
@@ -153,10 +153,11 @@ fn Pass.drop_faults(
   for fault in Fault.all {
     faulty = @pool.faults(fault, operator, a, b)
     if faulty == zero { continue }
-    trail = @trails.narrowed(lane.trail, faulty)
+    trail = @trails.narrowed(@pool, lane.trail, faulty)
     @endings.push(Ending { slot, fault, trail, fields: (0, 0) })
     if faulty == one { return none }
-    lane.trail = @trails.narrowed(lane.trail, @pool.compute_or_zero(:eq, faulty, zero))
+    sound = @pool.compute_or_zero(:eq, faulty, zero)
+    lane.trail = @trails.narrowed(@pool, lane.trail, sound)
   }
 
   @pool.compute_or_zero(operator, a, b)
@@ -171,8 +172,8 @@ fn Pass.fork(edit self, plan: Plan, edges: [Edge; 2], edit lane: Lane, condition
   frame = @free_frames.pop() else @cells.size
   @cells.grow_to(frame + plan.cell_count, zero)
   @cells.copy_items(lane.frame, frame, plan.cell_count)
-  other = Lane { trail: @trails.narrowed(lane.trail, sides[later]), frame }
-  lane.trail = @trails.narrowed(lane.trail, sides[1 - later])
+  other = Lane { trail: @trails.narrowed(@pool, lane.trail, sides[later]), frame }
+  lane.trail = @trails.narrowed(@pool, lane.trail, sides[1 - later])
   @clear_dying(plan, other, edges[later])
   @park(plan, other, edges[later].to)
   edges[1 - later]
@@ -200,7 +201,8 @@ fn Pass.park(edit self, plan: Plan, lane: Lane, slot: Slot) {
     }
   }
 
-  trail = @trails.narrowed(parting, @pool.compute_or_zero(:either, theirs, ours))
+  both = @pool.compute_or_zero(:either, theirs, ours)
+  trail = @trails.narrowed(@pool, parting, both)
   @waiting[slot] = Lane { ..earlier, trail }
   @free_frames.push(lane.frame)
 }
@@ -222,7 +224,7 @@ fn Pass.collect(edit self, running: Lane) {
 fn Pass.collect_with(edit self, take cells: List<Held>, take trails: List<Trail>) {
   var roots = cells + @fields
   for ending in @endings { trails.push(ending.trail) }
-  @trails.add_roots(trails, edit roots)
+  @trails.add_roots(@pool, trails, edit roots)
   @pool.collect(roots)
 }
 

@@ -9,7 +9,9 @@ test "two trails are told apart by the conditions since they parted" (steps: Lis
     (parent, set) = made[made.size - 1 - Int(from % 4) % made.size]
     flag = pool.flag(choice % 6)
     condition = pool.compute_or_zero(if choice < 200 { :ne } else { :eq }, flag, zero)
-    made.push((trails.narrowed(parent, condition), pool.compute_or_zero(:both, set, condition)))
+    made.push(
+      (trails.narrowed(pool, parent, condition), pool.compute_or_zero(:both, set, condition))
+    )
 
     both = [made[made.size - 1], made[Int(other) % made.size]]
     parting = trails.parting(both[0].0, both[1].0)
