@@ -40,3 +40,6 @@ test "a combination reads back from its text" (a: Bool, b: Bool, c: Bool) {
 pub spec data Combination { flags: List<Bool> }
 
 pub spec fn Combination.is_on(self, place: Int) -> Bool { @flags.get(place) else false }
+
+// For a caller that has no use for a claim about the combination that it traces.
+pub inline fn untraced() -> ProofOnly<Combination> { proof_only(Combination { flags: [] }) }

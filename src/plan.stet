@@ -19,12 +19,30 @@ pub data Stage {
 
 // Registers whose lives don't overlap share a *cell*, and the instructions name cells. So a branch
 // copies only as many as are in use at once.
-pub data Plan {
-  stages: List<Stage>,
-  dying: List<Size>,
-  cell_count: Size,
-  input_cells: List<Size?>,  // It's none for an input that's never read.
-  flags_by_first_use: List<Flag>,
+pub type Plan {
+  pub readonly stages: List<Stage>,
+  pub readonly dying: List<Size>,
+  pub readonly cell_count: Size,
+  pub readonly input_cells: List<Size?>,  // It's none for an input that's never read.
+  pub readonly flags_by_first_use: List<Flag>,
+}
+  // So one lane can't reach into another's cells.
+  claim every cell in @dying { cell < @cell_count }
+  claim every stage in @stages { stays_below(stage.instruction, @cell_count) }
+
+pub fn stays_below(instruction: Instruction, cell_count: Size) -> Bool {
+  match instruction {
+    :set(to, from) => to < cell_count and is_below(from, cell_count)
+    :compute(_, to, left, right) =>
+      to < cell_count and is_below(left, cell_count) and is_below(right, cell_count)
+    :branch(condition, _, _) => is_below(condition, cell_count)
+    :finish(_, fields) => fields.all(field => is_below(field, cell_count))
+    :jump(_) | :give_up => true
+  }
+}
+
+pub fn is_below(operand: Operand, cell_count: Size) -> Bool {
+  if operand is :register(cell) { cell < cell_count } else { true }
 }
 
 // Returns none if the program has a loop or too many flags, or might pass the limit on jumps.
@@ -53,6 +71,11 @@ pub fn Plan.of(program: Program, schedule: Schedule, max_jumps: Size) -> Plan? {
   }
 
   mark_partings(edit stages)
+  if dying.any(cell => cell >= cell_count)
+      or not stages.all(stage => stays_below(stage.instruction, cell_count)) {
+    panic("each register that's used has a cell")
+  }
+
   unread = Set.of(schedule.entry.dying)
   input_cells = List.filled_by(program.input_count, input => {
     if unread.has(input) { none } else { some(cells[input]) }

@@ -4,7 +4,7 @@
 // join two branches, only the conditions since they parted matter, and those are usually tiny.
 part proofs/trails
 
-import ./combination { Combination }
+import ./combination { Combination, untraced }
 import ./pool { Held, Pool, one }
 
 // A position in the list of links. A link always comes after its parent.
@@ -33,7 +33,7 @@ pub type Trails {
   unfolded: List<(Trail, Held)> = [],
   costly_folds: Size = 0,  // Those whose answers were private.
   // The claims follow one combination, which could be any.
-  pub readonly traced: ProofOnly<Combination> = proof_only(Combination { flags: [] }),
+  pub readonly traced: ProofOnly<Combination> = untraced(),
   marks: ProofOnly<List<Mark>> = proof_only([root_mark()]),  // By trail.
 }
   claim @links.size >= 1 and are_marked(@links, @marks)
