@@ -106,14 +106,30 @@ nodes, and other memory comes on top. A diagram that tests hundreds of thousands
 exhausts the stack, which stops the command with an error.
 
 ## What's proved and what's tested
-**Proved:**
+The proofs are about calls that return. They don't say that a run ends, or that it fits a budget.
+
+**Proved of both machines:**
 - Each operator gives the exact answer, and faults just when that doesn't fit or it divides by zero.
-- In both machines, a register's alternatives never have the same number twice.
+- A register's alternatives never have the same number twice.
 - The diagrams stay within the budget. The general machine's store never has more nodes than it's
-  given, and nor do all the diagrams that the one-pass machine holds. Each core has one machine at a
-  time, with no more than its share of the user's budget. That no more reporters are alive than there
-  are cores is only tested. The one-pass machine's working space isn't counted once an operation has
+  given, and nor do all the diagrams that the one-pass machine holds. A reporter has one machine at a
+  time, with no more than its share of the user's budget. That there are no more reporters than
+  cores is only tested. The one-pass machine's working space isn't counted once an operation has
   ended, though it's kept for the next.
+
+**Proved of the one-pass machine:**
+- A run leaves each combination in exactly one ending, with the return or fault, and the fields,
+  that it comes to when the plan is run alone (src/plan_alone.stet). That the plan does what the
+  program does is only tested.
+- So each operation on values is right in every combination, and so is each result that's remembered
+  from an earlier sample. Nothing is freed while it's still needed.
+- Weighing two diagrams gives each overlap its exact count, and the least example in it. Getting
+  from the endings to those diagrams, and from their weights to the report, is only tested.
+
+**Proved of the general machine:**
+- A flag's diagram, an intersection, a union and a difference have just the right combinations, and
+  a collection leaves its roots as they were.
+- A set's count is exact, and its example is a member with as few flags on as any.
 
 **Checked on every report that's worked out:** the counts, with any unfinished combinations, add up
 to the number of combinations. If they didn't, the command would stop before it printed them. A
