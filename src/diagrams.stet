@@ -4,7 +4,7 @@
 part proofs/diagrams
 
 import ./bytecode { Flag }
-import ./combination { Combination }
+import ./combination { Combination, untraced }
 import ./counting { differ_only_at, ignores }
 
 // Twice a node's index. If the lowest bit is set, it's the complement of that node's set.
@@ -46,8 +46,10 @@ pub type Store {
   pub readonly node_count: Size,  // The leaf isn't counted.
   pub readonly budget: Budget,
   free: ProofOnly<List<u32>> = proof_only([]),  // The chain from `first_free`, backward.
+  // The claims about values and lanes follow one combination, which could be any.
+  pub readonly traced: ProofOnly<Combination>,
 }
-  claim every method { @budget == old @budget }
+  claim every method { @budget == old @budget and identical(@traced, old @traced) }
 
   // The list never has more nodes than the budget, whether they're in use or free.
   claim @nodes.size - 1 <= @budget
@@ -66,13 +68,15 @@ pub spec fn Store.has(self, set: Diagram, c: Combination) -> Bool {
   is_member(@nodes, @flags, set, c)
 }
 
+pub spec fn Store.traces(self, set: Diagram) -> Bool { @has(set, @traced) }
+
 // It still holds the diagram, with the same members as before.
 pub spec fn Store.keeps(self, before: Store, set: Diagram) -> Bool {
   @holds(set) and every c: Combination { @has(set, c) == before.has(set, c) }
 }
 
 pub spec fn Store.keeps_all(self, before: Store) -> Bool {
-  @flags == before.flags and every set: Diagram {
+  @flags == before.flags and identical(@traced, before.traced) and every set: Diagram {
     if before.holds(set) { @keeps(before, set) }
   }
 }
@@ -85,8 +89,14 @@ pub spec fn Store.rank_of_flag(self, flag: Int) -> Int { @levels.get(flag) else 
 pub fn Store.flag_count(self) -> Size { @flags.size }
 
 // `order` has each flag once, starting with the one that's tested last.
-pub fn Store.new(order: [Flag], budget: Budget) -> Store {
-  claim result.budget == budget and result.flag_count() == order.size
+pub fn Store.new(
+  order: [Flag],
+  budget: Budget,
+  traced: ProofOnly<Combination> = untraced(),
+) -> Store {
+  claim result.budget == budget
+    and result.flag_count() == order.size
+    and identical(result.traced, traced)
 
   var levels = List.filled(order.size, u32(0))
   for index, flag in order {
@@ -106,6 +116,7 @@ pub fn Store.new(order: [Flag], budget: Budget) -> Store {
     memos: List.filled(initial_buckets, no_memo),
     node_count: 0,
     budget,
+    traced,
   }
 }
 
@@ -173,6 +184,13 @@ pub fn Store.union(edit self, a: Diagram, b: Diagram) -> Diagram {
 
 // Going by halves keeps both sides of each union small, which leaves fewer useless nodes behind.
 pub fn Store.union_of<T>(edit self, items: [T], set_of: fn(T) -> Diagram) -> Diagram {
+  claim @keeps_all(old self)
+  claim if succeeds and every item in items { (old self).holds(set_of(item)) } {
+    @holds(result) and every c: Combination {
+      @has(result, c) == any item in items { @has(set_of(item), c) }
+    }
+  }
+
   if items.is_empty() { return nothing }
   if items.size == 1 { return set_of(items[0]) }
   first = @union_of(items[..items.size / 2], set_of)

@@ -73,7 +73,7 @@ pub fn Reporter.new(budget: Budget, core_count: Size = 1) -> Reporter {
 pub fn Reporter.add_report(edit self, setup: Setup, inputs: [Int], edit out: Text) -> Bool {
   // Every machine that it makes, of either kind, is held to its share.
   claim before Pool.new(room, _) { room <= old @share }
-  claim before Store.new(_, room) { room <= old @share }
+  claim before Store.new(_, room, _) { room <= old @share }
 
   // What a sample took mustn't depend on which came before it.
   if setup.has_stats { (@quick, @favors_general) = (none, false) }
