@@ -1,10 +1,14 @@
 // Runs a program under all combinations of its flags together.
+part proofs/machine
+
+import ./alone { State, Steps, ends_in, next_state, number_of, state_after }
 import ./bytecode { Operand, Program, Register }
+import ./combination { Combination, untraced }
 import ./diagrams { Budget, Diagram, Store, everything, nothing }
 import ./outcome { Outcome }
 import ./pairing
 import ./schedule { Exit, Schedule, Slot }
-import ./value { Alternative, Value }
+import ./value { Alternative, Value, all_say, divide, outlasts_collection, outlasts_operation }
 
 // Each combination is in just one of these sets. Some are unfinished only if the budget ran out.
 pub data Exploration {
@@ -14,19 +18,51 @@ pub data Exploration {
   instructions_run: Size,
 }
 
+// The combination is in just one of the sets. If that's an outcome's, it's the one it gets alone.
+pub spec fn Exploration.is_right(self, program: Program, inputs: [Int], c: Combination) -> Bool {
+  is_finished = any _, set in @outcomes { @store.has(set, c) }
+  @unfinished.count(set => @store.has(set, c)) == Int(not is_finished)
+    and every outcome, set in @outcomes {
+      if @store.has(set, c) {
+        ends_in(outcome, program, inputs, c)
+          and every other, theirs in @outcomes { other == outcome or not @store.has(theirs, c) }
+      }
+    }
+}
+
 // Some combinations that are at the same step. A register that isn't live holds none.
-type Lane { slot: Slot, set: Diagram, registers: List<Value?> }
+type Lane { slot: Slot, set: Diagram, registers: List<Value?>, has_traced: ProofOnly<Bool> }
 
 type Machine {
   program: read Program,
   schedule: read Schedule,
   store: Store,
   running: List<Lane> = [],  // All the lanes at the earliest slot.
-  waiting: Heap<Lane> = Heap(),
+  waiting: Heap<Lane>,
   outcomes: Map<Outcome, Diagram> = Map(),
   instructions_run: Size = 0,
   backward_jumps: Size = 0,
+  // How far the store's traced combination has come.
+  inputs: ProofOnly<List<Int>>,
+  steps: ProofOnly<Steps>,
+  alone: ProofOnly<State>,
 }
+  claim every method {
+    identical(@program, old @program)
+      and identical(@schedule, old @schedule)
+      and identical(@inputs, old @inputs)
+      and identical(@store.traced, old @store.traced)
+  }
+  claim @schedule.is_of(@program) and every lane in @running { lane.slot == @running[0].slot }
+  claim @steps.count >= 0
+    and identical(@alone, state_after(@steps.count, @program, @inputs, @store.traced))
+
+  // It's in one lane, with the registers that it has alone, or else in the outcome that it has
+  // alone.
+  claim are_sound(@running, @store, @schedule, @alone)
+    and are_sound(@waiting.unordered(), @store, @schedule, @alone)
+  claim holders(@running) + holders(@waiting.unordered()) == Int(@alone is :running(_, _))
+  claim are_outcomes(@outcomes, @store, @alone)
 
 // What an instruction does to a lane. Working it out can run out of nodes, but applying it can't.
 type Effect {
@@ -38,36 +74,56 @@ type Effect {
 
 // Returns none if there are more than `max_jumps` backward jumps in all. A jump that many
 // combinations take together counts once.
+//
+// `traced` is only for the claim. It can't affect the run, so that holds for every combination.
 pub fn explore(
   program: Program,
   schedule: Schedule,
   inputs: [Int],
   budget: Budget,
   max_jumps: Size?,
+  traced: ProofOnly<Combination> = untraced(),
 ) -> Exploration? {
-  require inputs.size == program.input_count
+  require inputs.size == program.input_count, schedule.is_of(program)
+  claim if result is some(found) { found.is_right(program, inputs, traced) }
 
   // A flag that's used later is tested sooner, so that bringing it in puts one node on top of a
   // diagram and doesn't rebuild the rest.
-  store = Store.new(schedule.flags_by_first_use, budget)
-  var machine = Machine { program, schedule, store }
-  var registers: List<Value?> = List.filled(program.registers.size, none)
-  for register, number in inputs { registers[register] = :same(number) }
-  machine.send(schedule.entry, everything, registers)
-  machine.gather()
+  store = Store.new(schedule.flags_by_first_use, budget, traced)
+  spec start = state_after(0, program, inputs, traced)
+  registers: List<Value?> =
+    List.filled_by(program.registers.size, i => inputs.get(i).map(number => :same(number)))
+  var waiting = Heap<Lane>()
+  send(edit waiting, schedule.entry, everything, registers, store, schedule, proof_only(start))
+  var machine = Machine {
+    program,
+    schedule,
+    store,
+    waiting,
+    inputs: proof_only(inputs),
+    steps: proof_only(Steps { count: 0 }),
+    alone: proof_only(start),
+  }
 
+  machine.gather()
   while not machine.running.is_empty() {
     machine.advance_within_budget() catch _ { break }
     if max_jumps is some(limit) and machine.backward_jumps > limit { return none }
   }
 
-  unfinished =
-    machine.running.map(lane => lane.set) + machine.waiting.unordered().map(lane => lane.set)
+  machine.into_exploration()
+}
+
+fn Machine.into_exploration(take self) -> Exploration {
+  claim result.is_right(@program, @inputs, old @store.traced)
+
+  unfinished = @running.map(lane => lane.set) + @waiting.unordered().map(lane => lane.set)
+  proof counts_sets(@running, @waiting.unordered(), unfinished, @store)
   Exploration {
-    store: take machine.store,
-    outcomes: take machine.outcomes,
+    store: take @store,
+    outcomes: take @outcomes,
     unfinished,
-    instructions_run: machine.instructions_run,
+    instructions_run: @instructions_run,
   }
 }
 
@@ -82,14 +138,35 @@ fn Machine.advance_within_budget(edit self) {
 
 fn Machine.collect(edit self) {
   var roots = @outcomes.values()
-  for lane in @running { lane.add_roots(edit roots) }
-  for lane in @waiting.unordered() { lane.add_roots(edit roots) }
+  add_roots(@running, edit roots)
+  add_roots(@waiting.unordered(), edit roots)
   @store.collect(roots)
+  proof lanes_outlast_collection(@running, roots, old @store, @store, @schedule, @alone)
+  proof lanes_outlast_collection(@waiting.unordered(), roots, old @store, @store, @schedule, @alone)
+}
+
+fn add_roots(lanes: [Lane], edit roots: List<Diagram>) {
+  claim (every lane in lanes { lane.is_among(roots) })
+    and every root in old roots { roots.has(root) }
+
+  for done, lane in lanes {
+    invariant every root in old roots { roots.has(root) }
+    invariant every i in 0..done { lanes[i].is_among(roots) }
+
+    lane.add_roots(edit roots)
+  }
 }
 
 fn Lane.add_roots(self, edit roots: List<Diagram>) {
+  claim @is_among(roots) and every root in old roots { roots.has(root) }
+
   roots.push(@set)
-  for register in @registers {
+  for done, register in @registers {
+    invariant roots.has(@set) and every root in old roots { roots.has(root) }
+    invariant every i in 0..done {
+      if @registers[i] is some(held) { held.is_among(roots) }
+    }
+
     if register is some(held) { held.add_roots(edit roots) }
   }
 }
@@ -98,108 +175,301 @@ fn Lane.add_roots(self, edit roots: List<Diagram>) {
 // lanes and the outcomes stay as they were.
 fn Machine.advance(edit self) {
   if @running.size > 1 {
-    @running = [join(edit @store, @running)]
+    @running = [join(edit @store, @running, @schedule, @alone)]
     return
   }
 
-  effect = @next_effect()
-  @apply(effect)
+  lane = @running[0]
+  spec after = if lane.has_traced { next_state(@alone, @program, @store.traced) } else { @alone }
+  effect = next_effect(edit @store, lane, @program, @schedule, @outcomes, @alone, proof_only(after))
+  @apply(effect, proof_only(after))
   @gather()
 }
 
-fn join(edit store: Store, lanes: [Lane]) -> Lane {
+fn join(edit store: Store, lanes: [Lane], schedule: Schedule, alone: ProofOnly<State>) -> Lane {
+  proved require are_sound(lanes, store, schedule, alone)
+    and every lane in lanes { lane.slot == lanes[0].slot }
+  claim store.keeps_all(old store)
+  claim if succeeds {
+    result.is_sound(store, schedule, alone) and result.has_traced == (holders(lanes) > 0)
+  }
+
+  spec is_in = any lane in lanes { lane.has_traced }
   set = store.union_of(lanes, lane => lane.set)
   var registers = List<Value?>()
   for register, first in lanes[0].registers {
+    invariant store.keeps_all(old store) and store.holds(set) and store.traces(set) == is_in
+    invariant registers.size == register and are_held(registers, store, is_in, alone)
+
     if lanes[1..].all(lane => lane.registers[register] == first) {
+      prove every lane in lanes { lane.registers.get(register) is some(same) and same == first }
       registers.push(first)
       continue
     }
 
-    var pieces = List<Alternative>()
-    for lane in lanes {
-      pieces.append(lane.value(register).within(edit store, lane.set))
-    }
-
-    registers.push(value.of_pieces(edit store, pieces, set))
+    registers.push(joined(edit store, lanes, register, set, schedule, alone))
   }
 
-  Lane { slot: lanes[0].slot, set, registers }
+  Lane { slot: lanes[0].slot, set, registers, has_traced: proof_only(is_in) }
 }
 
-fn Machine.next_effect(edit self) -> Effect {
-  set = @running[0].set
-  address = @schedule.steps[@running[0].slot].address
-  line = @program.lines[address]
-  match @program.code[address] {
-    :set(to, from) => Effect { write: (to, @value(from)), by_exit: [set, nothing] }
+// Returns what a register holds in all of the lanes, whose union is `set`.
+fn joined(
+  edit store: Store,
+  lanes: [Lane],
+  register: Register,
+  set: Diagram,
+  schedule: Schedule,
+  alone: ProofOnly<State>,
+) -> Value {
+  proved require are_sound(lanes, store, schedule, alone) and store.holds(set)
+  proved require store.traces(set) == any lane in lanes { lane.has_traced }
+  claim store.keeps_all(old store)
+    and if succeeds { is_held(result, register, store, store.traces(set), alone) }
+
+  spec number = number_in(alone, register)
+  var pieces = List<Alternative>()
+  for done, lane in lanes {
+    invariant store.keeps_all(old store) and all_say(pieces, store, number else 0)
+    invariant divide(pieces, store, any i in 0..done { lanes[i].has_traced })
+    invariant every i in 0..done { not lanes[i].has_traced or number is not none }
+
+    pieces.append(lane.value(register).within(edit store, lane.set))
+  }
+
+  value.of_pieces(edit store, pieces, set)
+}
+
+// The traced combination goes from `before` to `after`.
+fn next_effect(
+  edit store: Store,
+  lane: Lane,
+  program: Program,
+  schedule: Schedule,
+  outcomes: Map<Outcome, Diagram>,
+  before: ProofOnly<State>,
+  after: ProofOnly<State>,
+) -> Effect {
+  proved require schedule.is_of(program)
+    and lane.is_sound(store, schedule, before)
+    and are_outcomes(outcomes, store, before)
+  proved require identical(
+    after,
+    if lane.has_traced { next_state(before, program, store.traced) } else { before },
+  )
+  claim store.keeps_all(old store)
+  claim if succeeds {
+    result.moves(lane, store, schedule, after)
+      and are_additions(result.outcomes, lane.has_traced, store, after)
+  }
+
+  (set, address) = (lane.set, schedule.steps[lane.slot].address)
+  line = program.lines[address]
+  match program.code[address] {
+    :set(to, from) => Effect {
+      write: (to, lane.operand(edit store, from, before)),
+      by_exit: [set, nothing],
+    }
     :compute(operator, to, left, right) => {
-      (a, b) = (@value(left), @value(right))
-      computed = pairing.compute(edit @store, operator, a, b, set)
+      a = lane.operand(edit store, left, before)
+      b = lane.operand(edit store, right, before)
+      computed = pairing.compute(edit store, operator, a, b, set)
+      endings: List<(Outcome, Diagram)> =
+        computed.faults.map(((fault, when)) => (:faulted(fault, line), when))
       Effect {
         write: computed.value.map(answer => (to, answer)),
         by_exit: [computed.survivors, nothing],
-        outcomes: computed.faults.map(((fault, when)) => @extended(:faulted(fault, line), when)),
+        outcomes: extended(edit store, outcomes, endings, lane.has_traced, before, after),
       }
     }
     :jump(_) => Effect { by_exit: [set, nothing] }
     :branch(condition, _, _) => {
-      taken = @value(condition).where_true(edit @store, set)
-      Effect { by_exit: [taken, @store.difference(set, taken)] }
+      taken = lane.operand(edit store, condition, before).where_true(edit store, set)
+      Effect { by_exit: [taken, store.difference(set, taken)] }
     }
     :finish(verdict, fields) => {
-      values = fields.map(field => @value(field))
-      rows = pairing.rows(edit @store, values, set)
-      Effect { outcomes: rows.map(row => @extended(:returned(verdict, row.numbers), row.when)) }
+      values = lane.operands(edit store, fields, before)
+      rows = pairing.rows(edit store, values, set)
+      endings: List<(Outcome, Diagram)> =
+        rows.map(row => (:returned(verdict, row.numbers), row.when))
+      Effect { outcomes: extended(edit store, outcomes, endings, lane.has_traced, before, after) }
     }
-    :give_up => Effect { outcomes: [@extended(:gave_up(line), set)] }
+    :give_up => Effect {
+      outcomes: extended(
+        edit store,
+        outcomes,
+        [(:gave_up(line), set)],
+        lane.has_traced,
+        before,
+        after,
+      ),
+    }
   }
 }
 
-fn Machine.value(edit self, operand: Operand) -> Value {
+fn Lane.operand(self, edit store: Store, operand: Operand, alone: ProofOnly<State>) -> Value {
+  proved require are_held(@registers, store, @has_traced, alone)
+  claim store.keeps_all(old store)
+    and if succeeds { is_operand(result, operand, store, @has_traced, alone) }
+
   match operand {
     :number(number) => :same(number)
-    :flag(flag) => value.of_flag(edit @store, flag)
-    :register(register) => @running[0].value(register)
+    :flag(flag) => value.of_flag(edit store, flag)
+    :register(register) => @value(register)
   }
+}
+
+fn Lane.operands(
+  self,
+  edit store: Store,
+  operands: [Operand],
+  alone: ProofOnly<State>,
+) -> List<Value> {
+  proved require are_held(@registers, store, @has_traced, alone)
+  claim store.keeps_all(old store)
+  claim if succeeds {
+    result.size == operands.size
+      and every i, held in result { is_operand(held, operands[i], store, @has_traced, alone) }
+  }
+
+  var values = List<Value>()
+  for done, operand in operands {
+    invariant store.keeps_all(old store) and values.size == done
+    invariant every i, held in values { is_operand(held, operands[i], store, @has_traced, alone) }
+
+    values.push(@operand(edit store, operand, alone))
+  }
+
+  values
 }
 
 fn Lane.value(self, register: Register) -> read Value {
   @registers[register] else panic("a register that's live has a value")
 }
 
-// Returns the outcome, and what its set would be with these combinations added.
-fn Machine.extended(edit self, take outcome: Outcome, set: Diagram) -> (Outcome, Diagram) {
-  whole = @store.union(@outcomes.get(outcome) else nothing, set)
-  (outcome, whole)
+// Returns each outcome, and what its set would be with these combinations added.
+fn extended(
+  edit store: Store,
+  outcomes: Map<Outcome, Diagram>,
+  take endings: List<(Outcome, Diagram)>,
+  is_in: ProofOnly<Bool>,
+  before: ProofOnly<State>,
+  after: ProofOnly<State>,
+) -> List<(Outcome, Diagram)> {
+  proved require are_outcomes(outcomes, store, before) and are_endings(endings, is_in, store, after)
+  proved require if is_in { before is :running(_, _) } else { identical(after, before) }
+  claim store.keeps_all(old store) and if succeeds { are_additions(result, is_in, store, after) }
+
+  for done in 0..endings.size {
+    invariant store.keeps_all(old store) and endings.size == old endings.size
+    invariant every i, (outcome, set) in endings {
+      outcome == (old endings)[i].0
+        and if i < done {
+          is_outcome(outcome, set, store, after)
+        } else {
+          set == (old endings)[i].1
+        }
+    }
+
+    edit ending = endings[done]
+    ending.1 = store.union(outcomes.get(ending.0) else nothing, ending.1)
+  }
+
+  endings
 }
 
-fn Machine.apply(edit self, take effect: Effect) {
-  @instructions_run += 1
-  for (outcome, set) in take effect.outcomes { @outcomes[outcome] = set }
+fn Machine.apply(edit self, take effect: Effect, after: ProofOnly<State>) {
+  proved require @running.size == 1 and effect.moves(@running[0], @store, @schedule, after)
+  proved require are_additions(effect.outcomes, @running[0].has_traced, @store, after)
+  proved require identical(
+    after,
+    if @running[0].has_traced { next_state(@alone, @program, @store.traced) } else { @alone },
+  )
 
+  @instructions_run += 1
   var lane = @running.remove(0)
+  record(edit @outcomes, take effect.outcomes, @store, lane.has_traced, @alone, after)
+  (@steps, @alone) = (proof_only(Steps { count: @steps.count + Int(lane.has_traced) }), after)
   if take effect.write is some((register, written)) { lane.registers[register] = written }
 
   exits = @schedule.steps[lane.slot].exits
   [first, second] = effect.by_exit
+  for which, set in effect.by_exit {
+    if set != nothing and exits[which].is_backward { @backward_jumps += 1 }
+  }
+
   if second == nothing {
-    if first != nothing { @send(exits[0], first, take lane.registers) }
+    if first != nothing {
+      send(edit @waiting, exits[0], first, take lane.registers, @store, @schedule, after)
+    }
   } else {
-    if first != nothing { @send(exits[0], first, lane.registers) }
-    @send(exits[1], second, take lane.registers)
+    if first != nothing {
+      send(edit @waiting, exits[0], first, lane.registers, @store, @schedule, after)
+    }
+
+    send(edit @waiting, exits[1], second, take lane.registers, @store, @schedule, after)
   }
 }
 
-fn Machine.send(edit self, exit: Exit, set: Diagram, take registers: List<Value?>) {
-  if exit.is_backward { @backward_jumps += 1 }
-  for register in exit.dying { registers[register] = none }
-  @waiting.push(Lane { slot: exit.to, set, registers }, is_earlier)
+fn record(
+  edit outcomes: Map<Outcome, Diagram>,
+  take additions: List<(Outcome, Diagram)>,
+  store: Store,
+  is_in: ProofOnly<Bool>,
+  before: ProofOnly<State>,
+  after: ProofOnly<State>,
+) {
+  proved require are_outcomes(outcomes, store, before)
+    and are_additions(additions, is_in, store, after)
+  proved require if is_in { before is :running(_, _) } else { identical(after, before) }
+  claim are_outcomes(outcomes, store, after)
+
+  for done, (outcome, set) in take additions {
+    invariant every known, _ in old outcomes { outcomes.has(known) }
+    invariant every i in 0..done { outcomes.has((old additions)[i].0) }
+    invariant every known, theirs in outcomes {
+      is_outcome(known, theirs, store, after)
+        or (is_in and after.is_end(known) and every i in 0..done { (old additions)[i].0 != known })
+    }
+
+    outcomes[outcome] = set
+  }
+}
+
+fn send(
+  edit waiting: Heap<Lane>,
+  exit: Exit,
+  set: Diagram,
+  take registers: List<Value?>,
+  store: Store,
+  schedule: Schedule,
+  alone: ProofOnly<State>,
+) {
+  proved require are_sound(waiting.unordered(), store, schedule, alone)
+  proved require can_go(exit.to, set, registers, store, schedule, alone)
+  claim are_sound(waiting.unordered(), store, schedule, alone)
+  claim holders(waiting.unordered()) == holders((old waiting).unordered()) + Int(store.traces(set))
+
+  for register in exit.dying {
+    invariant can_go(exit.to, set, registers, store, schedule, alone)
+
+    registers[register] = none
+  }
+
+  waiting.push(
+    Lane { slot: exit.to, set, registers, has_traced: proof_only(store.traces(set)) },
+    is_earlier,
+  )
 }
 
 // Starts all the lanes that are waiting at the earliest slot.
 fn Machine.gather(edit self) {
   while @waiting.peek() is some(next) and (@running.is_empty() or next.slot == @running[0].slot) {
+    invariant are_sound(@running, @store, @schedule, @alone)
+      and are_sound(@waiting.unordered(), @store, @schedule, @alone)
+    invariant holders(@running) + holders(@waiting.unordered()) == Int(@alone is :running(_, _))
+    invariant every lane in @running { lane.slot == @running[0].slot }
+
     @running.push(@waiting.pop(is_earlier) else panic("the heap has a lane"))
   }
 }

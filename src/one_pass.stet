@@ -5,6 +5,7 @@
 // until it ends. So an alternative, or a whole lane, may turn out to have no combinations.
 part proofs/one_pass
 
+import ./alone { Steps }
 import ./arithmetic { Fault, Operator }
 import ./bytecode { Operand }
 import ./combination { Combination, untraced }
@@ -12,7 +13,7 @@ import ./diagrams { Budget }
 import ./outcome { Outcome }
 import ./partitions { Level }
 import ./plan { Edge, Plan, is_below }
-import ./plan_alone { State, Steps, dies, first_cells, next_state, state_after, value_of }
+import ./plan_alone { State, dies, first_cells, next_state, state_after, value_of }
 import ./pool { Held, Limits, Pool, one, zero }
 import ./schedule { Slot }
 import ./trails { Trail, Trails, everyone }

@@ -10,8 +10,6 @@ pub spec type State =
   | running(slot: Int, cells: List<Int>)
   | ended(slot: Int, fault: Fault?, fields: List<Int>)
 
-pub spec data Steps { count: Int }
-
 // Where it is after this many steps. Once it has ended, it stays as it is.
 pub spec fn state_after(
   steps: Int,

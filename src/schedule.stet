@@ -51,6 +51,24 @@ pub fn Schedule.of(program: Program) -> Schedule {
   }
 }
 
+// Says whether each exit leads to a step for the instruction that should come next.
+pub fn Schedule.is_of(self, program: Program) -> Bool {
+  @leads([@entry], 0, 0) and @steps.all(step => {
+    match program.code.get(step.address) {
+      some(:set(_, _) | :compute(_, _, _, _)) => @leads(step.exits, 0, step.address + 1)
+      some(:jump(to)) => @leads(step.exits, 0, to)
+      some(:branch(_, if_true, if_false)) =>
+        @leads(step.exits, 0, if_true) and @leads(step.exits, 1, if_false)
+      some(:finish(_, _) | :give_up) => true
+      none => false
+    }
+  })
+}
+
+pub fn Schedule.leads(self, exits: [Exit], which: Int, address: Int) -> Bool {
+  exits.get(which) is some(exit) and @steps.get(exit.to) is some(step) and step.address == address
+}
+
 type Work = place(Address) | arrange(List<Address>)
 
 // Leaves out the instructions that can't be reached.

@@ -60,3 +60,9 @@ test "flags are listed as they're first used" {
   program = parser.parse("flag a\nflag b\nflag c\nadd x c b\nreturn ok c=c")
   expect Schedule.of(program).flags_by_first_use == [2, 1, 0]
 }
+
+test "a schedule doesn't pass for that of a program whose branch goes the other way" {
+  program = parser.parse("flag f\njump_if f yes\nreturn no\nyes:\nreturn yes")
+  other = parser.parse("flag f\njump_unless f yes\nreturn no\nyes:\nreturn yes")
+  expect Schedule.of(program).is_of(program) and not Schedule.of(program).is_of(other)
+}

@@ -88,8 +88,8 @@ pub spec fn Value.lasts(self, before: Store, after: Store) -> Bool {
 }
 
 pub proof fn outlasts_operation(value: Value, before: Store, after: Store) {
-  require value.is_sound(before, false), after.keeps_all(before)
-  claim value.lasts(before, after)
+  about value.at(before), after.keeps_all(before)
+  claim if value.is_sound(before, false) and after.keeps_all(before) { value.lasts(before, after) }
 }
 
 pub proof fn outlasts_collection(value: Value, roots: [Diagram], before: Store, after: Store) {
