@@ -43,6 +43,7 @@ pub fn Census.new(store: Store, flag_count: Size) -> Census {
   require flag_count == store.flag_count()
   claim identical(result.store, store)
 
+  // The two that it starts with have no members, and all of them.
   proof size_of_constant(store, nothing)
   proof size_of_constant(store, everything)
   summaries = Map.of_pairs([

@@ -122,7 +122,5 @@ proof fn counts_alike(
   if left > 0 {
     counts_alike(left - 1, [false] + ours, [false] + theirs, place, f, g)
     counts_alike(left - 1, [true] + ours, [true] + theirs, place, f, g)
-  } else {
-    prove differ_only_at(Combination { flags: ours }, Combination { flags: theirs }, place)
   }
 }

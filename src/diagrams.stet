@@ -319,7 +319,6 @@ pub fn Store.collect(edit self, roots: [Diagram]) {
   var is_needed = List.filled(@nodes.size, false)
   is_needed[0] = true
   for done, root in roots {
-    invariant is_needed.size == @nodes.size and is_needed[0]
     invariant every i, node in @nodes { i == 0 or not is_needed[i] or is_closed(node, is_needed) }
     invariant every i in 0..done { is_needed.get(roots[i].index()) == true }
 

@@ -149,24 +149,14 @@ fn add_roots(lanes: [Lane], edit roots: List<Diagram>) {
   claim (every lane in lanes { lane.is_among(roots) })
     and every root in old roots { roots.has(root) }
 
-  for done, lane in lanes {
-    invariant every root in old roots { roots.has(root) }
-    invariant every i in 0..done { lanes[i].is_among(roots) }
-
-    lane.add_roots(edit roots)
-  }
+  for lane in lanes { lane.add_roots(edit roots) }
 }
 
 fn Lane.add_roots(self, edit roots: List<Diagram>) {
   claim @is_among(roots) and every root in old roots { roots.has(root) }
 
   roots.push(@set)
-  for done, register in @registers {
-    invariant roots.has(@set) and every root in old roots { roots.has(root) }
-    invariant every i in 0..done {
-      if @registers[i] is some(held) { held.is_among(roots) }
-    }
-
+  for register in @registers {
     if register is some(held) { held.add_roots(edit roots) }
   }
 }
@@ -450,11 +440,7 @@ fn send(
   claim are_sound(waiting.unordered(), store, schedule, alone)
   claim holders(waiting.unordered()) == holders((old waiting).unordered()) + Int(store.traces(set))
 
-  for register in exit.dying {
-    invariant can_go(exit.to, set, registers, store, schedule, alone)
-
-    registers[register] = none
-  }
+  for register in exit.dying { registers[register] = none }
 
   waiting.push(
     Lane { slot: exit.to, set, registers, has_traced: proof_only(store.traces(set)) },
@@ -467,8 +453,9 @@ fn Machine.gather(edit self) {
   while @waiting.peek() is some(next) and (@running.is_empty() or next.slot == @running[0].slot) {
     invariant are_sound(@running, @store, @schedule, @alone)
       and are_sound(@waiting.unordered(), @store, @schedule, @alone)
+
+    // Moving a lane neither loses the traced combination nor doubles it.
     invariant holders(@running) + holders(@waiting.unordered()) == Int(@alone is :running(_, _))
-    invariant every lane in @running { lane.slot == @running[0].slot }
 
     @running.push(@waiting.pop(is_earlier) else panic("the heap has a lane"))
   }

@@ -105,7 +105,6 @@ inline fn assign_evenly(
       id = min(table[at] -% base, count)
     }
 
-    proof if id == count { is_new(table, base, distinct, places, key, at) }
     spec places = if id == count { places + [at] } else { places }
     ids[i] = id
     table[at] = id + base

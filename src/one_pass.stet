@@ -204,7 +204,6 @@ inline fn Pass.execute(
   match stage.instruction {
     :set(to, from) => {
       held = @value(lane, from, levels)
-      proof stays_put(old self, self, after)
       @write(plan, lane, to, held, stage.edges[0], after)
     }
     :compute(operator, to, left, right) => {
@@ -218,13 +217,6 @@ inline fn Pass.execute(
       )
       prove @pool.answer_at(operator, a, b, @trails.traced) == expected
       held = answer else try @drop_faults(slot, edit lane, operator, a, b, after)
-      prove if @trails.has(lane.trail) {
-        @lacks_traced()
-          and (old @trails).has(old lane.trail)
-          and expected == :number(@pool.at(held, @trails.traced))
-      } else {
-        @has_put_by(after)
-      }
 
       proof still_leads(
         old self,
@@ -242,10 +234,8 @@ inline fn Pass.execute(
     :branch(condition, _, _) => {
       held = @value(lane, condition, levels)
       if stage.is_parting { @pool.catch_up(held) }
-      proof stays_put(old self, self, after)
       spec taken = stage.edges[Int(@pool.at(held, @trails.traced) == 0)]
       proof still_leads(old self, self, after, lane, taken, plan, -1, 0)
-      prove @follows(lane, taken, plan, after)
       return if held.is_number() {
         stage.edges[Int(held == zero)]
       } else {
@@ -380,7 +370,6 @@ fn Pass.drop_faults(
 
   spec answer = @pool.answer_at(operator, a, b, @trails.traced)
   for done, fault in Fault.all {
-    invariant @trails.traced == old @trails.traced and lane.frame == old lane.frame
     invariant @cells == old @cells and @pool.keeps_all(old @pool) and @is_in_hand(lane)
     invariant if @trails.has(lane.trail) {
       @lacks_traced()
@@ -529,7 +518,6 @@ fn Pass.collect(edit self, running: Trail) {
 
   var trails: List<Trail> = [running]
   for done, slot in @waiting_slots.unordered() {
-    invariant trails.has(running) and every trail in trails { @trails.holds(trail) }
     invariant every i in 0..done {
       @waiting.get(@waiting_slots.unordered()[i]) is some(some(lane)) and trails.has(lane.trail)
     }

@@ -54,7 +54,6 @@ pub fn compute(
 
   spec answer = operator.apply(a.at(store), b.at(store))
   lefts = a.within(edit store, set)
-  proof outlasts_operation(b, old store, store)
   rights = b.within(edit store, set)
   var pieces = List<Alternative>(), faulty = List<(Fault, Diagram)>()
   found = overlaps(edit store, lefts, rights, proof_only(store.traces(set)))
@@ -200,7 +199,6 @@ fn overlaps_with_fewer(
 
   // Taking away the same sets from both lists leaves them dividing up the same set.
   candidates = fewer.filter(each => unpaired.has(each.when))
-  prove numbers_differ(candidates)
   prove every each in rest {
     if store.traces(each.when) {
       any other in candidates { store.traces(other.when) }

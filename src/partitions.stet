@@ -208,6 +208,7 @@ inline fn follow(
 
   var count = u64(0)
   for i, pair_above in from {
+    // The table has an entry for just the pairs that have been found.
     invariant count <= 2 * i and is_numbered(table, base, stride, to[..count])
     invariant every j in 0..i {
       first(nodes[j]) < count
@@ -314,13 +315,6 @@ pub fn Overlay.to_partition(self) -> Partition {
   claim result.is_sound() and result.part_count == @partition.part_count
   claim every c: Combination { result.part(c) == @partition.part(c) }
 
-  proof same_positions(
-    @partition.layers,
-    @partition.nodes,
-    @partition.layers,
-    @partition.nodes[..@partition.node_count],
-    @partition.layers.size,
-  )
   Partition {
     layers: @partition.layers,
     nodes: @partition.nodes[..@partition.node_count],
@@ -340,21 +334,18 @@ pub fn Overlay.lay(edit self, edit numbering: Numbering, a: Partition, b: Partit
   made.node_count = 0
   @descent.restart()
   while @descent.next_level(a, b) is some(level) {
-    invariant @descent.is_within(a, b) and made.node_count <= min(made.nodes.size, max(room, 0))
     invariant are_linked(made.layers, made.nodes, made.node_count, @descent.width)
     invariant every layer in made.layers { @descent.is_past(a, b, layer.level) }
     invariant every c: Combination {
       @descent.has_at(position(made.layers, made.nodes, made.layers.size, c), a, b, c)
     }
 
-    spec (layers, nodes) = (made.layers, made.nodes)
     (start, end) = (made.node_count, made.node_count + @descent.width)
     if end > room { fail OverBudget {} }
     made.node_count = end
     make_room(edit made.nodes, end, 0)
     made.layers.push(Layer { level, start: u32(start), size: u32(@descent.width) })
     @descent.step(edit numbering, a, b, level, edit made.nodes[start..end])
-    proof same_positions(layers, nodes, made.layers, made.nodes, layers.size)
   }
 
   made.part_count = @descent.width
@@ -440,6 +431,7 @@ pub proof fn ignores_later(overlay: Overlay, a: Partition, b: Partition, above: 
     }
   }
 
+  // Neither side has asked about it yet.
   position_ignores(a.layers, a.nodes, overlay.descent.a_depth, level)
   position_ignores(b.layers, b.nodes, overlay.descent.b_depth, level)
 }
@@ -535,10 +527,6 @@ pub fn Merger.merge(
     end += size
     width = size
     if size == 1 { break }
-  }
-
-  prove every c: Combination {
-    descend(@layers, @nodes, @layers.size, 0, c) == labels[from.part(c)]
   }
 
   proof turned_over(@layers, @nodes, end, label_count, @layers.size)

@@ -338,11 +338,6 @@ fn Pool.line_up<n>(edit self, operands: [Held; n]) -> [u32; n] {
 
   var chosen = [u32(0); n], large: Int? = none, has_several = false
   for k, held in operands {
-    invariant @keeps_all(old self)
-    invariant every j in 0..k {
-      is_at(operands[j], chosen[j], @splits) and (chosen[j] == j or chosen[j] >= reserved)
-    }
-
     if held.is_number() { @splits[k].set_only(held.payload()) }
     chosen[k] = u32(if held.is_number() { k } else { held.payload() })
     split = @splits[chosen[k]]
@@ -352,12 +347,7 @@ fn Pool.line_up<n>(edit self, operands: [Held; n]) -> [u32; n] {
   }
 
   if has_several {
-    for id in chosen {
-      invariant @keeps_all(old self)
-        and every k, place in chosen { is_at(operands[k], place, @splits) }
-
-      @settle(id)
-    }
+    for id in chosen { @settle(id) }
   }
 
   chosen
@@ -395,8 +385,6 @@ pub fn Pool.weigh(
 
   var numbers = values.map(held => held.payload()), varying = List<Size>()
   for k, held in values {
-    invariant @keeps_all(old self)
-
     if held.is_number() { continue }
     @settle(u32(held.payload()))
     varying.push(k)
@@ -556,7 +544,6 @@ pub fn Pool.collect(edit self, roots: [Held]) {
 
   var is_needed = List.filled(@splits.size, false)
   for done, root in roots {
-    invariant is_needed.size == @splits.size
     invariant every i in 0..done {
       roots[i].is_number() or is_needed.get(roots[i].payload()) == true
     }
@@ -605,7 +592,6 @@ fn sweep(
   claim are_swept(old ids, is_needed, old splits, old tags, splits, tags)
 
   for done, id in ids {
-    invariant all_among(splits, workshop.counted) and are_tagged(free, tags, number_tag)
     invariant are_swept(ids[..done], is_needed, old splits, old tags, splits, tags)
 
     if is_needed[id] { continue }

@@ -156,12 +156,7 @@ pub fn Workshop.map(edit self, split: Split, f: fn(Int) -> Int?) -> Split? {
   }
 
   resize(edit @keys, split.numbers.size, 0)
-  for i, number in split.numbers {
-    invariant @keys.size == split.numbers.size
-    invariant every j in 0..i { f(split.numbers[j]) == Int.wrap(@keys[j]) }
-
-    @keys[i] = u64.wrap(try f(number))
-  }
+  for i, number in split.numbers { @keys[i] = u64.wrap(try f(number)) }
 
   @renumbered(split)
 }
@@ -216,8 +211,6 @@ pub fn Workshop.combine(
   is_table = @find_cells(major, minor.shape)
   for k, id in chosen {
     invariant are_cells(@cells, is_table, @overlay, major, minor.shape)
-    invariant @counted.has(major) and @counted.has(minor.shape)
-    invariant all_among(splits, @counted) and keeps(minor.shapes, @counted)
     invariant every j in 0..k {
       is_read(@operands[j], splits[chosen[j]], @cells, major, minor.shape)
     }
@@ -269,16 +262,9 @@ inline fn fill_table(edit cells: [Pair], rows: Size, columns: Size) {
   }
 
   for row in 0..rows {
-    invariant every above in 0..row {
-      every column in 0..columns { holds_at(cells, above, column, columns) }
-    }
-
-    spec before = cells
     for column, edit cell in cells.chunk(row, columns) {
       cell = Pair { a: u32(column), b: u32(row) }
     }
-
-    proof one_more_row(before, cells, row, columns)
   }
 }
 
@@ -297,8 +283,6 @@ inline fn apply(
     invariant if is_whole {
       every j in 0..i { f(a[j], b[j], c[j]) == Int.wrap(out[j]) }
     }
-
-    invariant is_whole or any j in 0..i { f(a[j], b[j], c[j]) is none }
 
     answer = f(a[i], b[i], c[i])
     if answer is none { is_whole = false }
@@ -321,7 +305,6 @@ pub fn Workshop.settled(edit self, split: Split) -> Split {
   if pending.rows.serial == @undivided.serial {
     resize(edit @keys, pending.cells.size, 0)
     for i, alternative in pending.cells {
-      invariant @keys.size == pending.cells.size
       invariant every j in 0..i { Int.wrap(@keys[j]) == split.numbers[pending.cells[j]] }
 
       @keys[i] = u64.wrap(split.numbers[alternative])
@@ -335,12 +318,6 @@ pub fn Workshop.settled(edit self, split: Split) -> Split {
   columns = split.shape.partition.part_count
   resize(edit @keys, @overlay.pairs().size, 0)
   for i, cell in @overlay.pairs() {
-    invariant @keys.size == @overlay.pairs().size
-    invariant every j in 0..i {
-      place = place_in_table(@overlay.pairs()[j].b, @overlay.pairs()[j].a, columns)
-      Int.wrap(@keys[j]) == (split.numbers.get(pending.cells.get(place) else 0) else 0)
-    }
-
     alternative = pending.cells[Int(cell.b) * columns + Int(cell.a)]
     @keys[i] = u64.wrap(split.numbers[alternative])
   }
@@ -397,13 +374,7 @@ fn Workshop.stack(edit self, splits: [Split], chosen: [u32], left_out: Int) -> S
   }
 
   var stack = Stack { shape: @undivided }
-  for done, id in chosen {
-    invariant stack.is_sound() and @counted.has(stack.shape) and keeps(stack.shapes, @counted)
-    invariant keeps(old @counted, @counted)
-    invariant every k in 0..done {
-      chosen[k] < splits.size and stack.covers(splits[chosen[k]], left_out)
-    }
-
+  for id in chosen {
     if splits[id].shape.serial != left_out { @add_shape(edit stack, splits[id].shape) }
     if splits[id].pending is some(pending) and pending.rows.serial != left_out {
       @add_shape(edit stack, pending.rows)
@@ -432,8 +403,6 @@ fn Workshop.add_shape(edit self, edit stack: Stack, shape: Frozen<Shape>) {
     @lay(stack.shape.partition, shape.partition)
     spec before = stack.parts
     for k, edit parts in stack.parts {
-      invariant stack.parts.size == before.size
-      invariant every j in k..before.size { stack.parts[j] == before[j] }
       invariant every j in 0..k {
         leads_to(stack.parts[j], @overlay.partition, stack.shapes[j].partition)
       }

@@ -169,8 +169,6 @@ pub inline fn Trails.sign(edit self, trail: Trail, edit signature: List<Int>) ->
 
   var at = trail
   while at != everyone and @links[at].signed_at == 0 {
-    invariant are_alike(@links, old @links)
-
     edit link = @links[at]
     if link.condition.is_private() { return false }
     link.signed_at = u32(signature.size)
@@ -192,11 +190,7 @@ pub fn Trails.add_roots(edit self, pool: Pool, trails: [Trail], edit roots: List
 
   var is_seen = List.filled(@links.size, false)
   for done, trail in trails {
-    invariant are_marked(@links, @marks)
-      and @agree_with(pool)
-      and every held in old roots { roots.has(held) }
     invariant are_seen(is_seen, -1, @links, @marks, roots)
-    invariant every i in 0..done { is_seen[trails[i]] }
 
     var at = trail
     while not is_seen[at] {

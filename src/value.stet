@@ -229,12 +229,7 @@ pub fn Value.add_roots(self, edit roots: List<Diagram>) {
 
   :split(split) = self else return
   roots.push(split.covers)
-  for done, alternative in split.alternatives {
-    invariant roots.has(split.covers) and every root in old roots { roots.has(root) }
-    invariant every i in 0..done { roots.has(split.alternatives[i].when) }
-
-    roots.push(alternative.when)
-  }
+  for alternative in split.alternatives { roots.push(alternative.when) }
 }
 
 // Returns the part of the set in which the value isn't 0.

@@ -97,8 +97,9 @@ pub fn Scale.weigh(
   overlay.start_down(a, b)
   proof weighs_top(@reached[0], 0, overlay, a, b, flags)
   loop {
-    invariant overlay.is_below(a, b, above) and -1 <= above < flags.size and widest <= max(room, 0)
     invariant @width == overlay.width() <= @reached.size
+
+    // Each weight is that of the combinations that have reached its pair.
     invariant every i in 0..@width { is_weighed(@reached[i], i, overlay, a, b, flags, above) }
 
     spec before = overlay
@@ -151,8 +152,6 @@ inline fn hand_down(above: [Weight], nodes: [Node], flag: Example, edit below: [
 
   below.fill(weightless)
   for i, weight in above {
-    invariant every j, handed in below { is_handed(handed, j, above, nodes, flag, i) }
-
     // Nothing above asked about this flag, so it's on in just half of the combinations.
     count = weight.count / 2
     (off, on) = (first(nodes[i]), second(nodes[i]))

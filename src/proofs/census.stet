@@ -50,6 +50,7 @@ proof fn halves_make_whole(
   require whole.fewest_on == min(off.fewest_on, on.fewest_on + 1)
   claim is_right(whole, store, set)
 
+  // Neither half depends on the flag.
   ignores_higher(store, asked.off, asked.flag)
   ignores_higher(store, asked.on, asked.flag)
   counts_halves(

@@ -33,29 +33,6 @@ proof fn stays_inside(partition: Partition, depth: Int, c: Combination) {
   }
 }
 
-// A position depends only on the layers above it.
-proof fn same_positions(
-  layers: [Layer],
-  nodes: [Node],
-  others: [Layer],
-  theirs: [Node],
-  depth: Int,
-) {
-  require 0 <= depth <= min(layers.size, others.size)
-  require every d in 0..depth { layers[d] == others[d] }
-  require every d in 0..depth {
-    every at in Int(layers[d].start)..layers[d].start + layers[d].size {
-      at < nodes.size and at < theirs.size and nodes[at] == theirs[at]
-    }
-  }
-
-  claim every c: Combination {
-    position(layers, nodes, depth, c) == position(others, theirs, depth, c)
-  }
-
-  if depth > 0 { same_positions(layers, nodes, others, theirs, depth - 1) }
-}
-
 proof fn position_ignores(layers: [Layer], nodes: [Node], depth: Int, level: Int) {
   require 0 <= depth <= layers.size, every d in 0..depth { layers[d].level != level }
   claim every c: Combination {
@@ -228,8 +205,6 @@ proof fn one_more_layer(
       descend(taller, theirs, taller.size, at, c) == descend(layers, nodes, layers.size, below, c)
     }
   }
-
-  same_descents(layers, nodes, taller, theirs, layers.size)
 }
 
 proof fn turned_over(layers: [Layer], nodes: [Node], end: Int, part_count: Int, depth: Int) {

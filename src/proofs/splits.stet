@@ -29,23 +29,6 @@ spec fn holds_at(cells: [Pair], row: Int, column: Int, columns: Int) -> Bool {
   cells.get(place_in_table(row, column, columns)) is some(cell) and cell.is_of(column, row)
 }
 
-proof fn one_more_row(before: [Pair], cells: [Pair], row: Int, columns: Int) {
-  require before.size == cells.size, row >= 0, (row + 1) * columns <= cells.size
-  require every at in 0..row * columns { cells[at] == before[at] }
-  require every column in 0..columns { cells[row * columns + column].is_of(column, row) }
-  require every above in 0..row {
-    every column in 0..columns { holds_at(before, above, column, columns) }
-  }
-
-  claim every above in 0..=row {
-    every column in 0..columns { holds_at(cells, above, column, columns) }
-  }
-
-  prove every above in 0..row {
-    every column in 0..columns { 0 <= place_in_table(above, column, columns) < row * columns }
-  }
-}
-
 spec fn place_of(
   is_table: Bool,
   overlay: Overlay,

@@ -277,9 +277,7 @@ proof fn weighs_below(
     }
   } by {
     lit = Combination { flags: c.flags.with_item_at(level, true) }
-    example_grows(c, flags, above + 1, level)
     same_example(c, lit, flags, level)
-    prove differ_only_at(c, lit, level)
   }
 }
 
@@ -298,12 +296,4 @@ proof fn weighs_bottom(
   claim weight.is_of(flags, passes)
 
   counts_same(flags.size, [], passes, c => overlay.place(a, b, c) == place)
-  prove every c: Combination {
-    example_of(c, flags, level + 1) <= example_of(c, flags, flags.size)
-      and if stands_for(c, weight.simplest, flags, level) {
-        weight.simplest == example_of(c, flags, flags.size)
-      }
-  } by {
-    example_grows(c, flags, level + 1, flags.size)
-  }
 }
