@@ -106,47 +106,56 @@ nodes, and other memory comes on top. A diagram that tests hundreds of thousands
 exhausts the stack, which stops the command with an error.
 
 ## What's proved and what's tested
-The proofs are about calls that return. They don't say that a run ends, or that it fits a budget.
+The proofs are about calls that return. That a run ends, and how many nodes it needs, are only
+tested.
 
 **Proved of both machines:**
 - Each operator gives the exact answer, and faults just when that doesn't fit or it divides by zero.
 - A register's alternatives never have the same number twice.
 - The diagrams stay within the budget. The general machine's store never has more nodes than it's
-  given, and nor do all the diagrams that the one-pass machine holds. A reporter has one machine at a
-  time, with no more than its share of the user's budget. That there are no more reporters than
-  cores is only tested. The one-pass machine's working space isn't counted once an operation has
-  ended, though it's kept for the next.
+  given, and nor do all the diagrams that the one-pass machine holds. A reporter has one machine at
+  a time, with no more than its share of the user's budget. That there are no more reporters than
+  cores isn't proved, and the one-pass machine's working space for an operation is left out.
 
 **Proved of the one-pass machine:**
 - A run leaves each combination in exactly one ending, with the return or fault, and the fields,
   that it comes to when the plan is run alone (src/plan_alone.stet). That the plan does what the
   program does is only tested.
-- So each operation on values is right in every combination, and so is each result that's remembered
-  from an earlier sample. Nothing is freed while it's still needed.
+- Each operation on values is right in every combination, and so is each result that's remembered
+  from an earlier sample. No value is used once it has been freed.
 - Weighing two diagrams gives each overlap its exact count, and the least example in it. Getting
   from the endings to those diagrams, and from their weights to the report, is only tested.
 
 **Proved of the general machine:**
+- Each combination is in exactly one outcome or unfinished set, even when the budget runs out. If
+  it's an outcome, that's the one that the program comes to alone, and the plain interpreter is
+  proved to give the same (src/alone.stet). The limit on backward jumps is left out of both, and is
+  only tested, as is the counter that's added to a program to enforce it. So is that nothing is
+  unfinished unless the budget ran out.
 - A flag's diagram, an intersection, a union and a difference have just the right combinations, and
   a collection leaves its roots as they were.
-- A set's count is exact, and its example is a member with as few flags on as any.
+- A set's count is exact, and its example is a member with as few flags on as any. Putting those
+  beside the right outcome in the report is only tested.
 
-**Checked on every report that's worked out:** the counts, with any unfinished combinations, add up
-to the number of combinations. If they didn't, the command would stop before it printed them. A
-sample that ends just as an earlier one did reuses that report.
+The claims about a whole run follow one *traced* combination. That's never built and could be any,
+so they hold for all. The lemmas are in src/proofs/.
+
+**Checked at run time,** and the command stops if one is false:
+- On every report that's worked out, the counts, with any unfinished combinations, add up to the
+  number of combinations. A sample that ends just as an earlier one did reuses that report.
+- Before the general machine starts, each exit in its schedule leads to the right instruction. When
+  a plan is made, it names no cell outside a lane's own. The proofs rely on both.
 
 **Only tested,** as is everything else:
-- Each combination is in exactly one outcome, the one that it gets alone, even when the budget runs
-  out. Random programs with nested loops, faults and three inputs are compared with the plain
-  interpreter, in every combination of up to 10 flags, and in random ones of up to 80.
-- The counts and examples are right, on those programs and on the demonstration, which is compared
-  with a million separate runs of the same logic written as ordinary code.
-- The one-pass machine agrees with the plain interpreter on random programs and services. It writes
-  the same text as the general machine on those, on the demonstration, and on services with 20 and
-  40 flags.
-- A report or a result that's reused is the one that the sample would get by itself.
+- The whole way from a program's text to its report. Random programs with nested loops, faults and
+  three inputs are compared with the plain interpreter, in every combination of up to 10 flags, and
+  in random ones of up to 80. The demonstration is compared with a million separate runs of the same
+  logic written as ordinary code.
+- The two machines write the same text, on random programs and services, on the demonstration, and
+  on services with 20 and 40 flags.
+- A whole report that's reused is the one that the sample would get by itself.
 - Whether a sample is finished doesn't depend on earlier ones or on the cores. Only a new machine's
-  failure makes it INCOMPLETE. A reused one has a sixteenth of the budget, and that it never finishes
-  what a new one couldn't with the whole rests on that margin.
+  failure makes it INCOMPLETE. A reused one has a sixteenth of the budget, and that it never
+  finishes what a new one couldn't with the whole rests on that margin.
 - Several cores write what one does, and the fast reader of samples accepts what the plain one does.
-- Branches rejoin as early as they can, and the diagrams agree with truth tables.
+- Branches rejoin as early as they can.
