@@ -56,3 +56,19 @@ awk 'BEGIN {
 }' > program
 "$PROGRAM" program > out
 expect_line ' +1,048,576  ok x=0   -'
+
+# Two experiments hash sixty flags into buckets, and a switch keeps anyone from being in both. The
+# diagrams are small, but every bucket of one has to be tried with every bucket of the other.
+awk 'BEGIN {
+  print "flag legacy\nset old legacy\nset a 0\nset b 0"
+  for (i = 0; i < 60; i++) {
+    print "flag f" i
+    print "mul t f" i " " 1 + (i * 37) % 100 "\nadd a a t\nrem a a 101"
+    print "mul t f" i " " 1 + (i * i * 53 + i) % 102 "\nadd b b t\nrem b b 103"
+  }
+  print "lt first a 10\nboth first first old\nlt second b 10\ngt second second old"
+  print "jump_unless first fine\njump_unless second fine\nreturn clash\nfine:\nreturn ok"
+}' > program
+timeout 30 "$PROGRAM" program > out || { echo 'the two experiments were not finished'; exit 1; }
+expect_line 'main: 1 outcome in 2,305,843,009,213,693,952 combinations'
+expect_line '  2,305,843,009,213,693,952  ok +-'
