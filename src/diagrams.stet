@@ -43,6 +43,7 @@ pub type Store {
   buckets: List<u32>,
   // A hash table in which a new entry replaces the old one. Both tables' sizes are powers of two.
   memos: List<Memo>,
+  misses: Size = 0,  // How many pairs the latest operation didn't find among the memos.
   pub readonly node_count: Size,  // The leaf isn't counted.
   pub readonly budget: Budget,
   free: ProofOnly<List<u32>> = proof_only([]),  // The chain from `first_free`, backward.
@@ -136,7 +137,17 @@ pub fn Store.with_flag(edit self, flag: Flag) -> Diagram {
   @decision(@levels[flag], nothing, everything)
 }
 
-pub fn Store.intersection(edit self, a: Diagram, b: Diagram) -> Diagram {
+pub inline fn Store.intersection(edit self, a: Diagram, b: Diagram) -> Diagram {
+  claim @keeps_all(old self)
+  claim if succeeds and (old self).holds(a) and (old self).holds(b) {
+    @holds(result) and every c: Combination { @has(result, c) == (@has(a, c) and @has(b, c)) }
+  }
+
+  @misses = 0
+  @intersect(a, b)
+}
+
+fn Store.intersect(edit self, a: Diagram, b: Diagram) -> Diagram {
   claim @keeps_all(old self) and are_among(old @nodes, @nodes)
   claim if succeeds and (old self).holds(a) and (old self).holds(b) {
     @holds(result)
@@ -152,13 +163,14 @@ pub fn Store.intersection(edit self, a: Diagram, b: Diagram) -> Diagram {
   memo = @memos[slot(key, @memos.size)]
   if memo.a == low and memo.b == high { return memo.both }
 
+  @misses += 1
   (low_level, high_level) = (@nodes[low.index()].level, @nodes[high.index()].level)
   if min(low_level, high_level) == 0 { panic("a diagram isn't used once it has been freed") }
   level = max(low_level, high_level)
   (low_off, low_on) = @halves(low, level)
   (high_off, high_on) = @halves(high, level)
-  off = @intersection(low_off, high_off)
-  on = @intersection(low_on, high_on)
+  off = @intersect(low_off, high_off)
+  on = @intersect(low_on, high_on)
   both = @decision(level, off, on)
   @memos[slot(key, @memos.size)] = Memo { a: low, b: high, both }
   both

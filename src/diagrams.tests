@@ -1,3 +1,4 @@
+import random { Rng }
 import ./truth_tables { diagram_of, new_store, table_of, table_where }
 
 type SmallFlag = Int where 0 <= it < 6
@@ -68,4 +69,42 @@ test "nodes that are freed can be used again" {
   either = store.union(a, b)
   expect table_of(store, either) == table_where(flags => flags[0] or flags[1])
   expect store.peak_node_count() == 3
+}
+
+// Each layer asks about the next flag, and has `width` nodes that lead anywhere in the one below.
+fn Store.random_layers(edit self, edit rng: Rng, ends: [Diagram], width: Size) -> Diagram {
+  var below = copy ends
+  for level in 3..=@flag_count() {
+    below = List.filled_by(width, _ => {
+      @decision(u32(level), below[rng.below(below.size)], below[rng.below(below.size)])
+    })
+  }
+
+  below[0]
+}
+
+// It has to look at each pair of nodes that occur together, but not at each way to reach them.
+test "an operation's work is bounded by its diagrams, however small its answer is" (seed: u64) {
+  var rng = random.new(seed)
+  flags = rng.between(10, 32)
+  var store = Store.new(List.filled_by(flags, flag => Size(flag)), 1_000_000)
+  (gate, other) = (store.with_flag(0), store.with_flag(1))
+
+  // The two sets lie on the same side of the gate or on opposite ones, or their complements do.
+  var sets = List<Diagram>(), most_pairs = flags
+  for _ in 0..2 {
+    side = if rng.chance(0.5) { gate } else { gate.complement() }
+    width = rng.between(20, 64)
+    set = store.random_layers(edit rng, [nothing, side, store.intersection(side, other)], width)
+    sets.push(if rng.chance(0.5) { set } else { set.complement() })
+    most_pairs *= width
+  }
+
+  _ = store.intersection(sets[0], sets[1])
+  expect store.misses <= 20 * most_pairs
+  _ = store.union(sets[0], sets[1])
+  expect store.misses <= 20 * most_pairs
+  store.collect(sets)
+  _ = store.difference(sets[0], sets[1])
+  expect store.misses <= 20 * most_pairs
 }
