@@ -29,6 +29,10 @@ const leaf = Node { level: 0, off: nothing, on: nothing, next: 0 }
 const no_memo = Memo { a: nothing, b: nothing, both: nothing }
 const initial_buckets = 256
 
+// An operation can visit far more pairs than there are nodes, and if it forgets them its time is
+// exponential. So the memos double whenever it has worked out this many pairs for each.
+const misses_per_memo = 2
+
 // Fewer nodes than this fit in the processor's cache, so freeing some would gain nothing.
 const first_collection = 1 << 16
 
@@ -137,7 +141,7 @@ pub fn Store.with_flag(edit self, flag: Flag) -> Diagram {
   @decision(@levels[flag], nothing, everything)
 }
 
-pub inline fn Store.intersection(edit self, a: Diagram, b: Diagram) -> Diagram {
+pub fn Store.intersection(edit self, a: Diagram, b: Diagram) -> Diagram {
   claim @keeps_all(old self)
   claim if succeeds and (old self).holds(a) and (old self).holds(b) {
     @holds(result) and every c: Combination { @has(result, c) == (@has(a, c) and @has(b, c)) }
@@ -164,6 +168,8 @@ fn Store.intersect(edit self, a: Diagram, b: Diagram) -> Diagram {
   if memo.a == low and memo.b == high { return memo.both }
 
   @misses += 1
+  if @misses > misses_per_memo * @memos.size { @memos = List.filled(2 * @memos.size, no_memo) }
+
   (low_level, high_level) = (@nodes[low.index()].level, @nodes[high.index()].level)
   if min(low_level, high_level) == 0 { panic("a diagram isn't used once it has been freed") }
   level = max(low_level, high_level)
@@ -308,7 +314,7 @@ fn Store.intern(edit self, level: u32, off: Diagram, on: Diagram) -> u32 {
   @node_count += 1
   if @node_count > @buckets.size {
     @buckets = new_buckets(edit @nodes, 2 * @buckets.size)
-    @memos = List.filled(@buckets.size, no_memo)
+    @memos = List.filled(max(@memos.size, @buckets.size), no_memo)
   }
 
   proof same_members(before, @nodes, @flags, @flags.size)
@@ -354,7 +360,9 @@ pub fn Store.collect(edit self, roots: [Diagram]) {
   @next_collection = max(max(first_collection, 2 * @node_count), @nodes.size - 1)
   @buckets = new_buckets(edit @nodes, @buckets.size)
 
-  // The memos may name nodes that have been freed.
+  // The memos may name nodes that have been freed. If one operation needed many more, clearing
+  // them all would slow every later collection.
+  @memos.truncate(@buckets.size)
   @memos.fill(no_memo)
   proof same_members(@nodes, before, @flags, @flags.size)
 }
