@@ -18,9 +18,30 @@ const signup = """
     return accepted
   """
 
+// `a` and `b` are equally simple examples of `yes`, and each gets there by a backward jump.
+const tied = """
+  flag route
+  flag a
+  flag b
+    jump start
+  yes:
+    return yes
+  start:
+    jump_if route other
+    jump_if a yes
+    jump_if b yes
+    return no
+  other:
+    add x b a
+    add x x 1
+    add x x 1
+    return other x=x
+  """
+
 fn with_tool(scene: fn()) {
   files = [
     ("signup", signup),
+    ("tied", tied),
     ("people", "teen age=17\nadult age=30\n"),
     ("spin", "flag stuck\ntop:\njump_if stuck top\nreturn ok\n"),
     ("plain", "return ok"),
@@ -88,6 +109,12 @@ test "running out of budget is reported, and the counts are only lower bounds" w
         Nothing is claimed about 4 of the 4 combinations.
       """
     expect run_command("gated --budget 0") == CommandResult { ..printed(empty), exit_code: 1 }
+  })
+}
+
+test "a finished report has the same examples on a tight budget" with scenarios {
+  with_tool(() => {
+    expect run_command("tied --max-jumps 1 --budget 14") == run_command("tied --max-jumps 1")
   })
 }
 
