@@ -47,6 +47,30 @@ fn operand(edit rng: Rng) -> Text {
   }
 }
 
+// A tree of choices, whose branches ask about the flags in different orders and share a few returns.
+// So an outcome often has several examples that are equally simple. The returns are on both sides
+// of the tree, and no combination jumps backward more than once.
+pub fn random_choices(edit rng: Rng) -> Text {
+  var text = ""
+  for flag in 0..flag_count { text.add("flag f{flag}\n") }
+  text.add("jump at1\nend0:\nreturn first\nend1:\nreturn second\n")
+  for at in 1..8 {
+    text.add("at{at}:\n{"set x 0\n".repeat(rng.below(4))}")
+    if at < 4 {
+      text.add("jump_if f{rng.below(flag_count)} at{2 * at}\njump at{2 * at + 1}\n")
+      continue
+    }
+
+    for _ in 0..rng.between(1, 3) {
+      text.add("jump_if f{rng.below(flag_count)} end{rng.below(4)}\n")
+    }
+
+    text.add("return neither\n")
+  }
+
+  text + "end2:\nreturn third\nend3:\nreturn fourth\n"
+}
+
 // A service's rules, each of which tests one of two inputs and some flags, in one of several ways.
 pub fn random_service(edit rng: Rng, flags: Size, rules: Size) -> Text {
   var text = "input a\ninput b\n"

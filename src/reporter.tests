@@ -3,7 +3,7 @@ import ./alone
 import ./demo
 import ./parser
 import ./plain_reports { expect_true_report, rows_of }
-import ./random_programs { random_loops, random_program, random_service }
+import ./random_programs { random_choices, random_loops, random_program, random_service }
 
 const ample: Budget = 10_000_000
 
@@ -120,6 +120,18 @@ fn tightest_budget(setup: Setup, inputs: [Int]) -> Budget {
   }
 
   low
+}
+
+test "a finished report doesn't depend on a limit or a budget that it's within" (seed: u64) {
+  var rng = random.new(seed)
+  program = parser.parse(random_choices(edit rng))
+  (_, expected) = first_report(Setup.new(program, 100, false), [], ample)
+  for max_jumps in [1, 2, 100] {
+    setup = Setup.new(program, max_jumps, false)
+    var general = ""
+    expect add_general(setup, [], ample, edit general) and general == expected
+    expect first_report(setup, [], tightest_budget(setup, [])) == (true, expected)
+  }
 }
 
 test "on the edge of the budget, neither earlier samples nor a share changes a report" (seed: u64) {
