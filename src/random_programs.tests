@@ -47,9 +47,9 @@ fn operand(edit rng: Rng) -> Text {
   }
 }
 
-// A tree of choices, whose branches ask about the flags in different orders and share a few returns.
-// So an outcome often has several examples that are equally simple. The returns are on both sides
-// of the tree, and no combination jumps backward more than once.
+// A tree of choices, whose branches ask about the flags in different orders and share a few
+// returns. So an outcome often has several examples that are equally simple. The returns are on
+// both sides of the tree, and no combination jumps backward more than once.
 pub fn random_choices(edit rng: Rng) -> Text {
   var text = ""
   for flag in 0..flag_count { text.add("flag f{flag}\n") }

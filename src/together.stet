@@ -15,7 +15,11 @@ pub fn run(
   // them only if there are too many in all, since until then no one combination can have too many.
   if machine.explore(program, schedule, inputs, budget, max_jumps) is some(found) { return found }
   counting = with_jump_counter(program, max_jumps)
-  machine.explore(counting, Schedule.of(counting), inputs, budget, none)
+
+  // The counter can change which side of a branch runs first. The flags have to keep their order,
+  // since that chooses among equally simple examples.
+  counted = Schedule { ..Schedule.of(counting), flags_by_first_use: schedule.flags_by_first_use }
+  machine.explore(counting, counted, inputs, budget, none)
     else panic("a run with no limit can't pass it")
 }
 
