@@ -10,6 +10,10 @@
 - **What is the outcome of a combination that never ends?** SPEC.md gives each combination exactly
   one outcome. So a run that takes more backward jumps than a limit, which the user can set, has
   "too many backward jumps" as its outcome, alone or together.
+- **Should the budget also limit memory or time?** SPEC.md only gives the diagrams a budget, so it
+  counts their nodes. A short program can then use far more memory than that suggests, or run for
+  minutes, with no report (README.md has figures). The alternative is to count alternatives and
+  working space too, which would make some samples INCOMPLETE that are finished today.
 
 ## Rules that must always hold
 1. Every combination of flags is counted under exactly one outcome, the one it gets when run alone.
@@ -35,7 +39,9 @@
   one-pass machine's nodes are an upper bound, and its instructions may include some that no
   combination reaches.
 - Nodes that are no longer needed don't count against the budget, but those that one instruction or
-  one join makes along the way do.
+  one join makes along the way do. So do all the alternatives of a register that a waiting branch
+  may still read, even those of other combinations.
+- Both files are UTF-8, and a line ends at LF or CR LF. A CR by itself doesn't end a comment.
 - A program's last instruction has to be `return` or `jump`.
 - A file of samples needs at least one, and their names have to differ. With no file, the one sample
   is called `main`.

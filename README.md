@@ -31,10 +31,11 @@ example by itself:
 | `--stats` | Says how many instructions and nodes each sample took. |
 
 If the diagrams outgrow the budget, the sample is marked INCOMPLETE. The outcomes found so far are
-listed with counts that are only lower bounds, and nothing is claimed about the other combinations.
+listed with counts that are only lower bounds, and examples that may not be the simplest. Nothing is
+claimed about the other combinations.
 
 It exits with 0 if every sample was finished, whatever the outcomes, with 1 if one outgrew the
-budget, and with 2 for a bad file or option.
+budget, with 2 for a bad file or option, and with 101 if it can't write the report.
 
 ## The bytecode
 A program is text, with one item on each line. A `#` starts a comment.
@@ -101,13 +102,22 @@ These times are for four cores, with the report written to a file. bench/loads.p
 
 The work depends on how many different values the flags make. A hundred flags that are only counted
 take a moment. Twenty that give each combination its own outcome take about half a second and
-370 MB, and filling the default budget takes about 7 seconds and 600 MB. The budget only counts
-nodes, and other memory comes on top. A diagram that tests hundreds of thousands of flags in a row
-exhausts the stack, which stops the command with an error.
+370 MB. A loop that goes round a different number of times in most combinations can take far longer
+than running them all separately.
+
+The budget only counts nodes, so it isn't a limit on memory or time.
+- Filling the default budget takes about 10 seconds, and from 600 MB to 3 GB.
+- Combinations that have left a loop keep that round's alternatives until all have left. Counting
+  down from each of 8,192 numbers takes 650 MB on any budget that it fits, if the number is used
+  afterward.
+- An operation on two wide diagrams remembers the pairs of nodes that it visits, and there can be
+  far more of those than nodes.
+- Counting a diagram that tests 100,000 flags in a row takes 2 GB, which grows with the square of
+  that number. By 800,000 it exhausts the stack, which stops the command with an error.
 
 ## What's proved and what's tested
-The proofs are about calls that return. That a run ends, and how many nodes it needs, are only
-tested.
+The proofs are about calls that return. That a run ends, how long it takes and how many nodes it
+needs are only tested.
 
 **Proved of both machines:**
 - Each operator gives the exact answer, and faults just when that doesn't fit or it divides by zero.
@@ -115,12 +125,12 @@ tested.
 - The diagrams stay within the budget. The general machine's store never has more nodes than it's
   given, and nor do all the diagrams that the one-pass machine holds. A reporter has one machine at
   a time, with no more than its share of the user's budget. That there are no more reporters than
-  cores isn't proved, and the one-pass machine's working space for an operation is left out.
+  cores isn't proved, and each machine's working space for an operation is left out.
 
 **Proved of the one-pass machine:**
-- A run leaves each combination in exactly one ending, with the return or fault, and the fields,
-  that it comes to when the plan is run alone (src/plan_alone.stet). That the plan does what the
-  program does is only tested.
+- A run that stays within the budget leaves each combination in exactly one ending, with the return
+  or fault, and the fields, that it comes to when the plan is run alone (src/plan_alone.stet). That
+  the plan does what the program does is only tested.
 - Each operation on values is right in every combination, and so is each result that's remembered
   from an earlier sample. No value is used once it has been freed.
 - Weighing two diagrams gives each overlap its exact count, and the least example in it. Getting
@@ -152,7 +162,9 @@ so they hold for all. The lemmas are in src/proofs/.
   in random ones of up to 80. The demonstration is compared with a million separate runs of the same
   logic written as ordinary code.
 - The two machines write the same text, on random programs and services, on the demonstration, and
-  on services with 20 and 40 flags.
+  on services with 20 and 40 flags. They choose the same one of several equally simple examples,
+  under any budget and limit on jumps that the run stays within.
+- The general machine's work on two diagrams is bounded by the product of their sizes.
 - A whole report that's reused is the one that the sample would get by itself.
 - Whether a sample is finished doesn't depend on earlier ones or on the cores. Only a new machine's
   failure makes it INCOMPLETE. A reused one has a sixteenth of the budget, and that it never
