@@ -276,7 +276,9 @@ fn Finder.divide(
 
   proof splits_in_two(branch, @alternatives.size)
   first = store.intersection(set, @unions[2 * branch])
+  prove @is_sound(store)  // Without these two steps, the proof needs a long search.
   if first != nothing { @divide(edit store, left, first, edit found, 2 * branch) }
+  prove @is_sound(store)
   if first == set { return }
   second = if first == nothing { set } else { store.intersection(set, @unions[2 * branch + 1]) }
   @divide(edit store, left, second, edit found, 2 * branch + 1)
