@@ -461,6 +461,8 @@ fn Workshop.read_cells(edit self, split: Split, major: Shape, minor: Stack, k: I
     proof finds_part(pending.rows, major, minor, @counted)
     columns = u32(split.shape.partition.part_count)
     stride += add_offsets(edit @offsets, pending.rows.serial, columns, major.serial, minor)
+
+    // Offset and stride now lead each combination to its own cell of the pending table.
     prove every c: Combination {
       @offsets[minor.shape.partition.part(c)] + major.partition.part(c) * stride
         == cell_of(split.shape, pending.rows, c)
