@@ -1,29 +1,22 @@
 # Notes
 
 ## Open questions
-- **May a register's labels share one diagram?** SPEC.md has each alternative labeled by a binary
-  decision diagram. For speed, the one-pass machine keeps one diagram for each register, with the
-  alternatives as its leaves, so an alternative's label is the paths that lead to its leaf. That's
-  taken to be the same method. The general machine still has a separate diagram for each.
-- **Which bytecode?** SPEC.md names no format. The command reads a register bytecode of its own,
-  written as text with one instruction on each line, and has no binary form.
-- **What is the outcome of a combination that never ends?** SPEC.md gives each combination exactly
-  one outcome. So a run that takes more backward jumps than a limit, which the user can set, has
-  "too many backward jumps" as its outcome, alone or together.
-- **Should the budget also limit memory or time?** SPEC.md only gives the diagrams a budget, so it
-  counts their nodes. A short program can then use far more memory than that suggests, or run for
-  minutes, with no report (README.md has figures). The alternative is to count alternatives and
-  working space too, which would make some samples INCOMPLETE that are finished today.
+None.
 
 ## Rules that must always hold
-1. Every combination of flags is counted under exactly one outcome, the one it gets when run alone.
-2. The counts add up to the number of combinations, exactly.
+Without `--rollout`, every combination is allowed.
+1. Every allowed combination of flags is counted under exactly one outcome, the one it gets when run
+   alone. No other is counted, or shown as an example or a cause.
+2. The counts add up to the number of allowed combinations, exactly.
 3. The example beside an outcome really leads to it.
 4. A register never holds two alternatives with the same value.
 5. Branches rejoin at the first instruction that they share, wherever it is in the file.
 6. The diagrams never hold more nodes than the budget. If they need more, the command says so, and
    claims nothing about the combinations that it hasn't finished.
 7. Arithmetic is exact, or the run ends in a fault. It never wraps.
+8. PASS means that no allowed combination ends badly for any sample.
+9. Each cause ends as its line says. If the list is whole, every allowed combination that ends badly
+   has all the flags of some cause on.
 
 ## Other rules
 - Outcomes are listed commonest first, and those with equal counts in the order of their text.
@@ -45,3 +38,11 @@
 - A program's last instruction has to be `return` or `jump`.
 - A file of samples needs at least one, and their names have to differ. With no file, the one sample
   is called `main`.
+- A `never` line's flags are one word, so a space after a comma is refused. A line may be repeated,
+  and the order of the lines changes nothing.
+- "Too many backward jumps" is a fault, and so is bad. `bad` may name a `return` that nothing reaches.
+- The rules' own diagram counts against the budget, in each sample too. Rules that don't fit give
+  UNKNOWN, even if they would have turned out to allow nothing.
+- The search for causes has the whole budget for each sample, and never changes a table. `--stats`
+  leaves its work out.
+- If that search outgrows the budget, no cause that's left out has fewer flags than one that's listed.
