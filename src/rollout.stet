@@ -1,0 +1,53 @@
+// What may ship and what mustn't happen, as a file that README.md describes.
+import ./bytecode { Flag, Program }
+import ./outcome { Outcome }
+import ./source { Line, quoted }
+
+pub data Setting { flag: Flag, is_on: Bool }
+
+// It rules out each combination that has all of these settings.
+pub data Rule { settings: List<Setting> }
+
+// `bad_verdicts` has positions in the program's verdicts.
+pub data Rollout { rules: List<Rule> = [], bad_verdicts: Set<Size> = Set() }
+
+pub fn Rollout.is_bad(self, outcome: Outcome) -> Bool {
+  match outcome {
+    :returned(verdict, _) => @bad_verdicts.has(verdict)
+    :faulted(_, _) | :gave_up(_) => true
+  }
+}
+
+pub fn parse(text: Str, program: Program) -> Rollout {
+  var flags = Map<Text, Flag>(), verdicts = Map<Text, Size>(), rollout = Rollout {}
+  for flag, name in program.flags { flags[name] = flag }
+  for index, verdict in program.verdicts { verdicts[verdict.name] = index }
+  for line in source.lines(text) {
+    match line.words {
+      ["never", list] => rollout.rules.push(parse_rule(line, list, flags))
+      ["bad", name] => {
+        verdict =
+          verdicts.get(name) else fail line.mistake("no return has the outcome {quoted(name)}")
+        rollout.bad_verdicts.add(verdict)
+      }
+      ["never", ..] => fail line.mistake("expected 'never FLAGS', as in 'never a,b,!c'")
+      ["bad", ..] => fail line.mistake("expected 'bad OUTCOME'")
+      else => fail line.mistake("expected 'never' or 'bad', but found {quoted(line.words[0])}")
+    }
+  }
+
+  rollout
+}
+
+fn parse_rule(line: Line, list: Str, flags: Map<Text, Flag>) -> Rule {
+  var settings = List<Setting>(), seen = Set<Flag>()
+  for word in list.split(',') {
+    name = word.strip_prefix("!") else word
+    flag = flags.get(name) else fail line.mistake("the program has no flag {quoted(name)}")
+    if seen.has(flag) { fail line.mistake("{quoted(name)} is given twice") }
+    seen.add(flag)
+    settings.push(Setting { flag, is_on: not word.starts_with("!") })
+  }
+
+  Rule { settings }
+}
