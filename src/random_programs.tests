@@ -1,6 +1,7 @@
 // For tests: generated programs, of several kinds.
 import random { Rng }
 import ./arithmetic { Operator }
+import ./rollout { Rule, Setting }
 import ./truth_tables { flag_count }
 
 // With only a few, an instruction often reads what another wrote.
@@ -179,4 +180,14 @@ fn Writer.repeat(edit self, edit rng: Rng, depth: Size) {
   @line("{middle}:")
   @block(edit rng, depth + 1, if rng.chance(0.2) { "leave" } else { end })
   @line("jump {top}\n{end}:")
+}
+
+// Up to `most` rules, of up to four flags each. They may allow nothing.
+pub fn random_rules(edit rng: Rng, flags: Size, most: Size) -> List<Rule> {
+  List.filled_by(rng.between(0, most), _ => {
+    var named = List.filled_by(flags, flag => flag)
+    rng.shuffle(edit named)
+    size = if rng.chance(0.1) { 1 } else { rng.between(2, 4) }
+    Rule { settings: named.first_items(size).map(flag => Setting { flag, is_on: rng.chance(0.6) }) }
+  })
 }

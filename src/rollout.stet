@@ -1,5 +1,6 @@
 // What may ship and what mustn't happen, as a file that README.md describes.
 import ./bytecode { Flag, Program }
+import ./combination { Combination }
 import ./outcome { Outcome }
 import ./source { Line, quoted }
 
@@ -7,6 +8,14 @@ pub data Setting { flag: Flag, is_on: Bool }
 
 // It rules out each combination that has all of these settings.
 pub data Rule { settings: List<Setting> }
+
+pub spec fn Rule.matches(self, c: Combination) -> Bool {
+  every setting in @settings { c.is_on(setting.flag) == setting.is_on }
+}
+
+pub spec fn is_allowed(rules: [Rule], c: Combination) -> Bool {
+  every rule in rules { not rule.matches(c) }
+}
 
 // `bad_verdicts` has positions in the program's verdicts.
 pub data Rollout { rules: List<Rule> = [], bad_verdicts: Set<Size> = Set() }

@@ -1,5 +1,6 @@
 // For tests: a set of combinations of six flags as a plain u64, with a bit for each combination.
 import ./diagrams { Diagram, Store, everything, nothing }
+import ./rollout { Rule }
 
 pub const flag_count = 6
 
@@ -9,6 +10,10 @@ pub fn new_store(budget: Size = 100_000) -> Store { Store.new([2, 5, 0, 3, 1, 4]
 // Bit i of a combination's number is flag i.
 pub fn flags_of(number: Int, count: Size = flag_count) -> List<Bool> {
   List.filled_by(count, flag => (number >> flag) & 1 == 1)
+}
+
+pub fn allows(rules: [Rule], flags: [Bool]) -> Bool {
+  rules.all(rule => rule.settings.any(setting => flags[setting.flag] != setting.is_on))
 }
 
 pub fn has(store: Store, set: Diagram, flags: [Bool]) -> Bool {
