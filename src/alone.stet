@@ -66,6 +66,7 @@ pub spec type State =
   | returned(verdict: Int, fields: List<Int>)
   | faulted(fault: Fault, line: Int)
   | gave_up(line: Int)
+  | ruled_out  // It's never started.
 
 pub spec data Steps { count: Int }
 
@@ -114,6 +115,7 @@ pub spec fn State.is_end(self, outcome: Outcome) -> Bool {
 // Once it has ended, it stays as it is.
 pub spec fn state_after(steps: Int, program: Program, inputs: [Int], c: Combination) -> State {
   decreases steps
+  claim result is not :ruled_out
 
   if steps <= 0 {
     return :running(0, range_list(0, program.registers.size).map(i => inputs.get(i)))

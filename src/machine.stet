@@ -1,16 +1,19 @@
 // Runs a program under all combinations of its flags together.
 part proofs/machine
 
+import ./allowed
 import ./alone { State, Steps, ends_in, next_state, number_of, state_after }
 import ./bytecode { Operand, Program, Register }
 import ./combination { Combination, untraced }
-import ./diagrams { Budget, Diagram, Store, everything, nothing }
+import ./diagrams { Budget, Diagram, Store, nothing }
 import ./outcome { Outcome }
 import ./pairing
+import ./rollout { Rule, is_allowed }
 import ./schedule { Exit, Schedule, Slot }
 import ./value { Alternative, Value, all_say, divide, outlasts_collection, outlasts_operation }
 
-// Each combination is in just one of these sets. Some are unfinished only if the budget ran out.
+// Each allowed combination is in just one of these sets, and no other is in any. Some are
+// unfinished only if the budget ran out.
 pub data Exploration {
   store: Store,
   outcomes: Map<Outcome, Diagram>,
@@ -30,6 +33,11 @@ pub spec fn Exploration.is_right(self, program: Program, inputs: [Int], c: Combi
     }
 }
 
+pub spec fn Exploration.leaves_out(self, c: Combination) -> Bool {
+  @unfinished.count(set => @store.has(set, c)) == 0
+    and every _, set in @outcomes { not @store.has(set, c) }
+}
+
 // Some combinations that are at the same step. A register that isn't live holds none.
 type Lane { slot: Slot, set: Diagram, registers: List<Value?>, has_traced: ProofOnly<Bool> }
 
@@ -44,6 +52,7 @@ type Machine {
   backward_jumps: Size = 0,
   // How far the store's traced combination has come.
   inputs: ProofOnly<List<Int>>,
+  is_started: ProofOnly<Bool>,
   steps: ProofOnly<Steps>,
   alone: ProofOnly<State>,
 }
@@ -51,11 +60,19 @@ type Machine {
     identical(@program, old @program)
       and identical(@schedule, old @schedule)
       and identical(@inputs, old @inputs)
+      and @is_started == old @is_started
       and identical(@store.traced, old @store.traced)
   }
   claim @schedule.is_of(@program) and every lane in @running { lane.slot == @running[0].slot }
   claim @steps.count >= 0
-    and identical(@alone, state_after(@steps.count, @program, @inputs, @store.traced))
+    and identical(
+      @alone,
+      if @is_started {
+        state_after(@steps.count, @program, @inputs, @store.traced)
+      } else {
+        :ruled_out
+      },
+    )
 
   // It's in one lane, with the registers that it has alone, or else in the outcome that it has
   // alone.
@@ -73,34 +90,47 @@ type Effect {
 }
 
 // Returns none if there are more than `max_jumps` backward jumps in all. A jump that many
-// combinations take together counts once.
+// combinations take together counts once. It only fails if the rules themselves outgrow the budget.
 //
 // `traced` is only for the claim. It can't affect the run, so that holds for every combination.
 pub fn explore(
   program: Program,
   schedule: Schedule,
   inputs: [Int],
+  rules: [Rule],
   budget: Budget,
   max_jumps: Size?,
   traced: ProofOnly<Combination> = untraced(),
 ) -> Exploration? {
   require inputs.size == program.input_count, schedule.is_of(program)
-  claim if result is some(found) { found.is_right(program, inputs, traced) }
+  claim if succeeds and result is some(found) {
+    if is_allowed(rules, traced) {
+      found.is_right(program, inputs, traced)
+    } else {
+      found.leaves_out(traced)
+    }
+  }
 
   // A flag that's used later is tested sooner, so that bringing it in puts one node on top of a
   // diagram and doesn't rebuild the rest.
-  store = Store.new(schedule.flags_by_first_use, budget, traced)
-  spec start = state_after(0, program, inputs, traced)
+  var store = Store.new(schedule.flags_by_first_use, budget, traced)
+  set = allowed.diagram(edit store, rules)
+  spec is_started = is_allowed(rules, traced)
+  spec start: State = if is_started { state_after(0, program, inputs, traced) } else { :ruled_out }
   registers: List<Value?> =
     List.filled_by(program.registers.size, i => inputs.get(i).map(number => :same(number)))
   var waiting = Heap<Lane>()
-  send(edit waiting, schedule.entry, everything, registers, store, schedule, proof_only(start))
+  if set != nothing {
+    send(edit waiting, schedule.entry, set, registers, store, schedule, proof_only(start))
+  }
+
   var machine = Machine {
     program,
     schedule,
     store,
     waiting,
     inputs: proof_only(inputs),
+    is_started: proof_only(is_started),
     steps: proof_only(Steps { count: 0 }),
     alone: proof_only(start),
   }
@@ -115,7 +145,11 @@ pub fn explore(
 }
 
 fn Machine.into_exploration(take self) -> Exploration {
-  claim result.is_right(@program, @inputs, old @store.traced)
+  claim if @is_started {
+    result.is_right(@program, @inputs, old @store.traced)
+  } else {
+    result.leaves_out(old @store.traced)
+  }
 
   unfinished = @running.map(lane => lane.set) + @waiting.unordered().map(lane => lane.set)
   proof counts_sets(@running, @waiting.unordered(), unfinished, @store)

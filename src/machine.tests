@@ -1,9 +1,9 @@
 import random
 import ./alone
 import ./parser
-import ./random_programs { random_loops, random_program }
+import ./random_programs { random_loops, random_program, random_rules }
 import ./together
-import ./truth_tables { flags_of, has }
+import ./truth_tables { allows, flag_count, flags_of, has }
 
 const ample: Budget = 1_000_000
 
@@ -55,6 +55,39 @@ test "each combination gets the outcome that it gets alone" (
     found = explore_text(text, [input], max_jumps: max_jumps)
     expect found.unfinished.is_empty()
     expect_agreement(text, [input], found, max_jumps)
+  }
+}
+
+test "under rules, the allowed ones still do, and no other is in any set" (seed: u64, input: i8) {
+  var rng = random.new(seed)
+  program = parser.parse(random_program(edit rng, backward: 0.3))
+  rules = random_rules(edit rng, flag_count, 8)
+  for budget in [0, 10, 20, 40, ample] {
+    found = together.run(
+      program,
+      Schedule.of(program),
+      [input],
+      usual_jumps,
+      budget,
+      rules,
+    ) catch _ {
+      expect allowed.count(rules, Schedule.of(program).flags_by_first_use, budget) fails _
+      continue
+    }
+
+    expect found.unfinished.is_empty() or budget < ample
+    expect found.outcomes.all((_, set) => set != nothing)
+      and found.store.peak_node_count() <= budget
+    for number in 0..1 << flag_count {
+      flags = flags_of(number)
+      if allows(rules, flags) {
+        expect_own_outcome(program, [input], flags, found, usual_jumps)
+      } else {
+        expect not (found.outcomes.values() + found.unfinished).any(
+          set => has(found.store, set, flags)
+        )
+      }
+    }
   }
 }
 

@@ -172,7 +172,10 @@ fn Quick.add_report(edit self, setup: Setup, plan: Plan, inputs: [Int], edit out
 }
 
 fn add_general(setup: Setup, inputs: [Int], budget: Budget, edit out: Text) -> Bool {
-  found = together.run(setup.program, setup.schedule, inputs, setup.max_jumps, budget)
+  found = together.run(setup.program, setup.schedule, inputs, setup.max_jumps, budget) catch _ {
+    return false
+  }
+
   report.add_tally(edit out, Tally.of(setup.program, found), setup.program.flags, budget)
   if setup.has_stats {
     report.add_stats(edit out, found.instructions_run, found.store.peak_node_count())

@@ -2,24 +2,30 @@
 import ./bytecode { Address, Instruction, Program }
 import ./diagrams { Budget }
 import ./machine { Exploration }
+import ./rollout { Rule }
 import ./schedule { Schedule }
 
+// Leaves out the combinations that a rule matches. It only fails if the rules outgrow the budget.
 pub fn run(
   program: Program,
   schedule: Schedule,
   inputs: [Int],
   max_jumps: Size,
   budget: Budget,
+  rules: [Rule] = [],
 ) -> Exploration {
   // Counting each combination's jumps splits a value where the program itself doesn't. So count
   // them only if there are too many in all, since until then no one combination can have too many.
-  if machine.explore(program, schedule, inputs, budget, max_jumps) is some(found) { return found }
+  if machine.explore(program, schedule, inputs, rules, budget, max_jumps) is some(found) {
+    return found
+  }
+
   counting = with_jump_counter(program, max_jumps)
 
   // The counter can change which side of a branch runs first. The flags have to keep their order,
   // since that chooses among equally simple examples.
   counted = Schedule { ..Schedule.of(counting), flags_by_first_use: schedule.flags_by_first_use }
-  machine.explore(counting, counted, inputs, budget, none)
+  machine.explore(counting, counted, inputs, rules, budget, none)
     else panic("a run with no limit can't pass it")
 }
 

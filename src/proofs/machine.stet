@@ -61,7 +61,8 @@ spec fn is_outcome(outcome: Outcome, set: Diagram, store: Store, alone: State) -
 
 spec fn are_outcomes(outcomes: Map<Outcome, Diagram>, store: Store, alone: State) -> Bool {
   (every outcome, set in outcomes { is_outcome(outcome, set, store, alone) })
-    and (alone is :running(_, _) or any outcome, _ in outcomes { alone.is_end(outcome) })
+    and (alone is :running(_, _) | :ruled_out
+      or any outcome, _ in outcomes { alone.is_end(outcome) })
 }
 
 // The sets that end in a lane, which has the traced combination if `is_in`.
