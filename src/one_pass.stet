@@ -15,6 +15,7 @@ import ./partitions { Level }
 import ./plan { Edge, Plan, is_below }
 import ./plan_alone { State, dies, first_cells, next_state, state_after, value_of }
 import ./pool { Held, Limits, Pool, one, zero }
+import ./rollout { Rule }
 import ./schedule { Slot }
 import ./trails { Trail, Trails, everyone }
 import ./weights { Example, Weight, example_of_flag, weightless }
@@ -37,6 +38,7 @@ pub type Pass {
   waiting_slots: Heap<Slot> = Heap(),
   endings: List<Ending> = [],
   fields: List<Held> = [],
+  allowed: Held = one,  // It's 1 in the combinations that are to be counted, and 0 elsewhere.
   pub readonly instructions_run: Size = 0,
 }
   claim every method {
@@ -47,6 +49,7 @@ pub type Pass {
   claim @trails.agree_with(@pool)
   claim every held in @cells { @pool.holds(held) }
   claim every held in @fields { @pool.holds(held) }
+  claim @pool.holds(@allowed)
   claim every ending in @endings {
     @trails.holds(ending.trail) and ending.fields.1 <= @fields.size
   }
@@ -538,8 +541,32 @@ fn Pass.collect(edit self, running: Trail) {
   }
 
   var roots = @cells + @fields
+  if @allowed != one { roots.push(@allowed) }
   @trails.add_roots(@pool, trails, edit roots)
   @pool.collect(roots)
+}
+
+// From now on, the outcomes leave out each combination that a rule matches. It has to be called
+// again whenever the levels change.
+pub fn Pass.allow(edit self, rules: [Rule], levels: [Level]) {
+  @allowed = one
+  for rule in rules {
+    if @pool.is_due_for_collection() { @collect(everyone) }
+    @allowed = without(edit @pool, @allowed, rule, levels)
+  }
+}
+
+// Takes what the rule matches out of a set, which is 1 in its members and 0 elsewhere.
+fn without(edit pool: Pool, set: Held, rule: Rule, levels: [Level]) -> Held {
+  proved require pool.holds(set)
+
+  var matched = one
+  for setting in rule.settings {
+    flag = pool.flag(levels[setting.flag])
+    matched = pool.compute_or_zero(if setting.is_on { :both } else { :gt }, matched, flag)
+  }
+
+  pool.compute_or_zero(:gt, set, matched)
 }
 
 // Sums up how the last run ended, once, so that two with the same signature and levels have the
@@ -571,16 +598,22 @@ pub fn Pass.outcomes(edit self, plan: Plan, levels: [Level]) -> Map<Outcome, Wei
     ending = @endings[index]
     stage = plan.stages[ending.slot]
     set = @trails.since(edit @pool, everyone, ending.trail)
-    @pool.weigh(set, @fields[ending.fields.0..ending.fields.1], flags, (fields, weight) => {
-      outcome: Outcome = match (ending.fault, stage.instruction) {
-        (some(fault), _) => :faulted(fault, stage.line)
-        (none, :finish(verdict, _)) => :returned(verdict, fields)
-        else => panic("a run ends at a fault or a return")
-      }
+    @pool.weigh(
+      set,
+      @allowed,
+      @fields[ending.fields.0..ending.fields.1],
+      flags,
+      (fields, weight) => {
+        outcome: Outcome = match (ending.fault, stage.instruction) {
+          (some(fault), _) => :faulted(fault, stage.line)
+          (none, :finish(verdict, _)) => :returned(verdict, fields)
+          else => panic("a run ends at a fault or a return")
+        }
 
-      edit total = found.get_or_insert(outcome, weightless)
-      total = total.plus(weight)
-    })
+        edit total = found.get_or_insert(outcome, weightless)
+        total = total.plus(weight)
+      },
+    )
   }
 
   found

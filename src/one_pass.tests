@@ -2,9 +2,9 @@ import random { Rng }
 import ./alone
 import ./bytecode { Program }
 import ./parser
-import ./random_programs { random_program, random_service }
+import ./random_programs { random_program, random_rules, random_service }
 import ./schedule { Schedule }
-import ./truth_tables { flags_of }
+import ./truth_tables { allows, flags_of }
 import ./weights { flag_bits }
 
 const ample: Budget = 1_000_000
@@ -18,19 +18,32 @@ fn low_limits(edit rng: Rng) -> Limits {
 }
 
 // Runs with the flags in any order, and expects what comes of running each combination alone.
-fn Pass.expect_agreement(edit self, program: Program, plan: Plan, inputs: [Int], edit rng: Rng) {
+fn Pass.expect_agreement(
+  edit self,
+  program: Program,
+  plan: Plan,
+  inputs: [Int],
+  edit rng: Rng,
+  rules: [Rule] = [],
+) {
   count = program.flags.size
   var levels = List.filled_by(count, flag => u8(flag))
   rng.shuffle(edit levels)
   @run(plan, inputs, levels)
+  @allow(rules, levels)
   expect @instructions_run <= program.code.size
 
   // Bit i of these numbers is the flag that's used i-th.
-  members = List.filled_by(1 << count, n => n).group_by(n => {
+  combinations = List.filled_by(1 << count, n => {
     var flags = List.filled(count, false)
     for bit, is_on in flags_of(n, count) { flags[plan.flags_by_first_use[bit]] = is_on }
-    alone.run(program, inputs, flags, max_jumps)
+    flags
   })
+
+  members = List
+    .filled_by(1 << count, n => n)
+    .filter(n => allows(rules, combinations[n]))
+    .group_by(n => alone.run(program, inputs, combinations[n], max_jumps))
 
   found = @outcomes(plan, levels)
   expect found.size == members.size
@@ -59,6 +72,25 @@ test "so does each of a service's, sample after sample" (seed: u64) {
   var pass = Pass.new(plan, ample, low_limits(edit rng))
   for _ in 0..3 {
     pass.expect_agreement(program, plan, [rng.below(101), rng.below(101)], edit rng)
+  }
+}
+
+test "under rules, only the allowed combinations are counted or shown" (seed: u64) {
+  var rng = random.new(seed)
+  program = parser.parse(
+    if rng.chance(0.5) {
+      random_program(edit rng, backward: 0.0)
+    } else {
+      random_service(edit rng, flags: 7, rules: 30)
+    }
+  )
+
+  plan = plan_of(program) else panic("it has no loop")
+  var pass = Pass.new(plan, ample, if rng.chance(0.3) { Limits {} } else { low_limits(edit rng) })
+  for _ in 0..4 {
+    rules = random_rules(edit rng, program.flags.size, 10)
+    inputs = List.filled_by(program.input_count, _ => rng.below(101))
+    pass.expect_agreement(program, plan, inputs, edit rng, rules)
   }
 }
 

@@ -371,18 +371,20 @@ fn Pool.settle(edit self, id: u32) {
   if @splits[id].pending is not none { @splits[id] = @workshop.settled(@splits[id]) }
 }
 
-// Visits each list of numbers that the values have together where `set` is 1. It's 0 elsewhere.
-// `flags` is as for Scale.weigh.
+// Visits each list of numbers that the values have together where both `set` and `within` are 1.
+// Each of those is 0 elsewhere. `flags` is as for Scale.weigh.
 pub fn Pool.weigh(
   edit self,
   set: Held,
+  within: Held,
   values: [Held],
   flags: [Example],
   visit: fn([Int], Weight),
 ) {
-  proved require @holds(set) and every held in values { @holds(held) }
+  proved require @holds(set) and @holds(within) and every held in values { @holds(held) }
   claim @keeps_all(old self)
 
+  if within == zero { return }
   var numbers = values.map(held => held.payload()), varying = List<Size>()
   for k, held in values {
     if held.is_number() { continue }
@@ -403,8 +405,15 @@ pub fn Pool.weigh(
   var chosen = @line_up([masked]).list()
   @settle(chosen[0])
   for k in varying { chosen.push(u32(values[k].payload())) }
+
+  // This one may be as large as all the rest, and folding it in would make a far larger diagram.
+  if within != one {
+    @settle(u32(within.payload()))
+    chosen.push(u32(within.payload()))
+  }
+
   @workshop.weigh(@splits, chosen, flags, (found, weight) => {
-    if found[0] == outside { return }
+    if found[0] == outside or (within != one and found[found.size - 1] == 0) { return }
     if largest is some(k) { numbers[k] = found[0] }
     for i, k in varying { numbers[k] = found[i + 1] }
     visit(numbers, weight)

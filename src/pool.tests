@@ -21,7 +21,7 @@ fn Pool.made_flag(edit self, level: Int) -> Made {
 fn Pool.numbers_of(edit self, held: Held, set: Held = one) -> List<Int?> {
   var values: List<Held> = [held], numbers: List<Int?> = List.filled(64, none)
   for level in 0..6 { values.push(@flag(u8(level))) }
-  @weigh(set, values, List.filled_by(6, level => example_of_flag(level)), (found, weight) => {
+  @weigh(set, one, values, List.filled_by(6, level => example_of_flag(level)), (found, weight) => {
     combination = Int(flag_bits(weight.simplest))
     expect weight.count == 1 and numbers[combination] is none
     expect found[1..] == List.filled_by(6, level => (combination >> level) & 1)
