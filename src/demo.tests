@@ -1,3 +1,4 @@
+import big { Nat }
 import ./schedule { Schedule }
 import ./tally { Tally }
 import ./together
@@ -76,7 +77,11 @@ test "the demonstration's counts and examples agree with a million separate runs
     fewest = min(fewest, bits.count_ones())
   }
 
-  tally = Tally.of(program, together.run(program, Schedule.of(program), inputs, 100, 1000))
+  tally = Tally.of(
+    program,
+    together.run(program, Schedule.of(program), inputs, 100, 1000),
+    Nat.from_u64(1 << 20),
+  )
   expect tally.entries.size == counts.size
   for entry in tally.entries {
     expect entry.count.decimal() == "{counts[entry.outcome]}"

@@ -3,7 +3,8 @@
 import ./alone
 import ./bytecode { Program }
 import ./combination
-import ./truth_tables { flags_of }
+import ./rollout { Rule }
+import ./truth_tables { allows, flags_of }
 
 pub data Row { count: Text, outcome: Text, example: List<Bool> }
 
@@ -15,10 +16,17 @@ pub fn rows_of(report: Str, program: Program) -> List<Row> {
   })
 }
 
-// Runs each combination alone, and expects a row for each outcome, in order.
-pub fn expect_true_report(report: Str, program: Program, inputs: [Int], max_jumps: Size) {
+// Runs each allowed combination alone, and expects a row for each outcome, in order.
+pub fn expect_true_report(
+  report: Str,
+  program: Program,
+  inputs: [Int],
+  max_jumps: Size,
+  rules: [Rule] = [],
+) {
   members = List
     .filled_by(1 << program.flags.size, number => flags_of(number, program.flags.size))
+    .filter(flags => allows(rules, flags))
     .group_by(flags => alone.run(program, inputs, flags, max_jumps).describe(program))
   expected = members.map((outcome, own) => (-own.size, outcome)).sorted()
   rows = rows_of(report, program)

@@ -16,8 +16,13 @@ pub fn add_complete(
   add_table(edit out, "count", outcomes, add_count, add_example)
 }
 
-pub fn add_tally(edit out: Text, tally: Tally, flag_names: [Text], budget: Budget) {
-  combinations = combinations_text(tally.total)
+pub fn add_tally(
+  edit out: Text,
+  tally: Tally,
+  combinations: Str,
+  flag_names: [Text],
+  budget: Budget,
+) {
   var outcomes = List<Str>()
   for entry in tally.entries { outcomes.push(entry.outcome) }
   if tally.unfinished.is_zero() {
@@ -87,8 +92,8 @@ inline fn add_cells(
   out.add(spaces[..2 + outcome_width - outcome.size])
 }
 
-pub fn combinations_text(count: Nat) -> Text {
-  if count.to_u64() == 1 { "1 combination" } else { "{with_commas(count)} combinations" }
+pub fn combinations_text(count: Nat, noun: Str) -> Text {
+  if count.to_u64() == 1 { "1 {noun}" } else { "{with_commas(count)} {noun}s" }
 }
 
 fn with_commas(count: Nat) -> Text { count.decimal().with_commas() }

@@ -2,6 +2,8 @@
 //
 // The one-pass machine is far faster, but takes only some programs, and learns nothing if it runs
 // out of budget. The general one takes over then.
+import big { Nat }
+import ./allowed
 import ./bytecode { Program }
 import ./census
 import ./combination
@@ -9,9 +11,11 @@ import ./diagrams { Budget, Store }
 import ./one_pass { Pass }
 import ./ordering { Ordering }
 import ./outcome { Outcome }
+import ./partitions { Level }
 import ./plan { Plan }
 import ./pool { Limits, Pool }
 import ./report
+import ./rollout { Rollout, Rule }
 import ./schedule { Schedule }
 import ./tally { Tally }
 import ./together
@@ -22,16 +26,31 @@ pub type Setup {
   program: Program,
   schedule: Schedule,
   plan: Plan?,
+  pub readonly total: Nat,  // How many combinations are allowed.
   combinations: Text,
   max_jumps: Size,
   has_stats: Bool,
+  rollout: Rollout? = none,
 }
 
 pub fn Setup.new(take program: Program, max_jumps: Size, has_stats: Bool) -> Setup {
   schedule = Schedule.of(program)
   plan = Plan.of(program, schedule, max_jumps)
-  combinations = report.combinations_text(census.combination_count(program.flags.size))
-  Setup { program, schedule, plan, combinations, max_jumps, has_stats }
+  total = census.combination_count(program.flags.size)
+  combinations = report.combinations_text(total, "combination")
+  Setup { program, schedule, plan, total, combinations, max_jumps, has_stats }
+}
+
+// Covers only the combinations that the rollout allows. It fails if the rules outgrow the budget.
+pub fn Setup.under(take self, rollout: Rollout, budget: Budget) -> Setup {
+  rules = allowed.arranged(rollout.rules, @schedule.flags_by_first_use)
+  total = allowed.count(rules, @schedule.flags_by_first_use, budget)
+  combinations = report.combinations_text(total, "allowed combination")
+  Setup { ..self, total, combinations, rollout: Rollout { ..rollout, rules } }
+}
+
+fn Setup.rules(self) -> [Rule] {
+  if @rollout is some(rollout) { rollout.rules } else { [] }
 }
 
 // It's reused from one sample to the next, and only for one setup.
@@ -134,6 +153,7 @@ fn Reporter.new_quick(self, plan: Plan, budget: Budget, limits: Limits) -> Quick
 type Quick {
   pass: Pass,
   ordering: Ordering,
+  ruled_levels: List<Level> = [],  // Those for which the pass was given the rules.
   signature: List<Int> = [],
   reports: Map<List<Int>, Text> = Map(),  // By signature.
   report_bytes: Size = 0,
@@ -159,6 +179,11 @@ fn Quick.try_report(edit self, setup: Setup, plan: Plan, inputs: [Int], edit out
 fn Quick.add_report(edit self, setup: Setup, plan: Plan, inputs: [Int], edit out: Text) {
   @ordering.suit(plan, inputs)
   @pass.run(plan, inputs, @ordering.levels)
+  if not setup.rules().is_empty() and @ruled_levels != @ordering.levels {
+    @pass.allow(setup.rules(), @ordering.levels)
+    @ruled_levels = @ordering.levels
+  }
+
   is_signed = @ordering.is_fixed() and @pass.sign(edit @signature)
   if is_signed and @reports.get(@signature) is some(text) { return out.add(text) }
 
@@ -172,11 +197,19 @@ fn Quick.add_report(edit self, setup: Setup, plan: Plan, inputs: [Int], edit out
 }
 
 fn add_general(setup: Setup, inputs: [Int], budget: Budget, edit out: Text) -> Bool {
-  found = together.run(setup.program, setup.schedule, inputs, setup.max_jumps, budget) catch _ {
+  found = together.run(
+    setup.program,
+    setup.schedule,
+    inputs,
+    setup.max_jumps,
+    budget,
+    setup.rules(),
+  ) catch _ {
     return false
   }
 
-  report.add_tally(edit out, Tally.of(setup.program, found), setup.program.flags, budget)
+  tally = Tally.of(setup.program, found, setup.total)
+  report.add_tally(edit out, tally, setup.combinations, setup.program.flags, budget)
   if setup.has_stats {
     report.add_stats(edit out, found.instructions_run, found.store.peak_node_count())
   }
@@ -191,7 +224,7 @@ fn add_outcomes(edit out: Text, setup: Setup, found: Map<Outcome, Weight>) {
     found.map((outcome, weight) => { Entry { outcome: outcome.describe(setup.program), weight } })
 
   // Each ending's set was counted by itself, so this catches one that a bug has lost or doubled.
-  if entries.sum(entry => entry.weight.count) != u64(1) << setup.program.flags.size {
+  if entries.sum(entry => entry.weight.count) != setup.total.to_u64() {
     panic("the counts don't add up")
   }
 

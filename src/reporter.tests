@@ -3,7 +3,9 @@ import ./alone
 import ./demo
 import ./parser
 import ./plain_reports { expect_true_report, rows_of }
-import ./random_programs { random_choices, random_loops, random_program, random_service }
+import ./random_programs {
+  random_choices, random_loops, random_program, random_rules, random_service,
+}
 
 const ample: Budget = 10_000_000
 
@@ -171,6 +173,24 @@ test "a report on nested loops is what running each combination alone gives" (se
   for _ in 0..2 {
     inputs = List.filled_by(3, _ => rng.between(-1, 3))
     expect_true_report(reporter.report(setup, inputs).1, program, inputs, setup.max_jumps)
+  }
+}
+
+test "under rules, either machine reports just the allowed combinations" (seed: u64) {
+  var rng = random.new(seed), reporter = Reporter.new(ample)
+  program = parser.parse(match rng.below(3) {
+    0 => random_program(edit rng, backward: 0.1)
+    1 => random_loops(edit rng, flags: 7, inputs: 2)
+    else => random_service(edit rng, flags: 8, rules: 40)
+  })
+
+  rules = random_rules(edit rng, program.flags.size, 14)
+  setup = Setup.new(program, 10, false).under(Rollout { rules }, ample)
+  if setup.total.is_zero() { return }
+  for _ in 0..3 {
+    inputs = List.filled_by(program.input_count, _ => rng.between(-1, 3) * [1, 20][rng.below(2)])
+    expect_true_report(reporter.report(setup, inputs).1, program, inputs, 10, rules)
+    if setup.plan is not none { reporter.expect_plain_report(setup, inputs) }
   }
 }
 

@@ -9,7 +9,8 @@ pub data Entry { outcome: Text, count: Nat, example: List<Bool> }
 // The commonest outcome comes first.
 pub data Tally { entries: List<Entry>, unfinished: Nat, total: Nat }
 
-pub fn Tally.of(program: Program, found: Exploration) -> Tally {
+// `total` is how many combinations are allowed.
+pub fn Tally.of(program: Program, found: Exploration, take total: Nat) -> Tally {
   var counter = Census.new(found.store, program.flags.size)
   var entries = found.outcomes.map((outcome, set) => {
     Entry {
@@ -28,7 +29,6 @@ pub fn Tally.of(program: Program, found: Exploration) -> Tally {
   for set in found.unfinished { unfinished = unfinished.add(counter.count(set)) }
 
   // Each set was counted by itself, so this catches one that a bug has lost or doubled.
-  total = census.combination_count(program.flags.size)
   var sum = copy unfinished
   for entry in entries { sum = sum.add(entry.count) }
   if sum != total { panic("the counts don't add up") }

@@ -16,7 +16,11 @@ test "counts and examples agree with running each combination alone" (seed: u64,
     .filled_by(64, number => flags_of(number))
     .group_by(flags => alone.run(program, [input], flags, 10).describe(program))
 
-  tally = Tally.of(program, together.run(program, Schedule.of(program), [input], 10, 100_000))
+  tally = Tally.of(
+    program,
+    together.run(program, Schedule.of(program), [input], 10, 100_000),
+    Nat.from_u64(64),
+  )
   expect tally.unfinished.is_zero() and tally.total.to_u64() == 64
   expect tally.entries.map(entry => (-by_outcome[entry.outcome].size, entry.outcome))
     == by_outcome.map((outcome, members) => (-members.size, outcome)).sorted()
@@ -34,5 +38,5 @@ test "counts that don't add up are never reported" {
   var found = together.run(program, Schedule.of(program), [], 0, 10)
   found.unfinished.push(everything)
   sim.allow_panics(1)
-  expect tasks.isolated(() => Tally.of(program, found).entries.size) fails _
+  expect tasks.isolated(() => Tally.of(program, found, Nat.from_u64(2)).entries.size) fails _
 }
