@@ -4,39 +4,46 @@
 // that outgrows its core's share is run again by itself, with the whole of it.
 import cores
 import ./diagrams { Budget }
-import ./reporter { Reporter, Setup }
+import ./reporter { Findings, Reporter, Setup }
 import ./roster { Roster }
+import ./suspects { Suspects }
 
 // A batch should make about this much text, and is cut short if it makes far more.
 const batch_bytes = 1 << 16
 const max_batch_bytes = 1 << 23
 
-// Returns false if any sample outgrew the budget.
+pub data Summary {
+  is_complete: Bool = true,       // No sample outgrew the budget.
+  suspects: List<Suspects> = [],  // By sample, if there's a rollout.
+}
+
 pub fn report_all(
   setup: Setup,
   samples: Roster,
   budget: Budget,
   core_count: Size,
   write: concurrent fn(Str),
-) -> Bool {
-  var next: Size = 0, is_complete = true, alone_count = 1
+) -> Summary {
+  var next: Size = 0, summary = Summary {}, alone_count = 1
   while next < samples.count() {
     var end = samples.count()
 
     // Starting the cores takes longer than a few small samples do.
     if 1 < core_count <= end - next {
-      stopped_at = report_side_by_side(setup, samples, next, budget, core_count, write)
+      Progress { reached: stopped_at, suspects } =
+        report_side_by_side(setup, samples, next, budget, core_count, write)
+      summary.suspects.extend(suspects)
 
       // If hardly any fit in a share, then trying is wasted work, so it's done less and less often.
       alone_count = if stopped_at - next < core_count { 2 * alone_count } else { 1 }
       (next, end) = (stopped_at, min(stopped_at + alone_count, end))
     }
 
-    if not report_alone(setup, samples, next, end, budget, write) { is_complete = false }
+    report_alone(setup, samples, next, end, budget, edit summary, write)
     next = end
   }
 
-  is_complete
+  summary
 }
 
 fn report_alone(
@@ -45,19 +52,20 @@ fn report_alone(
   start: Size,
   end: Size,
   budget: Budget,
+  edit summary: Summary,
   write: fn(Str),
-) -> Bool {
-  var reporter = Reporter.new(budget), out = "", inputs = List<Int>(), is_complete = true
+) {
+  var reporter = Reporter.new(budget), out = Findings {}, inputs = List<Int>()
   for index in start..end {
-    add_name(samples, index, edit inputs, edit out)
-    if not reporter.add_report(setup, inputs, edit out) { is_complete = false }
+    add_name(samples, index, edit inputs, edit out.text)
+    if not reporter.add_report(setup, inputs, edit out) { summary.is_complete = false }
 
     // The next sample may be slow, and this one's report shouldn't wait for it.
-    write(out)
-    out.clear()
+    write(out.text)
+    out.text.clear()
   }
 
-  is_complete
+  summary.suspects.append(take out.suspects)
 }
 
 fn add_name(samples: Roster, index: Size, edit inputs: List<Int>, edit out: Text) {
@@ -67,8 +75,8 @@ fn add_name(samples: Roster, index: Size, edit inputs: List<Int>, edit out: Text
 
 type Batch { start: Size, end: Size }
 
-// `text` has the reports of the batch's samples up to `reached`.
-type Reports { batch: Batch, reached: Size, text: Text }
+// The findings are those of the batch's samples up to `reached`.
+type Reports { batch: Batch, reached: Size, findings: Findings }
 
 // Hands out batches, and keeps the reporters that aren't in use.
 type Dispatcher {
@@ -108,7 +116,9 @@ fn Dispatcher.finish_batch(
   }
 }
 
-// Returns the first sample that it hasn't reported.
+// `reached` is the first sample that hasn't been reported.
+type Progress { reached: Size, suspects: List<Suspects> = [] }
+
 fn report_side_by_side(
   setup: Setup,
   samples: Roster,
@@ -116,7 +126,7 @@ fn report_side_by_side(
   budget: Budget,
   core_count: Size,
   write: concurrent fn(Str),
-) -> Size {
+) -> Progress {
   claim before Reporter.new(_, sharers) { sharers == core_count }
 
   with Dispatch = Dispatcher { next: start, end: samples.count(), core_count } {
@@ -124,18 +134,19 @@ fn report_side_by_side(
       0,
       (edit _) => Dispatch.next_batch(),
       :in_order,
-      start,
+      Progress { reached: start },
       (take batch) => {
         var reporter = Dispatch.borrow_reporter() else Box.of(Reporter.new(budget, core_count))
         reports = report_batch(setup, samples, batch, edit reporter.value)
-        Dispatch.finish_batch(reporter, batch, reports.reached, reports.text.size)
+        Dispatch.finish_batch(reporter, batch, reports.reached, reports.findings.text.size)
         reports
       },
       (edit reported, take reports) => {
         // Once a batch has been cut short, those after it are dropped.
-        if reports.batch.start != reported { return }
-        write(reports.text)
-        reported = reports.reached
+        if reports.batch.start != reported.reached { return }
+        write(reports.findings.text)
+        reported.reached = reports.reached
+        reported.suspects.append(take reports.findings.suspects)
       },
     )
 
@@ -144,18 +155,18 @@ fn report_side_by_side(
 }
 
 fn report_batch(setup: Setup, samples: Roster, batch: Batch, edit reporter: Reporter) -> Reports {
-  var text = "", inputs = List<Int>(), reached = batch.start
-  text.reserve(batch_bytes + batch_bytes / 4)
-  while reached < batch.end and text.size < max_batch_bytes {
-    finished = text.size
-    add_name(samples, reached, edit inputs, edit text)
-    if not reporter.add_report(setup, inputs, edit text) {
-      text.truncate(finished)
+  var findings = Findings {}, inputs = List<Int>(), reached = batch.start
+  findings.text.reserve(batch_bytes + batch_bytes / 4)
+  while reached < batch.end and findings.text.size < max_batch_bytes {
+    finished = findings.sizes()
+    add_name(samples, reached, edit inputs, edit findings.text)
+    if not reporter.add_report(setup, inputs, edit findings) {
+      findings.truncate(finished)
       break
     }
 
     reached += 1
   }
 
-  Reports { batch, reached, text }
+  Reports { batch, reached, findings }
 }

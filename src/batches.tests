@@ -13,8 +13,8 @@ locked port Output = Page { add, contents }
 
 fn report_on(core_count: Size, setup: Setup, samples: Roster, budget: Budget) -> (Text, Bool) {
   with Output = Page {} {
-    is_complete = report_all(setup, samples, budget, core_count, text => Output.add(text))
-    (Output.contents(), is_complete)
+    summary = report_all(setup, samples, budget, core_count, text => Output.add(text))
+    (Output.contents(), summary.is_complete)
   }
 }
 

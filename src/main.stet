@@ -3,15 +3,18 @@ import cli
 import cores
 import io
 import system
+import ./allowed
 import ./alone
 import ./batches
 import ./bytecode { Program }
 import ./combination
 import ./demo
 import ./diagrams { Budget, Store }
+import ./judgment { Judgment }
 import ./parser
 import ./pool { Pool }
 import ./reporter { Reporter, Setup }
+import ./rollout
 import ./roster { Roster }
 import ./samples { Sample }
 import ./source { Mistake, quoted }
@@ -25,10 +28,13 @@ data Options {
   stats: Bool,  // also say how much work each sample took
   alone: Text?,  // run just the combination with these flags on, as in a,b or - for none
   max_jumps: Size = 100_000,  // how many backward jumps one run may take
-} where demo != (program is not none), "give either PROGRAM or --demo"
+  rollout: cli.File?,  // what may ship and what mustn't happen, for a verdict
+}
+  where demo != (program is not none), "give either PROGRAM or --demo",
+    alone is none or rollout is none, "--alone can't be used with --rollout"
 
 Options is cli.Cli {
-  program as "PROGRAM", samples as "SAMPLES", alone as "--alone FLAGS"
+  program as "PROGRAM", samples as "SAMPLES", alone as "--alone FLAGS", rollout as "--rollout FILE"
 }
 
 // A reason why nothing can be run.
@@ -75,16 +81,47 @@ fn run_alone(job: Job, flag_list: Str, max_jumps: Size) {
 // Returns false if any sample ran out of budget.
 fn run_together(job: Job, options: Options) -> Bool {
   setup = Setup.new(job.program, options.max_jumps, options.stats)
+  batches.report_all(
+    setup,
+    job.samples,
+    options.budget,
+    core_count(options),
+    text => Stdout.write(text),
+  ).is_complete
+}
 
-  // What a sample took depends on its budget, so --stats gives each the whole of it.
-  core_count = if options.stats { 1 } else { cores.count() }
-  batches.report_all(setup, job.samples, options.budget, core_count, text => Stdout.write(text))
+fn check_rollout(job: Job, file: cli.File, options: Options) -> Judgment {
+  wishes = parse_file(file, text => rollout.parse(text, job.program))
+  setup = Setup.new(job.program, options.max_jumps, options.stats)
+      .under(wishes, options.budget) catch _ {
+    Stdout.write(judgment.unknown_line)
+    return :unknown
+  }
+
+  if setup.total.is_zero() {
+    fail Refusal { message: "{file}: the rules allow no combination" }
+  }
+
+  judgment.check(
+    setup,
+    job.samples,
+    options.budget,
+    core_count(options),
+    text => Stdout.write(text),
+  )
+}
+
+// What a sample took depends on its budget, so --stats gives each the whole of it.
+fn core_count(options: Options) -> Size {
+  if options.stats { 1 } else { cores.count() }
 }
 
 fn run(options: Options) -> u8 {
-  // Diagrams are only made by reporters, and each is given the user's budget.
+  // Diagrams are only made by reporters, and to count what the rules allow. Each is given the
+  // user's budget.
+  claim before allowed.count(_, _, budget) { budget == options.budget }
   claim before Reporter.new(budget, _) { budget == options.budget }
-  claim never uses Store.new except [Reporter.add_report]
+  claim never uses Store.new except [Reporter.add_report, allowed.count]
   claim never uses Pool.new except [Reporter.add_report]
 
   job = load(options)
@@ -93,6 +130,7 @@ fn run(options: Options) -> u8 {
     return 0
   }
 
+  if options.rollout is some(file) { return check_rollout(job, file, options).exit_code }
   if run_together(job, options) { 0 } else { 1 }
 }
 

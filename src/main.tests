@@ -1,5 +1,5 @@
 // These tests run the real main on a simulated machine.
-import server/scenarios { CommandResult, run_command, start_command }
+import server/scenarios { CommandResult, run_command, start_command, write_file }
 
 const signup = """
   flag strict
@@ -161,5 +161,111 @@ test "a reader that goes away ends the tool with 141" with scenarios {
     process = start_command("signup people")
     process.close_output()
     expect process.wait_for_exit(1m) == 141
+  })
+}
+
+fn run_rollout(arguments: Str, rollout_text: Str) -> CommandResult {
+  write_file("rollout.txt", rollout_text)
+  run_command("{arguments} --rollout rollout.txt")
+}
+
+fn exits(exit_code: u8, text: Str) -> CommandResult { CommandResult { ..printed(text), exit_code } }
+
+const lockout =
+  "flag a\nflag b\nboth x a b\njump_if x locked\nreturn fine\nlocked:\nreturn locked_out\n"
+
+test "a rollout passes if no allowed combination ends badly" with scenarios {
+  with_tool(() => {
+    expect run_rollout("signup people", "bad refused\nnever strict,!lenient") == printed("""
+      teen: 1 outcome in 6 allowed combinations
+        count  outcome   example
+            6  accepted  -
+
+      adult: 1 outcome in 6 allowed combinations
+        count  outcome   example
+            6  accepted  -
+
+      PASS: no sample can end badly
+      """)
+    expect run_rollout("plain --stats", "") == printed("""
+      main: 1 outcome in 1 allowed combination
+        count  outcome  example
+            1  ok       -
+        It took 1 instruction and 0 nodes.
+
+      PASS: no sample can end badly
+      """)
+  })
+}
+
+test "it fails if one does, and every fault is bad" with scenarios {
+  with_tool(() => {
+    answer = run_rollout("signup people", "bad refused")
+    expect answer.exit_code == 3
+      and answer.stdout.contains("\n\nFAIL: 1 of 2 samples can end badly\n")
+    expect run_rollout("spin --max-jumps 9", "").exit_code == 3
+    expect run_rollout("spin", "never stuck").exit_code == 0
+  })
+}
+
+test "ruling out most of a program that outgrows the budget lets it finish" with scenarios {
+  with_tool(() => {
+    var flags = "", code = "set x 0\n", rules = ""
+    for i in 0..40 {
+      flags.add("flag f{i}\n")
+      code.add("mul x x 2\nadd x x f{i}\n")
+      if 1 <= i <= 37 { rules.add("never f{i}\n") }
+    }
+
+    write_file("program", "{flags}{code}div check 1 x\nreturn bucket x=x\n")
+    expect run_rollout("program --budget 100000", "{rules}never !f39\nnever f0,f38\n")
+      == printed("""
+        main: 3 outcomes in 3 allowed combinations
+          count  outcome                example
+              1  bucket x=1             f39
+              1  bucket x=3             f38,f39
+              1  bucket x=549755813889  f0,f39
+
+        PASS: no sample can end badly
+        """)
+  })
+}
+
+test "the verdict is unknown if a sample or the rules outgrow the budget" with scenarios {
+  with_tool(() => {
+    write_file("program", lockout)
+    expect run_rollout("program --budget 0", "bad locked_out\n") == exits(1, """
+      main: INCOMPLETE, as the diagrams outgrew their budget of 0 nodes
+        Nothing is claimed about 4 of the 4 allowed combinations.
+
+      UNKNOWN: the diagrams outgrew their budget
+      """)
+    expect run_rollout("program --budget 1", "never a,b")
+      == exits(1, "UNKNOWN: the diagrams outgrew their budget")
+
+    // It's so even though a bad outcome has been found.
+    expect run_rollout("gated --budget 1", "bad ok") == exits(1, """
+      main: INCOMPLETE, as the diagrams outgrew their budget of 1 node
+        at least  outcome  example
+               2  ok       -
+        Nothing is claimed about 2 of the 4 allowed combinations.
+
+      UNKNOWN: the diagrams outgrew their budget
+      """)
+  })
+}
+
+test "a bad rollout is refused, with no report" with scenarios {
+  with_tool(() => {
+    write_file("program", lockout)
+    expect run_rollout("program", "never a,!b\nbad locked_owt\n")
+      == refused("rollout.txt:2: no return has the outcome 'locked_owt'")
+    expect run_rollout("program", "never a,b\nnever !a\nnever a,!b\n")
+      == refused("rollout.txt: the rules allow no combination")
+    expect run_command("program --rollout missing") == refused("missing: no such file or folder")
+
+    answer = run_rollout("program --alone a", "")
+    expect answer.exit_code == 2 and answer.stdout == ""
+    expect answer.stderr.contains("--alone can't be used with --rollout")
   })
 }

@@ -1,7 +1,7 @@
 // A program with no loops, arranged once so that each sample can run it in a single pass.
 import ./bytecode { Flag, Instruction, Operand, Program, Register }
 import ./schedule { Schedule, Slot }
-import ./weights { max_flags }
+import ./weights { Example, flag_bits, max_flags }
 
 // `dying` is a range of the plan's list of that name.
 pub data Edge { to: Slot = 0, dying: (Size, Size) = (0, 0) }
@@ -82,6 +82,13 @@ pub fn Plan.of(program: Program, schedule: Schedule, max_jumps: Size) -> Plan? {
   })
 
   Plan { stages, dying, cell_count, input_cells, flags_by_first_use: schedule.flags_by_first_use }
+}
+
+// Returns whether each flag is on. An example's bits are in the order of the flags' first uses.
+pub fn Plan.flags_of(self, example: Example) -> List<Bool> {
+  var flags = List.filled(@flags_by_first_use.size, false)
+  for bit, flag in @flags_by_first_use { flags[flag] = (flag_bits(example) >> bit) & 1 == 1 }
+  flags
 }
 
 // The sides of a branch that skips more steps than this aren't expected to rejoin soon.

@@ -17,6 +17,7 @@ import ./pool { Limits, Pool }
 import ./report
 import ./rollout { Rollout, Rule }
 import ./schedule { Schedule }
+import ./suspects { Suspects }
 import ./tally { Tally }
 import ./together
 import ./weights { Example, Weight, flag_bits }
@@ -51,6 +52,16 @@ pub fn Setup.under(take self, rollout: Rollout, budget: Budget) -> Setup {
 
 fn Setup.rules(self) -> [Rule] {
   if @rollout is some(rollout) { rollout.rules } else { [] }
+}
+
+// The reports of some samples. Under a rollout, each sample also has its suspects.
+pub data Findings { text: Text = "", suspects: List<Suspects> = [] }
+
+pub fn Findings.sizes(self) -> (Size, Size) { (@text.size, @suspects.size) }
+
+pub fn Findings.truncate(edit self, sizes: (Size, Size)) {
+  @text.truncate(sizes.0)
+  @suspects.truncate(sizes.1)
 }
 
 // It's reused from one sample to the next, and only for one setup.
@@ -89,7 +100,7 @@ pub fn Reporter.new(budget: Budget, core_count: Size = 1) -> Reporter {
 //
 // A sample is finished if a new machine of either kind can finish it, whatever came before. The
 // earlier tries only save time.
-pub fn Reporter.add_report(edit self, setup: Setup, inputs: [Int], edit out: Text) -> Bool {
+pub fn Reporter.add_report(edit self, setup: Setup, inputs: [Int], edit out: Findings) -> Bool {
   // Every machine that it makes, of either kind, is held to its share.
   claim before Pool.new(room, _) { room <= old @share }
   claim before Store.new(_, room, _) { room <= old @share }
@@ -110,16 +121,16 @@ pub fn Reporter.add_report(edit self, setup: Setup, inputs: [Int], edit out: Tex
 }
 
 // This adds nothing if it returns false, and nor do the others that try.
-fn Reporter.try_general(edit self, setup: Setup, inputs: [Int], edit out: Text) -> Bool {
+fn Reporter.try_general(edit self, setup: Setup, inputs: [Int], edit out: Findings) -> Bool {
   proved require @quick is none and trial_budget <= @share
 
-  start = out.size
+  start = out.sizes()
   @favors_general = @run_general(setup, inputs, trial_budget, edit out)
   if not @favors_general { out.truncate(start) }
   @favors_general
 }
 
-fn Reporter.try_one_pass(edit self, setup: Setup, inputs: [Int], edit out: Text) -> Bool {
+fn Reporter.try_one_pass(edit self, setup: Setup, inputs: [Int], edit out: Findings) -> Bool {
   proved require not @favors_general
 
   if setup.plan is some(plan) {
@@ -137,7 +148,13 @@ fn Reporter.try_one_pass(edit self, setup: Setup, inputs: [Int], edit out: Text)
   false
 }
 
-fn Reporter.run_general(self, setup: Setup, inputs: [Int], budget: Budget, edit out: Text) -> Bool {
+fn Reporter.run_general(
+  self,
+  setup: Setup,
+  inputs: [Int],
+  budget: Budget,
+  edit out: Findings,
+) -> Bool {
   proved require @quick is none
 
   add_general(setup, inputs, budget, edit out)
@@ -155,9 +172,11 @@ type Quick {
   ordering: Ordering,
   ruled_levels: List<Level> = [],  // Those for which the pass was given the rules.
   signature: List<Int> = [],
-  reports: Map<List<Int>, Text> = Map(),  // By signature.
+  reports: Map<List<Int>, Report> = Map(),  // By signature.
   report_bytes: Size = 0,
 }
+
+type Report { text: Text, suspects: Suspects? }
 
 const max_report_bytes = 1 << 21
 
@@ -166,17 +185,23 @@ fn Quick.new(plan: Plan, budget: Budget, limits: Limits) -> Quick {
 }
 
 // After it has returned false, it mustn't be used again.
-fn Quick.try_report(edit self, setup: Setup, plan: Plan, inputs: [Int], edit out: Text) -> Bool {
+fn Quick.try_report(
+  edit self,
+  setup: Setup,
+  plan: Plan,
+  inputs: [Int],
+  edit out: Findings,
+) -> Bool {
   @add_report(setup, plan, inputs, edit out) catch _ { return false }
   if setup.has_stats {
-    report.add_stats(edit out, @pass.instructions_run, @pass.peak_node_count())
+    report.add_stats(edit out.text, @pass.instructions_run, @pass.peak_node_count())
   }
 
   true
 }
 
 // Many samples end in the very same way, and then the counting and writing needn't be done again.
-fn Quick.add_report(edit self, setup: Setup, plan: Plan, inputs: [Int], edit out: Text) {
+fn Quick.add_report(edit self, setup: Setup, plan: Plan, inputs: [Int], edit out: Findings) {
   @ordering.suit(plan, inputs)
   @pass.run(plan, inputs, @ordering.levels)
   if not setup.rules().is_empty() and @ruled_levels != @ordering.levels {
@@ -185,18 +210,34 @@ fn Quick.add_report(edit self, setup: Setup, plan: Plan, inputs: [Int], edit out
   }
 
   is_signed = @ordering.is_fixed() and @pass.sign(edit @signature)
-  if is_signed and @reports.get(@signature) is some(text) { return out.add(text) }
+  if is_signed and @reports.get(@signature) is some(known) {
+    if known.suspects is some(theirs) { out.suspects.push(theirs) }
+    return out.text.add(known.text)
+  }
 
-  start = out.size
-  add_outcomes(edit out, setup, @pass.outcomes(plan, @ordering.levels))
-  size = out.size - start + 8 * @signature.size
+  start = out.text.size
+  found = @pass.outcomes(plan, @ordering.levels)
+  add_outcomes(edit out.text, setup, found)
+  own = setup.rollout.map(rollout => first_suspect(found, rollout, plan))
+  if own is some(theirs) { out.suspects.push(theirs) }
+  size = out.text.size - start + 8 * @signature.size
   if not is_signed or size > max_report_bytes { return }
   if @report_bytes + size > max_report_bytes { (@reports, @report_bytes) = (Map(), 0) }
-  @reports[@signature] = out[start..]
+  @reports[@signature] = Report { text: out.text[start..], suspects: own }
   @report_bytes += size
 }
 
-fn add_general(setup: Setup, inputs: [Int], budget: Budget, edit out: Text) -> Bool {
+fn first_suspect(found: Map<Outcome, Weight>, rollout: Rollout, plan: Plan) -> Suspects {
+  examples = found.filter_map((outcome, weight) => if rollout.is_bad(outcome) {
+    some(weight.simplest)
+  } else {
+    none
+  })
+
+  Suspects.starting_with(examples.min().map(example => plan.flags_of(example)))
+}
+
+fn add_general(setup: Setup, inputs: [Int], budget: Budget, edit out: Findings) -> Bool {
   found = together.run(
     setup.program,
     setup.schedule,
@@ -209,9 +250,13 @@ fn add_general(setup: Setup, inputs: [Int], budget: Budget, edit out: Text) -> B
   }
 
   tally = Tally.of(setup.program, found, setup.total)
-  report.add_tally(edit out, tally, setup.combinations, setup.program.flags, budget)
+  report.add_tally(edit out.text, tally, setup.combinations, setup.program.flags, budget)
   if setup.has_stats {
-    report.add_stats(edit out, found.instructions_run, found.store.peak_node_count())
+    report.add_stats(edit out.text, found.instructions_run, found.store.peak_node_count())
+  }
+
+  if setup.rollout is some(rollout) {
+    out.suspects.push(suspects.first(found, rollout, setup.schedule.flags_by_first_use))
   }
 
   found.unfinished.is_empty()

@@ -11,7 +11,7 @@ const ample: Budget = 10_000_000
 
 // Expects the very text that the general machine's tally gives, which is the plain version.
 fn Reporter.expect_plain_report(edit self, setup: Setup, inputs: [Int]) {
-  var fast = "", plain = ""
+  var fast = Findings {}, plain = Findings {}
   expect @try_one_pass(setup, inputs, edit fast)
   expect add_general(setup, inputs, ample, edit plain)
   expect fast == plain
@@ -67,11 +67,11 @@ test "a tight budget leaves the report as the general machine has it, or complet
   seed: u64,
   input: i8,
 ) {
-  var rng = random.new(seed), complete = ""
+  var rng = random.new(seed), complete = Findings {}
   setup = Setup.new(parser.parse(random_program(edit rng, backward: 0.1)), 20, false)
   expect add_general(setup, [input], ample, edit complete)
   for budget in 0..100 by 7 {
-    var reporter = Reporter.new(budget), found = "", plain = ""
+    var reporter = Reporter.new(budget), found = Findings {}, plain = Findings {}
     is_complete = reporter.add_report(setup, [input], edit found)
     is_plain_complete = add_general(setup, [input], budget, edit plain)
     expect is_complete or not is_plain_complete
@@ -96,16 +96,16 @@ test "a program that's only small for the general machine stays with it" {
   setup = Setup.new(parser.parse("{text}{choices}return ok x=x"), 0, false)
   var reporter = Reporter.new(ample)
   for input in [7, 0] {
-    var found = "", plain = ""
+    var found = Findings {}, plain = Findings {}
     expect reporter.add_report(setup, [input], edit found) and reporter.favors_general
     expect add_general(setup, [input], ample, edit plain) and found == plain
   }
 }
 
 fn Reporter.report(edit self, setup: Setup, inputs: [Int]) -> (Bool, Text) {
-  var text = ""
-  is_complete = @add_report(setup, inputs, edit text)
-  (is_complete, text)
+  var out = Findings {}
+  is_complete = @add_report(setup, inputs, edit out)
+  (is_complete, out.text)
 }
 
 fn first_report(setup: Setup, inputs: [Int], budget: Budget) -> (Bool, Text) {
@@ -130,8 +130,8 @@ test "a finished report doesn't depend on a limit or a budget that it's within" 
   (_, expected) = first_report(Setup.new(program, 100, false), [], ample)
   for max_jumps in [1, 2, 100] {
     setup = Setup.new(program, max_jumps, false)
-    var general = ""
-    expect add_general(setup, [], ample, edit general) and general == expected
+    var general = Findings {}
+    expect add_general(setup, [], ample, edit general) and general.text == expected
     expect first_report(setup, [], tightest_budget(setup, [])) == (true, expected)
   }
 }
@@ -157,12 +157,12 @@ test "a reused machine only finishes what a new one could with half of the margi
   setup = Setup.new(parser.parse(random_service(edit rng, flags: 9, rules: 20)), 0, false)
   plan = setup.plan else panic("it has no loop")
   budget = reuse_margin * rng.below(1 << rng.between(4, 11))
-  var reporter = Reporter.new(budget), text = ""
+  var reporter = Reporter.new(budget), out = Findings {}
   for _ in 0..30 {
     inputs = [rng.below(8) * 10, rng.below(8) * 10]
-    if not reporter.try_one_pass(setup, inputs, edit text) { continue }
+    if not reporter.try_one_pass(setup, inputs, edit out) { continue }
     var fresh = Quick.new(plan, budget / 2, Limits {}.fitted(budget))
-    expect fresh.try_report(setup, plan, inputs, edit text)
+    expect fresh.try_report(setup, plan, inputs, edit out)
   }
 }
 
@@ -341,8 +341,8 @@ test "each of many samples gets its own report, whatever is remembered or forgot
   var reporter = Reporter { budget: ample, share: ample, limits }
   for _ in 0..40 {
     inputs = List.filled_by(program.input_count, _ => rng.between(-2, 4) * [1, 20][rng.below(2)])
-    var text = ""
-    expect reporter.try_one_pass(setup, inputs, edit text)
-    expect_true_report(text, program, inputs, 0)
+    var out = Findings {}
+    expect reporter.try_one_pass(setup, inputs, edit out)
+    expect_true_report(out.text, program, inputs, 0)
   }
 }
