@@ -15,8 +15,9 @@ import ./partitions { Level }
 import ./plan { Edge, Plan, is_below }
 import ./plan_alone { State, dies, first_cells, next_state, state_after, value_of }
 import ./pool { Held, Limits, Pool, one, zero }
-import ./rollout { Rule }
+import ./rollout { Rollout, Rule }
 import ./schedule { Slot }
+import ./suspects { Search, Suspects }
 import ./trails { Trail, Trails, everyone }
 import ./weights { Example, Weight, example_of_flag, weightless }
 
@@ -513,11 +514,14 @@ inline fn Pass.choose_cells(edit self, condition: Held, from: Size, to: Size) {
   }
 }
 
-// Keeps the running lane, those that are waiting, and whatever the endings need.
-fn Pass.collect(edit self, running: Trail) {
+// Keeps the running lane, those that are waiting, whatever the endings need, and the `others`.
+fn Pass.collect(edit self, running: Trail, others: [Held] = []) {
   proved require @trails.holds(running)
   claim @trails.holds(running) and @trails.has(running) == (old @trails).has(running)
   claim @is_tidied(old self)
+  claim every held in others {
+    if (old @pool).holds(held) { @pool.keeps(old @pool, held) }
+  }
 
   var trails: List<Trail> = [running]
   for done, slot in @waiting_slots.unordered() {
@@ -540,7 +544,7 @@ fn Pass.collect(edit self, running: Trail) {
     @cells[frame..frame + @cell_count].fill(zero)
   }
 
-  var roots = @cells + @fields
+  var roots = @cells + @fields + others
   if @allowed != one { roots.push(@allowed) }
   @trails.add_roots(@pool, trails, edit roots)
   @pool.collect(roots)
@@ -588,15 +592,14 @@ pub fn Pass.sign(edit self, edit signature: List<Int>) -> Bool {
 
 // Returns the last run's outcomes. An example's bits are in the order of the flags' first uses.
 pub fn Pass.outcomes(edit self, plan: Plan, levels: [Level]) -> Map<Outcome, Weight> {
-  var flags = List.filled(levels.size, Example(0)), found = Map<Outcome, Weight>()
-  for bit, flag in plan.flags_by_first_use { flags[levels[flag]] = example_of_flag(bit) }
+  flags = examples_by_level(plan, levels)
+  var found = Map<Outcome, Weight>()
 
   // If these sets come again, then so will the whole report.
   @pool.is_sharing = false
   for index in 0..@endings.size {
     if @pool.is_due_for_collection() { @collect(everyone) }
     ending = @endings[index]
-    stage = plan.stages[ending.slot]
     set = @trails.since(edit @pool, everyone, ending.trail)
     @pool.weigh(
       set,
@@ -604,17 +607,70 @@ pub fn Pass.outcomes(edit self, plan: Plan, levels: [Level]) -> Map<Outcome, Wei
       @fields[ending.fields.0..ending.fields.1],
       flags,
       (fields, weight) => {
-        outcome: Outcome = match (ending.fault, stage.instruction) {
-          (some(fault), _) => :faulted(fault, stage.line)
-          (none, :finish(verdict, _)) => :returned(verdict, fields)
-          else => panic("a run ends at a fault or a return")
-        }
-
-        edit total = found.get_or_insert(outcome, weightless)
+        edit total = found.get_or_insert(ending.outcome(plan, fields), weightless)
         total = total.plus(weight)
       },
     )
   }
 
   found
+}
+
+fn examples_by_level(plan: Plan, levels: [Level]) -> List<Example> {
+  var flags = List.filled(levels.size, Example(0))
+  for bit, flag in plan.flags_by_first_use { flags[levels[flag]] = example_of_flag(bit) }
+  flags
+}
+
+inline fn Ending.outcome(self, plan: Plan, fields: [Int]) -> Outcome {
+  stage = plan.stages[@slot]
+  match (@fault, stage.instruction) {
+    (some(fault), _) => :faulted(fault, stage.line)
+    (none, :finish(verdict, _)) => :returned(verdict, fields)
+    else => panic("a run ends at a fault or a return")
+  }
+}
+
+// Answers a search about the last run.
+pub fn Pass.seek(
+  edit self,
+  plan: Plan,
+  levels: [Level],
+  rollout: Rollout,
+  search: Search,
+) -> Suspects {
+  @pool.is_sharing = false
+  bad = @bad_set(plan, rollout)
+  flags = examples_by_level(plan, levels)
+
+  // The causes and suspects make a small diagram, so the large one needn't be rebuilt for each.
+  var uncovered = one, found = List<List<Bool>>()
+  for cause in search.known {
+    uncovered = without(edit @pool, uncovered, Rule.against(cause), levels)
+  }
+
+  loop {
+    if @pool.is_due_for_collection() { @collect(everyone, [bad, uncovered]) }
+    var left = weightless
+    @pool.weigh(bad, uncovered, [], flags, (_, weight) => { left = left.plus(weight) })
+    if left == weightless { return Suspects { found, rest: :cleared } }
+
+    suspect = plan.flags_of(left.simplest)
+    found.push(suspect)
+    if found.size >= search.wanted { return Suspects { found, rest: :unexamined } }
+    uncovered = without(edit @pool, uncovered, Rule.against(suspect), levels)
+  }
+}
+
+// Gives 1 in the allowed combinations that ended badly, and 0 elsewhere.
+fn Pass.bad_set(edit self, plan: Plan, rollout: Rollout) -> Held {
+  var bad = zero
+  for index in 0..@endings.size {
+    if not rollout.is_bad(@endings[index].outcome(plan, [])) { continue }
+    if @pool.is_due_for_collection() { @collect(everyone, [bad]) }
+    set = @trails.since(edit @pool, everyone, @endings[index].trail)
+    bad = @pool.compute_or_zero(:either, bad, set)
+  }
+
+  @pool.compute_or_zero(:both, bad, @allowed)
 }

@@ -182,6 +182,16 @@ fn Writer.repeat(edit self, edit rng: Rng, depth: Size) {
   @line("jump {top}\n{end}:")
 }
 
+// One of the kinds above, with few enough flags to try every combination.
+pub fn random_mixed(edit rng: Rng) -> Text {
+  match rng.below(4) {
+    0 => random_program(edit rng, backward: 0.1)
+    1 => random_choices(edit rng)
+    2 => random_loops(edit rng, flags: 7, inputs: 2)
+    else => random_service(edit rng, flags: 8, rules: 40)
+  }
+}
+
 // Up to `most` rules, of up to four flags each. They may allow nothing.
 pub fn random_rules(edit rng: Rng, flags: Size, most: Size) -> List<Rule> {
   List.filled_by(rng.between(0, most), _ => {

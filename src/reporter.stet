@@ -17,7 +17,7 @@ import ./pool { Limits, Pool }
 import ./report
 import ./rollout { Rollout, Rule }
 import ./schedule { Schedule }
-import ./suspects { Suspects }
+import ./suspects { Search, Suspects }
 import ./tally { Tally }
 import ./together
 import ./weights { Example, Weight, flag_bits }
@@ -32,6 +32,7 @@ pub type Setup {
   max_jumps: Size,
   has_stats: Bool,
   rollout: Rollout? = none,
+  search: Search? = none,  // If there's one, a sample only gets suspects, and no report.
 }
 
 pub fn Setup.new(take program: Program, max_jumps: Size, has_stats: Bool) -> Setup {
@@ -48,6 +49,12 @@ pub fn Setup.under(take self, rollout: Rollout, budget: Budget) -> Setup {
   total = allowed.count(rules, @schedule.flags_by_first_use, budget)
   combinations = report.combinations_text(total, "allowed combination")
   Setup { ..self, total, combinations, rollout: Rollout { ..rollout, rules } }
+}
+
+pub fn Setup.searching(self, search: Search) -> Setup {
+  require @rollout is not none
+
+  Setup { ..self, has_stats: false, search }
 }
 
 fn Setup.rules(self) -> [Rule] {
@@ -216,15 +223,28 @@ fn Quick.add_report(edit self, setup: Setup, plan: Plan, inputs: [Int], edit out
   }
 
   start = out.text.size
-  found = @pass.outcomes(plan, @ordering.levels)
-  add_outcomes(edit out.text, setup, found)
-  own = setup.rollout.map(rollout => first_suspect(found, rollout, plan))
-  if own is some(theirs) { out.suspects.push(theirs) }
-  size = out.text.size - start + 8 * @signature.size
+  own = @examine(setup, plan, edit out.text)
+  var size = out.text.size - start + 8 * @signature.size
+  if own is some(theirs) {
+    out.suspects.push(theirs)
+    size += theirs.found.sum(flags => flags.size)
+  }
+
   if not is_signed or size > max_report_bytes { return }
   if @report_bytes + size > max_report_bytes { (@reports, @report_bytes) = (Map(), 0) }
   @reports[@signature] = Report { text: out.text[start..], suspects: own }
   @report_bytes += size
+}
+
+// Writes the last run's table, unless this is a search. It has suspects if there's a rollout.
+fn Quick.examine(edit self, setup: Setup, plan: Plan, edit out: Text) -> Suspects? {
+  if setup.rollout is some(rollout) and setup.search is some(search) {
+    return @pass.seek(plan, @ordering.levels, rollout, search)
+  }
+
+  found = @pass.outcomes(plan, @ordering.levels)
+  add_outcomes(edit out, setup, found)
+  setup.rollout.map(rollout => first_suspect(found, rollout, plan))
 }
 
 fn first_suspect(found: Map<Outcome, Weight>, rollout: Rollout, plan: Plan) -> Suspects {
@@ -247,6 +267,12 @@ fn add_general(setup: Setup, inputs: [Int], budget: Budget, edit out: Findings) 
     setup.rules(),
   ) catch _ {
     return false
+  }
+
+  if setup.rollout is some(rollout) and setup.search is some(search) {
+    sought = suspects.seek(found, rollout, search)
+    out.suspects.push(sought)
+    return sought.rest is not :over_budget
   }
 
   tally = Tally.of(setup.program, found, setup.total)

@@ -3,8 +3,9 @@ import ./alone
 import ./demo
 import ./parser
 import ./plain_reports { expect_true_report, rows_of }
+import ./truth_tables { allows, flags_of }
 import ./random_programs {
-  random_choices, random_loops, random_program, random_rules, random_service,
+  random_choices, random_loops, random_mixed, random_program, random_rules, random_service,
 }
 
 const ample: Budget = 10_000_000
@@ -178,18 +179,63 @@ test "a report on nested loops is what running each combination alone gives" (se
 
 test "under rules, either machine reports just the allowed combinations" (seed: u64) {
   var rng = random.new(seed), reporter = Reporter.new(ample)
-  program = parser.parse(match rng.below(3) {
-    0 => random_program(edit rng, backward: 0.1)
-    1 => random_loops(edit rng, flags: 7, inputs: 2)
-    else => random_service(edit rng, flags: 8, rules: 40)
-  })
-
+  program = parser.parse(random_mixed(edit rng))
   rules = random_rules(edit rng, program.flags.size, 14)
   setup = Setup.new(program, 10, false).under(Rollout { rules }, ample)
   if setup.total.is_zero() { return }
   for _ in 0..3 {
     inputs = List.filled_by(program.input_count, _ => rng.between(-1, 3) * [1, 20][rng.below(2)])
     expect_true_report(reporter.report(setup, inputs).1, program, inputs, 10, rules)
+    if setup.plan is not none { reporter.expect_plain_report(setup, inputs) }
+  }
+}
+
+test "a search finds the simplest bad combinations that nothing earlier covers" (seed: u64) {
+  var rng = random.new(seed)
+  program = parser.parse(random_mixed(edit rng))
+  flag_count = program.flags.size
+  rollout = Rollout {
+    rules: random_rules(edit rng, flag_count, 6),
+    bad_verdicts: Set.of([rng.below(program.verdicts.size)]),
+  }
+
+  known = List.filled_by(rng.below(3), _ => List.filled_by(flag_count, _ => rng.chance(0.4)))
+  search = Search { known, wanted: rng.between(1, 11) }
+  setup = Setup.new(program, 10, true).under(rollout, ample).searching(search)
+  if setup.total.is_zero() { return }
+
+  limits = Limits {
+    small_nodes: rng.below(12),
+    spare_nodes: rng.below(50),
+    shared_nodes: rng.below(200),
+  }
+
+  var reporter = Reporter { budget: ample, share: ample, limits }
+  for _ in 0..3 {
+    inputs = List.filled_by(program.input_count, _ => rng.between(-1, 3) * [1, 20][rng.below(2)])
+    var left = List
+      .filled_by(1 << flag_count, number => flags_of(number, flag_count))
+      .filter(flags => {
+        allows(rollout.rules, flags)
+          and rollout.is_bad(alone.run(program, inputs, flags, 10))
+          and allows(known.map(cause => Rule.against(cause)), flags)
+      })
+
+    var out = Findings {}
+    expect reporter.add_report(setup, inputs, edit out) and out.text == ""
+    [answer] = out.suspects else panic("a sample has one answer")
+    for suspect in answer.found {
+      expect left.has(suspect)
+        and left.all(flags => flags.count(on => on) >= suspect.count(on => on))
+      left.retain(flags => allows([Rule.against(suspect)], flags))
+    }
+
+    expect if answer.rest is :cleared {
+      left.is_empty()
+    } else {
+      answer.found.size == search.wanted
+    }
+
     if setup.plan is not none { reporter.expect_plain_report(setup, inputs) }
   }
 }

@@ -13,6 +13,16 @@ pub spec fn Rule.matches(self, c: Combination) -> Bool {
   every setting in @settings { c.is_on(setting.flag) == setting.is_on }
 }
 
+// It matches each combination that has all of these flags on, whatever else is.
+pub fn Rule.against(flags: [Bool]) -> Rule {
+  var settings = List<Setting>()
+  for flag, is_on in flags {
+    if is_on { settings.push(Setting { flag, is_on }) }
+  }
+
+  Rule { settings }
+}
+
 pub spec fn is_allowed(rules: [Rule], c: Combination) -> Bool {
   every rule in rules { not rule.matches(c) }
 }

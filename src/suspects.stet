@@ -1,8 +1,10 @@
 // Allowed combinations that end badly for one sample, and so may be causes.
+import ./allowed
 import ./bytecode { Flag }
 import ./census { Census }
+import ./diagrams { Diagram, Store, nothing }
 import ./machine { Exploration }
-import ./rollout { Rollout }
+import ./rollout { Rollout, Rule }
 
 // The simplest comes first. Any that's left out has at least as many flags on as the last.
 pub data Suspects { found: List<List<Bool>> = [], rest: Rest = :cleared }
@@ -12,6 +14,10 @@ pub type Rest =
   | cleared  // Each has all the flags of a suspect on, or of a cause that was known.
   | unexamined
   | over_budget
+
+// Asks for up to `wanted` suspects. Each is the simplest that doesn't have all the flags of a known
+// cause on, nor those of an earlier suspect.
+pub data Search { known: List<List<Bool>>, wanted: Size }
 
 // What a sample's table shows, which is its simplest bad example if it has any.
 pub fn Suspects.starting_with(take simplest: List<Bool>?) -> Suspects {
@@ -35,4 +41,42 @@ pub fn first(run: Exploration, rollout: Rollout, flags_by_first_use: [Flag]) -> 
   Suspects.starting_with(examples.min_by(flags => {
     (flags.count(is_on => is_on), flags_by_first_use.reversed().map(flag => flags[flag]))
   }))
+}
+
+// The general machine's answer to a search.
+pub fn seek(take run: Exploration, rollout: Rollout, search: Search) -> Suspects {
+  if not run.unfinished.is_empty() { return Suspects { rest: :over_budget } }
+
+  sets = run.outcomes.filter_map((outcome, set) => if rollout.is_bad(outcome) {
+    some(set)
+  } else {
+    none
+  })
+
+  var store = take run.store, found = List<List<Bool>>()
+  rest = add_simplest(edit store, sets, search, edit found) catch _ { :over_budget }
+  Suspects { found, rest }
+}
+
+fn add_simplest(
+  edit store: Store,
+  sets: [Diagram],
+  search: Search,
+  edit found: List<List<Bool>>,
+) -> Rest {
+  store.collect(sets)
+  var left = store.union_of(sets, set => set)
+  for cause in search.known {
+    left = allowed.without(edit store, left, Rule.against(cause))
+  }
+
+  while left != nothing {
+    var counter = Census.new(store, store.flag_count())
+    suspect = counter.example(left)
+    found.push(suspect)
+    if found.size >= search.wanted { return :unexamined }
+    left = allowed.without(edit store, left, Rule.against(suspect))
+  }
+
+  :cleared
 }
