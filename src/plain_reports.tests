@@ -2,6 +2,7 @@
 // either machine, or with what counts their sets or writes their reports.
 import ./alone
 import ./bytecode { Program }
+import ./causes { Causes }
 import ./combination
 import ./rollout { Rule }
 import ./truth_tables { allows, flags_of }
@@ -37,5 +38,27 @@ pub fn expect_true_report(
     own = members[row.outcome]
     expect own.has(row.example)
     expect own.all(member => member.count(on => on) >= row.example.count(on => on))
+  }
+}
+
+fn is_part_of(a: [Bool], b: [Bool]) -> Bool {
+  List.filled_by(a.size, i => b[i] or not a[i]).all(ok => ok)
+}
+
+// `bad` has every allowed combination that ends badly for some sample.
+pub fn expect_true_causes(causes: Causes, bad: [List<Bool>]) {
+  distinct = Set.of(bad).keys()
+  all = distinct.filter(
+    flags => not distinct.any(other => other != flags and is_part_of(other, flags))
+  )
+  expect causes.found.all(cause => all.has(cause))
+    and Set.of(causes.found).size == causes.found.size
+
+  sizes = all.map(flags => flags.count(on => on)).sorted()
+  expect causes.found.map(flags => flags.count(on => on)) == sizes[..causes.found.size]
+  expect match causes.extent {
+    :whole => causes.found.size == all.size <= 10
+    :more => causes.found.size == 10 < all.size
+    :over_budget => 1 <= causes.found.size <= 10
   }
 }
