@@ -1,6 +1,10 @@
-// Reports all of the samples under a rollout, and then says whether any can end badly.
+// Reports all of the samples under a rollout, and then says whether any can end badly, and why.
+import ./alone
 import ./batches
+import ./causes { Causes, count_on }
+import ./combination
 import ./diagrams { Budget }
+import ./outcome { Outcome }
 import ./reporter { Setup }
 import ./roster { Roster }
 
@@ -34,5 +38,53 @@ pub fn check(
   }
 
   write("FAIL: {failing.with_commas()} of {samples.count().with_noun("sample")} can end badly\n")
+  found = causes.find(summary.suspects, (chosen, search) => {
+    batches.report_all(
+      setup.searching(search),
+      samples.select(chosen),
+      budget,
+      core_count,
+      _ => {},
+    ).suspects
+  })
+
+  write(list_causes(setup, samples, found))
   :failed
+}
+
+fn list_causes(setup: Setup, samples: Roster, list: Causes) -> Text {
+  var text = ""
+  for cause in list.found.sorted_by(
+    flags => (count_on(flags), combination.text(flags, setup.program.flags))
+  ) {
+    (index, outcome) = first_bad_ending(setup, samples, cause)
+    var inputs = List<Int>()
+    ending = "{samples.read(index, edit inputs)}: {outcome.describe(setup.program)}"
+    if count_on(cause) == 0 {
+      text.add("# with no flag on, {ending}\n")
+    } else {
+      text.add("never {combination.text(cause, setup.program.flags)}  # {ending}\n")
+    }
+  }
+
+  text + match list.extent {
+    :whole => ""
+    :more => "# There are more.\n"
+    :over_budget => "# The search for causes outgrew the budget.\n"
+  }
+}
+
+// Runs the cause on the plain interpreter, so what its line says doesn't rest on either machine.
+fn first_bad_ending(setup: Setup, samples: Roster, cause: [Bool]) -> (Size, Outcome) {
+  rollout = setup.rollout else panic("only a rollout has causes")
+  if not rollout.allows(cause) { panic("a cause is allowed") }
+
+  var inputs = List<Int>()
+  for index in 0..samples.count() {
+    _ = samples.read(index, edit inputs)
+    outcome = alone.run(setup.program, inputs, cause, setup.max_jumps)
+    if rollout.is_bad(outcome) { return (index, outcome) }
+  }
+
+  panic("a cause ends badly for some sample")
 }

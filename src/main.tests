@@ -198,13 +198,199 @@ test "a rollout passes if no allowed combination ends badly" with scenarios {
   })
 }
 
-test "it fails if one does, and every fault is bad" with scenarios {
+test "it fails if one does, and lists the causes" with scenarios {
   with_tool(() => {
-    answer = run_rollout("signup people", "bad refused")
-    expect answer.exit_code == 3
-      and answer.stdout.contains("\n\nFAIL: 1 of 2 samples can end badly\n")
+    plans = """
+      # What may ship this quarter.
+      never signups_paused
+      never retire_sms,!passkeys   # Passkeys come first.
+
+      bad enrolled_with_no_way_to_sign_in
+      """
+    expect run_rollout("--demo", plans) == exits(3, """
+      employee: 6 outcomes in 393,216 allowed combinations
+          count  outcome                                       example
+        122,880  enrolled factors_to_set_up=2 session_days=30  -
+        122,880  enrolled factors_to_set_up=2 session_days=7   short_sessions
+         98,304  refused_uninvited                             invite_only
+         18,432  enrolled factors_to_set_up=1 session_days=30  retire_passwords
+         18,432  enrolled factors_to_set_up=1 session_days=7   retire_passwords,short_sessions
+         12,288  refused_too_few_factors                       retire_passwords,require_two_factors
+
+      teenager: 8 outcomes in 393,216 allowed combinations
+          count  outcome                                       example
+        107,520  enrolled factors_to_set_up=2 session_days=30  -
+        107,520  enrolled factors_to_set_up=2 session_days=7   short_sessions
+         98,304  refused_too_young minimum_age=16              raise_minimum_age
+         18,432  refused_too_risky                             new_risk_model,penalize_new_device,strict_risk_limit
+         18,432  sent_to_review                                new_risk_model,penalize_new_device,strict_risk_limit,manual_review
+         16,128  enrolled factors_to_set_up=1 session_days=30  retire_passwords
+         16,128  enrolled factors_to_set_up=1 session_days=7   retire_passwords,short_sessions
+         10,752  refused_too_few_factors                       retire_passwords,require_two_factors
+
+      traveler: 9 outcomes in 393,216 allowed combinations
+         count  outcome                                       example
+        73,728  refused_too_risky                             penalize_vpn,strict_risk_limit
+        73,728  sent_to_review                                penalize_vpn,strict_risk_limit,manual_review
+        51,200  refused_too_few_factors                       retire_passwords,require_two_factors
+        46,080  enrolled factors_to_set_up=1 session_days=30  retire_passwords
+        46,080  enrolled factors_to_set_up=1 session_days=7   retire_passwords,short_sessions
+        40,960  enrolled factors_to_set_up=2 session_days=30  -
+        40,960  enrolled factors_to_set_up=2 session_days=7   short_sessions
+        10,240  enrolled_with_no_way_to_sign_in               passkeys,retire_passwords,retire_sms,grace_period
+        10,240  fault: division by zero at line 87            passkeys,retire_passwords,retire_sms,grace_period,split_recovery_codes
+
+      FAIL: 1 of 3 samples can end badly
+      never passkeys,retire_passwords,retire_sms,grace_period  # traveler: enrolled_with_no_way_to_sign_in
+      """)
+  })
+}
+
+const checkout = """
+  flag zone_pricing
+  flag coupons
+  flag free_shipping
+  flag split_payment
+  input total
+  input cards
+    mul off coupons 30
+    sub total total off
+    mul off zone_pricing 15
+    sub total total off
+    jump_if free_shipping pay
+    add total total 10
+  pay:
+    le loss total 0
+    jump_if loss unpaid
+    jump_unless split_payment done
+    div total total cards
+  done:
+    return paid
+  unpaid:
+    return given_away total=total
+  """
+
+test "the causes are one list for all the samples, and pasting them gives a pass" with scenarios {
+  with_tool(() => {
+    write_file("program", checkout)
+    write_file(
+      "samples",
+      """
+        large total=100 cards=2
+        medium total=40 cards=1
+        small total=25 cards=1
+        voucher total=100 cards=0
+        """,
+    )
+    answer = run_rollout("program samples", "bad given_away\n")
+    expect answer == exits(3, """
+      large: 1 outcome in 16 allowed combinations
+        count  outcome  example
+           16  paid     -
+
+      medium: 2 outcomes in 16 allowed combinations
+        count  outcome              example
+           14  paid                 -
+            2  given_away total=-5  zone_pricing,coupons,free_shipping
+
+      small: 4 outcomes in 16 allowed combinations
+        count  outcome               example
+           10  paid                  -
+            2  given_away total=-10  zone_pricing,coupons
+            2  given_away total=-20  zone_pricing,coupons,free_shipping
+            2  given_away total=-5   coupons,free_shipping
+
+      voucher: 2 outcomes in 16 allowed combinations
+        count  outcome                             example
+            8  fault: division by zero at line 17  split_payment
+            8  paid                                -
+
+      FAIL: 3 of 4 samples can end badly
+      never split_payment  # voucher: fault: division by zero at line 17
+      never coupons,free_shipping  # small: given_away total=-5
+      never zone_pricing,coupons  # small: given_away total=-10
+      """)
+
+    pasted = answer.stdout.lines().last_items(3).join("\n")
+    expect run_rollout("program samples", "bad given_away\n{pasted}").exit_code == 0
+  })
+}
+
+test "a cause may have no flag on" with scenarios {
+  with_tool(() => {
+    write_file(
+      "program",
+      """
+        flag backoff
+        flag give_up
+        flag log
+          set tries 0
+        again:
+          add tries tries 1
+          ge enough tries 3
+          both stop enough give_up
+          jump_unless stop again
+          return stopped tries=tries slow=backoff
+        """,
+    )
+    expect run_rollout("program --max-jumps 5", "never log\n") == exits(3, """
+      main: 3 outcomes in 4 allowed combinations
+        count  outcome                                   example
+            2  fault: too many backward jumps at line 9  -
+            1  stopped tries=3 slow=0                    give_up
+            1  stopped tries=3 slow=1                    backoff,give_up
+
+      FAIL: 1 of 1 sample can end badly
+      # with no flag on, main: fault: too many backward jumps at line 9
+      """)
+  })
+}
+
+test "a fault doesn't matter if it's ruled out" with scenarios {
+  with_tool(() => {
     expect run_rollout("spin --max-jumps 9", "").exit_code == 3
     expect run_rollout("spin", "never stuck").exit_code == 0
+  })
+}
+
+test "only ten causes are listed" with scenarios {
+  with_tool(() => {
+    var flags = "", code = "both pair x y\n"
+    for i, name in ["k", "j", "i", "h", "g", "f", "e", "d", "c", "b", "pair"] {
+      flags.add(if name == "pair" { "flag x\nflag y\n" } else { "flag {name}\n" })
+      code.add("set rule {i + 1}\njump_if {name} broke\n")
+    }
+
+    write_file("program", "{flags}{code}return fine\nbroke:\nreturn broken rule=rule\n")
+    expect run_rollout("program", "bad broken\n") == exits(3, """
+      main: 12 outcomes in 4,096 allowed combinations
+        count  outcome         example
+        2,048  broken rule=1   k
+        1,024  broken rule=2   j
+          512  broken rule=3   i
+          256  broken rule=4   h
+          128  broken rule=5   g
+           64  broken rule=6   f
+           32  broken rule=7   e
+           16  broken rule=8   d
+            8  broken rule=9   c
+            4  broken rule=10  b
+            3  fine            -
+            1  broken rule=11  x,y
+
+      FAIL: 1 of 1 sample can end badly
+      never b  # main: broken rule=10
+      never c  # main: broken rule=9
+      never d  # main: broken rule=8
+      never e  # main: broken rule=7
+      never f  # main: broken rule=6
+      never g  # main: broken rule=5
+      never h  # main: broken rule=4
+      never i  # main: broken rule=3
+      never j  # main: broken rule=2
+      never k  # main: broken rule=1
+      # There are more.
+      """)
   })
 }
 

@@ -24,14 +24,14 @@ import ./weights { Example, Weight, flag_bits }
 
 // What's worked out once for all the samples.
 pub type Setup {
-  program: Program,
+  pub readonly program: Program,
   schedule: Schedule,
   plan: Plan?,
   pub readonly total: Nat,  // How many combinations are allowed.
   combinations: Text,
-  max_jumps: Size,
+  pub readonly max_jumps: Size,
   has_stats: Bool,
-  rollout: Rollout? = none,
+  pub readonly rollout: Rollout? = none,
   search: Search? = none,  // If there's one, a sample only gets suspects, and no report.
 }
 

@@ -30,6 +30,12 @@ pub spec fn is_allowed(rules: [Rule], c: Combination) -> Bool {
 // `bad_verdicts` has positions in the program's verdicts.
 pub data Rollout { rules: List<Rule> = [], bad_verdicts: Set<Size> = Set() }
 
+pub fn Rollout.allows(self, flags: [Bool]) -> Bool {
+  claim result == is_allowed(@rules, Combination { flags })
+
+  @rules.all(rule => rule.settings.any(setting => flags[setting.flag] != setting.is_on))
+}
+
 pub fn Rollout.is_bad(self, outcome: Outcome) -> Bool {
   match outcome {
     :returned(verdict, _) => @bad_verdicts.has(verdict)

@@ -39,6 +39,17 @@ pub fn Roster.read(self, index: Size, edit inputs: List<Int>) -> Str {
   record[at..].utf8() else panic("a name is text")
 }
 
+// Has just the samples at these positions.
+pub fn Roster.select(self, indexes: [Size]) -> Roster {
+  var chosen = Roster { input_count: @input_count }, inputs = List<Int>()
+  for index in indexes {
+    name = @read(index, edit inputs)
+    chosen.add(name, inputs)
+  }
+
+  chosen
+}
+
 // Gives what samples.parse does. That's also what says what's wrong with a file, if anything is.
 pub fn parse(text: Str, input_names: [Text]) -> Roster {
   try_parse(text, input_names, piece_bytes: 1 << 17)
