@@ -12,6 +12,9 @@ import ./schedule { Slot }
 // With fewer changes than this to one register, a rehearsal takes more time than it saves.
 const min_changes = 16
 
+// A rollout's rules are worked out again for each order, which for more than this costs too much.
+const max_rules = 32
+
 const never_needed = Int.max_value()
 
 // `flags` has a bit for each flag that the value may depend on. The number only counts if it's 0.
@@ -23,7 +26,7 @@ pub type Ordering {
 }
 
 // It starts in the order of the flags' first uses.
-pub fn Ordering.new(plan: Plan) -> Ordering {
+pub fn Ordering.new(plan: Plan, rule_count: Size = 0) -> Ordering {
   var levels = List.filled(plan.flags_by_first_use.size, Level(0)), changes = Map<Size, Int>()
   for level, flag in plan.flags_by_first_use { levels[flag] = Level(level) }
   for stage in plan.stages {
@@ -32,7 +35,8 @@ pub fn Ordering.new(plan: Plan) -> Ordering {
 
   var changes_busiest = List<Bool>()
   if changes.entry_list().max_by(entry => entry.value) is some(busiest)
-      and busiest.value >= min_changes {
+      and busiest.value >= min_changes
+      and rule_count <= max_rules {
     changes_busiest = plan.stages.map(stage => stage.changed == busiest.key)
   }
 

@@ -3,10 +3,10 @@ import ./parser
 import ./random_programs { random_service }
 import ./schedule { Schedule }
 
-fn levels_of(text: Str, inputs: [Int]) -> List<Level> {
+fn levels_of(text: Str, inputs: [Int], rule_count: Size = 0) -> List<Level> {
   program = parser.parse(text)
   plan = Plan.of(program, Schedule.of(program), 0) else panic("it has no loop")
-  var ordering = Ordering.new(plan)
+  var ordering = Ordering.new(plan, rule_count)
   ordering.suit(plan, inputs)
   ordering.levels
 }
@@ -39,6 +39,12 @@ test "a larger one's are in the order that its busiest register needs them" {
   text = rules + "add risk risk 1\n".repeat(min_changes) + ending
   expect levels_of(text, [0]) == [0, 1, 2]
   expect levels_of(text, [1]) == [1, 2, 0]
+}
+
+test "under a rollout with many rules, they stay in the order of their first uses" {
+  text = rules + "add risk risk 1\n".repeat(min_changes) + ending
+  expect levels_of(text, [0], max_rules) == [0, 1, 2]
+  expect levels_of(text, [0], max_rules + 1) == [2, 1, 0]
 }
 
 test "each flag has a level of its own" (seed: u64, a: Int, b: Int) {

@@ -125,8 +125,10 @@ inline fn Descent.next_level(self, a: Partition, b: Partition) -> Level? {
   }
 }
 
-// A larger table than this misses the cache so often that hashing is faster.
+// A larger table than this misses the cache so often that hashing is faster, unless many of its
+// pairs occur. They do when a rollout's rules have little to do with the program.
 const max_direct_entries = 1 << 18
+const entries_per_edge = 8
 
 // Goes down past the next level, and writes the node of each pair that had been reached.
 fn Descent.step(
@@ -163,7 +165,7 @@ fn Descent.step(
     nodes.copy_from(xs)
     for i, edit reached in to[..a_width] { reached = Pair { a: u32(i), b: 0 } }
     @width = a_width
-  } else if a_width * b_width > max_direct_entries {
+  } else if a_width * b_width > max(max_direct_entries, entries_per_edge * to.size) {
     @width = @hashing.follow(edit numbering, from, xs, ys, edit nodes, edit to)
   } else {
     @width = numbering.lend(a_width * b_width, to.size, (edit table, base) => {

@@ -120,7 +120,7 @@ pub fn Reporter.add_report(edit self, setup: Setup, inputs: [Int], edit out: Fin
     if @share > usual_budget and @try_general(setup, inputs, edit out) { return true }
 
     // With the whole budget's limits, it takes the same steps on any share.
-    var fresh = @new_quick(plan, @share, @limits.fitted(@budget))
+    var fresh = @new_quick(setup, plan, @share, @limits.fitted(@budget))
     if fresh.try_report(setup, plan, inputs, edit out) { return true }
   }
 
@@ -144,7 +144,7 @@ fn Reporter.try_one_pass(edit self, setup: Setup, inputs: [Int], edit out: Findi
     if @quick is none {
       safe = if setup.has_stats { @budget } else { @budget / reuse_margin }
       room = min(min(safe, @share), usual_budget)
-      @quick = @new_quick(plan, room, @limits.fitted(room))
+      @quick = @new_quick(setup, plan, room, @limits.fitted(room))
     }
 
     edit quick = @quick else panic("it has just been made")
@@ -167,10 +167,10 @@ fn Reporter.run_general(
   add_general(setup, inputs, budget, edit out)
 }
 
-fn Reporter.new_quick(self, plan: Plan, budget: Budget, limits: Limits) -> Quick {
+fn Reporter.new_quick(self, setup: Setup, plan: Plan, budget: Budget, limits: Limits) -> Quick {
   proved require @quick is none
 
-  Quick.new(plan, budget, limits)
+  Quick.new(setup, plan, budget, limits)
 }
 
 // The one-pass machine, and the reports that it has made lately.
@@ -187,8 +187,8 @@ type Report { text: Text, suspects: Suspects? }
 
 const max_report_bytes = 1 << 21
 
-fn Quick.new(plan: Plan, budget: Budget, limits: Limits) -> Quick {
-  Quick { pass: Pass.new(plan, budget, limits), ordering: Ordering.new(plan) }
+fn Quick.new(setup: Setup, plan: Plan, budget: Budget, limits: Limits) -> Quick {
+  Quick { pass: Pass.new(plan, budget, limits), ordering: Ordering.new(plan, setup.rules().size) }
 }
 
 // After it has returned false, it mustn't be used again.

@@ -162,7 +162,7 @@ test "a reused machine only finishes what a new one could with half of the margi
   for _ in 0..30 {
     inputs = [rng.below(8) * 10, rng.below(8) * 10]
     if not reporter.try_one_pass(setup, inputs, edit out) { continue }
-    var fresh = Quick.new(plan, budget / 2, Limits {}.fitted(budget))
+    var fresh = Quick.new(setup, plan, budget / 2, Limits {}.fitted(budget))
     expect fresh.try_report(setup, plan, inputs, edit out)
   }
 }
