@@ -52,6 +52,16 @@ pub fn Instruction.operands(self) -> List<Operand> {
   }
 }
 
+pub fn Instruction.with_operands(self, replaced: fn(Operand) -> Operand) -> Instruction {
+  match self {
+    :set(to, from) => :set(to, replaced(from))
+    :compute(operator, to, left, right) => :compute(operator, to, replaced(left), replaced(right))
+    :branch(condition, if_true, if_false) => :branch(replaced(condition), if_true, if_false)
+    :finish(verdict, fields) => :finish(verdict, fields.map(field => replaced(field)))
+    :jump(_) | :give_up => self
+  }
+}
+
 pub fn Instruction.destination(self) -> Register? {
   if self is :set(to, _) | :compute(_, to, _, _) { to } else { none }
 }

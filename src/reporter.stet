@@ -48,7 +48,10 @@ pub fn Setup.under(take self, rollout: Rollout, budget: Budget) -> Setup {
   rules = allowed.arranged(rollout.rules, @schedule.flags_by_first_use)
   total = allowed.count(rules, @schedule.flags_by_first_use, budget)
   combinations = report.combinations_text(total, "allowed combination")
-  Setup { ..self, total, combinations, rollout: Rollout { ..rollout, rules } }
+
+  // The one-pass machine's values cover every combination, and only its counts leave any out.
+  plan = Plan.of(rollout.simplified(@program), @schedule, @max_jumps)
+  Setup { ..self, plan, total, combinations, rollout: Rollout { ..rollout, rules } }
 }
 
 pub fn Setup.searching(self, search: Search) -> Setup {

@@ -3,6 +3,7 @@ import ./alone
 import ./demo
 import ./parser
 import ./plain_reports { expect_true_report, rows_of }
+import ./rollout { Setting }
 import ./truth_tables { allows, flags_of }
 import ./random_programs {
   random_choices, random_loops, random_mixed, random_program, random_rules, random_service,
@@ -188,6 +189,19 @@ test "under rules, either machine reports just the allowed combinations" (seed: 
     expect_true_report(reporter.report(setup, inputs).1, program, inputs, 10, rules)
     if setup.plan is not none { reporter.expect_plain_report(setup, inputs) }
   }
+}
+
+test "flags that a rule holds on or off don't split the one-pass machine's values" {
+  var text = "set x 0\n", rules = List<Rule>(), reporter = Reporter.new(ample)
+  for flag in 0..40 {
+    text.add("flag f{flag}\nadd x x x\nadd x x f{flag}\n")
+    if flag % 8 != 0 {
+      rules.push(Rule { settings: [Setting { flag, is_on: flag % 2 == 0 }] })
+    }
+  }
+
+  setup = Setup.new(parser.parse(text + "return ok x=x"), 0, false).under(Rollout { rules }, ample)
+  reporter.expect_plain_report(setup, [])
 }
 
 test "a search finds the simplest bad combinations that nothing earlier covers" (seed: u64) {

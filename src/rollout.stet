@@ -1,5 +1,5 @@
 // What may ship and what mustn't happen, as a file that README.md describes.
-import ./bytecode { Flag, Program }
+import ./bytecode { Flag, Operand, Program }
 import ./combination { Combination }
 import ./outcome { Outcome }
 import ./source { Line, quoted }
@@ -41,6 +41,21 @@ pub fn Rollout.is_bad(self, outcome: Outcome) -> Bool {
     :returned(verdict, _) => @bad_verdicts.has(verdict)
     :faulted(_, _) | :gave_up(_) => true
   }
+}
+
+// Returns a program that does the same in each allowed combination, but has a number in place of
+// any flag that a rule by itself holds on or off.
+pub fn Rollout.simplified(self, program: Program) -> Program {
+  var flags: List<Operand> = List.filled_by(program.flags.size, flag => :flag(flag))
+  for rule in @rules {
+    if rule.settings is [only] { flags[only.flag] = :number(Int(not only.is_on)) }
+  }
+
+  code = program.code.map(instruction => instruction.with_operands(operand => {
+    if operand is :flag(flag) { flags[flag] } else { operand }
+  }))
+
+  Program { ..program, code }
 }
 
 pub fn parse(text: Str, program: Program) -> Rollout {
