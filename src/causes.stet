@@ -17,33 +17,55 @@ pub type Extent = whole | more | over_budget
 type Lead { sample: Size, suspects: List<List<Bool>>, rest: Rest, floor: Size }
 
 // One search often settles it, but the cores need many samples at once. So the batches grow. They
-// mustn't depend on the cores, since they can decide which of the causes that tie are listed.
+// mustn't depend on the cores, since they can decide whether a search outgrows the budget.
 const batch_growth = 4
 
 // `first` has each sample's suspects, and `search` gives more for the samples that it's asked
 // about.
+//
+// Of causes that tie, an earlier sample's come first, even if that takes another search. Otherwise
+// the choice would depend on how far each search had got.
 pub fn find(first: [Suspects], search: fn([Size], Search) -> List<Suspects>) -> Causes {
   var leads = List<Lead>(), found = List<List<Bool>>(), batch_size = batch_growth
   for sample, suspects in first { leads.push(Lead.of(sample, suspects, 0)) }
   loop {
     leads.retain(lead => not lead.suspects.is_empty() or lead.rest is not :cleared)
+    if leads.is_empty() { return Causes { found, extent: :whole } }
 
     // Whatever is left beyond a full list shows that there are more, however many flags it has on.
     is_full = found.size == max_causes
-    leads.sort_by(lead => (if is_full { 0 } else { lead.fewest_on() }, lead.delay()))
-    next = leads.first() else return Causes { found, extent: :whole }
-    if next.suspects.first() is some(suspect) {
-      if is_full { return Causes { found, extent: :more } }
-      cause = copy suspect
-      found.push(cause)
-      if count_on(cause) == 0 { return Causes { found, extent: :whole } }
-      for edit lead in leads { lead.suspects.retain(other => not covers(cause, other)) }
-    } else if next.rest is :over_budget {
+    if is_full and leads.any(lead => not lead.suspects.is_empty()) {
+      return Causes { found, extent: :more }
+    }
+
+    leads.sort_by(lead => (is_full and lead.rest is :over_budget, lead.fewest_on(), lead.sample))
+    if not leads[0].suspects.is_empty() {
+      accept(copy leads[0].suspects[0], edit found, edit leads)
+      if count_on(found[0]) == 0 { return Causes { found, extent: :whole } }
+    } else if leads[0].rest is :over_budget {
+      accept_up_to(leads[0].floor, edit found, edit leads)
       return Causes { found, extent: :over_budget }
     } else {
       wanted = max_causes + 1 - found.size
       renew(edit leads, batch_size, samples => search(samples, Search { known: found, wanted }))
       batch_size = min(batch_growth * batch_size, leads.size)
+    }
+  }
+}
+
+fn accept(take cause: List<Bool>, edit found: List<List<Bool>>, edit leads: [Lead]) {
+  for edit lead in leads { lead.suspects.retain(other => not covers(cause, other)) }
+  found.push(cause)
+}
+
+// No lead may have anything with fewer flags on than `floor`, so the suspects with that many are
+// causes.
+fn accept_up_to(floor: Size, edit found: List<List<Bool>>, edit leads: [Lead]) {
+  for place in 0..leads.size {
+    while found.size < max_causes
+        and leads[place].suspects.first() is some(suspect)
+        and count_on(suspect) <= floor {
+      accept(copy suspect, edit found, edit leads)
     }
   }
 }
@@ -70,11 +92,6 @@ fn Lead.of(sample: Size, suspects: Suspects, earlier_floor: Size) -> Lead {
 
 // None of its bad combinations has fewer flags on, unless a cause covers it.
 fn Lead.fewest_on(self) -> Size { @suspects.first().map(flags => count_on(flags)) else @floor }
-
-// Of leads that tie, one with a suspect goes first, and one that can't be searched goes last.
-fn Lead.delay(self) -> Int {
-  if not @suspects.is_empty() { 0 } else if @rest is :unexamined { 1 } else { 2 }
-}
 
 pub fn count_on(flags: [Bool]) -> Size { flags.count(is_on => is_on) }
 

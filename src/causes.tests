@@ -42,7 +42,11 @@ test "the causes are the bad combinations that no other is part of" (seed: u64) 
   expect_true_causes(causes, bad.flat_map(own => own))
 
   rooms = bad.map(_ => rng.below(6))
-  expect_true_causes(find_among(bad, sample => rooms[sample]), bad.flat_map(own => own))
+  cramped = find_among(bad, sample => rooms[sample])
+  expect_true_causes(cramped, bad.flat_map(own => own))
+
+  // A list that doesn't mention the budget mustn't depend on it.
+  expect cramped == causes or cramped.extent is :over_budget
 }
 
 fn with_on(flags: [Int]) -> List<Bool> { List.filled_by(20, flag => flags.has(flag)) }
@@ -63,6 +67,12 @@ test "a suspect isn't listed if a search that outgrew the budget may hide a simp
   bad: List<List<List<Bool>>> = [[with_on([0]), with_on([1])], [with_on([1, 2])], [with_on([3])]]
   expect find_among(bad, _ => 0)
     == Causes { found: [with_on([0]), with_on([3])], extent: :over_budget }
+}
+
+test "a search that outgrows the budget never just changes which of the ties are listed" {
+  bad = [0, 8].map(start => List.filled_by(8, i => with_on([start + i])))
+  expect find_among([bad[0], bad[1] + [with_on([16]), with_on([17])]], sample => 99 * sample).extent
+    is :over_budget
 }
 
 test "samples that can't have one of the simplest causes aren't run again" {

@@ -455,3 +455,25 @@ test "a bad rollout is refused, with no report" with scenarios {
     expect answer.stderr.contains("--alone can't be used with --rollout")
   })
 }
+
+test "if the search for causes outgrows the budget, those that are certain are listed"
+    with scenarios {
+  with_tool(() => {
+    // Each sample has one pair of its own. Setting the pairs aside together takes a wide diagram.
+    var text = "input n\n", people = ""
+    for i in 0..12 { text.add("flag f{i}\nset unused f{i}\n") }
+    for i in 0..6 {
+      text.add("ne t n {i}\njump_if t l{i}\nboth t f{i} f{i + 6}\njump_if t clash\nl{i}:\n")
+      people.add("s{i} n={i}\n")
+    }
+
+    write_file("program", text + "return ok\nclash:\nreturn clash")
+    write_file("samples", people)
+    causes = List.filled_by(6, i => "never f{i},f{i + 6}  # s{i}: clash\n").join("")
+    whole = run_rollout("program samples", "bad clash")
+    expect whole.exit_code == 3
+      and whole.stdout.ends_with("\nFAIL: 6 of 6 samples can end badly\n{causes}")
+    expect run_rollout("program samples --budget 14", "bad clash")
+      == exits(3, "{whole.stdout}# The search for causes outgrew the budget.")
+  })
+}

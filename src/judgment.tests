@@ -1,0 +1,148 @@
+import random { Rng }
+import ./bytecode { Program }
+import ./parser
+import ./plain_reports { expect_true_causes }
+import ./random_programs { random_mixed, random_rules }
+import ./rollout { Rollout }
+import ./samples { Sample }
+import ./truth_tables { allows, flags_of }
+
+const ample: Budget = 1_000_000
+const max_jumps = 10
+
+type Page { text: Text = "" }
+
+fn Page.add(edit self, more: Str) { @text.add(more) }
+
+fn Page.contents(self) -> Text { @text }
+
+locked port Output = Page { add, contents }
+
+type Case { program: Program, people: List<Sample>, rollout: Rollout }
+
+// Returns none if the rules outgrow the budget or allow nothing.
+fn Case.check_on(self, core_count: Size, budget: Budget) -> (Judgment, Text)? {
+  setup = Setup.new(@program, max_jumps, false).under(@rollout, budget) catch _ { return none }
+  if setup.total.is_zero() { return none }
+  with Output = Page {} {
+    samples = Roster.of(@people, @program.input_count)
+    judged = check(setup, samples, budget, core_count, text => Output.add(text))
+    (judged, Output.contents())
+  }
+}
+
+// Says how it ends, if that's badly.
+fn Case.bad_ending(self, person: Sample, flags: [Bool]) -> Text? {
+  outcome = alone.run(@program, person.inputs, flags, max_jumps)
+  if outcome is :returned(verdict, _) and not @rollout.bad_verdicts.has(verdict) { return none }
+  "{person.name}: {outcome.describe(@program)}"
+}
+
+// Holds the verdict and the causes to what running each allowed combination alone gives.
+fn Case.expect_true_verdict(self, judged: Judgment, text: Str) {
+  lines = (text.split_text("\n\n").list().last() else "").lines()
+  expect (judged is :unknown) == text.contains("INCOMPLETE")
+  if judged is :unknown {
+    expect lines == ["UNKNOWN: the diagrams outgrew their budget"]
+    return
+  }
+
+  count = @program.flags.size
+  allowed = List
+    .filled_by(1 << count, n => flags_of(n, count))
+    .filter(flags => allows(@rollout.rules, flags))
+  bad = @people.map(person => allowed.filter(flags => @bad_ending(person, flags) is not none))
+  failing = bad.count(own => not own.is_empty())
+  if failing == 0 {
+    expect judged is :pass and lines == ["PASS: no sample can end badly"]
+    return
+  }
+
+  expect judged is :failed
+  expect lines[0] == "FAIL: {failing} of {@people.size.with_noun("sample")} can end badly"
+  extent: causes.Extent = match lines[lines.size - 1] {
+    "# There are more." => :more
+    "# The search for causes outgrew the budget." => :over_budget
+    else => :whole
+  }
+
+  listed = lines[1..lines.size - Int(extent is not :whole)]
+  expect listed.map(line => (line.count(","), line)).is_sorted()
+  found = listed.map(line => @cause_on(line)).list()
+  expect_true_causes(Causes { found, extent }, bad.flat_map(own => own))
+}
+
+// Expects the line to name the first sample for which its cause ends badly.
+fn Case.cause_on(self, line: Str) -> List<Bool> {
+  list = if line.starts_with("never ") { line.words().list()[1] } else { "-" }
+  flags = combination.parse(list, @program.flags)
+  ending = @people.filter_map(person => @bad_ending(person, flags))[0]
+  expect line
+    == if list == "-" { "# with no flag on, {ending}" } else { "never {list}  # {ending}" }
+  flags
+}
+
+// Each flag adds to a score, and some take away, so a sample's limit gives it many causes.
+fn random_scoring(edit rng: Rng) -> Text {
+  var text = "input limit\nset score 0\n"
+  for i in 0..8 {
+    text.add("flag f{i}\nmul t f{i} {rng.between(-6, 20)}\nadd score score t\n")
+  }
+
+  text + "sub score score 25\ngt t score limit\njump_if t high\nreturn ok\nhigh:\nreturn high\n"
+}
+
+fn random_case(edit rng: Rng) -> Case {
+  program =
+    parser.parse(if rng.chance(0.4) { random_scoring(edit rng) } else { random_mixed(edit rng) })
+  people = List.filled_by(rng.between(1, 7), i => {
+    inputs = List.filled_by(program.input_count, _ => rng.between(-1, 3) * [1, 10][rng.below(2)])
+    Sample { name: "s{i}", inputs }
+  })
+
+  rollout = Rollout {
+    rules: random_rules(edit rng, program.flags.size, 6),
+    bad_verdicts: Set.of([rng.below(program.verdicts.size)]),
+  }
+
+  Case { program, people, rollout }
+}
+
+test "the verdict and the causes are what running each combination alone gives" (seed: u64) {
+  var rng = random.new(seed)
+  case = random_case(edit rng)
+  (judged, text) = case.check_on(1, ample) else return
+  expect not text.contains("outgrew")
+  case.expect_true_verdict(judged, text)
+}
+
+test "on any budget they're true, and the same on any number of cores" (seed: u64) {
+  var rng = random.new(seed)
+  case = random_case(edit rng)
+  budget = rng.below(1 << rng.between(5, 10))
+  (judged, text) = case.check_on(1, budget) else return
+  case.expect_true_verdict(judged, text)
+  expect case.check_on(4, budget) == (judged, text)
+  if not text.contains("outgrew") { expect case.check_on(1, ample) == (judged, text) }
+}
+
+// Each sample's limit is a little lower, so each has causes that cover some of the last one's.
+fn lowering_limits() -> Case {
+  var text = "input limit\nset score 0\n"
+  for i in 0..8 {
+    text.add("flag f{i}\nmul t f{i} {3 + i * i}\nadd score score t\n")
+  }
+
+  Case {
+    program: parser.parse(text + "gt t score limit\njump_if t high\nreturn ok\nhigh:\nreturn high"),
+    people: List.filled_by(9, i => Sample { name: "s{i}", inputs: [130 - 5 * i] }),
+    rollout: Rollout { bad_verdicts: Set.of([1]) },
+  }
+}
+
+test "the cores may take their turns in any order" {
+  case = lowering_limits()
+  (judged, text) = case.check_on(1, 2000) else panic("it has no rules")
+  expect judged is :failed
+  simulate(() => { expect case.check_on(4, 2000) == (judged, text) })
+}
