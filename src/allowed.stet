@@ -3,12 +3,15 @@ import big { Nat }
 import ./bytecode { Flag }
 import ./census { Census }
 import ./combination { Combination }
+import ./counting { count_where, counts_same }
 import ./diagrams { Budget, Diagram, Store, everything }
 import ./rollout { Rule, is_allowed }
 
 // Sorts the rules so that they bring the flags in one at a time, which keeps the diagrams along the
 // way small. Their sizes then don't depend on how the file is arranged.
 pub fn arranged(rules: [Rule], order: [Flag]) -> List<Rule> {
+  claim every c: Combination { is_allowed(result, c) == is_allowed(rules, c) }
+
   var ranks = List.filled(order.size, 0)
   for rank, flag in order { ranks[flag] = rank }
   rules
@@ -19,9 +22,13 @@ pub fn arranged(rules: [Rule], order: [Flag]) -> List<Rule> {
 // `order` is as for Store.new.
 pub fn count(rules: [Rule], order: [Flag], budget: Budget) -> Nat {
   claim before Store.new(_, room, _) { room == budget }
+  claim if succeeds {
+    result.value() == count_where(order.size, c => is_allowed(rules, c))
+  }
 
   var store = Store.new(order, budget)
   set = diagram(edit store, rules)
+  proof counts_same(order.size, [], c => store.has(set, c), c => is_allowed(rules, c))
   var counter = Census.new(store, order.size)
   counter.count(set)
 }
@@ -35,7 +42,14 @@ pub fn diagram(edit store: Store, rules: [Rule]) -> Diagram {
   }
 
   var set = everything
-  for rule in rules { set = without(edit store, set, rule) }
+  for done, rule in rules {
+    invariant store.holds(set) and every c: Combination {
+      store.has(set, c) == every i in 0..done { not rules[i].matches(c) }
+    }
+
+    set = without(edit store, set, rule)
+  }
+
   set
 }
 
@@ -64,7 +78,12 @@ fn matched(edit store: Store, rule: Rule) -> Diagram {
   }
 
   var set = everything
-  for setting in rule.settings {
+  for done, setting in rule.settings {
+    invariant store.keeps_all(old store) and store.holds(set)
+    invariant every c: Combination {
+      store.has(set, c) == every i in 0..done { rule.settings[i].is_in(c) }
+    }
+
     on = store.with_flag(setting.flag)
     set = store.intersection(set, if setting.is_on { on } else { on.complement() })
   }

@@ -33,6 +33,10 @@ pub spec fn Exploration.is_right(self, program: Program, inputs: [Int], c: Combi
     }
 }
 
+pub spec fn Exploration.holds_outcomes(self) -> Bool {
+  every _, set in @outcomes { @store.holds(set) }
+}
+
 pub spec fn Exploration.leaves_out(self, c: Combination) -> Bool {
   @unfinished.count(set => @store.has(set, c)) == 0
     and every _, set in @outcomes { not @store.has(set, c) }
@@ -103,6 +107,7 @@ pub fn explore(
   traced: ProofOnly<Combination> = untraced(),
 ) -> Exploration? {
   require inputs.size == program.input_count, schedule.is_of(program)
+  claim if succeeds and result is some(found) { found.holds_outcomes() }
   claim if succeeds and result is some(found) {
     if is_allowed(rules, traced) {
       found.is_right(program, inputs, traced)
@@ -145,6 +150,7 @@ pub fn explore(
 }
 
 fn Machine.into_exploration(take self) -> Exploration {
+  claim result.holds_outcomes()
   claim if @is_started {
     result.is_right(@program, @inputs, old @store.traced)
   } else {

@@ -15,7 +15,7 @@ import ./partitions { Level }
 import ./plan { Edge, Plan, is_below }
 import ./plan_alone { State, dies, first_cells, next_state, state_after, value_of }
 import ./pool { Held, Limits, Pool, one, zero }
-import ./rollout { Rollout, Rule }
+import ./rollout { Rollout, Rule, Setting }
 import ./schedule { Slot }
 import ./suspects { Search, Suspects }
 import ./trails { Trail, Trails, everyone }
@@ -519,6 +519,7 @@ fn Pass.collect(edit self, running: Trail, others: [Held] = []) {
   proved require @trails.holds(running)
   claim @trails.holds(running) and @trails.has(running) == (old @trails).has(running)
   claim @is_tidied(old self)
+  claim @pool.keeps(old @pool, @allowed)
   claim every held in others {
     if (old @pool).holds(held) { @pool.keeps(old @pool, held) }
   }
@@ -553,8 +554,18 @@ fn Pass.collect(edit self, running: Trail, others: [Held] = []) {
 // From now on, the outcomes leave out each combination that a rule matches. It has to be called
 // again whenever the levels change.
 pub fn Pass.allow(edit self, rules: [Rule], levels: [Level]) {
+  claim if succeeds {
+    every c: Combination {
+      @pool.at(@allowed, c) == Int(every rule in rules { not matches(rule, levels, c) })
+    }
+  }
+
   @allowed = one
-  for rule in rules {
+  for done, rule in rules {
+    invariant every c: Combination {
+      @pool.at(@allowed, c) == Int(every i in 0..done { not matches(rules[i], levels, c) })
+    }
+
     if @pool.is_due_for_collection() { @collect(everyone) }
     @allowed = without(edit @pool, @allowed, rule, levels)
   }
@@ -563,9 +574,20 @@ pub fn Pass.allow(edit self, rules: [Rule], levels: [Level]) {
 // Takes what the rule matches out of a set, which is 1 in its members and 0 elsewhere.
 fn without(edit pool: Pool, set: Held, rule: Rule, levels: [Level]) -> Held {
   proved require pool.holds(set)
+  claim pool.keeps_all(old pool) and pool.budget() == (old pool).budget()
+  claim if succeeds {
+    pool.holds(result) and every c: Combination {
+      pool.at(result, c) == Int((old pool).at(set, c) > Int(matches(rule, levels, c)))
+    }
+  }
 
   var matched = one
-  for setting in rule.settings {
+  for done, setting in rule.settings {
+    invariant pool.keeps_all(old pool) and pool.holds(matched)
+    invariant every c: Combination {
+      pool.at(matched, c) == Int(every i in 0..done { is_in(rule.settings[i], levels, c) })
+    }
+
     flag = pool.flag(levels[setting.flag])
     matched = pool.compute_or_zero(if setting.is_on { :both } else { :gt }, matched, flag)
   }
@@ -646,10 +668,14 @@ pub fn Pass.seek(
   // The causes and suspects make a small diagram, so the large one needn't be rebuilt for each.
   var uncovered = one, found = List<List<Bool>>()
   for cause in search.known {
+    invariant @pool.holds(bad) and @pool.holds(uncovered)
+
     uncovered = without(edit @pool, uncovered, Rule.against(cause), levels)
   }
 
   loop {
+    invariant @pool.holds(bad) and @pool.holds(uncovered)
+
     if @pool.is_due_for_collection() { @collect(everyone, [bad, uncovered]) }
     var left = weightless
     @pool.weigh(bad, uncovered, [], flags, (_, weight) => { left = left.plus(weight) })
@@ -664,8 +690,12 @@ pub fn Pass.seek(
 
 // Gives 1 in the allowed combinations that ended badly, and 0 elsewhere.
 fn Pass.bad_set(edit self, plan: Plan, rollout: Rollout) -> Held {
+  claim if succeeds { @pool.holds(result) }
+
   var bad = zero
   for index in 0..@endings.size {
+    invariant @pool.holds(bad)
+
     if not rollout.is_bad(@endings[index].outcome(plan, [])) { continue }
     if @pool.is_due_for_collection() { @collect(everyone, [bad]) }
     set = @trails.since(edit @pool, everyone, @endings[index].trail)

@@ -6,17 +6,30 @@ import ./source { Line, quoted }
 
 pub data Setting { flag: Flag, is_on: Bool }
 
+pub spec fn Setting.is_in(self, c: Combination) -> Bool { c.is_on(@flag) == @is_on }
+
 // It rules out each combination that has all of these settings.
 pub data Rule { settings: List<Setting> }
 
 pub spec fn Rule.matches(self, c: Combination) -> Bool {
-  every setting in @settings { c.is_on(setting.flag) == setting.is_on }
+  every setting in @settings { setting.is_in(c) }
 }
 
-// It matches each combination that has all of these flags on, whatever else is.
+// The combination has all of these flags on, whatever else is.
+pub spec fn has_all_on(c: Combination, flags: [Bool]) -> Bool {
+  every flag, is_on in flags { c.is_on(flag) or not is_on }
+}
+
 pub fn Rule.against(flags: [Bool]) -> Rule {
+  claim every c: Combination { result.matches(c) == has_all_on(c, flags) }
+
   var settings = List<Setting>()
   for flag, is_on in flags {
+    invariant every setting in settings { setting.is_on and flags.get(setting.flag) == true }
+    invariant every i in 0..flag {
+      not flags[i] or any setting in settings { setting.flag == i }
+    }
+
     if is_on { settings.push(Setting { flag, is_on }) }
   }
 

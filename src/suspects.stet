@@ -2,9 +2,10 @@
 import ./allowed
 import ./bytecode { Flag }
 import ./census { Census }
+import ./combination { Combination }
 import ./diagrams { Diagram, Store, nothing }
 import ./machine { Exploration }
-import ./rollout { Rollout, Rule }
+import ./rollout { Rollout, Rule, has_all_on }
 
 // The simplest comes first. Any that's left out has at least as many flags on as the last.
 pub data Suspects { found: List<List<Bool>> = [], rest: Rest = :cleared }
@@ -45,6 +46,8 @@ pub fn first(run: Exploration, rollout: Rollout, flags_by_first_use: [Flag]) -> 
 
 // The general machine's answer to a search.
 pub fn seek(take run: Exploration, rollout: Rollout, search: Search) -> Suspects {
+  proved require run.holds_outcomes()
+
   if not run.unfinished.is_empty() { return Suspects { rest: :over_budget } }
 
   sets = run.outcomes.filter_map((outcome, set) => if rollout.is_bad(outcome) {
@@ -58,19 +61,60 @@ pub fn seek(take run: Exploration, rollout: Rollout, search: Search) -> Suspects
   Suspects { found, rest }
 }
 
+spec fn is_covered(c: Combination, causes: [List<Bool>], count: Int) -> Bool {
+  any i, cause in causes { i < count and has_all_on(c, cause) }
+}
+
+// It's in one of the sets, and no known cause covers it.
+spec fn is_open(c: Combination, store: Store, sets: [Diagram], search: Search) -> Bool {
+  (any set in sets { store.has(set, c) }) and not is_covered(c, search.known, search.known.size)
+}
+
+// Each is open and not covered by an earlier one, and no such combination has fewer flags on.
+spec fn are_simplest(found: [List<Bool>], store: Store, sets: [Diagram], search: Search) -> Bool {
+  every i, flags in found {
+    is_open(Combination { flags }, store, sets, search)
+      and not is_covered(Combination { flags }, found, i)
+      and every c: Combination {
+        if is_open(c, store, sets, search) and not is_covered(c, found, i) {
+          flags.count_of(true) <= c.flags.count_of(true)
+        }
+      }
+  }
+}
+
 fn add_simplest(
   edit store: Store,
   sets: [Diagram],
   search: Search,
   edit found: List<List<Bool>>,
 ) -> Rest {
+  proved require found.is_empty() and every set in sets { store.holds(set) }
+  claim are_simplest(found, old store, sets, search)
+  claim if succeeds and result is :cleared {
+    every c: Combination {
+      if is_open(c, old store, sets, search) { is_covered(c, found, found.size) }
+    }
+  }
+
   store.collect(sets)
   var left = store.union_of(sets, set => set)
-  for cause in search.known {
+  for done, cause in search.known {
+    invariant store.holds(left) and every c: Combination {
+      store.has(left, c)
+        == ((any set in sets { (old store).has(set, c) }) and not is_covered(c, search.known, done))
+    }
+
     left = allowed.without(edit store, left, Rule.against(cause))
   }
 
   while left != nothing {
+    invariant are_simplest(found, old store, sets, search)
+    invariant store.holds(left) and every c: Combination {
+      store.has(left, c)
+        == (is_open(c, old store, sets, search) and not is_covered(c, found, found.size))
+    }
+
     var counter = Census.new(store, store.flag_count())
     suspect = counter.example(left)
     found.push(suspect)

@@ -14,6 +14,8 @@ pub fn run(
   budget: Budget,
   rules: [Rule] = [],
 ) -> Exploration {
+  claim if succeeds { result.holds_outcomes() }
+
   // Counting each combination's jumps splits a value where the program itself doesn't. So count
   // them only if there are too many in all, since until then no one combination can have too many.
   if machine.explore(program, schedule, inputs, rules, budget, max_jumps) is some(found) {

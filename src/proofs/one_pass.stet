@@ -247,3 +247,12 @@ proof fn still_leads(
   claim after.leads_to(state, lane, edge, plan, changed, to)
     == before.leads_to(state, lane, edge, plan, changed, to)
 }
+
+// These two say what src/rollout.stet does, for a combination that has the flags by level.
+spec fn is_in(setting: Setting, levels: [Level], c: Combination) -> Bool {
+  c.is_on(levels.get(setting.flag) else 0) == setting.is_on
+}
+
+spec fn matches(rule: Rule, levels: [Level], c: Combination) -> Bool {
+  every setting in rule.settings { is_in(setting, levels, c) }
+}
