@@ -3,6 +3,7 @@
     allflags FOLDER/twenty FOLDER/people-20 > report
     allflags FOLDER/forty FOLDER/people-3 > report
     allflags demo/enrollment.txt FOLDER/demo-people > report
+    allflags FOLDER/forty FOLDER/people-2000 --rollout FOLDER/rollout-120 > report
 
 people-2000 suits both programs, once they're fast.
 """
@@ -61,9 +62,24 @@ def people(count, highest):
     ]
 
 
+def rollout(flags, rules, reach):
+    """Each rule names a few flags, from a run of `reach` of them."""
+    rng = random.Random(rules)
+    lines = ["bad refused"]
+    for _ in range(rules):
+        start = rng.randint(0, flags - reach)
+        named = rng.sample(range(start, start + reach), rng.randint(3, 4))
+        words = [f"{'!' if rng.random() < 0.3 else ''}setting_{flag}" for flag in named]
+        lines.append("never " + ",".join(words))
+    return lines
+
+
 files = {"twenty": service(20, 200), "forty": service(40, 120)}
 for count in [3, 20, 2000]:
     files[f"people-{count}"] = people(count, {f"in{i}": 100 for i in range(INPUTS)})
+for rules, reach in [(3, 40), (10, 40), (30, 40), (120, 5)]:
+    files[f"rollout-{rules}"] = rollout(40, rules, reach)
+files["rollout-twenty"] = rollout(20, 6, 20)
 files["demo-people"] = people(
     80_000, dict(age=90, invited=1, via_sso=1, risk=100, on_vpn=1, new_device=1, smartphone=1)
 )
