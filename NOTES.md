@@ -1,7 +1,10 @@
 # Notes
 
 ## Open questions
-None.
+- **Which "120 rules" should take seconds?** It's taken to mean the program's, as in README.md's
+  benchmark. 120 `never` lines on neighboring flags take seconds too. But each line that ties distant
+  flags together can double the counting, so ten of those can take half a minute for 2,000 samples,
+  and thirty far longer (README.md has figures).
 
 ## Rules that must always hold
 Without `--rollout`, every combination is allowed.
@@ -45,4 +48,6 @@ Without `--rollout`, every combination is allowed.
   UNKNOWN, even if they would have turned out to allow nothing.
 - The search for causes has the whole budget for each sample, and never changes a table. `--stats`
   leaves its work out.
+- Where causes tie for the last places, those of earlier samples are listed, on any budget that the
+  search is within.
 - If that search outgrows the budget, no cause that's left out has fewer flags than one that's listed.

@@ -28,6 +28,7 @@ example by itself:
 | `--alone FLAGS` | Runs just that combination, on a plain interpreter. |
 | `--budget N` | Limits the diagrams to N nodes at a time. The default is 10,000,000. |
 | `--max-jumps N` | Ends a combination in a fault if it would take more than N backward jumps. The default is 100,000. |
+| `--rollout FILE` | Covers only what may ship, and gives a verdict. It can't be used with `--alone`. |
 | `--stats` | Says how many instructions and nodes each sample took. |
 
 If the diagrams outgrow the budget, the sample is marked INCOMPLETE. The outcomes found so far are
@@ -35,7 +36,43 @@ listed with counts that are only lower bounds, and examples that may not be the 
 claimed about the other combinations.
 
 It exits with 0 if every sample was finished, whatever the outcomes, with 1 if one outgrew the
-budget, with 2 for a bad file or option, and with 101 if it can't write the report.
+budget, with 2 for a bad file or option, with 3 if a rollout fails, and with 101 if it can't write
+the report.
+
+## Checking a rollout
+A rollout file says what may ship and what mustn't happen. Its comments and blank lines are as in a
+program.
+
+    never signups_paused
+    never retire_sms,!passkeys   # Passkeys come first.
+    bad enrolled_with_no_way_to_sign_in
+
+| Line | Meaning |
+|-|-|
+| `never a,b,!c` | Rules out each combination that has a and b on, and c off. The others are *allowed*. |
+| `bad OUTCOME` | Makes that outcome bad, whatever its fields. Every fault is always bad. |
+
+Any other line is refused, as are an undeclared flag, a flag twice on a line, an outcome that no
+`return` has, and rules that allow nothing. The tables then cover only the allowed combinations, and
+a verdict follows them. With that file, `tmp/allflags --demo --rollout FILE` ends:
+
+    FAIL: 1 of 3 samples can end badly
+    never passkeys,retire_passwords,retire_sms,grace_period  # traveler: enrolled_with_no_way_to_sign_in
+
+| Verdict | When | Exit code |
+|-|-|-|
+| PASS | No allowed combination ends badly for any sample. | 0 |
+| FAIL | One does. The causes follow. | 3 |
+| UNKNOWN | A sample is INCOMPLETE. If the rules themselves outgrow the budget, there are no tables. | 1 |
+
+A *cause* is an allowed combination that ends badly for some sample, unless another of those has only
+some of its flags on, and no others. Its line can be pasted into the file, and names the first sample
+for which it ends badly. A cause with no flag on is just a comment, `# with no flag on, SAMPLE:
+OUTCOME`. Up to ten are listed, with the fewest flags first. If the list may not be whole, it ends
+with `# There are more.` or `# The search for causes outgrew the budget.`
+
+A pasted line rules out every combination that has those flags on, including any that would have
+ended well.
 
 ## The bytecode
 A program is text, with one item on each line. A `#` starts a comment.
@@ -92,6 +129,11 @@ Samples run on all cores, which divide the budget, and one that needs more is ru
 machine that wrote the report. A machine that's reused from sample to sample only gets a sixteenth
 of the budget, and a sample that needs more starts afresh, so a tight budget takes longer.
 
+Under a rollout, the general machine starts with just the allowed combinations (src/allowed.stet).
+The one-pass machine leaves the others out when it counts, and takes a flag that a one-flag rule holds
+on or off as a number. To find the causes, a sample is run again if it might have one of the simplest
+(src/causes.stet).
+
 These times are for four cores, with the report written to a file. bench/loads.py makes the files.
 
 | Program | Samples | Time | Memory |
@@ -99,6 +141,19 @@ These times are for four cores, with the report written to a file. bench/loads.p
 | 20 flags and 200 rules | 2,000 | 0.7 s | 38 MB |
 | 40 flags and 120 rules | 2,000 | 0.7 s | 49 MB |
 | The demonstration's | 80,000 | 0.055 s | 24 MB |
+
+A rollout's cost depends on how far apart the program uses each rule's flags, since every rule that
+spans the program can double the counting. These are for the 40 flags and 2,000 samples, on a slower
+machine than the table above.
+
+| `never` lines, of three or four flags each | Time | Memory |
+|-|-|-|
+| No rollout | 1.8 s | 47 MB |
+| None, and `bad refused` | 2.1 s | 97 MB |
+| 120, of neighboring flags | 9 s | 180 MB |
+| 3, of any flags | 4 s | 170 MB |
+| 10, of any flags | 34 s | 460 MB |
+| 30, of any flags | 17 s for just 20 samples | 840 MB |
 
 The work depends on how many different values the flags make. A hundred flags that are only counted
 take a moment. Twenty that give each combination its own outcome take about half a second and
@@ -126,22 +181,29 @@ needs are only tested.
   given, and nor do all the diagrams that the one-pass machine holds. A reporter has one machine at
   a time, with no more than its share of the user's budget. That there are no more reporters than
   cores isn't proved, and each machine's working space for an operation is left out.
+- The set that a machine makes from a rollout's rules has just the combinations that no rule matches.
 
 **Proved of the one-pass machine:**
 - A run that stays within the budget leaves each combination in exactly one ending, with the return
   or fault, and the fields, that it comes to when the plan is run alone (src/plan_alone.stet). That
-  the plan does what the program does is only tested.
+  the plan does what the program does is only tested, and so is putting numbers in place of the flags
+  that a rollout holds.
 - Each operation on values is right in every combination, and so is each result that's remembered
   from an earlier sample. No value is used once it has been freed.
 - Weighing two diagrams gives each overlap its exact count, and the least example in it. Getting
-  from the endings to those diagrams, and from their weights to the report, is only tested.
+  from the endings and the allowed set to those diagrams, and from their weights to the report, is
+  only tested.
 
 **Proved of the general machine:**
-- Each combination is in exactly one outcome or unfinished set, even when the budget runs out. If
-  it's an outcome, that's the one that the program comes to alone, and the plain interpreter is
-  proved to give the same (src/alone.stet). The limit on backward jumps is left out of both, and is
-  only tested, as is the counter that's added to a program to enforce it. So is that nothing is
-  unfinished unless the budget ran out.
+- Each allowed combination is in exactly one outcome or unfinished set, even when the budget runs
+  out, and no other is in any. If it's an outcome, that's the one that the program comes to alone,
+  and the plain interpreter is proved to give the same (src/alone.stet). The limit on backward jumps
+  is left out of both, and is only tested, as is the counter that's added to a program to enforce it.
+  So is that nothing is unfinished unless the budget ran out.
+- The number of allowed combinations is exact.
+- A search of some sets gives their simplest members that no known cause or earlier find covers, and
+  only says that it's done if nothing is left. That it's given just the bad outcomes' sets is only
+  tested.
 - A flag's diagram, an intersection, a union and a difference have just the right combinations, and
   a collection leaves its roots as they were.
 - A set's count is exact, and its example is a member with as few flags on as any. Putting those
@@ -152,7 +214,9 @@ so they hold for all. The lemmas are in src/proofs/.
 
 **Checked at run time,** and the command stops if one is false:
 - On every report that's worked out, the counts, with any unfinished combinations, add up to the
-  number of combinations. A sample that ends just as an earlier one did reuses that report.
+  number of allowed combinations. A sample that ends just as an earlier one did reuses that report.
+- Each cause that's listed is allowed, and ends badly on the plain interpreter, which is where its
+  line's sample and outcome come from.
 - Before the general machine starts, each exit in its schedule leads to the right instruction. When
   a plan is made, it names no cell outside a lane's own. The proofs rely on both.
 
@@ -161,6 +225,9 @@ so they hold for all. The lemmas are in src/proofs/.
   three inputs are compared with the plain interpreter, in every combination of up to 10 flags, and
   in random ones of up to 80. The demonstration is compared with a million separate runs of the same
   logic written as ordinary code.
+- The verdict, and that the causes are the right ones and the list is whole when it seems so. On
+  random programs, rules and budgets, they're compared with running every allowed combination alone,
+  for up to 8 flags. Reading a rollout file and the one-pass machine's search are only tested too.
 - The two machines write the same text, on random programs and services, on the demonstration, and
   on services with 20 and 40 flags. They choose the same one of several equally simple examples,
   under any budget and limit on jumps that the run stays within.
