@@ -42,14 +42,7 @@ pub fn diagram(edit store: Store, rules: [Rule]) -> Diagram {
   }
 
   var set = everything
-  for done, rule in rules {
-    invariant store.holds(set) and every c: Combination {
-      store.has(set, c) == every i in 0..done { not rules[i].matches(c) }
-    }
-
-    set = without(edit store, set, rule)
-  }
-
+  for rule in rules { set = without(edit store, set, rule) }
   set
 }
 

@@ -91,6 +91,7 @@ pub proof fn ends_once(a: Outcome, b: Outcome, program: Program, inputs: [Int], 
       }
     }
   } by {
+    // By induction on the steps between them.
     stays_ended(few.count, many.count, program, inputs, c)
   }
 }

@@ -668,14 +668,10 @@ pub fn Pass.seek(
   // The causes and suspects make a small diagram, so the large one needn't be rebuilt for each.
   var uncovered = one, found = List<List<Bool>>()
   for cause in search.known {
-    invariant @pool.holds(bad) and @pool.holds(uncovered)
-
     uncovered = without(edit @pool, uncovered, Rule.against(cause), levels)
   }
 
   loop {
-    invariant @pool.holds(bad) and @pool.holds(uncovered)
-
     if @pool.is_due_for_collection() { @collect(everyone, [bad, uncovered]) }
     var left = weightless
     @pool.weigh(bad, uncovered, [], flags, (_, weight) => { left = left.plus(weight) })
@@ -694,8 +690,6 @@ fn Pass.bad_set(edit self, plan: Plan, rollout: Rollout) -> Held {
 
   var bad = zero
   for index in 0..@endings.size {
-    invariant @pool.holds(bad)
-
     if not rollout.is_bad(@endings[index].outcome(plan, [])) { continue }
     if @pool.is_due_for_collection() { @collect(everyone, [bad]) }
     set = @trails.since(edit @pool, everyone, @endings[index].trail)

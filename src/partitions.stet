@@ -435,7 +435,7 @@ pub proof fn ignores_later(overlay: Overlay, a: Partition, b: Partition, above: 
 
   // Neither side has asked about it yet.
   position_ignores(a.layers, a.nodes, overlay.descent.a_depth, level)
-  position_ignores(b.layers, b.nodes, overlay.descent.b_depth, level)
+  position_ignores(b.layers, b.nodes, overlay.descent.b_depth, level)  // And the same for b.
 }
 
 // Space for merging parts, which only grows.

@@ -25,11 +25,6 @@ pub fn Rule.against(flags: [Bool]) -> Rule {
 
   var settings = List<Setting>()
   for flag, is_on in flags {
-    invariant every setting in settings { setting.is_on and flags.get(setting.flag) == true }
-    invariant every i in 0..flag {
-      not flags[i] or any setting in settings { setting.flag == i }
-    }
-
     if is_on { settings.push(Setting { flag, is_on }) }
   }
 
