@@ -24,6 +24,8 @@ pub fn report_all(
   core_count: Size,
   write: concurrent fn(Str),
 ) -> Summary {
+  claim before Reporter.new(given, _) { given == budget }
+
   var next: Size = 0, summary = Summary {}, alone_count = 1
   while next < samples.count() {
     var end = samples.count()
