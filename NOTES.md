@@ -1,10 +1,10 @@
 # Notes
 
 ## Open questions
-- **Which "120 rules" should take seconds?** It's taken to mean the program's, as in README.md's
-  benchmark. 120 `never` lines on neighboring flags take seconds too. But each line that ties distant
-  flags together can double the counting, so ten of those can take half a minute for 2,000 samples,
-  and thirty far longer (README.md has figures).
+- **Should `--brief` print an INCOMPLETE sample whose table has no bad row?** It's taken that it
+  should, though the ticket prints only tables with a bad row. Counting it among those that "can't
+  end badly" would break rule 6. For the same reason, if the rules themselves outgrow the budget, no
+  sample is printed or counted, and the output is just the UNKNOWN line.
 
 ## Rules that must always hold
 Without `--rollout`, every combination is allowed.
@@ -20,6 +20,10 @@ Without `--rollout`, every combination is allowed.
 8. PASS means that no allowed combination ends badly for any sample.
 9. Each cause ends as its line says. If the list is whole, every allowed combination that ends badly
    has all the flags of some cause on.
+10. The verdict, the causes and the exit code are the same with `--brief` as without it.
+11. With `--brief`, each sample that's run is either printed, exactly as it is without, or counted as
+    left out, and never both. It's left out just if it was finished and its table has no bad row.
+    That's the same on any number of cores.
 
 ## Other rules
 - Outcomes are listed commonest first, and those with equal counts in the order of their text.
