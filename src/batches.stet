@@ -59,8 +59,9 @@ fn report_alone(
 ) {
   var reporter = Reporter.new(budget), out = Findings {}, inputs = List<Int>()
   for index in start..end {
-    add_name(samples, index, edit inputs, edit out.text)
+    add_name(setup, samples, index, edit inputs, edit out.text)
     if not reporter.add_report(setup, inputs, edit out) { summary.is_complete = false }
+    if setup.is_brief { out.abridge(0) }
 
     // The next sample may be slow, and this one's report shouldn't wait for it.
     write(out.text)
@@ -70,15 +71,17 @@ fn report_alone(
   summary.suspects.append(take out.suspects)
 }
 
-fn add_name(samples: Roster, index: Size, edit inputs: List<Int>, edit out: Text) {
-  if index > 0 { out.push('\n') }
+fn add_name(setup: Setup, samples: Roster, index: Size, edit inputs: List<Int>, edit out: Text) {
+  // Any sample may be the first that --brief prints, so there the blank line comes after each.
+  if index > 0 and not setup.is_brief { out.push('\n') }
   out.add(samples.read(index, edit inputs))
 }
 
 type Batch { start: Size, end: Size }
 
-// The findings are those of the batch's samples up to `reached`.
-type Reports { batch: Batch, reached: Size, findings: Findings }
+// The findings are those of the batch's samples up to `reached`. `bytes` measures the work, so it
+// includes the reports that were left out.
+type Reports { batch: Batch, reached: Size, findings: Findings, bytes: Size }
 
 // Hands out batches, and keeps the reporters that aren't in use.
 type Dispatcher {
@@ -140,7 +143,7 @@ fn report_side_by_side(
       (take batch) => {
         var reporter = Dispatch.borrow_reporter() else Box.of(Reporter.new(budget, core_count))
         reports = report_batch(setup, samples, batch, edit reporter.value)
-        Dispatch.finish_batch(reporter, batch, reports.reached, reports.findings.text.size)
+        Dispatch.finish_batch(reporter, batch, reports.reached, reports.bytes)
         reports
       },
       (edit reported, take reports) => {
@@ -157,18 +160,20 @@ fn report_side_by_side(
 }
 
 fn report_batch(setup: Setup, samples: Roster, batch: Batch, edit reporter: Reporter) -> Reports {
-  var findings = Findings {}, inputs = List<Int>(), reached = batch.start
+  var findings = Findings {}, inputs = List<Int>(), reached = batch.start, bytes: Size = 0
   findings.text.reserve(batch_bytes + batch_bytes / 4)
   while reached < batch.end and findings.text.size < max_batch_bytes {
     finished = findings.sizes()
-    add_name(samples, reached, edit inputs, edit findings.text)
+    add_name(setup, samples, reached, edit inputs, edit findings.text)
     if not reporter.add_report(setup, inputs, edit findings) {
       findings.truncate(finished)
       break
     }
 
+    bytes += findings.text.size - finished.0
+    if setup.is_brief { findings.abridge(finished.0) }
     reached += 1
   }
 
-  Reports { batch, reached, findings }
+  Reports { batch, reached, findings, bytes }
 }

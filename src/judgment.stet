@@ -7,6 +7,7 @@ import ./diagrams { Budget }
 import ./outcome { Outcome }
 import ./reporter { Setup }
 import ./roster { Roster }
+import ./suspects { Suspects }
 
 pub table Judgment | exit_code: u8 {
   pass             | 0
@@ -25,13 +26,13 @@ pub fn check(
 ) -> Judgment {
   summary = batches.report_all(setup, samples, budget, core_count, write)
   if summary.suspects.size != samples.count() { panic("each sample is examined once") }
-  write("\n")
+  write(if setup.is_brief { left_out_lines(summary.suspects) } else { "\n" })
   if not summary.is_complete {
     write(unknown_line)
     return :unknown
   }
 
-  failing = summary.suspects.count(suspects => not suspects.found.is_empty())
+  failing = summary.suspects.count(own => not own.found.is_empty())
   if failing == 0 {
     write("PASS: no sample can end badly\n")
     return :pass
@@ -50,6 +51,15 @@ pub fn check(
 
   write(list_causes(setup, samples, found))
   :failed
+}
+
+fn left_out_lines(by_sample: [Suspects]) -> Text {
+  count = by_sample.count(own => own.is_all_clear())
+  if count == 0 {
+    ""
+  } else {
+    "Left out: {count.with_noun("sample")} that can't end badly\n\n"
+  }
 }
 
 fn list_causes(setup: Setup, samples: Roster, list: Causes) -> Text {

@@ -29,8 +29,10 @@ data Options {
   alone: Text?,  // run just the combination with these flags on, as in a,b or - for none
   max_jumps: Size = 100_000,  // how many backward jumps one run may take
   rollout: cli.File?,  // what may ship and what mustn't happen, for a verdict
+  brief: Bool,  // with --rollout, leave out the samples that can't end badly
 }
-  where demo != (program is not none), "give either PROGRAM or --demo",
+  where not brief or rollout is not none, "--brief needs --rollout",
+    demo != (program is not none), "give either PROGRAM or --demo",
     alone is none or rollout is none, "--alone can't be used with --rollout"
 
 Options is cli.Cli {
@@ -93,7 +95,7 @@ fn run_together(job: Job, options: Options) -> Bool {
 fn check_rollout(job: Job, file: cli.File, options: Options) -> Judgment {
   wishes = parse_file(file, text => rollout.parse(text, job.program))
   setup = Setup.new(job.program, options.max_jumps, options.stats)
-      .under(wishes, options.budget) catch _ {
+      .under(wishes, options.budget, options.brief) catch _ {
     Stdout.write(judgment.unknown_line)
     return :unknown
   }

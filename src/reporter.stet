@@ -32,6 +32,7 @@ pub type Setup {
   pub readonly max_jumps: Size,
   has_stats: Bool,
   pub readonly rollout: Rollout? = none,
+  pub readonly is_brief: Bool = false,  // Samples that can't end badly are left out.
   search: Search? = none,  // If there's one, a sample only gets suspects, and no report.
 }
 
@@ -44,20 +45,20 @@ pub fn Setup.new(take program: Program, max_jumps: Size, has_stats: Bool) -> Set
 }
 
 // Covers only the combinations that the rollout allows. It fails if the rules outgrow the budget.
-pub fn Setup.under(take self, rollout: Rollout, budget: Budget) -> Setup {
+pub fn Setup.under(take self, rollout: Rollout, budget: Budget, is_brief: Bool = false) -> Setup {
   rules = allowed.arranged(rollout.rules, @schedule.flags_by_first_use)
   total = allowed.count(rules, @schedule.flags_by_first_use, budget)
   combinations = report.combinations_text(total, "allowed combination")
 
   // The one-pass machine's values cover every combination, and only its counts leave any out.
   plan = Plan.of(rollout.simplified(@program), @schedule, @max_jumps)
-  Setup { ..self, plan, total, combinations, rollout: Rollout { ..rollout, rules } }
+  Setup { ..self, plan, total, combinations, rollout: Rollout { ..rollout, rules }, is_brief }
 }
 
 pub fn Setup.searching(self, search: Search) -> Setup {
   require @rollout is not none
 
-  Setup { ..self, has_stats: false, search }
+  Setup { ..self, has_stats: false, is_brief: false, search }
 }
 
 fn Setup.rules(self) -> [Rule] {
@@ -72,6 +73,13 @@ pub fn Findings.sizes(self) -> (Size, Size) { (@text.size, @suspects.size) }
 pub fn Findings.truncate(edit self, sizes: (Size, Size)) {
   @text.truncate(sizes.0)
   @suspects.truncate(sizes.1)
+}
+
+// Drops the last sample's report, which begins at `start`, if that sample can't end badly.
+// Otherwise a blank line follows it.
+pub fn Findings.abridge(edit self, start: Size) {
+  last = @suspects.last() else panic("under a rollout, each sample has suspects")
+  if last.is_all_clear() { @text.truncate(start) } else { @text.push('\n') }
 }
 
 // It's reused from one sample to the next, and only for one setup.

@@ -29,6 +29,9 @@ pub fn Suspects.starting_with(take simplest: List<Bool>?) -> Suspects {
   }
 }
 
+// Whether a sample's table shows that it can't end badly. An unfinished one never does.
+pub fn Suspects.is_all_clear(self) -> Bool { @found.is_empty() and @rest is :cleared }
+
 // The general machine's. Like the one-pass machine, it prefers to leave off a flag that's used
 // later.
 pub fn first(run: Exploration, rollout: Rollout, flags_by_first_use: [Flag]) -> Suspects {
