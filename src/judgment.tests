@@ -1,7 +1,7 @@
 import random { Rng }
 import ./bytecode { Program }
 import ./parser
-import ./plain_reports { expect_true_causes }
+import ./plain_reports { expect_true_causes, rows_of }
 import ./random_programs { random_mixed, random_rules }
 import ./rollout { Rollout }
 import ./samples { Sample }
@@ -21,14 +21,27 @@ locked port Output = Page { add, contents }
 type Case { program: Program, people: List<Sample>, rollout: Rollout }
 
 // Returns none if the rules outgrow the budget or allow nothing.
-fn Case.check_on(self, core_count: Size, budget: Budget) -> (Judgment, Text)? {
-  setup = Setup.new(@program, max_jumps, false).under(@rollout, budget) catch _ { return none }
+fn Case.check_on(
+  self,
+  core_count: Size,
+  budget: Budget,
+  is_brief: Bool = false,
+) -> (Judgment, Text)? {
+  setup = Setup.new(@program, max_jumps, false).under(@rollout, budget, is_brief) catch _ {
+    return none
+  }
+
   if setup.total.is_zero() { return none }
   with Output = Page {} {
     samples = Roster.of(@people, @program.input_count)
     judged = check(setup, samples, budget, core_count, text => Output.add(text))
     (judged, Output.contents())
   }
+}
+
+fn Case.allowed(self) -> List<List<Bool>> {
+  count = @program.flags.size
+  List.filled_by(1 << count, n => flags_of(n, count)).filter(flags => allows(@rollout.rules, flags))
 }
 
 // Says how it ends, if that's badly.
@@ -47,10 +60,7 @@ fn Case.expect_true_verdict(self, judged: Judgment, text: Str) {
     return
   }
 
-  count = @program.flags.size
-  allowed = List
-    .filled_by(1 << count, n => flags_of(n, count))
-    .filter(flags => allows(@rollout.rules, flags))
+  allowed = @allowed()
   bad = @people.map(person => allowed.filter(flags => @bad_ending(person, flags) is not none))
   failing = bad.count(own => not own.is_empty())
   if failing == 0 {
@@ -145,4 +155,73 @@ test "the cores may take their turns in any order" {
   (judged, text) = case.check_on(1, 2000) else panic("it has no rules")
   expect judged is :failed
   simulate(() => { expect case.check_on(4, 2000) == (judged, text) })
+}
+
+fn Case.has_bad_row(self, report: Str) -> Bool {
+  bad_names = @rollout.bad_verdicts.map(verdict => @program.verdicts[verdict].name)
+  report.contains("  fault: ") or bad_names.any(name => {
+    rows_of(report, @program).any(row => row.outcome.cut(' ').0 == name)
+  })
+}
+
+// What --brief should print, going only by the text that's printed without it.
+fn Case.abridged(self, whole: Str) -> Text {
+  parts = whole.split_text("\n\n").list()
+  expect parts.size == @people.size + 1
+
+  var text = "", left_out = 0
+  for report in parts[..@people.size] {
+    if report.contains("INCOMPLETE") or @has_bad_row(report) {
+      text.add("{report}\n\n")
+    } else {
+      left_out += 1
+    }
+  }
+
+  if left_out == 1 { text.add("Left out: 1 sample that can't end badly\n\n") }
+  if left_out > 1 {
+    text.add("Left out: {left_out} samples that can't end badly\n\n")
+  }
+
+  text + parts[@people.size]
+}
+
+test "--brief only leaves out finished reports with no bad row, on any budget and cores" (
+  seed: u64,
+) {
+  var rng = random.new(seed)
+  case = random_case(edit rng)
+  for budget in [ample, rng.below(1 << rng.between(3, 10))] {
+    (judged, whole) = case.check_on(1, budget) else continue
+    for core_count in [1, 2, 4] {
+      expect case.check_on(core_count, budget, is_brief: true) == (judged, case.abridged(whole))
+    }
+  }
+}
+
+test "a sample that --brief leaves out ends well in every allowed combination, run alone" (
+  seed: u64,
+) {
+  var rng = random.new(seed)
+  case = random_case(edit rng)
+  (_, text) = case.check_on(2, rng.below(1 << rng.between(3, 12)), is_brief: true) else return
+  for person in case.people {
+    if text.lines().any(line => line.starts_with("{person.name}: ")) { continue }
+    expect case.allowed().all(flags => case.bad_ending(person, flags) is none)
+  }
+}
+
+test "with --brief, a sample that's run again is still printed or counted just once" {
+  limits = [200, 130, 170, 164, 163, 200, 180, 90, 300]
+  people = List.filled_by(limits.size, i => Sample { name: "s{i}", inputs: [limits[i]] })
+  case = Case { ..lowering_limits(), people }
+
+  // The samples fit in the budget, but not in a core's share of it.
+  expect case.check_on(1, 600 / 4) is some((:unknown, _))
+  (judged, whole) = case.check_on(1, 600) else panic("it has no rules")
+  expected = case.abridged(whole)
+  expect judged is :failed and expected.contains("Left out: 6 samples")
+  simulate(() => {
+    expect case.check_on(4, 600, is_brief: true) == (judged, expected)
+  })
 }
