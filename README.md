@@ -26,6 +26,7 @@ example by itself:
 | Option | What it does |
 |-|-|
 | `--alone FLAGS` | Runs just that combination, on a plain interpreter. |
+| `--brief` | Leaves out the samples that can't end badly. It needs `--rollout`. |
 | `--budget N` | Limits the diagrams to N nodes at a time. The default is 10,000,000. |
 | `--max-jumps N` | Ends a combination in a fault if it would take more than N backward jumps. The default is 100,000. |
 | `--rollout FILE` | Covers only what may ship, and gives a verdict. It can't be used with `--alone`. |
@@ -73,6 +74,14 @@ with `# There are more.` or `# The search for causes outgrew the budget.`
 
 A pasted line rules out every combination that has those flags on, including any that would have
 ended well.
+
+With `--brief`, a sample's report is only printed if its table has a bad row, or it's INCOMPLETE and
+so might have had one. Those reports are whole and in order, and a line counts the rest, if there are
+any. The verdict, the causes and the exit code don't change.
+
+    Left out: 2 samples that can't end badly
+
+    FAIL: 1 of 3 samples can end badly
 
 ## The bytecode
 A program is text, with one item on each line. A `#` starts a comment.
@@ -212,6 +221,10 @@ needs are only tested.
 The claims about a whole run follow one *traced* combination. That's never built and could be any,
 so they hold for all. The lemmas are in src/proofs/.
 
+**Proved of `--brief`:** the step that leaves a report out keeps it if its sample is marked as bad or
+unfinished, and changes neither the earlier reports nor the marks that the verdict comes from.
+Marking the samples, and the rest of `--brief`, is only tested.
+
 **Checked at run time,** and the command stops if one is false:
 - On every report that's worked out, the counts, with any unfinished combinations, add up to the
   number of allowed combinations. A sample that ends just as an earlier one did reuses that report.
@@ -228,6 +241,10 @@ so they hold for all. The lemmas are in src/proofs/.
 - The verdict, and that the causes are the right ones and the list is whole when it seems so. On
   random programs, rules and budgets, they're compared with running every allowed combination alone,
   for up to 8 flags. Reading a rollout file and the one-pass machine's search are only tested too.
+- `--brief` prints or counts each sample just once, and keeps the verdict, the causes and the exit
+  code. Its output is compared with the whole one on random programs, rules and budgets, on one to
+  four cores, and for up to 80,000 samples. For up to 8 flags, each sample that it leaves out is run
+  alone in every allowed combination.
 - The two machines write the same text, on random programs and services, on the demonstration, and
   on services with 20 and 40 flags. They choose the same one of several equally simple examples,
   under any budget and limit on jumps that the run stays within.
