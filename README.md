@@ -180,50 +180,51 @@ The budget only counts nodes, so it isn't a limit on memory or time.
   that number. By 800,000 it exhausts the stack, which stops the command with an error.
 
 ## What's proved and what's tested
-The proofs are about calls that return. That a run ends, how long it takes and how many nodes it
-needs are only tested.
+The proofs cover the work inside each machine. The printed report as a whole is only tested, and so
+is a rollout's PASS or FAIL. No proof says that a run ends without a crash, how long it takes, or how
+many nodes it needs.
 
 **Proved of both machines:**
 - Each operator gives the exact answer, and faults just when that doesn't fit or it divides by zero.
 - A register's alternatives never have the same number twice.
-- The diagrams stay within the budget. The general machine's store never has more nodes than it's
-  given, and nor do all the diagrams that the one-pass machine holds. A reporter has one machine at
-  a time, with no more than its share of the user's budget. That there are no more reporters than
-  cores isn't proved, and each machine's working space for an operation is left out.
-- The set that a machine makes from a rollout's rules has just the combinations that no rule matches.
+- Each machine's diagrams stay within its share of the budget, apart from the working space for one
+  operation. That no more machines exist at once than there are shares isn't proved.
+- A rollout's rules allow just the combinations that none of them matches, and the number of those
+  is exact.
 
-**Proved of the one-pass machine:**
-- A run that stays within the budget leaves each combination in exactly one ending, with the return
-  or fault, and the fields, that it comes to when the plan is run alone (src/plan_alone.stet). That
-  the plan does what the program does is only tested, and so is putting numbers in place of the flags
-  that a rollout holds.
-- Each operation on values is right in every combination, and so is each result that's remembered
-  from an earlier sample. No value is used once it has been freed.
-- Weighing two diagrams gives each overlap its exact count, and the least example in it. Getting
-  from the endings and the allowed set to those diagrams, and from their weights to the report, is
-  only tested.
+**Proved of the one-pass machine,** which runs most programs with no loops, including the
+demonstration:
+- If a run stays within the budget, each combination ends exactly once, with the return and fields,
+  or the fault, that it gets alone (src/plan_alone.stet). That holds even where a value is remembered
+  from an earlier sample.
+- The step that counts the combinations in its diagrams is exact, and picks the simplest example.
 
-**Proved of the general machine:**
-- Each allowed combination is in exactly one outcome or unfinished set, even when the budget runs
-  out, and no other is in any. If it's an outcome, that's the one that the program comes to alone,
-  and the plain interpreter is proved to give the same (src/alone.stet). The limit on backward jumps
-  is left out of both, and is only tested, as is the counter that's added to a program to enforce it.
-  So is that nothing is unfinished unless the budget ran out.
-- The number of allowed combinations is exact.
-- A search of some sets gives their simplest members that no known cause or earlier find covers, and
-  only says that it's done if nothing is left. That it's given just the bad outcomes' sets is only
+These proofs are about a *plan*, which is the program rearranged for this machine. Three jobs around
+them are only tested:
+- making a plan that does what the program does, with numbers for the flags that a rollout holds;
+- ordering the flags for each sample, and keeping the rules and the examples in step with that order;
+- giving the counting step the right diagrams, with just the allowed combinations, and adding up its
+  answers for the report.
+
+**Proved of the general machine,** which runs the rest:
+- Each allowed combination has exactly one outcome or is unfinished, even when the budget runs out,
+  and no other combination is included. That it finishes them all when the budget is enough is only
   tested.
-- A flag's diagram, an intersection, a union and a difference have just the right combinations, and
-  a collection leaves its roots as they were.
-- A set's count is exact, and its example is a member with as few flags on as any. Putting those
-  beside the right outcome in the report is only tested.
+- That outcome is the one that the combination gets alone, and `--alone` gives the same
+  (src/alone.stet). Both proofs leave out `--max-jumps`. That limit is only tested, as is the counter
+  that's added to a program to enforce it.
+- The count of a set of combinations is exact, and its example is a member with as few flags on as
+  any. Putting those beside the right outcome in the report is only tested.
+- The search for causes in one sample finds the simplest combinations that no earlier find explains,
+  and only says that it's done if none is left. Giving it just the bad combinations, and making one
+  list from all the samples, are only tested.
 
-The claims about a whole run follow one *traced* combination. That's never built and could be any,
-so they hold for all. The lemmas are in src/proofs/.
+The claims about a whole run follow one *traced* combination. It could be any, so they hold for all.
+The lemmas are in src/proofs/.
 
 **Proved of `--brief`:** the step that leaves a report out keeps it if its sample is marked as bad or
-unfinished, and changes neither the earlier reports nor the marks that the verdict comes from.
-Marking the samples, and the rest of `--brief`, is only tested.
+unfinished. It changes neither the text before that report nor the marks that the verdict comes from.
+Marking the samples, finding where a report begins, and the rest of `--brief` are only tested.
 
 **Checked at run time,** and the command stops if one is false:
 - On every report that's worked out, the counts, with any unfinished combinations, add up to the
