@@ -695,3 +695,35 @@ test "--brief is in the help, and is refused without --rollout" with scenarios {
     }
   })
 }
+
+fn expect_repeat_refused(arguments: Str, option: Str) {
+  answer = run_command(arguments)
+  expect answer.exit_code == 2 and answer.stdout == ""
+  expect answer.stderr.contains("{option} was given twice")
+}
+
+test "a second --rollout or --alone is refused" with scenarios {
+  with_tool(() => {
+    write_file("harms.txt", "bad enrolled_with_no_way_to_sign_in\n")
+    write_file("plan.txt", "never split_recovery_codes\n")
+    expect_repeat_refused("--demo --rollout harms.txt --rollout plan.txt", "--rollout")
+    expect_repeat_refused("--demo --rollout missing --rollout plan.txt", "--rollout")
+    expect_repeat_refused("--demo --alone passkeys --alone signups_paused", "--alone")
+  })
+}
+
+test "each option in the help is refused if it's given twice, even alike" with scenarios {
+  with_tool(() => {
+    var tried = 0
+    for line in run_command("--help").stdout.lines() {
+      form = line.trim().cut_text("  ").0
+      if not form.starts_with("--") { continue }
+      (option, value) = form.cut(' ')
+      (first, second) = if value is none { ("", "") } else { (" 1", "=1") }
+      expect_repeat_refused("{option}{first} plain {option}{second}", option)
+      tried += 1
+    }
+
+    expect tried >= 7
+  })
+}
