@@ -1,10 +1,7 @@
 # Notes
 
 ## Open questions
-- **Should `--brief` print an INCOMPLETE sample whose table has no bad row?** It's taken that it
-  should, though the ticket prints only tables with a bad row. Counting it among those that "can't
-  end badly" would break rule 6. For the same reason, if the rules themselves outgrow the budget, no
-  sample is printed or counted, and the output is just the UNKNOWN line.
+None.
 
 ## Rules that must always hold
 Without `--rollout`, every combination is allowed.
@@ -24,6 +21,7 @@ Without `--rollout`, every combination is allowed.
 11. With `--brief`, each sample that's run is either printed, exactly as it is without, or counted as
     left out, and never both. It's left out just if it was finished and its table has no bad row.
     That's the same on any number of cores.
+12. No option or file that's given is silently dropped.
 
 ## Other rules
 - Outcomes are listed commonest first, and those with equal counts in the order of their text.
@@ -44,12 +42,14 @@ Without `--rollout`, every combination is allowed.
 - Both files are UTF-8, and a line ends at LF or CR LF. A CR by itself doesn't end a comment.
 - A program's last instruction has to be `return` or `jump`.
 - A file of samples needs at least one, and their names have to differ. With no file, the one sample
-  is called `main`.
+  is called `main`. A sample may be named PASS.
+- An option is refused the second time even if it takes no value, or has the same one.
+- A rollout may be empty, or have no `bad` line.
 - A `never` line's flags are one word, so a space after a comma is refused. A line may be repeated,
   and the order of the lines changes nothing.
 - "Too many backward jumps" is a fault, and so is bad. `bad` may name a `return` that nothing reaches.
 - The rules' own diagram counts against the budget, in each sample too. Rules that don't fit give
-  UNKNOWN, even if they would have turned out to allow nothing.
+  just the UNKNOWN line, even with `--brief`, or if they would have turned out to allow nothing.
 - The search for causes has the whole budget for each sample, and never changes a table. `--stats`
   leaves its work out.
 - Where causes tie for the last places, those of earlier samples are listed, on any budget that the

@@ -32,6 +32,8 @@ example by itself:
 | `--rollout FILE` | Covers only what may ship, and gives a verdict. It can't be used with `--alone`. |
 | `--stats` | Says how many instructions and nodes each sample took. |
 
+An option that's given twice is refused.
+
 If the diagrams outgrow the budget, the sample is marked INCOMPLETE. The outcomes found so far are
 listed with counts that are only lower bounds, and examples that may not be the simplest. Nothing is
 claimed about the other combinations.

@@ -136,8 +136,26 @@ fn run(options: Options) -> u8 {
   if run_together(job, options) { 0 } else { 1 }
 }
 
+// cli's own `reject_repeats` lets an option with no value through, so this looks at the words. A
+// value that starts with two dashes is always joined to its option, so it's never taken for one.
+fn read_options() -> Options {
+  var given = Set<Text>()
+  for word in Env.args() {
+    if word == "--" { break }
+    if not word.starts_with("--") { continue }
+    (option, _) = word.cut('=')
+    if given.has(option) {
+      fail cli.invalid("allflags", "{system.unquoted_line(option)} was given twice")
+    }
+
+    given.add(option)
+  }
+
+  cli.read<Options>("allflags")
+}
+
 fn main() -> u8 {
-  options = cli.read<Options>("allflags") catch e { return cli.report(e) }
+  options = read_options() catch e { return cli.report(e) }
   run(options) catch refusal {
     io.report(2, "allflags: {system.unquoted_line(refusal.message)}")
   }

@@ -727,3 +727,10 @@ test "each option in the help is refused if it's given twice, even alike" with s
     expect tried >= 7
   })
 }
+
+test "a file may have an option's name" with scenarios {
+  with_tool(() => {
+    write_file("--alone", "return ok")
+    expect run_command("--alone - -- --alone") == printed("main: ok")
+  })
+}
