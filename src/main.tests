@@ -734,3 +734,12 @@ test "a file may have an option's name" with scenarios {
     expect run_command("--alone - -- --alone") == printed("main: ok")
   })
 }
+
+test "--alone says that it has no use for --stats" with scenarios {
+  with_tool(() => {
+    expect run_command("plain --alone - --stats") == CommandResult {
+      ..printed("main: ok"),
+      stderr: "allflags: --stats has no effect with --alone\n",
+    }
+  })
+}
