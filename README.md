@@ -30,7 +30,7 @@ example by itself:
 | `--budget N` | Limits the diagrams to N nodes at a time. The default is 10,000,000. |
 | `--max-jumps N` | Ends a combination in a fault if it would take more than N backward jumps. The default is 100,000. |
 | `--rollout FILE` | Covers only what may ship, and gives a verdict. It can't be used with `--alone`. |
-| `--stats` | Says how many instructions and nodes each sample took. |
+| `--stats` | Says how many instructions and nodes each sample took. With `--alone`, it just gives a warning. |
 
 An option that's given twice is refused.
 

@@ -128,6 +128,7 @@ fn run(options: Options) -> u8 {
 
   job = load(options)
   if options.alone is some(flag_list) {
+    if options.stats { Log.line("allflags: --stats has no effect with --alone") }
     run_alone(job, flag_list, options.max_jumps)
     return 0
   }
