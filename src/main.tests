@@ -743,3 +743,19 @@ test "--alone says that it has no use for --stats" with scenarios {
     }
   })
 }
+
+const risky = "flag a\ninput risk\nboth x a risk\njump_if x shut\nreturn ok\nshut:\nreturn locked\n"
+
+fn stray_cr(place: Str) -> CommandResult { refused("{place}: a CR has to be followed by an LF") }
+
+test "a CR that would hide a rule or a sample in a comment is refused" with scenarios {
+  with_tool(() => {
+    write_file("program.txt", risky)
+    write_file("samples.txt", "risky risk=1\n")
+    expect run_rollout("program.txt samples.txt", "# rules\rbad locked\r")
+      == stray_cr("rollout.txt:1")
+
+    write_file("samples.txt", "calm risk=0\r\nusual risk=0 # most\rrisky risk=1\r\n")
+    expect run_rollout("program.txt samples.txt", "bad locked\n") == stray_cr("samples.txt:2")
+  })
+}
