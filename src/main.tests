@@ -1,4 +1,5 @@
 // These tests run the real main on a simulated machine.
+import random
 import server/scenarios { CommandResult, run_command, start_command, write_file }
 
 const signup = """
@@ -757,5 +758,36 @@ test "a CR that would hide a rule or a sample in a comment is refused" with scen
 
     write_file("samples.txt", "calm risk=0\r\nusual risk=0 # most\rrisky risk=1\r\n")
     expect run_rollout("program.txt samples.txt", "bad locked\n") == stray_cr("samples.txt:2")
+  })
+}
+
+test "a file is read whole with any mix of line ends, and refused for any stray CR" (seed: u64)
+    with scenarios {
+  with_tool(() => {
+    var rng = random.new(seed)
+    files = [
+      ("program", risky),
+      ("samples", "calm risk=0\nrisky risk=1"),
+      ("rules", "never !a\nbad locked"),
+    ]
+    for (name, text) in files { write_file(name, text) }
+    arguments = "program samples --rollout rules"
+    whole = run_command(arguments)
+    expect whole.exit_code == 3
+
+    for (name, text) in files {
+      lines = text.lines()
+        .map(line => "{line}{["", " ", "# note"][rng.below(3)]}{["", "\r"][rng.below(2)]}")
+
+      // The CR goes anywhere but just before an LF.
+      var damaged = lines + [""]
+      at = rng.below(damaged.size)
+      damaged[at].insert(rng.below(max(damaged[at].size, 1)), "\r")
+      write_file(name, damaged.join("\n"))
+      expect run_command(arguments) == stray_cr("{name}:{at + 1}")
+
+      write_file(name, lines.join("\n") + "\n")
+      expect run_command(arguments) == whole
+    }
   })
 }
