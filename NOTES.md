@@ -21,7 +21,7 @@ Without `--rollout`, every combination is allowed.
 11. With `--brief`, each sample that's run is either printed, exactly as it is without, or counted as
     left out, and never both. It's left out just if it was finished and its table has no bad row.
     That's the same on any number of cores.
-12. No option or file that's given is silently dropped.
+12. No option or file that's given is silently dropped, and no comment hides the line after it.
 
 ## Other rules
 - Outcomes are listed commonest first, and those with equal counts in the order of their text.
@@ -39,7 +39,7 @@ Without `--rollout`, every combination is allowed.
 - Nodes that are no longer needed don't count against the budget, but those that one instruction or
   one join makes along the way do. So do all the alternatives of a register that a waiting branch
   may still read, even those of other combinations.
-- Both files are UTF-8, and a line ends at LF or CR LF. A CR by itself doesn't end a comment.
+- Every file is UTF-8. Its first stray CR is reported ahead of any mistake in its lines.
 - A program's last instruction has to be `return` or `jump`.
 - A file of samples needs at least one, and their names have to differ. With no file, the one sample
   is called `main`. A sample may be named PASS.

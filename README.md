@@ -32,7 +32,8 @@ example by itself:
 | `--rollout FILE` | Covers only what may ship, and gives a verdict. It can't be used with `--alone`. |
 | `--stats` | Says how many instructions and nodes each sample took. With `--alone`, it just gives a warning. |
 
-An option that's given twice is refused.
+An option that's given twice is refused. In all three kinds of file, a line ends with LF or CR LF,
+and the two may be mixed. A CR that isn't directly followed by LF is refused, even in a comment.
 
 If the diagrams outgrow the budget, the sample is marked INCOMPLETE. The outcomes found so far are
 listed with counts that are only lower bounds, and examples that may not be the simplest. Nothing is

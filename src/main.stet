@@ -64,7 +64,12 @@ fn load(options: Options) -> Job {
 
 fn parse_file<T: Owned>(file: cli.File, parse: fn(Str) -> T fails Mistake) -> T {
   text = io.read_text(file.path()) catch e { fail Refusal { message: e.unquoted() } }
-  parse(text) catch e { fail Refusal { message: "{file}:{e.line}: {e.message}" } }
+  {
+    source.refuse_stray_cr(text)
+    parse(text)
+  } catch e {
+    fail Refusal { message: "{file}:{e.line}: {e.message}" }
+  }
 }
 
 fn run_alone(job: Job, flag_list: Str, max_jumps: Size) {

@@ -6,6 +6,19 @@ pub data Mistake { line: Int, message: Text }
 
 pub data Line { number: Int, words: List<Str> }
 
+// A CR by itself can look like the end of a line, but wouldn't end a comment.
+pub fn refuse_stray_cr(text: [u8]) {
+  var at = text.find_or_end('\r')
+  while at < text.size {
+    if text.get(at + 1) != '\n' {
+      line = text[..at].count(c => c == '\n') + 1
+      fail Mistake { line, message: "a CR has to be followed by an LF" }
+    }
+
+    at += 1 + text[at + 1..].find_or_end('\r')
+  }
+}
+
 // Returns the lines that have any words.
 pub fn lines(text: Str) -> List<Line> {
   var found = List<Line>()
