@@ -161,6 +161,12 @@ fn read_options() -> Options {
 }
 
 fn main() -> u8 {
+  // It only exits with a verdict if all that it printed was then written out.
+  claim if result is 0 | 1 | 3 {
+    (after Console.print(_) returned _ { Stdout.flush returned :done })
+      and after Stdout.write(_) returned _ { Stdout.flush returned :done }
+  }
+
   options = read_options() catch e { return cli.report(e) }
   run(options) catch refusal {
     io.report(2, "allflags: {system.unquoted_line(refusal.message)}")
