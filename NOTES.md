@@ -22,6 +22,7 @@ Without `--rollout`, every combination is allowed.
     left out, and never both. It's left out just if it was finished and its table has no bad row.
     That's the same on any number of cores.
 12. No option or file that's given is silently dropped, and no comment hides the line after it.
+13. Exit 0, 1 or 3 means that the whole report was written.
 
 ## Other rules
 - Outcomes are listed commonest first, and those with equal counts in the order of their text.

@@ -40,8 +40,8 @@ listed with counts that are only lower bounds, and examples that may not be the 
 claimed about the other combinations.
 
 It exits with 0 if every sample was finished, whatever the outcomes, with 1 if one outgrew the
-budget, with 2 for a bad file or option, with 3 if a rollout fails, and with 101 if it can't write
-the report.
+budget, with 2 for a bad file or option, and with 3 if a rollout fails. If any of the report can't be
+written, it exits with 101, whatever the verdict. A closed pipe ends it quietly, with 141.
 
 ## Checking a rollout
 A rollout file says what may ship and what mustn't happen. Its comments and blank lines are as in a

@@ -168,7 +168,14 @@ fn main() -> u8 {
   }
 
   options = read_options() catch e { return cli.report(e) }
-  run(options) catch refusal {
-    io.report(2, "allflags: {system.unquoted_line(refusal.message)}")
+  code = run(options) catch refusal {
+    return io.report(2, "allflags: {system.unquoted_line(refusal.message)}")
+  }
+
+  // Left to itself, the runtime would only give 101 in place of 0.
+  match Stdout.flush() {
+    :done => code
+    :failed(:closed) => 141
+    :failed(_) => io.report(101, "allflags: couldn't write the whole report")
   }
 }
