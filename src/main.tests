@@ -791,3 +791,49 @@ test "a file is read whole with any mix of line ends, and refused for any stray 
     }
   })
 }
+
+// Goes through the hours. Each check has two handlers at the end of the file, which jump back.
+fn hourly(checks: Size, hours: Size) -> Text {
+  var flags = "", body = "", handlers = ""
+  for i in 0..checks {
+    flags.add("flag old{i}\nflag new{i}\n")
+    body.add("le t of_day {i}\njump_if t done{i}\n")
+    body.add("jump_if new{i} by_new{i}\njump_if old{i} by_old{i}\ndone{i}:\n")
+    handlers.add("by_new{i}:\nset way 2\njump done{i}\nby_old{i}:\nset way 1\njump done{i}\n")
+  }
+
+  "{flags}input hour\nadd end hour {hours}\nset way 0\nnext:\nrem of_day hour 24\n{body}"
+    + "add hour hour 1\nlt t hour end\njump_if t next\nreturn ok way=way\n{handlers}"
+}
+
+test "a limit on jumps that nothing reaches doesn't cost the verdict" with scenarios {
+  with_tool(() => {
+    write_file("program", hourly(checks: 10, hours: 8760))
+    write_file("samples", "p0 hour=0\n")
+    expect run_rollout("program samples --brief --budget 5000", "")
+      == printed("Left out: 1 sample that can't end badly\n\nPASS: no sample can end badly")
+  })
+}
+
+test "a combination that passes the limit by one jump faults there" with scenarios {
+  with_tool(() => {
+    write_file("program", hourly(checks: 2, hours: 25).replace("\n", "\r\n"))
+    write_file("samples", "midnight hour=0  # Fits.\r\none hour=1\r\n")
+    rules = "# Only the new ways.\r\nnever old0\r\nnever old1\r\nnever new1,!new0\r\n"
+    expect run_rollout("program samples --max-jumps 69", rules) == exits(3, """
+      midnight: 2 outcomes in 3 allowed combinations
+        count  outcome   example
+            2  ok way=2  new0
+            1  ok way=0  -
+
+      one: 3 outcomes in 3 allowed combinations
+        count  outcome                                    example
+            1  fault: too many backward jumps at line 26  new0,new1
+            1  ok way=0                                   -
+            1  ok way=2                                   new0
+
+      FAIL: 1 of 2 samples can end badly
+      never new0,new1  # one: fault: too many backward jumps at line 26
+      """)
+  })
+}
