@@ -1,7 +1,7 @@
 import random
 import ./alone
 import ./parser
-import ./random_programs { random_loops, random_program, random_rules }
+import ./random_programs { random_handlers, random_loops, random_program, random_rules }
 import ./together
 import ./truth_tables { allows, flag_count, flags_of, has }
 
@@ -196,6 +196,32 @@ test "the limit on backward jumps is each combination's own" {
   found = explore_text(text, max_jumps: max_jumps)
   expect found.outcomes.has(:gave_up(12)) == (max_jumps < 6)
   expect_agreement(text, [], found, max_jumps)
+}
+
+// The lowest limit on backward jumps that no combination passes when it's run alone.
+fn most_jumps_alone(program: Program) -> Size {
+  var most: Size = 0
+  for number in 0..1 << program.flags.size {
+    flags = flags_of(number, program.flags.size)
+    while alone.run(program, [], flags, most) is :gave_up(_) { most += 1 }
+  }
+
+  most
+}
+
+test "a limit costs nothing until a combination passes it, if branches are independent" (
+  seed: u64,
+) {
+  var rng = random.new(seed)
+  text = random_handlers(edit rng)
+  most = most_jumps_alone(parser.parse(text))
+  loose = explore_text(text, max_jumps: 1_000_000)
+  tight = explore_text(text, max_jumps: most)
+  expect tight.instructions_run == loose.instructions_run
+  expect tight.store.peak_node_count() == loose.store.peak_node_count()
+  for max_jumps in [most, max(most - 1, 0), rng.between(0, most)] {
+    expect_agreement(text, [], explore_text(text, max_jumps: max_jumps), max_jumps)
+  }
 }
 
 test "nodes that are no longer needed don't count against the budget" {

@@ -182,7 +182,35 @@ fn Writer.repeat(edit self, edit rng: Rng, depth: Size) {
   @line("jump {top}\n{end}:")
 }
 
-// One of the kinds above, with few enough flags to try every combination.
+// Writes loops of fixed lengths, with branches that may have loops of their own, or a handler that
+// jumps back. Each flag is tested in one place, so some combination always takes the longer side.
+pub fn random_handlers(edit rng: Rng) -> Text {
+  var writer = Writer { flags: 0, inputs: 0, text: "set way 0\n" }, handlers = ""
+  for _ in 0..2 { writer.fixed_loop(edit rng, 0, edit handlers) }
+  "{writer.text}return ok way=way\n{handlers}"
+}
+
+fn Writer.fixed_loop(edit self, edit rng: Rng, depth: Size, edit handlers: Text) {
+  (top, left) = (@label(), "left{depth}")
+  @line("set {left} {rng.between(1, 4)}\n{top}:")
+  for _ in 0..rng.between(1, 3) {
+    if @flags == flag_count { break }
+    (other, done) = (@label(), @label())
+    @line("le t {left} {rng.below(3)}\njump_if t {done}")
+    @line("flag f{@flags}\njump_if f{@flags} {other}")
+    @flags += 1
+    for next in [other, done] {
+      if depth < 2 and rng.chance(0.3) { @fixed_loop(edit rng, depth + 1, edit handlers) }
+      handler = @label()
+      handlers.add("{handler}:\nset way {rng.below(3)}\njump {done}\n")
+      @line("jump {if rng.chance(0.7) { handler } else { done }}\n{next}:")
+    }
+  }
+
+  @line("sub {left} {left} 1\njump_if {left} {top}")
+}
+
+// One of the first four kinds, with few enough flags to try every combination.
 pub fn random_mixed(edit rng: Rng) -> Text {
   match rng.below(4) {
     0 => random_program(edit rng, backward: 0.1)
