@@ -19,6 +19,7 @@ pub data Exploration {
   outcomes: Map<Outcome, Diagram>,
   unfinished: List<Diagram>,
   instructions_run: Size,
+  backward_jumps: Size,  // In all. One that many combinations take together counts once.
 }
 
 // The combination is in just one of the sets. If that's an outcome's, it's the one it gets alone.
@@ -43,7 +44,13 @@ pub spec fn Exploration.leaves_out(self, c: Combination) -> Bool {
 }
 
 // Some combinations that are at the same step. A register that isn't live holds none.
-type Lane { slot: Slot, set: Diagram, registers: List<Value?>, has_traced: ProofOnly<Bool> }
+type Lane {
+  slot: Slot,
+  set: Diagram,
+  registers: List<Value?>,
+  jumps: Size,  // None of its combinations has taken more backward jumps than this.
+  has_traced: ProofOnly<Bool>,
+}
 
 type Machine {
   program: read Program,
@@ -54,6 +61,7 @@ type Machine {
   outcomes: Map<Outcome, Diagram> = Map(),
   instructions_run: Size = 0,
   backward_jumps: Size = 0,
+  most_jumps: Size = 0,  // Of any lane so far.
   // How far the store's traced combination has come.
   inputs: ProofOnly<List<Int>>,
   is_started: ProofOnly<Bool>,
@@ -93,8 +101,8 @@ type Effect {
   outcomes: List<(Outcome, Diagram)> = [],
 }
 
-// Returns none if there are more than `max_jumps` backward jumps in all. A jump that many
-// combinations take together counts once. It only fails if the rules themselves outgrow the budget.
+// Returns none if a combination may have taken more than `max_jumps` backward jumps. It only fails
+// if the rules themselves outgrow the budget.
 //
 // `traced` is only for the claim. It can't affect the run, so that holds for every combination.
 pub fn explore(
@@ -126,7 +134,7 @@ pub fn explore(
     List.filled_by(program.registers.size, i => inputs.get(i).map(number => :same(number)))
   var waiting = Heap<Lane>()
   if set != nothing {
-    send(edit waiting, schedule.entry, set, registers, store, schedule, proof_only(start))
+    send(edit waiting, schedule.entry, set, registers, 0, store, schedule, proof_only(start))
   }
 
   var machine = Machine {
@@ -143,7 +151,7 @@ pub fn explore(
   machine.gather()
   while not machine.running.is_empty() {
     machine.advance_within_budget() catch _ { break }
-    if max_jumps is some(limit) and machine.backward_jumps > limit { return none }
+    if max_jumps is some(limit) and machine.most_jumps > limit { return none }
   }
 
   machine.into_exploration()
@@ -164,6 +172,7 @@ fn Machine.into_exploration(take self) -> Exploration {
     outcomes: take @outcomes,
     unfinished,
     instructions_run: @instructions_run,
+    backward_jumps: @backward_jumps,
   }
 }
 
@@ -240,7 +249,9 @@ fn join(edit store: Store, lanes: [Lane], schedule: Schedule, alone: ProofOnly<S
     registers.push(joined(edit store, lanes, register, set, schedule, alone))
   }
 
-  Lane { slot: lanes[0].slot, set, registers, has_traced: proof_only(is_in) }
+  var jumps: Size = 0
+  for lane in lanes { jumps = max(jumps, lane.jumps) }
+  Lane { slot: lanes[0].slot, set, registers, jumps, has_traced: proof_only(is_in) }
 }
 
 // Returns what a register holds in all of the lanes, whose union is `set`.
@@ -425,19 +436,31 @@ fn Machine.apply(edit self, take effect: Effect, after: ProofOnly<State>) {
   exits = @schedule.steps[lane.slot].exits
   [first, second] = effect.by_exit
   for which, set in effect.by_exit {
-    if set != nothing and exits[which].is_backward { @backward_jumps += 1 }
+    if set != nothing and exits[which].is_backward {
+      @backward_jumps += 1
+      @most_jumps = max(@most_jumps, lane.jumps + 1)
+    }
   }
 
   if second == nothing {
     if first != nothing {
-      send(edit @waiting, exits[0], first, take lane.registers, @store, @schedule, after)
+      send(
+        edit @waiting,
+        exits[0],
+        first,
+        take lane.registers,
+        lane.jumps,
+        @store,
+        @schedule,
+        after,
+      )
     }
   } else {
     if first != nothing {
-      send(edit @waiting, exits[0], first, lane.registers, @store, @schedule, after)
+      send(edit @waiting, exits[0], first, lane.registers, lane.jumps, @store, @schedule, after)
     }
 
-    send(edit @waiting, exits[1], second, take lane.registers, @store, @schedule, after)
+    send(edit @waiting, exits[1], second, take lane.registers, lane.jumps, @store, @schedule, after)
   }
 }
 
@@ -471,6 +494,7 @@ fn send(
   exit: Exit,
   set: Diagram,
   take registers: List<Value?>,
+  jumps_before: Size,
   store: Store,
   schedule: Schedule,
   alone: ProofOnly<State>,
@@ -482,8 +506,9 @@ fn send(
 
   for register in exit.dying { registers[register] = none }
 
+  jumps = jumps_before + Int(exit.is_backward)
   waiting.push(
-    Lane { slot: exit.to, set, registers, has_traced: proof_only(store.traces(set)) },
+    Lane { slot: exit.to, set, registers, jumps, has_traced: proof_only(store.traces(set)) },
     is_earlier,
   )
 }

@@ -224,6 +224,24 @@ test "a limit costs nothing until a combination passes it, if branches are indep
   }
 }
 
+test "a sample that only fits its budget when its jumps are counted is finished" {
+  // One side leaves a wide value waiting, and the other only needs one for a moment. The counter
+  // makes the first side the longer, so it runs last.
+  var text = "flag side\njump start\ntop:\nset x 0\nset y 0\njump_if side other\n", other = ""
+  for i in 0..5 {
+    text.add("flag f{i}\nadd x x x\nadd x x f{i}\n")
+    other.add("flag g{i}\nadd y y y\nadd y y g{i}\n")
+  }
+
+  text.add("jump out\nback:\njump end\nout:\njump back\nother:\n{other}{"set y 0\n".repeat(5)}")
+  text.add("end:\nreturn ok x=x\nstart:\njump_if side top\njump_if f0 top\njump top\n")
+  expect not explore_text(text, budget: 100).unfinished.is_empty()
+
+  found = explore_text(text, budget: 100, max_jumps: 2)
+  expect found.unfinished.is_empty()
+  expect_agreement(text, [], found, 2)
+}
+
 test "nodes that are no longer needed don't count against the budget" {
   // Each round compares the flags, as a number, with another threshold.
   var text = "set number 0\n"

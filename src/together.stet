@@ -17,9 +17,10 @@ pub fn run(
   claim if succeeds { result.holds_outcomes() }
 
   // Counting each combination's jumps splits a value where the program itself doesn't. So count
-  // them only if there are too many in all, since until then no one combination can have too many.
+  // them only if one may have taken too many.
   if machine.explore(program, schedule, inputs, rules, budget, max_jumps) is some(found) {
-    return found
+    // With the counter, the steps run in another order, which can fit a budget that this didn't.
+    if found.unfinished.is_empty() or found.backward_jumps <= max_jumps { return found }
   }
 
   counting = with_jump_counter(program, max_jumps)
