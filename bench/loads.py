@@ -4,9 +4,11 @@
     allflags FOLDER/forty FOLDER/people-3 > report
     allflags demo/enrollment.txt FOLDER/demo-people > report
     allflags FOLDER/forty FOLDER/people-2000 --rollout FOLDER/rollout-120 > report
+    allflags FOLDER/price FOLDER/prices --rollout FOLDER/at-most-1 > report
 
 people-2000 suits both programs, once they're fast.
 """
+import itertools
 import pathlib
 import random
 import sys
@@ -74,12 +76,35 @@ def rollout(flags, rules, reach):
     return lines
 
 
-files = {"twenty": service(20, 200), "forty": service(40, 120)}
+def price(flags, rules):
+    """Nearly every combination gives a price of its own."""
+    lines = [f"flag f{i}" for i in range(flags)] + ["input s"]
+    for k in range(rules):
+        lines += [f"jump_unless f{k % flags} n{k}", f"mul s s {90 + k * 7 % 23}", "div s s 100"]
+        lines += [f"add s s {k * k * 37 % 1000}", f"n{k}:"]
+    return lines + ["gt t s 200000", "jump_if t high", "return ok", "high:", "return over"]
+
+
+def at_most(count):
+    too_many = itertools.combinations(range(16), count + 1)
+    return ["bad over"] + ["never " + ",".join(f"f{i}" for i in on) for on in too_many]
+
+
+def needs(pairs):
+    return ["bad over"] + [f"never f{flag},!f{needed}" for flag, needed in pairs]
+
+
+files = {"twenty": service(20, 200), "forty": service(40, 120), "price": price(16, 64)}
 for count in [3, 20, 2000]:
     files[f"people-{count}"] = people(count, {f"in{i}": 100 for i in range(INPUTS)})
 for rules, reach in [(3, 40), (10, 40), (30, 40), (120, 5)]:
     files[f"rollout-{rules}"] = rollout(40, rules, reach)
 files["rollout-twenty"] = rollout(20, 6, 20)
+files["prices"] = [f"p{i} s={100_000 + i}" for i in range(2000)]
+files["at-most-1"] = at_most(1)
+files["at-most-2"] = at_most(2)
+files["stages"] = needs((i + 1, i) for i in range(15))
+files["groups"] = needs((i, i - i % 4 + (i + 1) % 4) for i in range(16))
 files["demo-people"] = people(
     80_000, dict(age=90, invited=1, via_sso=1, risk=100, on_vpn=1, new_device=1, smartphone=1)
 )
