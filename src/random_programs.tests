@@ -229,3 +229,35 @@ pub fn random_rules(edit rng: Rng, flags: Size, most: Size) -> List<Rule> {
     Rule { settings: named.first_items(size).map(flag => Setting { flag, is_on: rng.chance(0.6) }) }
   })
 }
+
+// Nearly every combination gives a price of its own.
+pub fn random_price(edit rng: Rng, flags: Size) -> Text {
+  var text = "input price\n"
+  for flag in 0..flags { text.add("flag f{flag}\n") }
+  for rule in 0..flags + 4 {
+    text.add("jump_unless f{if rule < flags { rule } else { rng.below(flags) }} after{rule}\n")
+    text.add("mul price price {rng.between(800, 1200)}\ndiv price price 1000\nafter{rule}:\n")
+  }
+
+  text + "gt t price 1100000\njump_if t high\nreturn ok\nhigh:\nreturn high\n"
+}
+
+// Rules that allow at most one more combination than there are flags.
+pub fn random_narrow_rules(edit rng: Rng, flags: Size) -> List<Rule> {
+  var settings = List.filled_by(flags, flag => Setting { flag, is_on: rng.chance(0.8) })
+  rng.shuffle(edit settings)
+  opposites = settings.map(setting => Setting { ..setting, is_on: not setting.is_on })
+  kind = rng.below(3)
+  var rules = List<Rule>()
+  for i, setting in settings {
+    others = match kind {
+      0 => settings[..i]  // One at a time.
+      1 => opposites[..i].last_items(1)  // In stages.
+      else => opposites[if i + 3 < flags { i + 3 } else { i % 3 }..][..1]  // In three groups.
+    }
+
+    for other in others { rules.push(Rule { settings: [setting, other] }) }
+  }
+
+  rules
+}

@@ -6,7 +6,8 @@ import ./plain_reports { expect_true_report, rows_of }
 import ./rollout { Setting }
 import ./truth_tables { allows, flags_of }
 import ./random_programs {
-  random_choices, random_loops, random_mixed, random_program, random_rules, random_service,
+  random_choices, random_loops, random_mixed, random_narrow_rules, random_price, random_program,
+  random_rules, random_service,
 }
 
 const ample: Budget = 10_000_000
@@ -202,6 +203,20 @@ test "flags that a rule holds on or off don't split the one-pass machine's value
 
   setup = Setup.new(parser.parse(text + "return ok x=x"), 0, false).under(Rollout { rules }, ample)
   reporter.expect_plain_report(setup, [])
+}
+
+test "under a narrow rollout, a sample's nodes depend on what's allowed" (seed: u64) {
+  var rng = random.new(seed)
+  flags = rng.between(15, 18)
+  program = parser.parse(random_price(edit rng, flags))
+
+  // Up to two flags are left free.
+  rules = random_narrow_rules(edit rng, flags - rng.below(3))
+  setup = Setup.new(program, 0, true).under(Rollout { rules }, ample)
+  (is_complete, text) = first_report(setup, [1_000_000], ample)
+  nodes = text.words().list().last_items(2)[0].replace(",", "").to_int() else panic("it has stats")
+  allowed_count = setup.total.to_u64() else panic("few are allowed")
+  expect is_complete and nodes <= 16 * flags * Int(allowed_count)
 }
 
 test "a search finds the simplest bad combinations that nothing earlier covers" (seed: u64) {
