@@ -7,7 +7,7 @@ part proofs/pool
 
 import ./arithmetic { Answer, Fault, Operator }
 import ./combination { Combination }
-import ./diagrams { Budget }
+import ./diagrams { Budget, OverBudget }
 import ./numbering { all_differ, hash }
 import ./partitions { Level }
 import ./splits { Split, Workshop, all_among }
@@ -62,6 +62,7 @@ pub data Limits {
   small_nodes: Size = 100,       // A value with any more nodes is private.
   spare_nodes: Size = 1 << 14,   // This many may be made before unneeded ones are looked for.
   shared_nodes: Size = 1 << 17,  // Shared values with more than this in all are forgotten.
+  cap: Size? = none,             // A large value with any more bulk counts as over the budget.
 }
 
 // Lowers the limits, so that values which aren't needed can't take up much of this budget.
@@ -433,11 +434,13 @@ fn absent_from(numbers: [Int]) -> Int {
 fn Pool.keep(edit self, take split: Split) -> Held {
   proved require split.is_among(@workshop.counted)
   claim @keeps_all(old self)
-    and @holds(result)
-    and every c: Combination { @at(result, c) == split.at(c) }
+  claim if succeeds {
+    @holds(result) and every c: Combination { @at(result, c) == split.at(c) }
+  }
 
   if split.numbers is [only] { return @number(only) }
   if @workshop.is_large(split) {
+    if @limits.cap is some(cap) and bulk(split) > cap { fail OverBudget {} }
     @has_had_large = true
   } else if @is_sharing and split.pending is none {
     return @share(split)
@@ -448,6 +451,13 @@ fn Pool.keep(edit self, take split: Split) -> Held {
   id = @store(split, proof_only(private_tag))
   @private.push(id)
   tagged(id, private_tag)
+}
+
+// Roughly how many nodes take as long to work on as one alternative does.
+pub const nodes_per_alternative = 16
+
+fn bulk(split: Split) -> Size {
+  max(split.numbers.size, split.node_count() / nodes_per_alternative)
 }
 
 fn Pool.share(edit self, take split: Split) -> Held {

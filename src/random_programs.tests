@@ -251,8 +251,8 @@ pub fn random_narrow_rules(edit rng: Rng, flags: Size) -> List<Rule> {
   var rules = List<Rule>()
   for i, setting in settings {
     others = match kind {
-      0 => settings[..i]  // One at a time.
-      1 => opposites[..i].last_items(1)  // In stages.
+      0 => settings[..i]                                                   // One at a time.
+      1 => opposites[..i].last_items(1)                                    // In stages.
       else => opposites[if i + 3 < flags { i + 3 } else { i % 3 }..][..1]  // In three groups.
     }
 

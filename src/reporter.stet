@@ -32,6 +32,7 @@ pub type Setup {
   pub readonly max_jumps: Size,
   has_stats: Bool,
   pub readonly rollout: Rollout? = none,
+  narrow_nodes: Size? = none,  // See Rollout.narrow_nodes.
   pub readonly is_brief: Bool = false,  // Samples that can't end badly are left out.
   search: Search? = none,  // If there's one, a sample only gets suspects, and no report.
 }
@@ -52,7 +53,16 @@ pub fn Setup.under(take self, rollout: Rollout, budget: Budget, is_brief: Bool =
 
   // The one-pass machine's values cover every combination, and only its counts leave any out.
   plan = Plan.of(rollout.simplified(@program), @schedule, @max_jumps)
-  Setup { ..self, plan, total, combinations, rollout: Rollout { ..rollout, rules }, is_brief }
+  narrow_nodes = rollout.narrow_nodes(total, @program.flags.size)
+  Setup {
+    ..self,
+    plan,
+    total,
+    combinations,
+    rollout: Rollout { ..rollout, rules },
+    narrow_nodes,
+    is_brief,
+  }
 }
 
 pub fn Setup.searching(self, search: Search) -> Setup {
@@ -100,6 +110,7 @@ pub type Reporter {
   limits: Limits = Limits {},
   quick: Quick? = none,
   favors_general: Bool = false,
+  cap_factor: Size = 1,
 }
   claim every method { @budget == old @budget and @share == old @share }
 
@@ -116,6 +127,10 @@ const trial_budget = 1 << 14
 // What earlier samples left in a machine can make the next take more nodes, or fewer. So one that's
 // reused gets just a fraction of the budget, and only finishes what a new one easily would.
 const reuse_margin = 16
+
+// When a value passes the cap, the general machine gets this many times as many nodes. If that's
+// too few, the cap grows by as much.
+const cap_growth = 4
 
 // It's one of `core_count` reporters that divide the budget.
 pub fn Reporter.new(budget: Budget, core_count: Size = 1) -> Reporter {
@@ -135,8 +150,9 @@ pub fn Reporter.add_report(edit self, setup: Setup, inputs: [Int], edit out: Fin
   claim before Store.new(_, room, _) { room <= old @share }
 
   // What a sample took mustn't depend on which came before it.
-  if setup.has_stats { (@quick, @favors_general) = (none, false) }
+  if setup.has_stats { (@quick, @favors_general, @cap_factor) = (none, false, 1) }
   if @favors_general and @try_general(setup, inputs, edit out) { return true }
+  if @try_narrow(setup, inputs, edit out) { return true }
   if @try_one_pass(setup, inputs, edit out) { return true }
   if setup.plan is some(plan) {
     if @share > usual_budget and @try_general(setup, inputs, edit out) { return true }
@@ -159,14 +175,42 @@ fn Reporter.try_general(edit self, setup: Setup, inputs: [Int], edit out: Findin
   @favors_general
 }
 
-fn Reporter.try_one_pass(edit self, setup: Setup, inputs: [Int], edit out: Findings) -> Bool {
+// Under a narrow rollout, a large value in the one-pass machine is mostly about combinations that
+// are ruled out, which the general one never runs. So the values' size is capped, and the machines
+// take turns. The cap is raised whenever neither finishes, as flags that no rule names may need.
+fn Reporter.try_narrow(edit self, setup: Setup, inputs: [Int], edit out: Findings) -> Bool {
+  proved require not @favors_general
+
+  first_cap = setup.narrow_nodes else return false
+  if setup.plan is none { return false }
+  (start, room) = (out.sizes(), @usual_room(setup))
+  loop {
+    // It isn't raised so far that the machine would run out of room first.
+    cap = first_cap * @cap_factor
+    if cap > if @cap_factor == 1 { room } else { room / pool.nodes_per_alternative } {
+      return false
+    }
+
+    if @try_one_pass(setup, inputs, edit out, cap) { return true }
+    if @run_general(setup, inputs, min(cap_growth * cap, @share), edit out) { return true }
+    out.truncate(start)
+    @cap_factor *= cap_growth
+  }
+}
+
+fn Reporter.try_one_pass(
+  edit self,
+  setup: Setup,
+  inputs: [Int],
+  edit out: Findings,
+  cap: Size? = none,
+) -> Bool {
   proved require not @favors_general
 
   if setup.plan is some(plan) {
     if @quick is none {
-      safe = if setup.has_stats { @budget } else { @budget / reuse_margin }
-      room = min(min(safe, @share), usual_budget)
-      @quick = @new_quick(setup, plan, room, @limits.fitted(room))
+      room = @usual_room(setup)
+      @quick = @new_quick(setup, plan, room, Limits { ..@limits.fitted(room), cap })
     }
 
     edit quick = @quick else panic("it has just been made")
@@ -175,6 +219,12 @@ fn Reporter.try_one_pass(edit self, setup: Setup, inputs: [Int], edit out: Findi
 
   @quick = none
   false
+}
+
+// The budget of the one-pass machine that it keeps.
+fn Reporter.usual_room(self, setup: Setup) -> Budget {
+  safe = if setup.has_stats { @budget } else { @budget / reuse_margin }
+  min(min(safe, @share), usual_budget)
 }
 
 fn Reporter.run_general(

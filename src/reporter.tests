@@ -219,6 +219,48 @@ test "under a narrow rollout, a sample's nodes depend on what's allowed" (seed: 
   expect is_complete and nodes <= 16 * flags * Int(allowed_count)
 }
 
+test "the cap changes no report or search, on any budget or share" (seed: u64) {
+  var rng = random.new(seed)
+  program =
+    parser.parse(if rng.chance(0.5) { random_price(edit rng, 9) } else { random_mixed(edit rng) })
+  rules = random_narrow_rules(edit rng, program.flags.size - rng.below(3))
+  rollout = Rollout { rules, bad_verdicts: Set.of([rng.below(program.verdicts.size)]) }
+  reporting = Setup.new(program, 10, false).under(rollout, ample)
+  samples = List.filled_by(
+    3,
+    _ => List.filled_by(program.input_count, _ => [0, 1, 50, 1_000_000][rng.below(4)]),
+  )
+  for inputs in samples {
+    expect_true_report(first_report(reporting, inputs, ample).1, program, inputs, 10, rules)
+  }
+
+  limits = Limits { small_nodes: [2, 100][rng.below(2)] }
+  for setup in [reporting, reporting.searching(Search { known: [], wanted: 3 })] {
+    for budget in [ample, rng.below(1 << rng.between(6, 14))] {
+      var whole = Reporter { budget, share: budget, limits }
+      var quarter = Reporter { budget, share: budget / 4, limits }
+      for inputs in samples {
+        var uncapped = Reporter { budget, share: budget, limits }, expected = Findings {}
+        is_complete =
+          uncapped.add_report(Setup { ..setup, narrow_nodes: none }, inputs, edit expected)
+
+        var found = Findings {}, on_quarter = Findings {}
+        expect whole.add_report(setup, inputs, edit found) == is_complete and found == expected
+        expect not quarter.add_report(setup, inputs, edit on_quarter) or on_quarter == expected
+      }
+    }
+  }
+}
+
+test "a sample that passes the cap doesn't take later ones off the one-pass machine" {
+  var rng = random.new(1), reporter = Reporter.new(ample)
+  rules = random_narrow_rules(edit rng, 12)
+  setup =
+    Setup.new(parser.parse(random_price(edit rng, 12)), 0, false).under(Rollout { rules }, ample)
+  expect reporter.report(setup, [1_000_000]).0 and reporter.quick is none
+  expect reporter.report(setup, [0]).0 and reporter.quick is not none
+}
+
 test "a search finds the simplest bad combinations that nothing earlier covers" (seed: u64) {
   var rng = random.new(seed)
   program = parser.parse(random_mixed(edit rng))

@@ -1,4 +1,5 @@
 // What may ship and what mustn't happen, as a file that README.md describes.
+import big { Nat }
 import ./bytecode { Flag, Operand, Program }
 import ./combination { Combination }
 import ./outcome { Outcome }
@@ -64,6 +65,21 @@ pub fn Rollout.simplified(self, program: Program) -> Program {
   }))
 
   Program { ..program, code }
+}
+
+// Returns enough nodes to tell apart all the allowed settings of the flags that the rules tie
+// together, if the rollout is *narrow*, which means that's fewer than it would take with no rules.
+// `total` is how many combinations are allowed.
+pub fn Rollout.narrow_nodes(self, total: Nat, flag_count: Size) -> Size? {
+  var named = Set<Flag>(), held = Set<Flag>()
+  for rule in @rules {
+    for setting in rule.settings { named.add(setting.flag) }
+    if rule.settings is [only] { held.add(only.flag) }
+  }
+
+  tied = named.size - held.size
+  nodes = total.shr(flag_count - named.size).mul(Nat.from_u64(u64(tied)))
+  if 0 < nodes.bit_length() <= tied { Size.of(try nodes.to_u64()) } else { none }
 }
 
 pub fn parse(text: Str, program: Program) -> Rollout {

@@ -37,3 +37,15 @@ test "any other line is refused, with its number" {
   expect_mistake(each("never a,b,a", "never !a,a"), "'a' is given twice")
   expect_mistake("bad fault", "no return has the outcome 'fault'")
 }
+
+fn narrow_nodes_of(text: Str, total: u64) -> Size? {
+  parse(text, parser.parse("flag a\nflag b\nflag c\nflag d\nreturn ok"))
+    .narrow_nodes(Nat.from_u64(total), 4)
+}
+
+test "whether a rollout is narrow depends only on the flags that it ties together" {
+  tied = "never a,!b\nnever b,!c\nnever c,!a\n"
+  expect narrow_nodes_of(tied, 4) == 6 and narrow_nodes_of("{tied}never d", 2) == 6
+  expect narrow_nodes_of("", 16) is none and narrow_nodes_of("never a,b", 12) is none
+  expect narrow_nodes_of("never a\nnever b\nnever !c", 2) is none
+}
