@@ -75,6 +75,30 @@ pub spec fn ends_in(outcome: Outcome, program: Program, inputs: [Int], c: Combin
   any steps: Steps { state_after(steps.count, program, inputs, c).is_end(outcome) }
 }
 
+// It gets there with no more than this many backward jumps.
+pub spec fn ends_within(
+  limit: Int,
+  outcome: Outcome,
+  program: Program,
+  inputs: [Int],
+  c: Combination,
+) -> Bool {
+  any steps: Steps {
+    state_after(steps.count, program, inputs, c).is_end(outcome)
+      and jumps_after(steps.count, program, inputs, c) <= limit
+  }
+}
+
+pub spec fn jumps_after(steps: Int, program: Program, inputs: [Int], c: Combination) -> Int {
+  decreases steps
+
+  if steps <= 0 { return 0 }
+  is_backward = state_after(steps - 1, program, inputs, c) is :running(from, _)
+    and state_after(steps, program, inputs, c) is :running(to, _)
+    and to <= from
+  jumps_after(steps - 1, program, inputs, c) + Int(is_backward)
+}
+
 // So a claim that it ends in an outcome leaves no choice of which.
 pub proof fn ends_once(a: Outcome, b: Outcome, program: Program, inputs: [Int], c: Combination) {
   require ends_in(a, program, inputs, c), ends_in(b, program, inputs, c)

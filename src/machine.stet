@@ -2,7 +2,9 @@
 part proofs/machine
 
 import ./allowed
-import ./alone { State, Steps, ends_in, next_state, number_of, state_after }
+import ./alone {
+  State, Steps, ends_in, ends_within, jumps_after, next_state, number_of, state_after,
+}
 import ./bytecode { Operand, Program, Register }
 import ./combination { Combination, untraced }
 import ./diagrams { Budget, Diagram, Store, nothing }
@@ -32,6 +34,18 @@ pub spec fn Exploration.is_right(self, program: Program, inputs: [Int], c: Combi
           and every other, theirs in @outcomes { other == outcome or not @store.has(theirs, c) }
       }
     }
+}
+
+pub spec fn Exploration.is_within(
+  self,
+  limit: Int,
+  program: Program,
+  inputs: [Int],
+  c: Combination,
+) -> Bool {
+  every outcome, set in @outcomes {
+    if @store.has(set, c) { ends_within(limit, outcome, program, inputs, c) }
+  }
 }
 
 pub spec fn Exploration.holds_outcomes(self) -> Bool {
@@ -93,6 +107,13 @@ type Machine {
   claim holders(@running) + holders(@waiting.unordered()) == Int(@alone is :running(_, _))
   claim are_outcomes(@outcomes, @store, @alone)
 
+  // Its backward jumps are never undercounted.
+  claim @schedule.marks_jumps()
+  claim if @is_started {
+    taken = jumps_after(@steps.count, @program, @inputs, @store.traced)
+    taken <= @most_jumps and allow_for(@running, taken) and allow_for(@waiting.unordered(), taken)
+  }
+
 // What an instruction does to a lane. Working it out can run out of nodes, but applying it can't.
 type Effect {
   write: (Register, Value)? = none,
@@ -114,7 +135,7 @@ pub fn explore(
   max_jumps: Size?,
   traced: ProofOnly<Combination> = untraced(),
 ) -> Exploration? {
-  require inputs.size == program.input_count, schedule.is_of(program)
+  require inputs.size == program.input_count, schedule.is_of(program), schedule.marks_jumps()
   claim if succeeds and result is some(found) { found.holds_outcomes() }
   claim if succeeds and result is some(found) {
     if is_allowed(rules, traced) {
@@ -122,6 +143,11 @@ pub fn explore(
     } else {
       found.leaves_out(traced)
     }
+  }
+
+  // A combination that would pass the limit is never given an outcome here.
+  claim if succeeds and result is some(found) and max_jumps is some(limit) {
+    found.is_within(limit, program, inputs, traced)
   }
 
   // A flag that's used later is tested sooner, so that bringing it in puts one node on top of a
@@ -150,6 +176,8 @@ pub fn explore(
 
   machine.gather()
   while not machine.running.is_empty() {
+    invariant if max_jumps is some(limit) { machine.most_jumps <= limit }
+
     machine.advance_within_budget() catch _ { break }
     if max_jumps is some(limit) and machine.most_jumps > limit { return none }
   }
@@ -159,6 +187,7 @@ pub fn explore(
 
 fn Machine.into_exploration(take self) -> Exploration {
   claim result.holds_outcomes()
+  claim result.is_within(@most_jumps, @program, @inputs, old @store.traced)
   claim if @is_started {
     result.is_right(@program, @inputs, old @store.traced)
   } else {
@@ -178,6 +207,8 @@ fn Machine.into_exploration(take self) -> Exploration {
 
 // Only fails if there's no room even without the nodes that earlier steps left behind.
 fn Machine.advance_within_budget(edit self) {
+  claim if fails { @most_jumps == old @most_jumps }
+
   if @store.is_due_for_collection() { @collect() }
   @advance() catch _ {
     @collect()
@@ -213,6 +244,8 @@ fn Lane.add_roots(self, edit roots: List<Diagram>) {
 // Joins the running lanes, or runs an instruction if there's just one. If it runs out of nodes, the
 // lanes and the outcomes stay as they were.
 fn Machine.advance(edit self) {
+  claim if fails { @most_jumps == old @most_jumps }
+
   if @running.size > 1 {
     @running = [join(edit @store, @running, @schedule, @alone)]
     return
@@ -230,7 +263,9 @@ fn join(edit store: Store, lanes: [Lane], schedule: Schedule, alone: ProofOnly<S
     and every lane in lanes { lane.slot == lanes[0].slot }
   claim store.keeps_all(old store)
   claim if succeeds {
-    result.is_sound(store, schedule, alone) and result.has_traced == (holders(lanes) > 0)
+    result.is_sound(store, schedule, alone)
+      and result.has_traced == (holders(lanes) > 0)
+      and every lane in lanes { lane.jumps <= result.jumps }
   }
 
   spec is_in = any lane in lanes { lane.has_traced }
@@ -503,6 +538,12 @@ fn send(
   proved require can_go(exit.to, set, registers, store, schedule, alone)
   claim are_sound(waiting.unordered(), store, schedule, alone)
   claim holders(waiting.unordered()) == holders((old waiting).unordered()) + Int(store.traces(set))
+  claim every taken: Int {
+    if allow_for((old waiting).unordered(), taken)
+        and (not store.traces(set) or taken <= jumps_before + Int(exit.is_backward)) {
+      allow_for(waiting.unordered(), taken)
+    }
+  }
 
   for register in exit.dying { registers[register] = none }
 

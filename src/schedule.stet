@@ -65,6 +65,13 @@ pub fn Schedule.is_of(self, program: Program) -> Bool {
   })
 }
 
+// Says whether each exit that goes to the same or an earlier instruction is marked as backward.
+pub fn Schedule.marks_jumps(self) -> Bool {
+  @steps.all(step => step.exits.all(exit => {
+    exit.is_backward or (@steps.get(exit.to) is some(next) and next.address > step.address)
+  }))
+}
+
 pub fn Schedule.leads(self, exits: [Exit], which: Int, address: Int) -> Bool {
   exits.get(which) is some(exit) and @steps.get(exit.to) is some(step) and step.address == address
 }

@@ -3,6 +3,11 @@ part of machine
 
 spec fn holders(lanes: [Lane]) -> Int { lanes.count(lane => lane.has_traced) }
 
+// A lane that has the traced combination counts at least this many jumps.
+spec fn allow_for(lanes: [Lane], jumps: Int) -> Bool {
+  every lane in lanes { not lane.has_traced or jumps <= lane.jumps }
+}
+
 spec fn number_in(alone: State, register: Int) -> Int? {
   :running(_, registers) = alone else return none
   registers.get(register) else none
