@@ -388,6 +388,8 @@ pub fn Pool.weigh(
   if within == zero { return }
   var numbers = values.map(held => held.payload()), varying = List<Size>()
   for k, held in values {
+    invariant @keeps_all(old self)
+
     if held.is_number() { continue }
     @settle(u32(held.payload()))
     varying.push(k)
@@ -403,6 +405,7 @@ pub fn Pool.weigh(
     varying.retain(other => other != k)
   }
 
+  prove @keeps_all(old self) and @holds(masked)
   var chosen = @line_up([masked]).list()
   @settle(chosen[0])
   for k in varying { chosen.push(u32(values[k].payload())) }
@@ -413,6 +416,7 @@ pub fn Pool.weigh(
     chosen.push(u32(within.payload()))
   }
 
+  prove @keeps_all(old self)
   @workshop.weigh(@splits, chosen, flags, (found, weight) => {
     if found[0] == outside or (within != one and found[found.size - 1] == 0) { return }
     if largest is some(k) { numbers[k] = found[0] }
