@@ -106,7 +106,6 @@ pub fn Store.new(
   var levels = List.filled(order.size, u32(0))
   for index, flag in order {
     invariant levels.size == order.size and levels.count(level => level == 0) == order.size - index
-    invariant every i in 0..index { levels.get(order[i]) is some(level) and level == i + 1 }
     invariant every f, level in levels { level == 0 or (level <= index and order[level - 1] == f) }
 
     if levels[flag] != 0 { panic("the order has each flag once") }

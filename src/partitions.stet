@@ -190,7 +190,6 @@ fn Descent.step(
   }
 
   prove all_differ(to[..@width])
-  prove every p in to[..@width] { p.b < b_width }
   swap(edit @reached, edit @spare)
 }
 

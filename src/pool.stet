@@ -416,6 +416,7 @@ pub fn Pool.weigh(
     chosen.push(u32(within.payload()))
   }
 
+  // No split changes after this.
   prove @keeps_all(old self)
   @workshop.weigh(@splits, chosen, flags, (found, weight) => {
     if found[0] == outside or (within != one and found[found.size - 1] == 0) { return }
