@@ -1,7 +1,9 @@
 # Notes
 
 ## Open questions
-None.
+- **Should `--stats` with `--alone` be refused?** No option may be silently dropped, but a run that's
+  finished has to keep its report. So it prints the report, and a warning on standard error.
+  `--budget` gets no warning there, since `--alone` makes no diagrams and so keeps to any budget.
 
 ## Rules that must always hold
 Without `--rollout`, every combination is allowed.
@@ -44,7 +46,8 @@ Without `--rollout`, every combination is allowed.
 - A program's last instruction has to be `return` or `jump`.
 - A file of samples needs at least one, and their names have to differ. With no file, the one sample
   is called `main`. A sample may be named PASS.
-- An option is refused the second time even if it takes no value, or has the same one.
+- An option is refused the second time even if it takes no value, or has the same one. Only `-h`
+  isn't, and prints the help.
 - A rollout may be empty, or have no `bad` line.
 - A `never` line's flags are one word, so a space after a comma is refused. A line may be repeated,
   and the order of the lines changes nothing.

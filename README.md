@@ -143,8 +143,9 @@ of the budget, and a sample that needs more starts afresh, so a tight budget tak
 
 Under a rollout, the general machine starts with just the allowed combinations (src/allowed.stet).
 The one-pass machine leaves the others out when it counts, and takes a flag that a one-flag rule holds
-on or off as a number. To find the causes, a sample is run again if it might have one of the simplest
-(src/causes.stet).
+on or off as a number. If the rules leave their flags only a few settings, a sample goes to the
+general machine once its values grow larger than those could need. To find the causes, a sample is
+run again if it might have one of the simplest (src/causes.stet).
 
 These times are for four cores, with the report written to a file. bench/loads.py makes the files.
 
@@ -167,10 +168,32 @@ machine than the table above.
 | 10, of any flags | 34 s | 460 MB |
 | 30, of any flags | 17 s for just 20 samples | 840 MB |
 
+A narrow rollout's cost depends on how many combinations it allows. These are for a price with 16
+flags and 64 rules, and 2,000 samples, on that slower machine.
+
+| The rollout allows | Combinations | Time | Memory |
+|-|-|-|-|
+| At most one flag on | 17 | 0.2 s | 26 MB |
+| Each flag only with the one before | 17 | 0.5 s | 26 MB |
+| Four groups of flags, each all on or all off | 16 | 0.3 s | 26 MB |
+| At most two flags on | 137 | 1.7 s | 35 MB |
+
 The work depends on how many different values the flags make. A hundred flags that are only counted
 take a moment. Twenty that give each combination its own outcome take about half a second and
 370 MB. A loop that goes round a different number of times in most combinations can take far longer
 than running them all separately.
+
+A limit on jumps that nothing reaches usually costs nothing. Where branches rejoin, the command
+carries on with the larger of their counts of backward jumps. Only if that passes the limit does it
+start again and count each combination's own, which can take a hundred times as long, and far more
+nodes (src/together.stet). So an unreached limit can still be costly for these programs. If one is
+slow or INCOMPLETE, **try raising `--max-jumps`.**
+- The sides with the most jumps add up to more than the limit, though no combination takes them all.
+  For instance, in a long loop one handler runs if a flag is on, the branches rejoin, and then
+  another runs only if it's off. With no loops, such a route leaves the program to the general
+  machine.
+- A sample outgrows the budget, after all its branches together have jumped more often than the
+  limit. It's run again with the counting, which now and then fits where the first run didn't.
 
 The budget only counts nodes, so it isn't a limit on memory or time.
 - Filling the default budget takes about 10 seconds, and from 600 MB to 3 GB.
@@ -214,8 +237,10 @@ them are only tested:
   and no other combination is included. That it finishes them all when the budget is enough is only
   tested.
 - That outcome is the one that the combination gets alone, and `--alone` gives the same
-  (src/alone.stet). Both proofs leave out `--max-jumps`. That limit is only tested, as is the counter
-  that's added to a program to enforce it.
+  (src/alone.stet). Both proofs leave out the fault for too many backward jumps.
+- A run that doesn't count each combination's own jumps never gives an outcome to one that passes
+  `--max-jumps`. The counter that's added to a program in that case is only tested, as are the
+  fault's line and the limit under `--alone`.
 - The count of a set of combinations is exact, and its example is a member with as few flags on as
   any. Putting those beside the right outcome in the report is only tested.
 - The search for causes in one sample finds the simplest combinations that no earlier find explains,
@@ -229,13 +254,18 @@ The lemmas are in src/proofs/.
 unfinished. It changes neither the text before that report nor the marks that the verdict comes from.
 Marking the samples, finding where a report begins, and the rest of `--brief` are only tested.
 
+**Proved of the exit code:** it's only 0, 1 or 3 if standard output was flushed after the last of the
+report, and Stet's runtime said that none was lost. That a lost report gives 101, and a closed pipe
+141, is only tested.
+
 **Checked at run time,** and the command stops if one is false:
 - On every report that's worked out, the counts, with any unfinished combinations, add up to the
   number of allowed combinations. A sample that ends just as an earlier one did reuses that report.
 - Each cause that's listed is allowed, and ends badly on the plain interpreter, which is where its
   line's sample and outcome come from.
-- Before the general machine starts, each exit in its schedule leads to the right instruction. When
-  a plan is made, it names no cell outside a lane's own. The proofs rely on both.
+- Before the general machine starts, each exit in its schedule leads to the right instruction, and
+  each backward one is marked. When a plan is made, it names no cell outside a lane's own. The proofs
+  rely on these.
 
 **Only tested,** as is everything else:
 - The whole way from a program's text to its report. Random programs with nested loops, faults and
@@ -259,3 +289,7 @@ Marking the samples, finding where a report begins, and the rest of `--brief` ar
   finishes what a new one couldn't with the whole rests on that margin.
 - Several cores write what one does, and the fast reader of samples accepts what the plain one does.
 - Branches rejoin as early as they can.
+- Repeated options and stray CRs are refused.
+- An unreached limit on jumps adds no work to random loops whose branches are independent. Under
+  random narrow rollouts, a sample's nodes are bounded by what's allowed, and its report is the same
+  whichever machine it ends up on.

@@ -110,7 +110,7 @@ pub type Reporter {
   limits: Limits = Limits {},
   quick: Quick? = none,
   favors_general: Bool = false,
-  cap_factor: Size = 1,
+  cap_factor: Size = 1,  // How much a narrow rollout's cap has been raised.
 }
   claim every method { @budget == old @budget and @share == old @share }
 
