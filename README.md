@@ -184,7 +184,7 @@ take a moment. Twenty that give each combination its own outcome take about half
 than running them all separately.
 
 A limit on jumps that nothing reaches usually costs nothing. Where branches rejoin, the command
-carries on with the larger of their counts of backward jumps. Only if that passes the limit does it
+carries on with the larger of their counts of backward jumps. If that passes the limit, it has to
 start again and count each combination's own, which can take a hundred times as long, and far more
 nodes (src/together.stet). So an unreached limit can still be costly for these programs. If one is
 slow or INCOMPLETE, **try raising `--max-jumps`.**
