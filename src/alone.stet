@@ -38,8 +38,8 @@ pub fn run(program: Program, inputs: [Int], flags: [Bool], max_jumps: Size) -> O
       } else {
         if_false
       }
-      :finish(verdict, fields) =>
-        return :returned(verdict, fields.map(field => value_of(field, registers, flags)))
+      :finish(kind, fields) =>
+        return :returned(kind, fields.map(field => value_of(field, registers, flags)))
       :give_up => return :gave_up(line)
     }
 
@@ -63,7 +63,7 @@ fn value_of(operand: Operand, registers: [Int?], flags: [Bool]) -> Int {
 // The rest says the same for claims, with no limit on backward jumps.
 pub spec type State =
   | running(address: Int, registers: List<Int?>)
-  | returned(verdict: Int, fields: List<Int>)
+  | returned(kind: Int, fields: List<Int>)
   | faulted(fault: Fault, line: Int)
   | gave_up(line: Int)
   | ruled_out  // It's never started.
@@ -130,8 +130,8 @@ proof fn stays_ended(few: Int, many: Int, program: Program, inputs: [Int], c: Co
 
 pub spec fn State.is_end(self, outcome: Outcome) -> Bool {
   match outcome {
-    :returned(verdict, fields) =>
-      self is :returned(index, numbers) and index == verdict and numbers == fields
+    :returned(kind, fields) =>
+      self is :returned(index, numbers) and index == kind and numbers == fields
     :faulted(fault, line) => self is :faulted(kind, at) and kind == fault and at == line
     :gave_up(line) => self is :gave_up(at) and at == line
   }
@@ -165,8 +165,7 @@ pub spec fn next_state(state: State, program: Program, c: Combination) -> State 
     :jump(to) => :running(to, registers)
     :branch(condition, if_true, if_false) =>
       :running(if number_of(condition, registers, c) != 0 { if_true } else { if_false }, registers)
-    :finish(verdict, fields) =>
-      :returned(verdict, fields.map(field => number_of(field, registers, c)))
+    :finish(kind, fields) => :returned(kind, fields.map(field => number_of(field, registers, c)))
     :give_up => :gave_up(line)
   }
 }

@@ -14,17 +14,17 @@ pub type Instruction =
   | compute(operator: Operator, to: Register, left: Operand, right: Operand)
   | jump(to: Address)
   | branch(condition: Operand, if_true: Address, if_false: Address)
-  | finish(verdict: Size, fields: List<Operand>)
+  | finish(kind: Size, fields: List<Operand>)
   | give_up  // This has no text form. It's added to enforce the limit on backward jumps.
 
 // The name that a `return` gives its outcome, and the names of the numbers that come with it.
-pub data Verdict { name: Text, fields: List<Text> }
+pub data ReturnKind { name: Text, fields: List<Text> }
 
 pub data Program {
   flags: List<Text> = [],
   registers: List<Text> = [],
   input_count: Size = 0,  // The inputs are the first registers.
-  verdicts: List<Verdict> = [],
+  return_kinds: List<ReturnKind> = [],
   code: List<Instruction> = [],
   lines: List<Int> = [],  // Each instruction's line in the file.
 }
@@ -57,7 +57,7 @@ pub fn Instruction.with_operands(self, replaced: fn(Operand) -> Operand) -> Inst
     :set(to, from) => :set(to, replaced(from))
     :compute(operator, to, left, right) => :compute(operator, to, replaced(left), replaced(right))
     :branch(condition, if_true, if_false) => :branch(replaced(condition), if_true, if_false)
-    :finish(verdict, fields) => :finish(verdict, fields.map(field => replaced(field)))
+    :finish(kind, fields) => :finish(kind, fields.map(field => replaced(field)))
     :jump(_) | :give_up => self
   }
 }

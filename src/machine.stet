@@ -363,11 +363,10 @@ fn next_effect(
       taken = lane.operand(edit store, condition, before).where_true(edit store, set)
       Effect { by_exit: [taken, store.difference(set, taken)] }
     }
-    :finish(verdict, fields) => {
+    :finish(kind, fields) => {
       values = lane.operands(edit store, fields, before)
       rows = pairing.rows(edit store, values, set)
-      endings: List<(Outcome, Diagram)> =
-        rows.map(row => (:returned(verdict, row.numbers), row.when))
+      endings: List<(Outcome, Diagram)> = rows.map(row => (:returned(kind, row.numbers), row.when))
       Effect { outcomes: extended(edit store, outcomes, endings, lane.has_traced, before, after) }
     }
     :give_up => Effect {

@@ -10,7 +10,7 @@ import ./bytecode { Program }
 import ./combination
 import ./demo
 import ./diagrams { Budget, Store }
-import ./judgment { Judgment }
+import ./verdict { Verdict }
 import ./parser
 import ./pool { Pool }
 import ./reporter { Reporter, Setup }
@@ -97,11 +97,11 @@ fn run_together(job: Job, options: Options) -> Bool {
   ).is_complete
 }
 
-fn check_rollout(job: Job, file: cli.File, options: Options) -> Judgment {
+fn check_rollout(job: Job, file: cli.File, options: Options) -> Verdict {
   wishes = parse_file(file, text => rollout.parse(text, job.program))
   setup = Setup.new(job.program, options.max_jumps, options.stats)
       .under(wishes, options.budget, options.brief) catch _ {
-    Stdout.write(judgment.unknown_line)
+    Stdout.write(verdict.unknown_line)
     return :unknown
   }
 
@@ -109,13 +109,7 @@ fn check_rollout(job: Job, file: cli.File, options: Options) -> Judgment {
     fail Refusal { message: "{file}: the rules allow no combination" }
   }
 
-  judgment.check(
-    setup,
-    job.samples,
-    options.budget,
-    core_count(options),
-    text => Stdout.write(text),
-  )
+  verdict.check(setup, job.samples, options.budget, core_count(options), text => Stdout.write(text))
 }
 
 // What a sample took depends on its budget, so --stats gives each the whole of it.

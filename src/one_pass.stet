@@ -648,7 +648,7 @@ inline fn Ending.outcome(self, plan: Plan, fields: [Int]) -> Outcome {
   stage = plan.stages[@slot]
   match (@fault, stage.instruction) {
     (some(fault), _) => :faulted(fault, stage.line)
-    (none, :finish(verdict, _)) => :returned(verdict, fields)
+    (none, :finish(kind, _)) => :returned(kind, fields)
     else => panic("a run ends at a fault or a return")
   }
 }

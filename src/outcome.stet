@@ -3,16 +3,16 @@ import ./bytecode { Program }
 
 // How a run ends.
 pub type Outcome =
-  | returned(verdict: Size, fields: List<Int>)
+  | returned(kind: Size, fields: List<Int>)
   | faulted(fault: Fault, line: Int)
   | gave_up(line: Int)  // It came to one more backward jump than the limit allows.
 
 pub fn Outcome.describe(self, program: Program) -> Text {
   match self {
     :returned(index, fields) => {
-      verdict = program.verdicts[index]
-      var text = copy verdict.name
-      for i, value in fields { text.add(" {verdict.fields[i]}={value}") }
+      kind = program.return_kinds[index]
+      var text = copy kind.name
+      for i, value in fields { text.add(" {kind.fields[i]}={value}") }
       text
     }
     :faulted(fault, line) => "fault: {fault.description} at line {line}"

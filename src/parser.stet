@@ -1,6 +1,6 @@
 // Reads bytecode from its text, which README.md describes.
 import ./arithmetic { Operator }
-import ./bytecode { Address, Flag, Instruction, Operand, Program, Register, Verdict }
+import ./bytecode { Address, Flag, Instruction, Operand, Program, Register, ReturnKind }
 import ./liveness
 import ./source { Line, Mistake, quoted }
 
@@ -9,7 +9,7 @@ type Parser {
   flags: Map<Text, Flag> = Map(),
   registers: Map<Text, Register> = Map(),
   labels: Map<Text, Address> = Map(),
-  verdicts: Map<Text, Size> = Map(),
+  return_kinds: Map<Text, Size> = Map(),
 }
 
 pub fn parse(text: Str) -> Program {
@@ -109,19 +109,19 @@ fn expected_form(word: Str) -> Text {
 }
 
 fn Parser.finish(edit self, line: Line, name: Str, words: [Str]) -> Instruction {
-  var verdict = Verdict { name: line.name(name), fields: [] }, operands = List<Operand>()
+  var kind = ReturnKind { name: line.name(name), fields: [] }, operands = List<Operand>()
   for word in words {
     (field, value) = line.assignment(word)
-    verdict.fields.push(field)
+    kind.fields.push(field)
     operands.push(@operand(line, value))
   }
 
-  if Set.of(verdict.fields).size < words.size { fail line.mistake("a field is given twice") }
+  if Set.of(kind.fields).size < words.size { fail line.mistake("a field is given twice") }
 
   // If the fields could come in another order, one outcome would be listed as two.
-  index = @verdicts.get_or_insert(name, @program.verdicts.size)
-  if index == @program.verdicts.size { @program.verdicts.push(verdict) }
-  if @program.verdicts[index] != verdict {
+  index = @return_kinds.get_or_insert(name, @program.return_kinds.size)
+  if index == @program.return_kinds.size { @program.return_kinds.push(kind) }
+  if @program.return_kinds[index] != kind {
     fail line.mistake("each return of {quoted(name)} needs the same fields, in the same order")
   }
 

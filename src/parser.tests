@@ -17,7 +17,7 @@ test "each form of instruction is read" {
     flags: ["strict"],
     registers: ["age", "limit"],
     input_count: 1,
-    verdicts: [Verdict { name: "done", fields: ["limit", "version"] }],
+    return_kinds: [ReturnKind { name: "done", fields: ["limit", "version"] }],
     code: [
       :set(1, :number(-3)),
       :compute(:add, 1, :register(1), :flag(0)),

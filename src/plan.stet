@@ -169,7 +169,7 @@ fn renamed(instruction: Instruction, cells: [Size]) -> Instruction {
     :compute(operator, to, left, right) =>
       :compute(operator, cells[to], in_cell(left, cells), in_cell(right, cells))
     :branch(condition, if_true, if_false) => :branch(in_cell(condition, cells), if_true, if_false)
-    :finish(verdict, fields) => :finish(verdict, fields.map(field => in_cell(field, cells)))
+    :finish(kind, fields) => :finish(kind, fields.map(field => in_cell(field, cells)))
     :jump(_) | :give_up => instruction
   }
 }

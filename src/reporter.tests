@@ -224,7 +224,7 @@ test "the cap changes no report or search, on any budget or share" (seed: u64) {
   program =
     parser.parse(if rng.chance(0.5) { random_price(edit rng, 9) } else { random_mixed(edit rng) })
   rules = random_narrow_rules(edit rng, program.flags.size - rng.below(3))
-  rollout = Rollout { rules, bad_verdicts: Set.of([rng.below(program.verdicts.size)]) }
+  rollout = Rollout { rules, bad_kinds: Set.of([rng.below(program.return_kinds.size)]) }
   reporting = Setup.new(program, 10, false).under(rollout, ample)
   samples = List.filled_by(
     3,
@@ -267,7 +267,7 @@ test "a search finds the simplest bad combinations that nothing earlier covers" 
   flag_count = program.flags.size
   rollout = Rollout {
     rules: random_rules(edit rng, flag_count, 6),
-    bad_verdicts: Set.of([rng.below(program.verdicts.size)]),
+    bad_kinds: Set.of([rng.below(program.return_kinds.size)]),
   }
 
   known = List.filled_by(rng.below(3), _ => List.filled_by(flag_count, _ => rng.chance(0.4)))

@@ -36,8 +36,8 @@ pub spec fn is_allowed(rules: [Rule], c: Combination) -> Bool {
   every rule in rules { not rule.matches(c) }
 }
 
-// `bad_verdicts` has positions in the program's verdicts.
-pub data Rollout { rules: List<Rule> = [], bad_verdicts: Set<Size> = Set() }
+// `bad_kinds` has positions in the program's `return_kinds`.
+pub data Rollout { rules: List<Rule> = [], bad_kinds: Set<Size> = Set() }
 
 pub fn Rollout.allows(self, flags: [Bool]) -> Bool {
   claim result == is_allowed(@rules, Combination { flags })
@@ -47,7 +47,7 @@ pub fn Rollout.allows(self, flags: [Bool]) -> Bool {
 
 pub fn Rollout.is_bad(self, outcome: Outcome) -> Bool {
   match outcome {
-    :returned(verdict, _) => @bad_verdicts.has(verdict)
+    :returned(kind, _) => @bad_kinds.has(kind)
     :faulted(_, _) | :gave_up(_) => true
   }
 }
@@ -83,16 +83,15 @@ pub fn Rollout.narrow_nodes(self, total: Nat, flag_count: Size) -> Size? {
 }
 
 pub fn parse(text: Str, program: Program) -> Rollout {
-  var flags = Map<Text, Flag>(), verdicts = Map<Text, Size>(), rollout = Rollout {}
+  var flags = Map<Text, Flag>(), kinds = Map<Text, Size>(), rollout = Rollout {}
   for flag, name in program.flags { flags[name] = flag }
-  for index, verdict in program.verdicts { verdicts[verdict.name] = index }
+  for index, kind in program.return_kinds { kinds[kind.name] = index }
   for line in source.lines(text) {
     match line.words {
       ["never", list] => rollout.rules.push(parse_rule(line, list, flags))
       ["bad", name] => {
-        verdict =
-          verdicts.get(name) else fail line.mistake("no return has the outcome {quoted(name)}")
-        rollout.bad_verdicts.add(verdict)
+        kind = kinds.get(name) else fail line.mistake("no return has the outcome {quoted(name)}")
+        rollout.bad_kinds.add(kind)
       }
       ["never", ..] => fail line.mistake("expected 'never FLAGS', as in 'never a,b,!c'")
       ["bad", ..] => fail line.mistake("expected 'bad OUTCOME'")

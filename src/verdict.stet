@@ -9,10 +9,10 @@ import ./reporter { Setup }
 import ./roster { Roster }
 import ./suspects { Suspects }
 
-pub table Judgment | exit_code: u8 {
-  pass             | 0
-  unknown          | 1
-  failed           | 3
+pub table Verdict | exit_code: u8 {
+  pass            | 0
+  unknown         | 1
+  failed          | 3
 }
 
 pub const unknown_line = "UNKNOWN: the diagrams outgrew their budget\n"
@@ -23,7 +23,7 @@ pub fn check(
   budget: Budget,
   core_count: Size,
   write: concurrent fn(Str),
-) -> Judgment {
+) -> Verdict {
   summary = batches.report_all(setup, samples, budget, core_count, write)
   if summary.suspects.size != samples.count() { panic("each sample is examined once") }
   write(if setup.is_brief { left_out_lines(summary.suspects) } else { "\n" })

@@ -26,7 +26,7 @@ fn Case.check_on(
   core_count: Size,
   budget: Budget,
   is_brief: Bool = false,
-) -> (Judgment, Text)? {
+) -> (Verdict, Text)? {
   setup = Setup.new(@program, max_jumps, false).under(@rollout, budget, is_brief) catch _ {
     return none
   }
@@ -34,8 +34,8 @@ fn Case.check_on(
   if setup.total.is_zero() { return none }
   with Output = Page {} {
     samples = Roster.of(@people, @program.input_count)
-    judged = check(setup, samples, budget, core_count, text => Output.add(text))
-    (judged, Output.contents())
+    verdict = check(setup, samples, budget, core_count, text => Output.add(text))
+    (verdict, Output.contents())
   }
 }
 
@@ -47,15 +47,15 @@ fn Case.allowed(self) -> List<List<Bool>> {
 // Says how it ends, if that's badly.
 fn Case.bad_ending(self, person: Sample, flags: [Bool]) -> Text? {
   outcome = alone.run(@program, person.inputs, flags, max_jumps)
-  if outcome is :returned(verdict, _) and not @rollout.bad_verdicts.has(verdict) { return none }
+  if outcome is :returned(kind, _) and not @rollout.bad_kinds.has(kind) { return none }
   "{person.name}: {outcome.describe(@program)}"
 }
 
 // Holds the verdict and the causes to what running each allowed combination alone gives.
-fn Case.expect_true_verdict(self, judged: Judgment, text: Str) {
+fn Case.expect_true_verdict(self, verdict: Verdict, text: Str) {
   lines = (text.split_text("\n\n").list().last() else "").lines()
-  expect (judged is :unknown) == text.contains("INCOMPLETE")
-  if judged is :unknown {
+  expect (verdict is :unknown) == text.contains("INCOMPLETE")
+  if verdict is :unknown {
     expect lines == ["UNKNOWN: the diagrams outgrew their budget"]
     return
   }
@@ -64,11 +64,11 @@ fn Case.expect_true_verdict(self, judged: Judgment, text: Str) {
   bad = @people.map(person => allowed.filter(flags => @bad_ending(person, flags) is not none))
   failing = bad.count(own => not own.is_empty())
   if failing == 0 {
-    expect judged is :pass and lines == ["PASS: no sample can end badly"]
+    expect verdict is :pass and lines == ["PASS: no sample can end badly"]
     return
   }
 
-  expect judged is :failed
+  expect verdict is :failed
   expect lines[0] == "FAIL: {failing} of {@people.size.with_noun("sample")} can end badly"
   extent: causes.Extent = match lines[lines.size - 1] {
     "# There are more." => :more
@@ -112,7 +112,7 @@ fn random_case(edit rng: Rng) -> Case {
 
   rollout = Rollout {
     rules: random_rules(edit rng, program.flags.size, 6),
-    bad_verdicts: Set.of([rng.below(program.verdicts.size)]),
+    bad_kinds: Set.of([rng.below(program.return_kinds.size)]),
   }
 
   Case { program, people, rollout }
@@ -121,19 +121,19 @@ fn random_case(edit rng: Rng) -> Case {
 test "the verdict and the causes are what running each combination alone gives" (seed: u64) {
   var rng = random.new(seed)
   case = random_case(edit rng)
-  (judged, text) = case.check_on(1, ample) else return
+  (verdict, text) = case.check_on(1, ample) else return
   expect not text.contains("outgrew")
-  case.expect_true_verdict(judged, text)
+  case.expect_true_verdict(verdict, text)
 }
 
 test "on any budget they're true, and the same on any number of cores" (seed: u64) {
   var rng = random.new(seed)
   case = random_case(edit rng)
   budget = rng.below(1 << rng.between(5, 10))
-  (judged, text) = case.check_on(1, budget) else return
-  case.expect_true_verdict(judged, text)
-  expect case.check_on(4, budget) == (judged, text)
-  if not text.contains("outgrew") { expect case.check_on(1, ample) == (judged, text) }
+  (verdict, text) = case.check_on(1, budget) else return
+  case.expect_true_verdict(verdict, text)
+  expect case.check_on(4, budget) == (verdict, text)
+  if not text.contains("outgrew") { expect case.check_on(1, ample) == (verdict, text) }
 }
 
 // Each sample's limit is a little lower, so each has causes that cover some of the last one's.
@@ -146,19 +146,19 @@ fn lowering_limits() -> Case {
   Case {
     program: parser.parse(text + "gt t score limit\njump_if t high\nreturn ok\nhigh:\nreturn high"),
     people: List.filled_by(9, i => Sample { name: "s{i}", inputs: [130 - 5 * i] }),
-    rollout: Rollout { bad_verdicts: Set.of([1]) },
+    rollout: Rollout { bad_kinds: Set.of([1]) },
   }
 }
 
 test "the cores may take their turns in any order" {
   case = lowering_limits()
-  (judged, text) = case.check_on(1, 2000) else panic("it has no rules")
-  expect judged is :failed
-  simulate(() => { expect case.check_on(4, 2000) == (judged, text) })
+  (verdict, text) = case.check_on(1, 2000) else panic("it has no rules")
+  expect verdict is :failed
+  simulate(() => { expect case.check_on(4, 2000) == (verdict, text) })
 }
 
 fn Case.has_bad_row(self, report: Str) -> Bool {
-  bad_names = @rollout.bad_verdicts.map(verdict => @program.verdicts[verdict].name)
+  bad_names = @rollout.bad_kinds.map(kind => @program.return_kinds[kind].name)
   report.contains("  fault: ") or bad_names.any(name => {
     rows_of(report, @program).any(row => row.outcome.cut(' ').0 == name)
   })
@@ -192,9 +192,9 @@ test "--brief only leaves out finished reports with no bad row, on any budget an
   var rng = random.new(seed)
   case = random_case(edit rng)
   for budget in [ample, rng.below(1 << rng.between(3, 10))] {
-    (judged, whole) = case.check_on(1, budget) else continue
+    (verdict, whole) = case.check_on(1, budget) else continue
     for core_count in [1, 2, 4] {
-      expect case.check_on(core_count, budget, is_brief: true) == (judged, case.abridged(whole))
+      expect case.check_on(core_count, budget, is_brief: true) == (verdict, case.abridged(whole))
     }
   }
 }
@@ -218,10 +218,10 @@ test "with --brief, a sample that's run again is still printed or counted just o
 
   // The samples fit in the budget, but not in a core's share of it.
   expect case.check_on(1, 600 / 4) is some((:unknown, _))
-  (judged, whole) = case.check_on(1, 600) else panic("it has no rules")
+  (verdict, whole) = case.check_on(1, 600) else panic("it has no rules")
   expected = case.abridged(whole)
-  expect judged is :failed and expected.contains("Left out: 6 samples")
+  expect verdict is :failed and expected.contains("Left out: 6 samples")
   simulate(() => {
-    expect case.check_on(4, 600, is_brief: true) == (judged, expected)
+    expect case.check_on(4, 600, is_brief: true) == (verdict, expected)
   })
 }
