@@ -1,5 +1,5 @@
 // Runs a program under one combination of flags, in the plain way. This defines what the bytecode
-// means, and the tests hold the fast machine to it.
+// means, and the tests hold both the one-pass machine and the general one to it.
 import ./arithmetic { Fault }
 import ./bytecode { Operand, Program }
 import ./combination { Combination }

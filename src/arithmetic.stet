@@ -17,7 +17,8 @@ pub type Operator =
   | both
   | either
 
-// The ways that a run can end without reaching a `return`.
+// The ways that an operator can end a run. Passing the limit on backward jumps is reported as a
+// fault too, but it's an Outcome of its own, `gave_up`.
 pub table Fault    | description: Str {
   overflow         | "overflow"
   division_by_zero | "division by zero"

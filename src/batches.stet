@@ -26,7 +26,7 @@ pub fn report_all(
 ) -> Summary {
   claim before Reporter.new(given, _) { given == budget }
 
-  var next: Size = 0, summary = Summary {}, alone_count = 1
+  var next: Size = 0, summary = Summary {}, one_core_samples = 1
   while next < samples.count() {
     var end = samples.count()
 
@@ -37,18 +37,18 @@ pub fn report_all(
       summary.suspects.extend(suspects)
 
       // If hardly any fit in a share, then trying is wasted work, so it's done less and less often.
-      alone_count = if stopped_at - next < core_count { 2 * alone_count } else { 1 }
-      (next, end) = (stopped_at, min(stopped_at + alone_count, end))
+      one_core_samples = if stopped_at - next < core_count { 2 * one_core_samples } else { 1 }
+      (next, end) = (stopped_at, min(stopped_at + one_core_samples, end))
     }
 
-    report_alone(setup, samples, next, end, budget, edit summary, write)
+    report_on_one_core(setup, samples, next, end, budget, edit summary, write)
     next = end
   }
 
   summary
 }
 
-fn report_alone(
+fn report_on_one_core(
   setup: Setup,
   samples: Roster,
   start: Size,

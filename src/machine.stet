@@ -20,8 +20,9 @@ pub data Exploration {
   store: Store,
   outcomes: Map<Outcome, Diagram>,
   unfinished: List<Diagram>,
+  // These add up the work of all the branches. What many combinations run together counts once.
   instructions_run: Size,
-  backward_jumps: Size,  // In all. One that many combinations take together counts once.
+  backward_jumps_run: Size,
 }
 
 // The combination is in just one of the sets. If that's an outcome's, it's the one it gets alone.
@@ -62,7 +63,7 @@ type Lane {
   slot: Slot,
   set: Diagram,
   registers: List<Value?>,
-  jumps: Size,  // None of its combinations has taken more backward jumps than this.
+  jump_bound: Size,  // None of its combinations has taken more backward jumps than this.
   has_traced: ProofOnly<Bool>,
 }
 
@@ -74,8 +75,8 @@ type Machine {
   waiting: Heap<Lane>,
   outcomes: Map<Outcome, Diagram> = Map(),
   instructions_run: Size = 0,
-  backward_jumps: Size = 0,
-  most_jumps: Size = 0,  // Of any lane so far.
+  backward_jumps_run: Size = 0,
+  peak_jump_bound: Size = 0,  // The highest `jump_bound` that any lane has had.
   // How far the store's traced combination has come.
   inputs: ProofOnly<List<Int>>,
   is_started: ProofOnly<Bool>,
@@ -111,7 +112,9 @@ type Machine {
   claim @schedule.marks_jumps()
   claim if @is_started {
     taken = jumps_after(@steps.count, @program, @inputs, @store.traced)
-    taken <= @most_jumps and allow_for(@running, taken) and allow_for(@waiting.unordered(), taken)
+    taken <= @peak_jump_bound
+      and allow_for(@running, taken)
+      and allow_for(@waiting.unordered(), taken)
   }
 
 // What an instruction does to a lane. Working it out can run out of nodes, but applying it can't.
@@ -176,10 +179,10 @@ pub fn explore(
 
   machine.gather()
   while not machine.running.is_empty() {
-    invariant if max_jumps is some(limit) { machine.most_jumps <= limit }
+    invariant if max_jumps is some(limit) { machine.peak_jump_bound <= limit }
 
     machine.advance_within_budget() catch _ { break }
-    if max_jumps is some(limit) and machine.most_jumps > limit { return none }
+    if max_jumps is some(limit) and machine.peak_jump_bound > limit { return none }
   }
 
   machine.into_exploration()
@@ -187,7 +190,7 @@ pub fn explore(
 
 fn Machine.into_exploration(take self) -> Exploration {
   claim result.holds_outcomes()
-  claim result.is_within(@most_jumps, @program, @inputs, old @store.traced)
+  claim result.is_within(@peak_jump_bound, @program, @inputs, old @store.traced)
   claim if @is_started {
     result.is_right(@program, @inputs, old @store.traced)
   } else {
@@ -201,13 +204,13 @@ fn Machine.into_exploration(take self) -> Exploration {
     outcomes: take @outcomes,
     unfinished,
     instructions_run: @instructions_run,
-    backward_jumps: @backward_jumps,
+    backward_jumps_run: @backward_jumps_run,
   }
 }
 
 // Only fails if there's no room even without the nodes that earlier steps left behind.
 fn Machine.advance_within_budget(edit self) {
-  claim if fails { @most_jumps == old @most_jumps }
+  claim if fails { @peak_jump_bound == old @peak_jump_bound }
 
   if @store.is_due_for_collection() { @collect() }
   @advance() catch _ {
@@ -244,7 +247,7 @@ fn Lane.add_roots(self, edit roots: List<Diagram>) {
 // Joins the running lanes, or runs an instruction if there's just one. If it runs out of nodes, the
 // lanes and the outcomes stay as they were.
 fn Machine.advance(edit self) {
-  claim if fails { @most_jumps == old @most_jumps }
+  claim if fails { @peak_jump_bound == old @peak_jump_bound }
 
   if @running.size > 1 {
     @running = [join(edit @store, @running, @schedule, @alone)]
@@ -265,7 +268,7 @@ fn join(edit store: Store, lanes: [Lane], schedule: Schedule, alone: ProofOnly<S
   claim if succeeds {
     result.is_sound(store, schedule, alone)
       and result.has_traced == (holders(lanes) > 0)
-      and every lane in lanes { lane.jumps <= result.jumps }
+      and every lane in lanes { lane.jump_bound <= result.jump_bound }
   }
 
   spec is_in = any lane in lanes { lane.has_traced }
@@ -284,9 +287,9 @@ fn join(edit store: Store, lanes: [Lane], schedule: Schedule, alone: ProofOnly<S
     registers.push(joined(edit store, lanes, register, set, schedule, alone))
   }
 
-  var jumps: Size = 0
-  for lane in lanes { jumps = max(jumps, lane.jumps) }
-  Lane { slot: lanes[0].slot, set, registers, jumps, has_traced: proof_only(is_in) }
+  var jump_bound: Size = 0
+  for lane in lanes { jump_bound = max(jump_bound, lane.jump_bound) }
+  Lane { slot: lanes[0].slot, set, registers, jump_bound, has_traced: proof_only(is_in) }
 }
 
 // Returns what a register holds in all of the lanes, whose union is `set`.
@@ -471,8 +474,8 @@ fn Machine.apply(edit self, take effect: Effect, after: ProofOnly<State>) {
   [first, second] = effect.by_exit
   for which, set in effect.by_exit {
     if set != nothing and exits[which].is_backward {
-      @backward_jumps += 1
-      @most_jumps = max(@most_jumps, lane.jumps + 1)
+      @backward_jumps_run += 1
+      @peak_jump_bound = max(@peak_jump_bound, lane.jump_bound + 1)
     }
   }
 
@@ -483,7 +486,7 @@ fn Machine.apply(edit self, take effect: Effect, after: ProofOnly<State>) {
         exits[0],
         first,
         take lane.registers,
-        lane.jumps,
+        lane.jump_bound,
         @store,
         @schedule,
         after,
@@ -491,10 +494,28 @@ fn Machine.apply(edit self, take effect: Effect, after: ProofOnly<State>) {
     }
   } else {
     if first != nothing {
-      send(edit @waiting, exits[0], first, lane.registers, lane.jumps, @store, @schedule, after)
+      send(
+        edit @waiting,
+        exits[0],
+        first,
+        lane.registers,
+        lane.jump_bound,
+        @store,
+        @schedule,
+        after,
+      )
     }
 
-    send(edit @waiting, exits[1], second, take lane.registers, lane.jumps, @store, @schedule, after)
+    send(
+      edit @waiting,
+      exits[1],
+      second,
+      take lane.registers,
+      lane.jump_bound,
+      @store,
+      @schedule,
+      after,
+    )
   }
 }
 
@@ -528,7 +549,7 @@ fn send(
   exit: Exit,
   set: Diagram,
   take registers: List<Value?>,
-  jumps_before: Size,
+  bound_before: Size,
   store: Store,
   schedule: Schedule,
   alone: ProofOnly<State>,
@@ -539,16 +560,16 @@ fn send(
   claim holders(waiting.unordered()) == holders((old waiting).unordered()) + Int(store.traces(set))
   claim every taken: Int {
     if allow_for((old waiting).unordered(), taken)
-        and (not store.traces(set) or taken <= jumps_before + Int(exit.is_backward)) {
+        and (not store.traces(set) or taken <= bound_before + Int(exit.is_backward)) {
       allow_for(waiting.unordered(), taken)
     }
   }
 
   for register in exit.dying { registers[register] = none }
 
-  jumps = jumps_before + Int(exit.is_backward)
+  jump_bound = bound_before + Int(exit.is_backward)
   waiting.push(
-    Lane { slot: exit.to, set, registers, jumps, has_traced: proof_only(store.traces(set)) },
+    Lane { slot: exit.to, set, registers, jump_bound, has_traced: proof_only(store.traces(set)) },
     is_earlier,
   )
 }

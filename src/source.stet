@@ -1,4 +1,4 @@
-// What the program and the samples have in common as text: lines of words, and comments after a #.
+// What programs, samples and rollouts have in common: lines of words, and comments after a #.
 import printf
 
 // A reason to refuse a file.

@@ -16,11 +16,16 @@ pub fn run(
 ) -> Exploration {
   claim if succeeds { result.holds_outcomes() }
 
-  // Counting each combination's jumps splits a value where the program itself doesn't. So count
-  // them only if one may have taken too many.
+  // Counting each combination's jumps splits a value where the program itself doesn't, so the first
+  // run has no counter. There's a second, with one, if a combination may have taken too many jumps,
+  // and sometimes if the budget ran out.
   if machine.explore(program, schedule, inputs, rules, budget, max_jumps) is some(found) {
-    // With the counter, the steps run in another order, which can fit a budget that this didn't.
-    if found.unfinished.is_empty() or found.backward_jumps <= max_jumps { return found }
+    if found.unfinished.is_empty() { return found }
+
+    // The counter usually takes more nodes, but it also reorders the steps, and a few samples only
+    // fit that way. That costly chance is kept for a sample whose branches together have passed the
+    // limit. Any other test here would change which samples are finished, or what the rest list.
+    if found.backward_jumps_run <= max_jumps { return found }
   }
 
   counting = with_jump_counter(program, max_jumps)

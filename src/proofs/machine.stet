@@ -5,7 +5,7 @@ spec fn holders(lanes: [Lane]) -> Int { lanes.count(lane => lane.has_traced) }
 
 // A lane that has the traced combination counts at least this many jumps.
 spec fn allow_for(lanes: [Lane], jumps: Int) -> Bool {
-  every lane in lanes { not lane.has_traced or jumps <= lane.jumps }
+  every lane in lanes { not lane.has_traced or jumps <= lane.jump_bound }
 }
 
 spec fn number_in(alone: State, register: Int) -> Int? {
