@@ -7,10 +7,10 @@ import ./machine { Exploration }
 pub data Entry { outcome: Text, count: Nat, example: List<Bool> }
 
 // The commonest outcome comes first.
-pub data Tally { entries: List<Entry>, unfinished: Nat, total: Nat }
+pub data Tally { entries: List<Entry>, unfinished: Nat }
 
 // `total` is how many combinations are allowed.
-pub fn Tally.of(program: Program, found: Exploration, take total: Nat) -> Tally {
+pub fn Tally.of(program: Program, found: Exploration, total: Nat) -> Tally {
   var counter = Census.new(found.store, program.flags.size)
   var entries = found.outcomes.map((outcome, set) => {
     Entry {
@@ -33,5 +33,5 @@ pub fn Tally.of(program: Program, found: Exploration, take total: Nat) -> Tally 
   for entry in entries { sum = sum.add(entry.count) }
   if sum != total { panic("the counts don't add up") }
 
-  Tally { entries, unfinished, total }
+  Tally { entries, unfinished }
 }

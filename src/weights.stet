@@ -13,8 +13,6 @@ import ./scratch { make_room }
 // With any more, an Example would need over 64 bits.
 pub const max_flags = 58
 
-pub type FlagCount = Int where 0 <= it <= max_flags
-
 // A combination, with a bit for each flag that's on, and above those how many they are. So the
 // least of several has the fewest flags on.
 pub type Example = u64
