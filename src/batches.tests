@@ -2,14 +2,7 @@ import random
 import ./parser
 import ./random_programs { random_program }
 import ./samples { Sample }
-
-type Page { text: Text = "" }
-
-fn Page.add(edit self, more: Str) { @text.add(more) }
-
-fn Page.contents(self) -> Text { @text }
-
-locked port Output = Page { add, contents }
+import ./written_text { Output, Page }
 
 fn report_on(core_count: Size, setup: Setup, samples: Roster, budget: Budget) -> (Text, Bool) {
   with Output = Page {} {

@@ -2,7 +2,7 @@ import random { Rng }
 import ./alone
 import ./bytecode { Program }
 import ./parser
-import ./random_programs { random_program, random_rules, random_service }
+import ./random_programs { low_limits, random_program, random_rules, random_service }
 import ./schedule { Schedule }
 import ./truth_tables { allows, flags_of }
 import ./weights { flag_bits }
@@ -11,11 +11,6 @@ const ample: Budget = 1_000_000
 const max_jumps = 100
 
 fn plan_of(program: Program) -> Plan? { Plan.of(program, Schedule.of(program), max_jumps) }
-
-// Limits so low that six flags are enough to make values large, and to have them freed.
-fn low_limits(edit rng: Rng) -> Limits {
-  Limits { small_nodes: rng.below(12), spare_nodes: rng.below(50), shared_nodes: rng.below(200) }
-}
 
 // Runs with the flags in any order, and expects what comes of running each combination alone.
 fn Pass.expect_agreement(

@@ -1,6 +1,8 @@
-// For tests: generated programs, of several kinds.
+// For tests: generated programs of several kinds, and inputs, rules and limits to run them with.
 import random { Rng }
 import ./arithmetic { Operator }
+import ./bytecode { Program }
+import ./pool { Limits }
 import ./rollout { Rule, Setting }
 import ./truth_tables { flag_count }
 
@@ -218,6 +220,22 @@ pub fn random_mixed(edit rng: Rng) -> Text {
     2 => random_loops(edit rng, flags: 7, inputs: 2)
     else => random_service(edit rng, flags: 8, rules: 40)
   }
+}
+
+// Each is between `low` and `high`, or is `scale` times that, to reach a service's thresholds.
+pub fn random_inputs(
+  edit rng: Rng,
+  program: Program,
+  low: Int = -1,
+  high: Int = 3,
+  scale: Int = 20,
+) -> List<Int> {
+  List.filled_by(program.input_count, _ => rng.between(low, high) * [1, scale][rng.below(2)])
+}
+
+// Limits so low that six flags are enough to make values large, and to have them freed.
+pub fn low_limits(edit rng: Rng) -> Limits {
+  Limits { small_nodes: rng.below(12), spare_nodes: rng.below(50), shared_nodes: rng.below(200) }
 }
 
 // Up to `most` rules, of up to four flags each. They may allow nothing.

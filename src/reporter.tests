@@ -6,8 +6,8 @@ import ./plain_reports { expect_true_report, rows_of }
 import ./rollout { Setting }
 import ./truth_tables { allows, flags_of }
 import ./random_programs {
-  random_choices, random_loops, random_mixed, random_narrow_rules, random_price, random_program,
-  random_rules, random_service,
+  low_limits, random_choices, random_inputs, random_loops, random_mixed, random_narrow_rules,
+  random_price, random_program, random_rules, random_service,
 }
 
 const ample: Budget = 10_000_000
@@ -186,7 +186,7 @@ test "under rules, either machine reports just the allowed combinations" (seed: 
   setup = Setup.new(program, 10, false).under(Rollout { rules }, ample)
   if setup.total.is_zero() { return }
   for _ in 0..3 {
-    inputs = List.filled_by(program.input_count, _ => rng.between(-1, 3) * [1, 20][rng.below(2)])
+    inputs = random_inputs(edit rng, program)
     expect_true_report(reporter.report(setup, inputs).1, program, inputs, 10, rules)
     if setup.plan is not none { reporter.expect_plain_report(setup, inputs) }
   }
@@ -275,15 +275,10 @@ test "a search finds the simplest bad combinations that nothing earlier covers" 
   setup = Setup.new(program, 10, true).under(rollout, ample).searching(search)
   if setup.total.is_zero() { return }
 
-  limits = Limits {
-    small_nodes: rng.below(12),
-    spare_nodes: rng.below(50),
-    shared_nodes: rng.below(200),
-  }
-
+  limits = low_limits(edit rng)
   var reporter = Reporter { budget: ample, share: ample, limits }
   for _ in 0..3 {
-    inputs = List.filled_by(program.input_count, _ => rng.between(-1, 3) * [1, 20][rng.below(2)])
+    inputs = random_inputs(edit rng, program)
     var left = List
       .filled_by(1 << flag_count, number => flags_of(number, flag_count))
       .filter(flags => {
@@ -457,7 +452,7 @@ test "each of many samples gets its own report, whatever is remembered or forgot
 
   var reporter = Reporter { budget: ample, share: ample, limits }
   for _ in 0..40 {
-    inputs = List.filled_by(program.input_count, _ => rng.between(-2, 4) * [1, 20][rng.below(2)])
+    inputs = random_inputs(edit rng, program, low: -2, high: 4)
     var out = Findings {}
     expect reporter.try_one_pass(setup, inputs, edit out)
     expect_true_report(out.text, program, inputs, 0)

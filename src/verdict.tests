@@ -2,21 +2,14 @@ import random { Rng }
 import ./bytecode { Program }
 import ./parser
 import ./plain_reports { expect_true_causes, rows_of }
-import ./random_programs { random_mixed, random_rules }
+import ./random_programs { random_inputs, random_mixed, random_rules }
 import ./rollout { Rollout }
 import ./samples { Sample }
 import ./truth_tables { allows, flags_of }
+import ./written_text { Output, Page }
 
 const ample: Budget = 1_000_000
 const max_jumps = 10
-
-type Page { text: Text = "" }
-
-fn Page.add(edit self, more: Str) { @text.add(more) }
-
-fn Page.contents(self) -> Text { @text }
-
-locked port Output = Page { add, contents }
 
 type Case { program: Program, people: List<Sample>, rollout: Rollout }
 
@@ -106,8 +99,7 @@ fn random_case(edit rng: Rng) -> Case {
   program =
     parser.parse(if rng.chance(0.4) { random_scoring(edit rng) } else { random_mixed(edit rng) })
   people = List.filled_by(rng.between(1, 7), i => {
-    inputs = List.filled_by(program.input_count, _ => rng.between(-1, 3) * [1, 10][rng.below(2)])
-    Sample { name: "s{i}", inputs }
+    Sample { name: "s{i}", inputs: random_inputs(edit rng, program, scale: 10) }
   })
 
   rollout = Rollout {

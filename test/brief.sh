@@ -2,16 +2,8 @@
 # Runs the built program, $PROGRAM, with and without --brief on full-sized rollouts.
 set -eu
 
+. "$(dirname "$0")/helpers.sh"
 python3 "$(dirname "$0")/../bench/loads.py" .
-
-# Saves what it prints in the file out, and checks its exit code.
-expect_exit() {
-  expected_code=$1
-  shift
-  code=0
-  timeout 120 "$PROGRAM" "$@" > out || code=$?
-  [ "$code" = "$expected_code" ] || { echo "$*: expected exit code $expected_code, but got $code"; exit 1; }
-}
 
 # --brief prints the reports that are unfinished or have a bad row, counts the rest, and keeps the
 # verdict. The arguments are the exit code, the bad outcome and the command's own.

@@ -2,9 +2,7 @@
 # Runs the built program, $PROGRAM, on inputs that are too large for the other tests.
 set -eu
 
-expect_line() {
-  grep -qxE -- "$1" out || { echo "expected '$1', but got:"; head -n 5 out; exit 1; }
-}
+. "$(dirname "$0")/helpers.sh"
 
 # Prints a program's start, which gathers this many flags into x as the bits of a number.
 pack() {

@@ -2,17 +2,11 @@
 # Runs the built program, $PROGRAM, on rollouts that allow very few of a program's combinations.
 set -eu
 
+. "$(dirname "$0")/helpers.sh"
 python3 "$(dirname "$0")/../bench/loads.py" .
 
-# Saves what it prints in the file out, and checks its exit code. Each run takes a second or two,
-# and would take minutes if it worked on every combination.
-expect_exit() {
-  expected_code=$1
-  shift
-  code=0
-  timeout 45 "$PROGRAM" "$@" > out || code=$?
-  [ "$code" = "$expected_code" ] || { echo "$*: expected exit code $expected_code, but got $code"; exit 1; }
-}
+# Each run takes a second or two, and would take minutes if it worked on every combination.
+time_limit=45
 
 expect_exit 0 price prices --rollout at-most-1 --brief
 diff - out <<'END'

@@ -2,20 +2,8 @@
 # Runs the built program, $PROGRAM, on full-sized rollouts.
 set -eu
 
+. "$(dirname "$0")/helpers.sh"
 python3 "$(dirname "$0")/../bench/loads.py" .
-
-# Saves what it prints in the file out, and checks its exit code.
-expect_exit() {
-  expected_code=$1
-  shift
-  code=0
-  timeout 120 "$PROGRAM" "$@" > out || code=$?
-  [ "$code" = "$expected_code" ] || { echo "$*: expected exit code $expected_code, but got $code"; exit 1; }
-}
-
-expect_line() {
-  grep -qxE -- "$1" out || { echo "expected '$1', but got:"; tail -n 12 out; exit 1; }
-}
 
 # Forty flags and 2,000 samples, with 120 rules in the program, and up to 120 in the rollout.
 for rollout in rollout-3 rollout-120; do

@@ -2,34 +2,24 @@
 # Tests the output and exit codes of the built program, $PROGRAM. It runs in an empty folder.
 set -eu
 
-# Runs a command, saves what it prints in the files out and err, and checks its exit code.
-expect_exit() {
-  expected_code=$1
-  shift
-  code=0
-  "$@" > out 2> err || code=$?
-  if [ "$code" != "$expected_code" ]; then
-    echo "$*: expected exit code $expected_code, but got $code: $(cat err)"
-    exit 1
-  fi
-}
+. "$(dirname "$0")/helpers.sh"
 
 expect_text() {
   grep -qF -- "$2" "$1" || { echo "expected '$2' in $1, but got: $(cat "$1")"; exit 1; }
 }
 
 printf 'flag a\nreturn seen a=a\n' > program
-expect_exit 0 "$PROGRAM" program --alone a
+expect_exit 0 program --alone a
 expect_text out 'main: seen a=1'
 
-expect_exit 1 "$PROGRAM" program --budget 0
+expect_exit 1 program --budget 0
 expect_text out 'Nothing is claimed about 2 of the 2 combinations.'
 
-expect_exit 0 "$PROGRAM" --demo
+expect_exit 0 --demo
 expect_text out 'traveler: 10 outcomes in 1,048,576 combinations'
 
-expect_exit 2 "$PROGRAM" missing
+expect_exit 2 missing
 expect_text err 'no such file or folder'
 
-expect_exit 0 "$PROGRAM" --help
+expect_exit 0 --help
 expect_text out usage
