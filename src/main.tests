@@ -42,6 +42,45 @@ const tied = """
 
 const risky = "flag a\ninput risk\nboth x a risk\njump_if x shut\nreturn ok\nshut:\nreturn locked\n"
 
+const quotas = """
+  flag unused
+  flag per_device
+  flag per_seat
+  flag doubled
+  input quota
+  input seats
+    jump_unless doubled seat
+    mul quota quota 2
+  seat:
+    jump_unless per_seat device
+    div quota quota seats
+  device:
+    jump_unless per_device done
+    rem quota quota seats
+  done:
+    return granted quota=quota
+  """
+
+// A sample with no risk takes no nodes.
+pub const risk_first = """
+  flag a
+  input risk
+  jump_unless risk fine
+  jump_if a shut
+  fine:
+  return ok
+  shut:
+  return locked
+  """
+
+pub const risks = "calm risk=0\nrisky risk=1\nusual risk=0\n"
+
+// Only two of its flags matter.
+fn clashing(flag_count: Size) -> Text {
+  List.filled_by(flag_count, i => "flag f{i}\n").join("")
+    + "both t f{flag_count - 1} f1\njump_if t clash\nreturn ok\nclash:\nreturn clash\n"
+}
+
 pub fn with_tool(scene: fn()) {
   files = [
     ("signup", signup),
@@ -91,6 +130,63 @@ test "each outcome has its count and its simplest example" with scenarios {
       adult: 1 outcome in 8 combinations
         count  outcome   example
             8  accepted  -
+      """)
+  })
+}
+
+test "division rounds toward 0, and a fault is an outcome for each line" with scenarios {
+  with_tool(() => {
+    write_file("program", quotas)
+    write_file(
+      "samples",
+      """
+        debt quota=-7 seats=2
+        empty quota=10 seats=0
+        huge quota=4611686018427387904 seats=3
+        """,
+    )
+    expect run_command("program samples") == printed("""
+      debt: 5 outcomes in 16 combinations
+        count  outcome            example
+            6  granted quota=-1   per_device
+            4  granted quota=-7   -
+            2  granted quota=-14  doubled
+            2  granted quota=-3   per_seat
+            2  granted quota=0    per_device,doubled
+
+      empty: 4 outcomes in 16 combinations
+        count  outcome                             example
+            8  fault: division by zero at line 11  per_seat
+            4  fault: division by zero at line 14  per_device
+            2  granted quota=10                    -
+            2  granted quota=20                    doubled
+
+      huge: 4 outcomes in 16 combinations
+        count  outcome                            example
+            8  fault: overflow at line 8          doubled
+            4  granted quota=1                    per_device
+            2  granted quota=1537228672809129301  per_seat
+            2  granted quota=4611686018427387904  -
+      """)
+  })
+}
+
+test "counts are exact with the most flags that a pass takes, and beyond 64 bits" with scenarios {
+  with_tool(() => {
+    write_file("program", clashing(58))
+    expect run_command("program") == printed("""
+      main: 2 outcomes in 288,230,376,151,711,744 combinations
+                          count  outcome  example
+        216,172,782,113,783,808  ok       -
+         72,057,594,037,927,936  clash    f1,f57
+      """)
+
+    write_file("program", clashing(70))
+    expect run_command("program") == printed("""
+      main: 2 outcomes in 1,180,591,620,717,411,303,424 combinations
+                              count  outcome  example
+        885,443,715,538,058,477,568  ok       -
+        295,147,905,179,352,825,856  clash    f1,f69
       """)
   })
 }
@@ -187,6 +283,14 @@ test "--alone says that it has no use for --stats" with scenarios {
       ..printed("main: ok"),
       stderr: "allflags: --stats has no effect with --alone\n",
     }
+
+    // It makes no diagrams, so it keeps to any budget.
+    write_file("program", risk_first)
+    write_file("samples", risks)
+    expect run_command("program samples --alone a --stats --budget 0") == CommandResult {
+      ..printed("calm: ok\nrisky: locked\nusual: ok"),
+      stderr: "allflags: --stats has no effect with --alone\n",
+    }
   })
 }
 
@@ -234,6 +338,14 @@ test "bad input is refused, with the place and the reason" with scenarios {
     expect run_command("signup spin") == refused("spin:1: expected NAME=VALUE, but found 'stuck'")
     expect run_command("signup") == refused("the program has inputs, so it needs a file of samples")
     expect run_command("spin --alone strict") == refused("the program has no flag 'strict'")
+  })
+}
+
+test "a register that's only set on some paths is refused where it's read" with scenarios {
+  with_tool(() => {
+    write_file("program", "flag a\njump_if a end\nset days 7\nend:\nreturn ok days=days\n")
+    answer = run_command("program")
+    expect answer.exit_code == 2 and answer.stdout == "" and answer.stderr.contains("program:5: ")
   })
 }
 

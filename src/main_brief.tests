@@ -1,6 +1,6 @@
 // These tests run the real main with --brief.
 import server/scenarios { run_command, write_file }
-import ./main { exits, printed, run_rollout, with_tool }
+import ./main { exits, printed, risk_first, risks, run_rollout, with_tool }
 
 const consent = """
   flag strict
@@ -205,6 +205,23 @@ test "--brief never says that an unfinished sample can't end badly" with scenari
       UNKNOWN: the diagrams outgrew their budget
       """)
     expect run_rollout("program samples --budget 1 --brief", "never a,b")
+      == exits(1, "UNKNOWN: the diagrams outgrew their budget")
+  })
+}
+
+test "--brief prints an unfinished sample that has no table at all" with scenarios {
+  with_tool(() => {
+    write_file("program", risk_first)
+    write_file("samples", risks)
+    expect run_rollout("program samples --brief --budget 0", "bad locked\n") == exits(1, """
+      risky: INCOMPLETE, as the diagrams outgrew their budget of 0 nodes
+        Nothing is claimed about 2 of the 2 allowed combinations.
+
+      Left out: 2 samples that can't end badly
+
+      UNKNOWN: the diagrams outgrew their budget
+      """)
+    expect run_rollout("program samples --brief --budget 0", "never a\n")
       == exits(1, "UNKNOWN: the diagrams outgrew their budget")
   })
 }

@@ -124,6 +124,31 @@ test "a fault doesn't matter if it's ruled out" with scenarios {
   })
 }
 
+test "a sample may be named PASS, a rule repeated, and a bad outcome out of reach" with scenarios {
+  with_tool(() => {
+    write_file(
+      "program",
+      "flag a\r\nflag b\ninput risk\r\nboth x a risk # Note.\njump_if x shut\r\n"
+        + "return ok\nreturn unreached\r\nshut:\nreturn locked",
+    )
+    write_file("samples", "PASS risk=1\r\n\ncalm risk=0\n")
+    rules = "# Rules\r\nbad locked\nbad unreached\r\nnever a,!b\nnever a,!b\r\n"
+    expect run_rollout("program samples", rules) == exits(3, """
+      PASS: 2 outcomes in 3 allowed combinations
+        count  outcome  example
+            2  ok       -
+            1  locked   a,b
+
+      calm: 1 outcome in 3 allowed combinations
+        count  outcome  example
+            3  ok       -
+
+      FAIL: 1 of 2 samples can end badly
+      never a,b  # PASS: locked
+      """)
+  })
+}
+
 test "a bad rollout is refused, with no report" with scenarios {
   with_tool(() => {
     write_file("program", lockout)
