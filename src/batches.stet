@@ -4,8 +4,9 @@
 // that outgrows its core's share is run again by itself, with the whole of it.
 import cores
 import ./diagrams { Budget }
-import ./reporter { Findings, Reporter, Setup }
+import ./reporter { Findings, Reporter }
 import ./roster { Roster }
+import ./setup { Setup }
 import ./suspects { Suspects }
 
 // A batch should make about this much text, and is cut short if it makes far more.

@@ -13,10 +13,11 @@ import ./diagrams { Budget, Store }
 import ./verdict { Verdict }
 import ./parser
 import ./pool { Pool }
-import ./reporter { Reporter, Setup }
+import ./reporter { Reporter }
 import ./rollout
 import ./roster { Roster }
 import ./samples { Sample }
+import ./setup { Setup }
 import ./source { Mistake, quoted }
 
 // Runs a bytecode program under every combination of its feature flags at once.

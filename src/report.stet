@@ -1,28 +1,19 @@
 // What's printed for one sample, after its name.
+//
+// Each machine has its own way of sorting the rows and writing their cells. Keep them apart, since
+// the tests check each against the other.
 import big { Nat }
 import ./combination
 import ./diagrams { Budget }
+import ./outcome { Outcome }
+import ./setup { Setup }
 import ./tally { Tally }
+import ./weights { Example, Weight, flag_bits }
 
-// The commonest outcome comes first. Each function adds a cell of the row with that number.
-pub fn add_complete(
-  edit out: Text,
-  combinations: Str,
-  outcomes: [Str],
-  add_count: fn(edit Text, Size),
-  add_example: fn(edit Text, Size),
-) {
-  out.add(": {outcomes.size.with_noun("outcome")} in {combinations}\n")
-  add_table(edit out, "count", outcomes, add_count, add_example)
-}
-
-pub fn add_tally(
-  edit out: Text,
-  tally: Tally,
-  combinations: Str,
-  flag_names: [Text],
-  budget: Budget,
-) {
+// The general machine's report.
+pub fn add_tally(edit out: Text, setup: Setup, tally: Tally, budget: Budget) {
+  combinations = setup.combinations
+  flag_names = setup.program.flags
   var outcomes = List<Str>()
   for entry in tally.entries { outcomes.push(entry.outcome) }
   if tally.unfinished.is_zero() {
@@ -49,8 +40,70 @@ pub fn add_tally(
   out.add("  Nothing is claimed about {with_commas(tally.unfinished)} of the {combinations}.\n")
 }
 
+type Entry { outcome: Text, weight: Weight }
+
+// The one-pass machine's report, which is always complete.
+pub fn add_weights(edit out: Text, setup: Setup, found: Map<Outcome, Weight>) {
+  var entries =
+    found.map((outcome, weight) => { Entry { outcome: outcome.describe(setup.program), weight } })
+
+  // Each ending's set was counted by itself, so this catches one that a bug has lost or doubled.
+  if entries.sum(entry => entry.weight.count) != setup.total.to_u64() {
+    panic("the counts don't add up")
+  }
+
+  entries.sort_with((a, b) => {
+    a.weight.count > b.weight.count or (a.weight.count == b.weight.count and a.outcome < b.outcome)
+  })
+
+  var outcomes = List<Str>()
+  for entry in entries { outcomes.push(entry.outcome) }
+  add_complete(
+    edit out,
+    setup.combinations,
+    outcomes,
+    (edit cell, row) => add_with_commas(edit cell, entries[row].weight.count),
+    (edit cell, row) => add_example(edit cell, setup, entries[row].weight.simplest),
+  )
+}
+
+fn add_with_commas(edit out: Text, count: u64) {
+  if count < 1000 { return out.add_u64(count) }
+  add_with_commas(edit out, count / 1000)
+  out.push(',')
+  out.add_padded_u64(count % 1000, 3)
+}
+
+fn add_example(edit out: Text, setup: Setup, example: Example) {
+  // The flags are listed as they're declared.
+  var by_use = flag_bits(example), on = u64(0)
+  while by_use != 0 {
+    on |= u64(1) << setup.schedule.flags_by_first_use[by_use.trailing_zeros()]
+    by_use &= by_use - 1
+  }
+
+  if on == 0 { out.add(combination.all_off) }
+  while on != 0 {
+    out.add(setup.program.flags[on.trailing_zeros()])
+    on &= on - 1
+    if on != 0 { out.push(',') }
+  }
+}
+
 pub fn add_stats(edit out: Text, instructions: Int, nodes: Int) {
   out.add("  It took {instructions.with_noun("instruction")} and {nodes.with_noun("node")}.\n")
+}
+
+// The commonest outcome comes first. Each function adds a cell of the row with that number.
+fn add_complete(
+  edit out: Text,
+  combinations: Str,
+  outcomes: [Str],
+  add_count: fn(edit Text, Size),
+  add_example: fn(edit Text, Size),
+) {
+  out.add(": {outcomes.size.with_noun("outcome")} in {combinations}\n")
+  add_table(edit out, "count", outcomes, add_count, add_example)
 }
 
 fn add_table(
@@ -90,10 +143,6 @@ inline fn add_cells(
   out.add(spaces[..2 + count_width - count.size])
   out.add("{count}  {outcome}")
   out.add(spaces[..2 + outcome_width - outcome.size])
-}
-
-pub fn combinations_text(count: Nat, noun: Str) -> Text {
-  if count.to_u64() == 1 { "1 {noun}" } else { "{with_commas(count)} {noun}s" }
 }
 
 fn with_commas(count: Nat) -> Text { count.decimal().with_commas() }

@@ -2,11 +2,6 @@
 //
 // The one-pass machine is far faster, but takes only some programs, and learns nothing if it runs
 // out of budget. The general one takes over then.
-import big { Nat }
-import ./allowed
-import ./bytecode { Program }
-import ./census
-import ./combination
 import ./diagrams { Budget, Store }
 import ./one_pass { Pass }
 import ./ordering { Ordering }
@@ -15,65 +10,12 @@ import ./partitions { Level }
 import ./plan { Plan }
 import ./pool { Limits, Pool }
 import ./report
-import ./rollout { Rollout, Rule }
-import ./schedule { Schedule }
-import ./suspects { Search, Suspects }
+import ./rollout { Rollout }
+import ./setup { Setup }
+import ./suspects { Suspects }
 import ./tally { Tally }
 import ./together
-import ./weights { Example, Weight, flag_bits }
-
-// What's worked out once for all the samples.
-pub type Setup {
-  pub readonly program: Program,
-  schedule: Schedule,
-  plan: Plan?,
-  pub readonly total: Nat,  // How many combinations are allowed.
-  combinations: Text,
-  pub readonly max_jumps: Size,
-  has_stats: Bool,
-  pub readonly rollout: Rollout? = none,
-  narrow_nodes: Size? = none,  // See Rollout.narrow_nodes.
-  pub readonly is_brief: Bool = false,  // Samples that can't end badly are left out.
-  search: Search? = none,  // If there's one, a sample only gets suspects, and no report.
-}
-
-pub fn Setup.new(take program: Program, max_jumps: Size, has_stats: Bool) -> Setup {
-  schedule = Schedule.of(program)
-  plan = Plan.of(program, schedule, max_jumps)
-  total = census.combination_count(program.flags.size)
-  combinations = report.combinations_text(total, "combination")
-  Setup { program, schedule, plan, total, combinations, max_jumps, has_stats }
-}
-
-// Covers only the combinations that the rollout allows. It fails if the rules outgrow the budget.
-pub fn Setup.under(take self, rollout: Rollout, budget: Budget, is_brief: Bool = false) -> Setup {
-  rules = allowed.arranged(rollout.rules, @schedule.flags_by_first_use)
-  total = allowed.count(rules, @schedule.flags_by_first_use, budget)
-  combinations = report.combinations_text(total, "allowed combination")
-
-  // The one-pass machine's values cover every combination, and only its counts leave any out.
-  plan = Plan.of(rollout.simplified(@program), @schedule, @max_jumps)
-  narrow_nodes = rollout.narrow_nodes(total, @program.flags.size)
-  Setup {
-    ..self,
-    plan,
-    total,
-    combinations,
-    rollout: Rollout { ..rollout, rules },
-    narrow_nodes,
-    is_brief,
-  }
-}
-
-pub fn Setup.searching(self, search: Search) -> Setup {
-  require @rollout is not none
-
-  Setup { ..self, has_stats: false, is_brief: false, search }
-}
-
-fn Setup.rules(self) -> [Rule] {
-  if @rollout is some(rollout) { rollout.rules } else { [] }
-}
+import ./weights { Weight }
 
 // The reports of some samples. Under a rollout, each sample also has its suspects.
 pub data Findings { text: Text = "", suspects: List<Suspects> = [] }
@@ -315,7 +257,7 @@ fn Quick.examine(edit self, setup: Setup, plan: Plan, edit out: Text) -> Suspect
   }
 
   found = @pass.outcomes(plan, @ordering.levels)
-  add_outcomes(edit out, setup, found)
+  report.add_weights(edit out, setup, found)
   setup.rollout.map(rollout => first_suspect(found, rollout, plan))
 }
 
@@ -348,7 +290,7 @@ fn add_general(setup: Setup, inputs: [Int], budget: Budget, edit out: Findings) 
   }
 
   tally = Tally.of(setup.program, found, setup.total)
-  report.add_tally(edit out.text, tally, setup.combinations, setup.program.flags, budget)
+  report.add_tally(edit out.text, setup, tally, budget)
   if setup.has_stats {
     report.add_stats(edit out.text, found.instructions_run, found.store.peak_node_count())
   }
@@ -358,53 +300,4 @@ fn add_general(setup: Setup, inputs: [Int], budget: Budget, edit out: Findings) 
   }
 
   found.unfinished.is_empty()
-}
-
-type Entry { outcome: Text, weight: Weight }
-
-fn add_outcomes(edit out: Text, setup: Setup, found: Map<Outcome, Weight>) {
-  var entries =
-    found.map((outcome, weight) => { Entry { outcome: outcome.describe(setup.program), weight } })
-
-  // Each ending's set was counted by itself, so this catches one that a bug has lost or doubled.
-  if entries.sum(entry => entry.weight.count) != setup.total.to_u64() {
-    panic("the counts don't add up")
-  }
-
-  entries.sort_with((a, b) => {
-    a.weight.count > b.weight.count or (a.weight.count == b.weight.count and a.outcome < b.outcome)
-  })
-
-  var outcomes = List<Str>()
-  for entry in entries { outcomes.push(entry.outcome) }
-  report.add_complete(
-    edit out,
-    setup.combinations,
-    outcomes,
-    (edit cell, row) => add_with_commas(edit cell, entries[row].weight.count),
-    (edit cell, row) => add_example(edit cell, setup, entries[row].weight.simplest),
-  )
-}
-
-fn add_with_commas(edit out: Text, count: u64) {
-  if count < 1000 { return out.add_u64(count) }
-  add_with_commas(edit out, count / 1000)
-  out.push(',')
-  out.add_padded_u64(count % 1000, 3)
-}
-
-fn add_example(edit out: Text, setup: Setup, example: Example) {
-  // The flags are listed as they're declared.
-  var by_use = flag_bits(example), on = u64(0)
-  while by_use != 0 {
-    on |= u64(1) << setup.schedule.flags_by_first_use[by_use.trailing_zeros()]
-    by_use &= by_use - 1
-  }
-
-  if on == 0 { out.add(combination.all_off) }
-  while on != 0 {
-    out.add(setup.program.flags[on.trailing_zeros()])
-    on &= on - 1
-    if on != 0 { out.push(',') }
-  }
 }

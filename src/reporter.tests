@@ -3,7 +3,9 @@ import ./alone
 import ./demo
 import ./parser
 import ./plain_reports { expect_true_report, rows_of }
-import ./rollout { Setting }
+import ./rollout { Rule, Setting }
+import ./setup { without_cap }
+import ./suspects { Search }
 import ./truth_tables { allows, flags_of }
 import ./random_programs {
   low_limits, random_choices, random_inputs, random_loops, random_mixed, random_narrow_rules,
@@ -80,12 +82,6 @@ test "a tight budget leaves the report as the general machine has it, or complet
     expect is_complete or not is_plain_complete
     expect found == if is_complete { complete } else { plain }
   }
-}
-
-test "counts have commas between the thousands" (count: u64) {
-  var text = ""
-  add_with_commas(edit text, count)
-  expect text == "{count}".with_commas()
 }
 
 test "a program that's only small for the general machine stays with it" {
@@ -241,8 +237,7 @@ test "the cap changes no report or search, on any budget or share" (seed: u64) {
       var quarter = Reporter { budget, share: budget / 4, limits }
       for inputs in samples {
         var uncapped = Reporter { budget, share: budget, limits }, expected = Findings {}
-        is_complete =
-          uncapped.add_report(Setup { ..setup, narrow_nodes: none }, inputs, edit expected)
+        is_complete = uncapped.add_report(without_cap(setup), inputs, edit expected)
 
         var found = Findings {}, on_quarter = Findings {}
         expect whole.add_report(setup, inputs, edit found) == is_complete and found == expected

@@ -5,8 +5,8 @@ import ./causes { Causes, count_on }
 import ./combination
 import ./diagrams { Budget }
 import ./outcome { Outcome }
-import ./reporter { Setup }
 import ./roster { Roster }
+import ./setup { Setup }
 import ./suspects { Suspects }
 
 pub table Verdict | exit_code: u8 {
