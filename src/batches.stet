@@ -4,7 +4,8 @@
 // that outgrows its core's share is run again by itself, with the whole of it.
 import cores
 import ./diagrams { Budget }
-import ./reporter { Findings, Reporter }
+import ./findings { Findings }
+import ./reporter { Reporter }
 import ./roster { Roster }
 import ./setup { Setup }
 import ./suspects { Suspects }
@@ -164,15 +165,15 @@ fn report_batch(setup: Setup, samples: Roster, batch: Batch, edit reporter: Repo
   var findings = Findings {}, inputs = List<Int>(), reached = batch.start, bytes: Size = 0
   findings.text.reserve(batch_bytes + batch_bytes / 4)
   while reached < batch.end and findings.text.size < max_batch_bytes {
-    finished = findings.sizes()
+    start = findings.mark()
     add_name(setup, samples, reached, edit inputs, edit findings.text)
     if not reporter.add_report(setup, inputs, edit findings) {
-      findings.truncate(finished)
+      findings.truncate(start)
       break
     }
 
-    bytes += findings.text.size - finished.0
-    if setup.is_brief { findings.abridge(finished.0) }
+    bytes += findings.text.size - start.text_size
+    if setup.is_brief { findings.abridge(start.text_size) }
     reached += 1
   }
 

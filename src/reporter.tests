@@ -1,25 +1,27 @@
 import random
 import ./alone
 import ./demo
+import ./findings_cache { entry_count }
 import ./parser
 import ./plain_reports { expect_true_report, rows_of }
-import ./rollout { Rule, Setting }
+import ./rollout { Rollout, Rule, Setting }
 import ./setup { without_cap }
 import ./suspects { Search }
-import ./truth_tables { allows, flags_of }
 import ./random_programs {
   low_limits, random_choices, random_inputs, random_loops, random_mixed, random_narrow_rules,
   random_price, random_program, random_rules, random_service,
 }
+import ./truth_tables { allows, flags_of }
+import ./weights
 
 const ample: Budget = 10_000_000
 
 // Expects the very text that the general machine's tally gives, which is the plain version.
 fn Reporter.expect_plain_report(edit self, setup: Setup, inputs: [Int]) {
-  var fast = Findings {}, plain = Findings {}
-  expect @try_one_pass(setup, inputs, edit fast)
-  expect add_general(setup, inputs, ample, edit plain)
-  expect fast == plain
+  var found = Findings {}, plain = Findings {}
+  expect @try_one_pass(setup, inputs, edit found)
+  expect general_driver.run(setup, inputs, ample, edit plain)
+  expect found == plain
 }
 
 test "both machines report a random program alike" (seed: u64, input: Int) {
@@ -59,7 +61,7 @@ test "samples that end in the same way share a report" {
     reporter.expect_plain_report(setup, inputs)
   }
 
-  expect reporter.quick?.reports.size == 2
+  expect reporter.kept is some(kept) and entry_count(kept.cache) == 2
 }
 
 test "both machines report the most flags that a pass takes alike" {
@@ -74,11 +76,11 @@ test "a tight budget leaves the report as the general machine has it, or complet
 ) {
   var rng = random.new(seed), complete = Findings {}
   setup = Setup.new(parser.parse(random_program(edit rng, backward: 0.1)), 20, false)
-  expect add_general(setup, [input], ample, edit complete)
+  expect general_driver.run(setup, [input], ample, edit complete)
   for budget in 0..100 by 7 {
     var reporter = Reporter.new(budget), found = Findings {}, plain = Findings {}
     is_complete = reporter.add_report(setup, [input], edit found)
-    is_plain_complete = add_general(setup, [input], budget, edit plain)
+    is_plain_complete = general_driver.run(setup, [input], budget, edit plain)
     expect is_complete or not is_plain_complete
     expect found == if is_complete { complete } else { plain }
   }
@@ -97,7 +99,7 @@ test "a program that's only small for the general machine stays with it" {
   for input in [7, 0] {
     var found = Findings {}, plain = Findings {}
     expect reporter.add_report(setup, [input], edit found) and reporter.favors_general
-    expect add_general(setup, [input], ample, edit plain) and found == plain
+    expect general_driver.run(setup, [input], ample, edit plain) and found == plain
   }
 }
 
@@ -130,7 +132,7 @@ test "a finished report doesn't depend on a limit or a budget that it's within" 
   for max_jumps in [1, 2, 100] {
     setup = Setup.new(program, max_jumps, false)
     var general = Findings {}
-    expect add_general(setup, [], ample, edit general) and general.text == expected
+    expect general_driver.run(setup, [], ample, edit general) and general.text == expected
     expect first_report(setup, [], tightest_budget(setup, [])) == (true, expected)
   }
 }
@@ -160,8 +162,8 @@ test "a reused machine only finishes what a new one could with half of the margi
   for _ in 0..30 {
     inputs = [rng.below(8) * 10, rng.below(8) * 10]
     if not reporter.try_one_pass(setup, inputs, edit out) { continue }
-    var fresh = Quick.new(setup, plan, budget / 2, Limits {}.fitted(budget))
-    expect fresh.try_report(setup, plan, inputs, edit out)
+    var fresh = OnePassDriver.new(setup, plan, budget / 2, Limits {}.fitted(budget))
+    expect fresh.try_run(setup, plan, inputs, edit out)
   }
 }
 
@@ -252,8 +254,8 @@ test "a sample that passes the cap doesn't take later ones off the one-pass mach
   rules = random_narrow_rules(edit rng, 12)
   setup =
     Setup.new(parser.parse(random_price(edit rng, 12)), 0, false).under(Rollout { rules }, ample)
-  expect reporter.report(setup, [1_000_000]).0 and reporter.quick is none
-  expect reporter.report(setup, [0]).0 and reporter.quick is not none
+  expect reporter.report(setup, [1_000_000]).0 and reporter.kept is none
+  expect reporter.report(setup, [0]).0 and reporter.kept is not none
 }
 
 test "a search finds the simplest bad combinations that nothing earlier covers" (seed: u64) {
