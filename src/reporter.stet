@@ -17,7 +17,7 @@ pub type Reporter {
   limits: Limits = Limits {},
   kept: OnePassDriver? = none,
   favors_general: Bool = false,
-  cap_factor: Size = 1,  // How much a narrow rollout's cap has been raised.
+  cap_factor: Size = 1,  // How much the cap has been raised. It's fixed while a machine is kept.
 }
   claim every method { @budget == old @budget and @share == old @share }
 
@@ -49,8 +49,8 @@ pub fn Reporter.new(budget: Budget, core_count: Size = 1) -> Reporter {
 
 // Adds what follows the sample's name. Returns false if the diagrams outgrew its share.
 //
-// A sample is finished if a new machine of either kind can finish it, whatever came before. The
-// earlier tries only save time.
+// A sample is finished if a new machine of either kind can finish it on the whole share, whatever
+// came before. Those are the last two tries, and the others only save time.
 pub fn Reporter.add_report(edit self, setup: Setup, inputs: [Int], edit out: Findings) -> Bool {
   // Every machine that it makes, of either kind, is held to its share.
   claim before Pool.new(room, _) { room <= old @share }
@@ -58,66 +58,61 @@ pub fn Reporter.add_report(edit self, setup: Setup, inputs: [Int], edit out: Fin
 
   // What a sample took mustn't depend on which came before it.
   if setup.has_stats { (@kept, @favors_general, @cap_factor) = (none, false, 1) }
-  if @favors_general and @try_general(setup, inputs, edit out) { return true }
-  if @try_narrow(setup, inputs, edit out) { return true }
-  if @try_one_pass(setup, inputs, edit out) { return true }
-  if setup.plan is some(plan) {
-    if @share > usual_budget and @try_general(setup, inputs, edit out) { return true }
 
-    // With the whole budget's limits, it takes the same steps on any share.
+  // 1. The general machine's trial, if that finished the last sample.
+  if @favors_general {
+    if @try_general(setup, inputs, trial_budget, edit out) { return true }
+    @favors_general = false
+  }
+
+  // 2. The one-pass machine that's kept, which finishes most samples. While there's a cap, it takes
+  // turns with the general one, and the cap is raised whenever neither finishes.
+  loop {
+    if @try_kept(setup, inputs, edit out) { return true }
+    cap = @cap(setup) else break
+    if @try_general(setup, inputs, min(cap_growth * cap, @share), edit out) { return true }
+    @cap_factor *= cap_growth
+  }
+
+  if setup.plan is some(plan) {
+    // 3. The general machine's trial, before the one-pass machine goes past its usual budget.
+    @favors_general = @share > usual_budget and @try_general(setup, inputs, trial_budget, edit out)
+    if @favors_general { return true }
+
+    // 4. A new one-pass machine. With the whole budget's limits, it takes the same steps on any
+    // share.
     var fresh = @new_one_pass(setup, plan, @share, @limits.fitted(@budget))
     if fresh.try_run(setup, plan, inputs, edit out) { return true }
   }
 
+  // 5. The general machine, whose findings stand even if it doesn't finish.
   @run_general(setup, inputs, @share, edit out)
 }
 
-// This adds nothing if it returns false, and nor do the others that try.
-fn Reporter.try_general(edit self, setup: Setup, inputs: [Int], edit out: Findings) -> Bool {
-  proved require @kept is none and trial_budget <= @share
-
-  start = out.mark()
-  @favors_general = @run_general(setup, inputs, trial_budget, edit out)
-  if not @favors_general { out.truncate(start) }
-  @favors_general
-}
-
-// Under a narrow rollout, a large value in the one-pass machine is mostly about combinations that
-// are ruled out, which the general one never runs. So the values' size is capped, and the machines
-// take turns. The cap is raised whenever neither finishes, as flags that no rule names may need.
-fn Reporter.try_narrow(edit self, setup: Setup, inputs: [Int], edit out: Findings) -> Bool {
-  proved require not @favors_general
-
-  first_cap = setup.narrow_nodes else return false
-  if setup.plan is none { return false }
-  (start, room) = (out.mark(), @usual_room(setup))
-  loop {
-    // It isn't raised so far that the machine would run out of room first.
-    cap = first_cap * @cap_factor
-    if cap > if @cap_factor == 1 { room } else { room / pool.nodes_per_alternative } {
-      return false
-    }
-
-    if @try_one_pass(setup, inputs, edit out, cap) { return true }
-    if @run_general(setup, inputs, min(cap_growth * cap, @share), edit out) { return true }
-    out.truncate(start)
-    @cap_factor *= cap_growth
-  }
-}
-
-fn Reporter.try_one_pass(
-  edit self,
+// A try adds nothing if it returns false.
+fn Reporter.try_general(
+  self,
   setup: Setup,
   inputs: [Int],
+  budget: Budget,
   edit out: Findings,
-  cap: Size? = none,
 ) -> Bool {
+  proved require @kept is none and budget <= @share
+
+  start = out.mark()
+  is_finished = @run_general(setup, inputs, budget, edit out)
+  if not is_finished { out.truncate(start) }
+  is_finished
+}
+
+// Makes a one-pass machine if none is kept, and only keeps it if it finishes the sample.
+fn Reporter.try_kept(edit self, setup: Setup, inputs: [Int], edit out: Findings) -> Bool {
   proved require not @favors_general
 
   if setup.plan is some(plan) {
     if @kept is none {
-      room = @usual_room(setup)
-      @kept = @new_one_pass(setup, plan, room, Limits { ..@limits.fitted(room), cap })
+      room = @kept_budget(setup)
+      @kept = @new_one_pass(setup, plan, room, Limits { ..@limits.fitted(room), cap: @cap(setup) })
     }
 
     edit kept = @kept else panic("it has just been made")
@@ -128,11 +123,26 @@ fn Reporter.try_one_pass(
   false
 }
 
-// The budget of the one-pass machine that it keeps.
-fn Reporter.usual_room(self, setup: Setup) -> Budget {
+fn Reporter.kept_budget(self, setup: Setup) -> Budget {
   safe = if setup.has_stats { @budget } else { @budget / reuse_margin }
   min(min(safe, @share), usual_budget)
 }
+
+// Under a narrow rollout, a large value in the one-pass machine is mostly about combinations that
+// are ruled out, which the general one never runs. So the kept machine's values have a cap on their
+// size, though flags that no rule names may need it raised.
+fn Reporter.cap(self, setup: Setup) -> Size? {
+  if setup.plan is none { return none }
+  cap = (try setup.narrow_nodes) * @cap_factor
+
+  // There's none once it's so high that the machine would run out of room first.
+  room = @kept_budget(setup)
+  highest = if @cap_factor == 1 { room } else { room / pool.nodes_per_alternative }
+  if cap <= highest { cap } else { none }
+}
+
+// Every machine is made through one of the next two. They exist for their `proved require`, which
+// shows that the kept machine is dropped first, so that the two can't exceed the share together.
 
 fn Reporter.run_general(
   self,

@@ -19,7 +19,7 @@ const ample: Budget = 10_000_000
 // Expects the very text that the general machine's tally gives, which is the plain version.
 fn Reporter.expect_plain_report(edit self, setup: Setup, inputs: [Int]) {
   var found = Findings {}, plain = Findings {}
-  expect @try_one_pass(setup, inputs, edit found)
+  expect @try_kept(setup, inputs, edit found)
   expect general_driver.run(setup, inputs, ample, edit plain)
   expect found == plain
 }
@@ -161,7 +161,7 @@ test "a reused machine only finishes what a new one could with half of the margi
   var reporter = Reporter.new(budget), out = Findings {}
   for _ in 0..30 {
     inputs = [rng.below(8) * 10, rng.below(8) * 10]
-    if not reporter.try_one_pass(setup, inputs, edit out) { continue }
+    if not reporter.try_kept(setup, inputs, edit out) { continue }
     var fresh = OnePassDriver.new(setup, plan, budget / 2, Limits {}.fitted(budget))
     expect fresh.try_run(setup, plan, inputs, edit out)
   }
@@ -451,7 +451,7 @@ test "each of many samples gets its own report, whatever is remembered or forgot
   for _ in 0..40 {
     inputs = random_inputs(edit rng, program, low: -2, high: 4)
     var out = Findings {}
-    expect reporter.try_one_pass(setup, inputs, edit out)
+    expect reporter.try_kept(setup, inputs, edit out)
     expect_true_report(out.text, program, inputs, 0)
   }
 }
