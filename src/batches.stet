@@ -61,9 +61,8 @@ fn report_on_one_core(
 ) {
   var reporter = Reporter.new(budget), out = Findings {}, inputs = List<Int>()
   for index in start..end {
-    add_name(setup, samples, index, edit inputs, edit out.text)
-    if not reporter.add_report(setup, inputs, edit out) { summary.is_complete = false }
-    if setup.is_brief { out.abridge(0) }
+    added = add_sample(edit reporter, setup, samples, index, edit inputs, edit out)
+    if not added.is_finished { summary.is_complete = false }
 
     // The next sample may be slow, and this one's report shouldn't wait for it.
     write(out.text)
@@ -73,16 +72,29 @@ fn report_on_one_core(
   summary.suspects.append(take out.suspects)
 }
 
-fn add_name(setup: Setup, samples: Roster, index: Size, edit inputs: List<Int>, edit out: Text) {
-  // Any sample may be the first that --brief prints, so there the blank line comes after each.
-  if index > 0 and not setup.is_brief { out.push('\n') }
-  out.add(samples.read(index, edit inputs))
+// `bytes` measures the work, so it's the size of the report even if that was left out.
+type Added { is_finished: Bool, bytes: Size }
+
+// `inputs` is only passed in so that its memory is reused.
+fn add_sample(
+  edit reporter: Reporter,
+  setup: Setup,
+  samples: Roster,
+  index: Size,
+  edit inputs: List<Int>,
+  edit out: Findings,
+) -> Added {
+  start = out.mark()
+  out.text.add(samples.read(index, edit inputs))
+  is_finished = reporter.add_report(setup, inputs, edit out)
+  bytes = out.text.size - start.text_size
+  setup.listing.end_report(edit out, start, is_last_sample: index + 1 == samples.count())
+  Added { is_finished, bytes }
 }
 
 type Batch { start: Size, end: Size }
 
-// The findings are those of the batch's samples up to `reached`. `bytes` measures the work, so it
-// includes the reports that were left out.
+// The findings are those of the batch's samples up to `reached`, and `bytes` is the sum of theirs.
 type Reports { batch: Batch, reached: Size, findings: Findings, bytes: Size }
 
 // Hands out batches, and keeps the reporters that aren't in use.
@@ -166,14 +178,13 @@ fn report_batch(setup: Setup, samples: Roster, batch: Batch, edit reporter: Repo
   findings.text.reserve(batch_bytes + batch_bytes / 4)
   while reached < batch.end and findings.text.size < max_batch_bytes {
     start = findings.mark()
-    add_name(setup, samples, reached, edit inputs, edit findings.text)
-    if not reporter.add_report(setup, inputs, edit findings) {
+    added = add_sample(edit reporter, setup, samples, reached, edit inputs, edit findings)
+    if not added.is_finished {
       findings.truncate(start)
       break
     }
 
-    bytes += findings.text.size - start.text_size
-    if setup.is_brief { findings.abridge(start.text_size) }
+    bytes += added.bytes
     reached += 1
   }
 

@@ -4,6 +4,7 @@ import ./allowed
 import ./bytecode { Program }
 import ./census
 import ./diagrams { Budget }
+import ./listing { Listing }
 import ./plan { Plan }
 import ./rollout { Rollout, Rule }
 import ./schedule { Schedule }
@@ -19,7 +20,7 @@ pub type Setup {
   pub readonly has_stats: Bool,
   pub readonly rollout: Rollout? = none,
   pub readonly narrow_nodes: Size? = none,  // See Rollout.narrow_nodes.
-  pub readonly is_brief: Bool = false,      // Samples that can't end badly are left out.
+  pub readonly listing: Listing = :plain,
   // If there's one, a sample only gets suspects, and no report.
   pub readonly search: Search? = none,
 }
@@ -48,14 +49,14 @@ pub fn Setup.under(take self, rollout: Rollout, budget: Budget, is_brief: Bool =
     combinations,
     rollout: Rollout { ..rollout, rules },
     narrow_nodes,
-    is_brief,
+    listing: if is_brief { :brief } else { :whole },
   }
 }
 
 pub fn Setup.searching(self, search: Search) -> Setup {
   require @rollout is not none
 
-  Setup { ..self, has_stats: false, is_brief: false, search }
+  Setup { ..self, has_stats: false, listing: :whole, search }
 }
 
 pub fn Setup.rules(self) -> [Rule] {

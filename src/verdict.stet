@@ -7,7 +7,6 @@ import ./diagrams { Budget }
 import ./outcome { Outcome }
 import ./roster { Roster }
 import ./setup { Setup }
-import ./suspects { Suspects }
 
 pub table Verdict | exit_code: u8 {
   pass            | 0
@@ -26,7 +25,7 @@ pub fn check(
 ) -> Verdict {
   summary = batches.report_all(setup, samples, budget, core_count, write)
   if summary.suspects.size != samples.count() { panic("each sample is examined once") }
-  write(if setup.is_brief { left_out_lines(summary.suspects) } else { "\n" })
+  write(setup.listing.left_out_lines(summary.suspects))
   if not summary.is_complete {
     write(unknown_line)
     return :unknown
@@ -51,15 +50,6 @@ pub fn check(
 
   write(list_causes(setup, samples, found))
   :failed
-}
-
-fn left_out_lines(by_sample: [Suspects]) -> Text {
-  count = by_sample.count(own => own.is_all_clear())
-  if count == 0 {
-    ""
-  } else {
-    "Left out: {count.with_noun("sample")} that can't end badly\n\n"
-  }
 }
 
 fn list_causes(setup: Setup, samples: Roster, list: Causes) -> Text {
