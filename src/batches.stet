@@ -1,18 +1,22 @@
-// Reports all of the samples in order, with batches of them running on several cores.
+// Reports or searches all of the samples in order, with batches of them running on several cores.
 //
 // The cores divide the budget between them, so that the diagrams never hold more in all. A sample
 // that outgrows its core's share is run again by itself, with the whole of it.
 import cores
 import ./diagrams { Budget }
 import ./findings { Findings }
+import ./goal { Goal, Style }
 import ./reporter { Reporter }
 import ./roster { Roster }
 import ./setup { Setup }
-import ./suspects { Suspects }
+import ./suspects { Search, Suspects }
 
 // A batch should make about this much text, and is cut short if it makes far more.
 const batch_bytes = 1 << 16
 const max_batch_bytes = 1 << 23
+
+// A search makes no text, so each of its samples counts as this much.
+const search_bytes = 10
 
 pub data Summary {
   is_complete: Bool = true,       // No sample outgrew the budget.
@@ -21,81 +25,119 @@ pub data Summary {
 
 pub fn report_all(
   setup: Setup,
+  style: Style,
   samples: Roster,
   budget: Budget,
   core_count: Size,
   write: concurrent fn(Str),
 ) -> Summary {
-  claim before Reporter.new(given, _) { given == budget }
+  claim before Reporter.new(_, given, _) { given == budget }
 
-  var next: Size = 0, summary = Summary {}, one_core_samples = 1
-  while next < samples.count() {
-    var end = samples.count()
+  work = Work { setup, goal: :report(style), samples, budget, core_count }
+  work.fold(Summary {}, (edit summary, edit findings, is_finished) => {
+    write(findings.text)
+    summary.suspects.append(findings.take_suspects())
+    if not is_finished { summary.is_complete = false }
+  })
+}
+
+// Returns each sample's answer, which says itself whether it outgrew the budget.
+pub fn search_all(
+  setup: Setup,
+  search: Search,
+  samples: Roster,
+  budget: Budget,
+  core_count: Size,
+) -> List<Suspects> {
+  claim before Reporter.new(_, given, _) { given == budget }
+
+  work = Work { setup, goal: :search(search), samples, budget, core_count }
+  work.fold(List<Suspects>(), (edit all, edit findings, _) => all.append(findings.take_suspects()))
+}
+
+type Work { setup: read Setup, goal: Goal, samples: read Roster, budget: Budget, core_count: Size }
+
+// Passes all the findings to `receive` in order, a few samples' at a time, and says whether those
+// samples were finished.
+fn Work.fold<T: Owned>(
+  self,
+  take total: T,
+  receive: concurrent fn(edit T, edit Findings, Bool),
+) -> T {
+  var progress = Progress { reached: 0, total }, one_core_samples = 1
+  while progress.reached < @samples.count() {
+    start = progress.reached
+    var end = @samples.count()
 
     // Starting the cores takes longer than a few small samples do.
-    if 1 < core_count <= end - next {
-      Progress { reached: stopped_at, suspects } =
-        report_side_by_side(setup, samples, next, budget, core_count, write)
-      summary.suspects.extend(suspects)
+    if 1 < @core_count <= end - start {
+      progress = @run_side_by_side(progress, receive)
 
       // If hardly any fit in a share, then trying is wasted work, so it's done less and less often.
-      one_core_samples = if stopped_at - next < core_count { 2 * one_core_samples } else { 1 }
-      (next, end) = (stopped_at, min(stopped_at + one_core_samples, end))
+      one_core_samples = if progress.reached - start < @core_count {
+        2 * one_core_samples
+      } else {
+        1
+      }
+
+      end = min(progress.reached + one_core_samples, end)
     }
 
-    report_on_one_core(setup, samples, next, end, budget, edit summary, write)
-    next = end
+    @run_on_one_core(edit progress, end, receive)
   }
 
-  summary
+  take progress.total
 }
 
-fn report_on_one_core(
-  setup: Setup,
-  samples: Roster,
-  start: Size,
+// `reached` is the first sample whose findings haven't been received into `total`.
+type Progress<T> { reached: Size, total: T }
+
+fn Work.run_on_one_core<T>(
+  self,
+  edit progress: Progress<T>,
   end: Size,
-  budget: Budget,
-  edit summary: Summary,
-  write: fn(Str),
+  receive: fn(edit T, edit Findings, Bool),
 ) {
-  var reporter = Reporter.new(budget), out = Findings {}, inputs = List<Int>()
-  for index in start..end {
-    added = add_sample(edit reporter, setup, samples, index, edit inputs, edit out)
-    if not added.is_finished { summary.is_complete = false }
+  var reporter = Reporter.new(@goal, @budget), findings = Findings {}, inputs = List<Int>()
+  while progress.reached < end {
+    added = @add_sample(edit reporter, progress.reached, edit inputs, edit findings)
 
     // The next sample may be slow, and this one's report shouldn't wait for it.
-    write(out.text)
-    out.text.clear()
+    receive(edit progress.total, edit findings, added.is_finished)
+    findings.clear()
+    progress.reached += 1
   }
-
-  summary.suspects.append(take out.suspects)
 }
 
-// `bytes` measures the work, so it's the size of the report even if that was left out.
+// `bytes` measures the work, so it counts a report even if that was left out.
 type Added { is_finished: Bool, bytes: Size }
 
 // `inputs` is only passed in so that its memory is reused.
-fn add_sample(
+fn Work.add_sample(
+  self,
   edit reporter: Reporter,
-  setup: Setup,
-  samples: Roster,
   index: Size,
   edit inputs: List<Int>,
   edit out: Findings,
 ) -> Added {
-  start = out.mark()
-  out.text.add(samples.read(index, edit inputs))
-  is_finished = reporter.add_report(setup, inputs, edit out)
-  bytes = out.text.size - start.text_size
-  setup.listing.end_report(edit out, start, is_last_sample: index + 1 == samples.count())
-  Added { is_finished, bytes }
+  name = @samples.read(index, edit inputs)
+  match @goal {
+    :report(style) => {
+      start = out.mark()
+      out.text.add(name)
+      is_finished = reporter.run(@setup, inputs, edit out)
+      bytes = out.text.size - start.text_size
+      style.listing.end_report(edit out, start, is_last_sample: index + 1 == @samples.count())
+      Added { is_finished, bytes }
+    }
+    :search(_) => Added { is_finished: reporter.run(@setup, inputs, edit out), bytes: search_bytes }
+  }
 }
 
 type Batch { start: Size, end: Size }
 
 // The findings are those of the batch's samples up to `reached`, and `bytes` is the sum of theirs.
-type Reports { batch: Batch, reached: Size, findings: Findings, bytes: Size }
+type BatchResult { batch: Batch, reached: Size, findings: Findings, bytes: Size }
 
 // Hands out batches, and keeps the reporters that aren't in use.
 type Dispatcher {
@@ -135,50 +177,49 @@ fn Dispatcher.finish_batch(
   }
 }
 
-// `reached` is the first sample that hasn't been reported.
-type Progress { reached: Size, suspects: List<Suspects> = [] }
+// Stops at the first sample that a batch doesn't finish.
+fn Work.run_side_by_side<T: Owned>(
+  self,
+  take start: Progress<T>,
+  receive: concurrent fn(edit T, edit Findings, Bool),
+) -> Progress<T> {
+  claim before Reporter.new(_, _, sharers) { sharers == @core_count }
 
-fn report_side_by_side(
-  setup: Setup,
-  samples: Roster,
-  start: Size,
-  budget: Budget,
-  core_count: Size,
-  write: concurrent fn(Str),
-) -> Progress {
-  claim before Reporter.new(_, sharers) { sharers == core_count }
-
-  with Dispatch = Dispatcher { next: start, end: samples.count(), core_count } {
-    (reported, _) = cores.fold_stream(
+  with Dispatch = Dispatcher {
+    next: start.reached,
+    end: @samples.count(),
+    core_count: @core_count,
+  } {
+    (end, _) = cores.fold_stream(
       0,
       (edit _) => Dispatch.next_batch(),
       :in_order,
-      Progress { reached: start },
+      start,
       (take batch) => {
-        var reporter = Dispatch.borrow_reporter() else Box.of(Reporter.new(budget, core_count))
-        reports = report_batch(setup, samples, batch, edit reporter.value)
-        Dispatch.finish_batch(reporter, batch, reports.reached, reports.bytes)
-        reports
+        var reporter =
+          Dispatch.borrow_reporter() else Box.of(Reporter.new(@goal, @budget, @core_count))
+        done = @run_batch(batch, edit reporter.value)
+        Dispatch.finish_batch(reporter, batch, done.reached, done.bytes)
+        done
       },
-      (edit reported, take reports) => {
+      (edit progress, take done) => {
         // Once a batch has been cut short, those after it are dropped.
-        if reports.batch.start != reported.reached { return }
-        write(reports.findings.text)
-        reported.reached = reports.reached
-        reported.suspects.append(take reports.findings.suspects)
+        if done.batch.start != progress.reached { return }
+        receive(edit progress.total, edit done.findings, true)
+        progress.reached = done.reached
       },
     )
 
-    reported
+    end
   }
 }
 
-fn report_batch(setup: Setup, samples: Roster, batch: Batch, edit reporter: Reporter) -> Reports {
+fn Work.run_batch(self, batch: Batch, edit reporter: Reporter) -> BatchResult {
   var findings = Findings {}, inputs = List<Int>(), reached = batch.start, bytes: Size = 0
   findings.text.reserve(batch_bytes + batch_bytes / 4)
   while reached < batch.end and findings.text.size < max_batch_bytes {
     start = findings.mark()
-    added = add_sample(edit reporter, setup, samples, reached, edit inputs, edit findings)
+    added = @add_sample(edit reporter, reached, edit inputs, edit findings)
     if not added.is_finished {
       findings.truncate(start)
       break
@@ -188,5 +229,5 @@ fn report_batch(setup: Setup, samples: Roster, batch: Batch, edit reporter: Repo
     reached += 1
   }
 
-  Reports { batch, reached, findings, bytes }
+  BatchResult { batch, reached, findings, bytes }
 }

@@ -6,7 +6,7 @@ import ./written_text { Output, Page }
 
 fn report_on(core_count: Size, setup: Setup, samples: Roster, budget: Budget) -> (Text, Bool) {
   with Output = Page {} {
-    summary = report_all(setup, samples, budget, core_count, text => Output.add(text))
+    summary = report_all(setup, Style {}, samples, budget, core_count, text => Output.add(text))
     (Output.contents(), summary.is_complete)
   }
 }
@@ -17,7 +17,7 @@ fn roster_of(inputs: [Int]) -> Roster {
 
 test "several cores write what one does, whatever the budget" (seed: u64) {
   var rng = random.new(seed)
-  setup = Setup.new(parser.parse(random_program(edit rng, backward: 0.1)), 5, false)
+  setup = Setup.new(parser.parse(random_program(edit rng, backward: 0.1)), 5)
   samples = roster_of(List.filled_by(rng.between(1, 12), _ => rng.between(-2, 2)))
   budget = rng.below(400)
   expect report_on(4, setup, samples, budget) == report_on(1, setup, samples, budget)
@@ -30,7 +30,7 @@ fn gathering() -> Setup {
     text.add("flag f{i}\nle over n {i}\njump_if over end\nmul x x 2\nadd x x f{i}\n")
   }
 
-  Setup.new(parser.parse(text + "end:\nreturn ok x=x"), 0, false)
+  Setup.new(parser.parse(text + "end:\nreturn ok x=x"), 0)
 }
 
 test "a sample that outgrows its share gets the whole budget, and keeps its place" {

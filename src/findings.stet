@@ -1,7 +1,7 @@
 // What comes of running some samples.
 import ./suspects { Suspects }
 
-// The reports of some samples. Under a rollout, each sample also has its suspects.
+// Each sample adds its report, its suspects or both, as the Goal says.
 pub data Findings { text: Text = "", suspects: List<Suspects> = [] }
 
 // A place in the findings, between one sample's and the next's.
@@ -15,6 +15,13 @@ pub fn Findings.truncate(edit self, mark: Mark) {
   @text.truncate(mark.text_size)
   @suspects.truncate(mark.suspects_size)
 }
+
+pub fn Findings.clear(edit self) {
+  @text.clear()
+  @suspects.clear()
+}
+
+pub fn Findings.take_suspects(edit self) -> List<Suspects> { replace(edit @suspects, []) }
 
 pub fn Findings.extend(edit self, more: Findings) {
   @text.add(more.text)

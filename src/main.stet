@@ -10,7 +10,7 @@ import ./bytecode { Program }
 import ./combination
 import ./demo
 import ./diagrams { Budget, Store }
-import ./verdict { Verdict }
+import ./goal { Style }
 import ./parser
 import ./pool { Pool }
 import ./reporter { Reporter }
@@ -19,6 +19,7 @@ import ./roster { Roster }
 import ./samples { Sample }
 import ./setup { Setup }
 import ./source { Mistake, quoted }
+import ./verdict { Verdict }
 
 // Runs a bytecode program under every combination of its feature flags at once.
 data Options {
@@ -88,9 +89,10 @@ fn run_alone(job: Job, flag_list: Str, max_jumps: Size) {
 
 // Returns false if any sample ran out of budget.
 fn run_together(job: Job, options: Options) -> Bool {
-  setup = Setup.new(job.program, options.max_jumps, options.stats)
+  setup = Setup.new(job.program, options.max_jumps)
   batches.report_all(
     setup,
+    Style { listing: :plain, has_stats: options.stats },
     job.samples,
     options.budget,
     core_count(options),
@@ -100,8 +102,7 @@ fn run_together(job: Job, options: Options) -> Bool {
 
 fn check_rollout(job: Job, file: cli.File, options: Options) -> Verdict {
   wishes = parse_file(file, text => rollout.parse(text, job.program))
-  setup = Setup.new(job.program, options.max_jumps, options.stats)
-      .under(wishes, options.budget, options.brief) catch _ {
+  setup = Setup.new(job.program, options.max_jumps).under(wishes, options.budget) catch _ {
     Stdout.write(verdict.unknown_line)
     return :unknown
   }
@@ -110,7 +111,15 @@ fn check_rollout(job: Job, file: cli.File, options: Options) -> Verdict {
     fail Refusal { message: "{file}: the rules allow no combination" }
   }
 
-  verdict.check(setup, job.samples, options.budget, core_count(options), text => Stdout.write(text))
+  style = Style { listing: if options.brief { :brief } else { :whole }, has_stats: options.stats }
+  verdict.check(
+    setup,
+    style,
+    job.samples,
+    options.budget,
+    core_count(options),
+    text => Stdout.write(text),
+  )
 }
 
 // What a sample took depends on its budget, so --stats gives each the whole of it.
@@ -122,9 +131,9 @@ fn run(options: Options) -> u8 {
   // Diagrams are only made by reporters, and to count what the rules allow. Each is given the
   // user's budget.
   claim before allowed.count(_, _, budget) { budget == options.budget }
-  claim before Reporter.new(budget, _) { budget == options.budget }
-  claim never uses Store.new except [Reporter.add_report, allowed.count]
-  claim never uses Pool.new except [Reporter.add_report]
+  claim before Reporter.new(_, budget, _) { budget == options.budget }
+  claim never uses Store.new except [Reporter.run, allowed.count]
+  claim never uses Pool.new except [Reporter.run]
 
   job = load(options)
   if options.alone is some(flag_list) {

@@ -2,6 +2,7 @@
 import ./diagrams { Budget }
 import ./findings { Findings }
 import ./findings_cache { FindingsCache }
+import ./goal { Goal }
 import ./one_pass { Pass }
 import ./ordering { Ordering }
 import ./outcome { Outcome }
@@ -14,7 +15,7 @@ import ./setup { Setup }
 import ./suspects { Suspects }
 import ./weights { Weight }
 
-// It's reused from one sample to the next, and only for one setup.
+// It's reused from one sample to the next, and only for one setup and goal.
 pub type OnePassDriver {
   pub readonly pass: Pass,
   ordering: Ordering,
@@ -31,7 +32,7 @@ pub fn OnePassDriver.new(
 ) -> OnePassDriver {
   OnePassDriver {
     pass: Pass.new(plan, budget, limits),
-    ordering: Ordering.new(plan, setup.rules().size),
+    ordering: Ordering.new(plan, setup.rollout.rules.size),
   }
 }
 
@@ -41,22 +42,30 @@ pub fn OnePassDriver.try_run(
   edit self,
   setup: Setup,
   plan: Plan,
+  goal: Goal,
   inputs: [Int],
   edit out: Findings,
 ) -> Bool {
-  @run(setup, plan, inputs, edit out) catch _ { return false }
-  if setup.has_stats {
+  @run(setup, plan, goal, inputs, edit out) catch _ { return false }
+  if goal.has_stats() {
     report.add_stats(edit out.text, @pass.instructions_run, @pass.peak_node_count())
   }
 
   true
 }
 
-fn OnePassDriver.run(edit self, setup: Setup, plan: Plan, inputs: [Int], edit out: Findings) {
+fn OnePassDriver.run(
+  edit self,
+  setup: Setup,
+  plan: Plan,
+  goal: Goal,
+  inputs: [Int],
+  edit out: Findings,
+) {
   @ordering.suit(plan, inputs)
   @pass.run(plan, inputs, @ordering.levels)
-  if not setup.rules().is_empty() and @ruled_levels != @ordering.levels {
-    @pass.allow(setup.rules(), @ordering.levels)
+  if not setup.rollout.rules.is_empty() and @ruled_levels != @ordering.levels {
+    @pass.allow(setup.rollout.rules, @ordering.levels)
     @ruled_levels = @ordering.levels
   }
 
@@ -64,19 +73,22 @@ fn OnePassDriver.run(edit self, setup: Setup, plan: Plan, inputs: [Int], edit ou
   if is_signed and @cache.get(@signature) is some(known) { return out.extend(known) }
 
   start = out.mark()
-  @add_findings(setup, plan, edit out)
+  @add_findings(setup, plan, goal, edit out)
   if is_signed { @cache.remember(@signature, out, start) }
 }
 
 // They're about the pass's last run.
-fn OnePassDriver.add_findings(edit self, setup: Setup, plan: Plan, edit out: Findings) {
-  if setup.rollout is some(rollout) and setup.search is some(search) {
-    return out.suspects.push(@pass.seek(plan, @ordering.levels, rollout, search))
+fn OnePassDriver.add_findings(edit self, setup: Setup, plan: Plan, goal: Goal, edit out: Findings) {
+  match goal {
+    :report(style) => {
+      found = @pass.outcomes(plan, @ordering.levels)
+      report.add_weights(edit out.text, setup, found)
+      if style.listing.has_verdict() {
+        out.suspects.push(first_suspect(found, setup.rollout, plan))
+      }
+    }
+    :search(search) => out.suspects.push(@pass.seek(plan, @ordering.levels, setup.rollout, search))
   }
-
-  found = @pass.outcomes(plan, @ordering.levels)
-  report.add_weights(edit out.text, setup, found)
-  if setup.rollout is some(rollout) { out.suspects.push(first_suspect(found, rollout, plan)) }
 }
 
 fn first_suspect(found: Map<Outcome, Weight>, rollout: Rollout, plan: Plan) -> Suspects {

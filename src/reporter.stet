@@ -1,10 +1,11 @@
-// Runs a sample on whichever machine suits it, and writes its report.
+// Runs a sample on whichever machine suits it.
 //
 // The one-pass machine is far faster, but takes only some programs, and learns nothing if it runs
 // out of budget. The general one takes over then.
 import ./diagrams { Budget, Store }
 import ./findings { Findings }
 import ./general_driver
+import ./goal { Goal }
 import ./one_pass_driver { OnePassDriver }
 import ./plan { Plan }
 import ./pool { Limits, Pool }
@@ -12,6 +13,7 @@ import ./setup { Setup }
 
 // It's reused from one sample to the next, and only for one setup.
 pub type Reporter {
+  goal: Goal,
   budget: Budget,  // The user's, which decides whether a sample is finished.
   share: Budget,   // As much of that as this reporter's diagrams may hold.
   limits: Limits = Limits {},
@@ -40,24 +42,24 @@ const reuse_margin = 16
 const cap_growth = 4
 
 // It's one of `core_count` reporters that divide the budget.
-pub fn Reporter.new(budget: Budget, core_count: Size = 1) -> Reporter {
+pub fn Reporter.new(take goal: Goal, budget: Budget, core_count: Size = 1) -> Reporter {
   require core_count > 0
   claim result.budget == budget and result.share * core_count <= budget
 
-  Reporter { budget, share: budget / core_count }
+  Reporter { goal, budget, share: budget / core_count }
 }
 
-// Adds what follows the sample's name. Returns false if the diagrams outgrew its share.
+// Adds the sample's findings. Returns false if the diagrams outgrew its share.
 //
 // A sample is finished if a new machine of either kind can finish it on the whole share, whatever
 // came before. Those are the last two tries, and the others only save time.
-pub fn Reporter.add_report(edit self, setup: Setup, inputs: [Int], edit out: Findings) -> Bool {
+pub fn Reporter.run(edit self, setup: Setup, inputs: [Int], edit out: Findings) -> Bool {
   // Every machine that it makes, of either kind, is held to its share.
   claim before Pool.new(room, _) { room <= old @share }
   claim before Store.new(_, room, _) { room <= old @share }
 
   // What a sample took mustn't depend on which came before it.
-  if setup.has_stats { (@kept, @favors_general, @cap_factor) = (none, false, 1) }
+  if @goal.has_stats() { (@kept, @favors_general, @cap_factor) = (none, false, 1) }
 
   // 1. The general machine's trial, if that finished the last sample.
   if @favors_general {
@@ -82,7 +84,7 @@ pub fn Reporter.add_report(edit self, setup: Setup, inputs: [Int], edit out: Fin
     // 4. A new one-pass machine. With the whole budget's limits, it takes the same steps on any
     // share.
     var fresh = @new_one_pass(setup, plan, @share, @limits.fitted(@budget))
-    if fresh.try_run(setup, plan, inputs, edit out) { return true }
+    if fresh.try_run(setup, plan, @goal, inputs, edit out) { return true }
   }
 
   // 5. The general machine, whose findings stand even if it doesn't finish.
@@ -116,7 +118,7 @@ fn Reporter.try_kept(edit self, setup: Setup, inputs: [Int], edit out: Findings)
     }
 
     edit kept = @kept else panic("it has just been made")
-    if kept.try_run(setup, plan, inputs, edit out) { return true }
+    if kept.try_run(setup, plan, @goal, inputs, edit out) { return true }
   }
 
   @kept = none
@@ -124,7 +126,7 @@ fn Reporter.try_kept(edit self, setup: Setup, inputs: [Int], edit out: Findings)
 }
 
 fn Reporter.kept_budget(self, setup: Setup) -> Budget {
-  safe = if setup.has_stats { @budget } else { @budget / reuse_margin }
+  safe = if @goal.has_stats() { @budget } else { @budget / reuse_margin }
   min(min(safe, @share), usual_budget)
 }
 
@@ -153,7 +155,7 @@ fn Reporter.run_general(
 ) -> Bool {
   proved require @kept is none
 
-  general_driver.run(setup, inputs, budget, edit out)
+  general_driver.run(setup, @goal, inputs, budget, edit out)
 }
 
 fn Reporter.new_one_pass(

@@ -2,6 +2,7 @@ import random
 import ./alone
 import ./demo
 import ./findings_cache { entry_count }
+import ./goal { Style }
 import ./parser
 import ./plain_reports { expect_true_report, rows_of }
 import ./rollout { Rollout, Rule, Setting }
@@ -15,24 +16,26 @@ import ./truth_tables { allows, flags_of }
 import ./weights
 
 const ample: Budget = 10_000_000
+const table_only: Goal = :report(Style {})
+const with_suspects: Goal = :report(Style { listing: :whole })
 
 // Expects the very text that the general machine's tally gives, which is the plain version.
 fn Reporter.expect_plain_report(edit self, setup: Setup, inputs: [Int]) {
   var found = Findings {}, plain = Findings {}
   expect @try_kept(setup, inputs, edit found)
-  expect general_driver.run(setup, inputs, ample, edit plain)
+  expect general_driver.run(setup, @goal, inputs, ample, edit plain)
   expect found == plain
 }
 
 test "both machines report a random program alike" (seed: u64, input: Int) {
-  var rng = random.new(seed), reporter = Reporter.new(ample)
-  setup = Setup.new(parser.parse(random_program(edit rng, backward: 0.0)), 0, false)
+  var rng = random.new(seed), reporter = Reporter.new(table_only, ample)
+  setup = Setup.new(parser.parse(random_program(edit rng, backward: 0.0)), 0)
   for each in [input, 0, 1, input] { reporter.expect_plain_report(setup, [each]) }
 }
 
 test "both machines report a random service alike" (seed: u64) {
-  var rng = random.new(seed), reporter = Reporter.new(ample)
-  setup = Setup.new(parser.parse(random_service(edit rng, flags: 11, rules: 40)), 0, false)
+  var rng = random.new(seed), reporter = Reporter.new(table_only, ample)
+  setup = Setup.new(parser.parse(random_service(edit rng, flags: 11, rules: 40)), 0)
   for _ in 0..2 {
     reporter.expect_plain_report(setup, [rng.below(101), rng.below(101)])
   }
@@ -40,11 +43,12 @@ test "both machines report a random service alike" (seed: u64) {
 
 test "both machines report the demonstration alike" {
   (program, people) = demo.load()
-  setup = Setup.new(program, 100, false)
+  setup = Setup.new(program, 100)
 
   // With the lower limit, shared values are forgotten every few samples, and their places reused.
   limits = Limits { shared_nodes: each(1500, Limits {}.shared_nodes) }
-  var rng = random.new(1), reporter = Reporter { budget: ample, share: ample, limits }
+  var rng = random.new(1)
+  var reporter = Reporter { goal: table_only, budget: ample, share: ample, limits }
   for person in people { reporter.expect_plain_report(setup, person.inputs) }
   for _ in 0..200 {
     inputs = [20, 2, 2, 101, 2, 2, 2].map(choices => rng.below(choices))
@@ -54,8 +58,8 @@ test "both machines report the demonstration alike" {
 
 test "samples that end in the same way share a report" {
   (program, people) = demo.load()
-  setup = Setup.new(program, 100, false)
-  var reporter = Reporter.new(ample), inputs = copy people[0].inputs
+  setup = Setup.new(program, 100)
+  var reporter = Reporter.new(table_only, ample), inputs = copy people[0].inputs
   for age in [41, 14, 67, 15, 30] {
     inputs[0] = age
     reporter.expect_plain_report(setup, inputs)
@@ -65,9 +69,9 @@ test "samples that end in the same way share a report" {
 }
 
 test "both machines report the most flags that a pass takes alike" {
-  var text = "set all 1\n", reporter = Reporter.new(ample)
+  var text = "set all 1\n", reporter = Reporter.new(table_only, ample)
   for i in 0..weights.max_flags { text.add("flag f{i}\nboth all all f{i}\n") }
-  reporter.expect_plain_report(Setup.new(parser.parse(text + "return ok all=all"), 0, false), [])
+  reporter.expect_plain_report(Setup.new(parser.parse(text + "return ok all=all"), 0), [])
 }
 
 test "a tight budget leaves the report as the general machine has it, or complete" (
@@ -75,12 +79,12 @@ test "a tight budget leaves the report as the general machine has it, or complet
   input: i8,
 ) {
   var rng = random.new(seed), complete = Findings {}
-  setup = Setup.new(parser.parse(random_program(edit rng, backward: 0.1)), 20, false)
-  expect general_driver.run(setup, [input], ample, edit complete)
+  setup = Setup.new(parser.parse(random_program(edit rng, backward: 0.1)), 20)
+  expect general_driver.run(setup, table_only, [input], ample, edit complete)
   for budget in 0..100 by 7 {
-    var reporter = Reporter.new(budget), found = Findings {}, plain = Findings {}
-    is_complete = reporter.add_report(setup, [input], edit found)
-    is_plain_complete = general_driver.run(setup, [input], budget, edit plain)
+    var reporter = Reporter.new(table_only, budget), found = Findings {}, plain = Findings {}
+    is_complete = reporter.run(setup, [input], edit found)
+    is_plain_complete = general_driver.run(setup, table_only, [input], budget, edit plain)
     expect is_complete or not is_plain_complete
     expect found == if is_complete { complete } else { plain }
   }
@@ -94,23 +98,28 @@ test "a program that's only small for the general machine stays with it" {
     choices.add("jump_unless choice{i} l{i}\nset x r{i}\nl{i}:\n")
   }
 
-  setup = Setup.new(parser.parse("{text}{choices}return ok x=x"), 0, false)
-  var reporter = Reporter.new(ample)
+  setup = Setup.new(parser.parse("{text}{choices}return ok x=x"), 0)
+  var reporter = Reporter.new(table_only, ample)
   for input in [7, 0] {
     var found = Findings {}, plain = Findings {}
-    expect reporter.add_report(setup, [input], edit found) and reporter.favors_general
-    expect general_driver.run(setup, [input], ample, edit plain) and found == plain
+    expect reporter.run(setup, [input], edit found) and reporter.favors_general
+    expect general_driver.run(setup, table_only, [input], ample, edit plain) and found == plain
   }
 }
 
 fn Reporter.report(edit self, setup: Setup, inputs: [Int]) -> (Bool, Text) {
   var out = Findings {}
-  is_complete = @add_report(setup, inputs, edit out)
+  is_complete = @run(setup, inputs, edit out)
   (is_complete, out.text)
 }
 
-fn first_report(setup: Setup, inputs: [Int], budget: Budget) -> (Bool, Text) {
-  var reporter = Reporter.new(budget)
+fn first_report(
+  setup: Setup,
+  inputs: [Int],
+  budget: Budget,
+  goal: Goal = table_only,
+) -> (Bool, Text) {
+  var reporter = Reporter.new(goal, budget)
   reporter.report(setup, inputs)
 }
 
@@ -128,23 +137,24 @@ fn tightest_budget(setup: Setup, inputs: [Int]) -> Budget {
 test "a finished report doesn't depend on a limit or a budget that it's within" (seed: u64) {
   var rng = random.new(seed)
   program = parser.parse(random_choices(edit rng))
-  (_, expected) = first_report(Setup.new(program, 100, false), [], ample)
+  (_, expected) = first_report(Setup.new(program, 100), [], ample)
   for max_jumps in [1, 2, 100] {
-    setup = Setup.new(program, max_jumps, false)
+    setup = Setup.new(program, max_jumps)
     var general = Findings {}
-    expect general_driver.run(setup, [], ample, edit general) and general.text == expected
+    expect general_driver.run(setup, table_only, [], ample, edit general)
+      and general.text == expected
     expect first_report(setup, [], tightest_budget(setup, [])) == (true, expected)
   }
 }
 
 test "on the edge of the budget, neither earlier samples nor a share changes a report" (seed: u64) {
   var rng = random.new(seed)
-  setup = Setup.new(parser.parse(random_service(edit rng, flags: 9, rules: 30)), 0, false)
+  setup = Setup.new(parser.parse(random_service(edit rng, flags: 9, rules: 30)), 0)
   samples = List.filled_by(4, _ => [rng.below(101), rng.below(101)])
   edge = tightest_budget(setup, samples[0])
   for budget in [edge, max(edge - 1, 0), 2 * edge] {
     expected = samples.map(inputs => first_report(setup, inputs, budget))
-    var whole = Reporter.new(budget), half = Reporter.new(budget, 2)
+    var whole = Reporter.new(table_only, budget), half = Reporter.new(table_only, budget, 2)
     for i in [1, 0, 2, 0, 0, 3, 1, 0] {
       expect whole.report(setup, samples[i]) == expected[i]
       on_half = half.report(setup, samples[i])
@@ -155,22 +165,22 @@ test "on the edge of the budget, neither earlier samples nor a share changes a r
 
 test "a reused machine only finishes what a new one could with half of the margin" (seed: u64) {
   var rng = random.new(seed)
-  setup = Setup.new(parser.parse(random_service(edit rng, flags: 9, rules: 20)), 0, false)
+  setup = Setup.new(parser.parse(random_service(edit rng, flags: 9, rules: 20)), 0)
   plan = setup.plan else panic("it has no loop")
   budget = reuse_margin * rng.below(1 << rng.between(4, 11))
-  var reporter = Reporter.new(budget), out = Findings {}
+  var reporter = Reporter.new(table_only, budget), out = Findings {}
   for _ in 0..30 {
     inputs = [rng.below(8) * 10, rng.below(8) * 10]
     if not reporter.try_kept(setup, inputs, edit out) { continue }
     var fresh = OnePassDriver.new(setup, plan, budget / 2, Limits {}.fitted(budget))
-    expect fresh.try_run(setup, plan, inputs, edit out)
+    expect fresh.try_run(setup, plan, table_only, inputs, edit out)
   }
 }
 
 test "a report on nested loops is what running each combination alone gives" (seed: u64) {
-  var rng = random.new(seed), reporter = Reporter.new(ample)
+  var rng = random.new(seed), reporter = Reporter.new(table_only, ample)
   program = parser.parse(random_loops(edit rng, flags: rng.between(7, 10), inputs: 3))
-  setup = Setup.new(program, rng.below(25), false)
+  setup = Setup.new(program, rng.below(25))
   for _ in 0..2 {
     inputs = List.filled_by(3, _ => rng.between(-1, 3))
     expect_true_report(reporter.report(setup, inputs).1, program, inputs, setup.max_jumps)
@@ -178,10 +188,10 @@ test "a report on nested loops is what running each combination alone gives" (se
 }
 
 test "under rules, either machine reports just the allowed combinations" (seed: u64) {
-  var rng = random.new(seed), reporter = Reporter.new(ample)
+  var rng = random.new(seed), reporter = Reporter.new(with_suspects, ample)
   program = parser.parse(random_mixed(edit rng))
   rules = random_rules(edit rng, program.flags.size, 14)
-  setup = Setup.new(program, 10, false).under(Rollout { rules }, ample)
+  setup = Setup.new(program, 10).under(Rollout { rules }, ample)
   if setup.total.is_zero() { return }
   for _ in 0..3 {
     inputs = random_inputs(edit rng, program)
@@ -191,7 +201,7 @@ test "under rules, either machine reports just the allowed combinations" (seed: 
 }
 
 test "flags that a rule holds on or off don't split the one-pass machine's values" {
-  var text = "set x 0\n", rules = List<Rule>(), reporter = Reporter.new(ample)
+  var text = "set x 0\n", rules = List<Rule>(), reporter = Reporter.new(with_suspects, ample)
   for flag in 0..40 {
     text.add("flag f{flag}\nadd x x x\nadd x x f{flag}\n")
     if flag % 8 != 0 {
@@ -199,7 +209,7 @@ test "flags that a rule holds on or off don't split the one-pass machine's value
     }
   }
 
-  setup = Setup.new(parser.parse(text + "return ok x=x"), 0, false).under(Rollout { rules }, ample)
+  setup = Setup.new(parser.parse(text + "return ok x=x"), 0).under(Rollout { rules }, ample)
   reporter.expect_plain_report(setup, [])
 }
 
@@ -210,8 +220,9 @@ test "under a narrow rollout, a sample's nodes depend on what's allowed" (seed: 
 
   // Up to two flags are left free.
   rules = random_narrow_rules(edit rng, flags - rng.below(3))
-  setup = Setup.new(program, 0, true).under(Rollout { rules }, ample)
-  (is_complete, text) = first_report(setup, [1_000_000], ample)
+  setup = Setup.new(program, 0).under(Rollout { rules }, ample)
+  style = Style { listing: :whole, has_stats: true }
+  (is_complete, text) = first_report(setup, [1_000_000], ample, :report(style))
   nodes = text.words().list().last_items(2)[0].replace(",", "").to_int() else panic("it has stats")
   allowed_count = setup.total.to_u64() else panic("few are allowed")
   expect is_complete and nodes <= 16 * flags * Int(allowed_count)
@@ -223,37 +234,37 @@ test "the cap changes no report or search, on any budget or share" (seed: u64) {
     parser.parse(if rng.chance(0.5) { random_price(edit rng, 9) } else { random_mixed(edit rng) })
   rules = random_narrow_rules(edit rng, program.flags.size - rng.below(3))
   rollout = Rollout { rules, bad_kinds: Set.of([rng.below(program.return_kinds.size)]) }
-  reporting = Setup.new(program, 10, false).under(rollout, ample)
+  setup = Setup.new(program, 10).under(rollout, ample)
   samples = List.filled_by(
     3,
     _ => List.filled_by(program.input_count, _ => [0, 1, 50, 1_000_000][rng.below(4)]),
   )
   for inputs in samples {
-    expect_true_report(first_report(reporting, inputs, ample).1, program, inputs, 10, rules)
+    (_, text) = first_report(setup, inputs, ample, with_suspects)
+    expect_true_report(text, program, inputs, 10, rules)
   }
 
   limits = Limits { small_nodes: [2, 100][rng.below(2)] }
-  for setup in [reporting, reporting.searching(Search { known: [], wanted: 3 })] {
+  for goal in [with_suspects, :search(Search { known: [], wanted: 3 })] {
     for budget in [ample, rng.below(1 << rng.between(6, 14))] {
-      var whole = Reporter { budget, share: budget, limits }
-      var quarter = Reporter { budget, share: budget / 4, limits }
+      var whole = Reporter { goal, budget, share: budget, limits }
+      var quarter = Reporter { goal, budget, share: budget / 4, limits }
       for inputs in samples {
-        var uncapped = Reporter { budget, share: budget, limits }, expected = Findings {}
-        is_complete = uncapped.add_report(without_cap(setup), inputs, edit expected)
+        var uncapped = Reporter { goal, budget, share: budget, limits }, expected = Findings {}
+        is_complete = uncapped.run(without_cap(setup), inputs, edit expected)
 
         var found = Findings {}, on_quarter = Findings {}
-        expect whole.add_report(setup, inputs, edit found) == is_complete and found == expected
-        expect not quarter.add_report(setup, inputs, edit on_quarter) or on_quarter == expected
+        expect whole.run(setup, inputs, edit found) == is_complete and found == expected
+        expect not quarter.run(setup, inputs, edit on_quarter) or on_quarter == expected
       }
     }
   }
 }
 
 test "a sample that passes the cap doesn't take later ones off the one-pass machine" {
-  var rng = random.new(1), reporter = Reporter.new(ample)
+  var rng = random.new(1), reporter = Reporter.new(with_suspects, ample)
   rules = random_narrow_rules(edit rng, 12)
-  setup =
-    Setup.new(parser.parse(random_price(edit rng, 12)), 0, false).under(Rollout { rules }, ample)
+  setup = Setup.new(parser.parse(random_price(edit rng, 12)), 0).under(Rollout { rules }, ample)
   expect reporter.report(setup, [1_000_000]).0 and reporter.kept is none
   expect reporter.report(setup, [0]).0 and reporter.kept is not none
 }
@@ -269,11 +280,11 @@ test "a search finds the simplest bad combinations that nothing earlier covers" 
 
   known = List.filled_by(rng.below(3), _ => List.filled_by(flag_count, _ => rng.chance(0.4)))
   search = Search { known, wanted: rng.between(1, 11) }
-  setup = Setup.new(program, 10, true).under(rollout, ample).searching(search)
+  setup = Setup.new(program, 10).under(rollout, ample)
   if setup.total.is_zero() { return }
 
   limits = low_limits(edit rng)
-  var reporter = Reporter { budget: ample, share: ample, limits }
+  var reporter = Reporter { goal: :search(search), budget: ample, share: ample, limits }
   for _ in 0..3 {
     inputs = random_inputs(edit rng, program)
     var left = List
@@ -285,7 +296,7 @@ test "a search finds the simplest bad combinations that nothing earlier covers" 
       })
 
     var out = Findings {}
-    expect reporter.add_report(setup, inputs, edit out) and out.text == ""
+    expect reporter.run(setup, inputs, edit out) and out.text == ""
     [answer] = out.suspects else panic("a sample has one answer")
     for suspect in answer.found {
       expect left.has(suspect)
@@ -314,7 +325,7 @@ test "with far too many flags to try, each example leads to its outcome" (seed: 
   inputs = [rng.below(101), rng.below(101)]
 
   // Some outgrow any budget, and their examples have to be right too.
-  (_, text) = first_report(Setup.new(program, 10, false), inputs, 20_000)
+  (_, text) = first_report(Setup.new(program, 10), inputs, 20_000)
   for row in rows_of(text, program) {
     expect alone.run(program, inputs, row.example, 10).describe(program) == row.outcome
   }
@@ -370,12 +381,12 @@ const near_misses = """
 // Reports each of the samples in turn, under limits that make values private or soon forgotten.
 fn expect_own_reports(text: Str, samples: [List<Int>]) {
   program = parser.parse(text)
-  setup = Setup.new(program, 0, false)
+  setup = Setup.new(program, 0)
   for small_nodes in [0, 1, 100] {
     for most in [0, 5, 20, 1000] {
       for spare_nodes in [0, 1000] {
         limits = Limits { small_nodes, spare_nodes, shared_nodes: most }
-        var reporter = Reporter { budget: ample, share: ample, limits }
+        var reporter = Reporter { goal: table_only, budget: ample, share: ample, limits }
         for inputs in samples + samples.reversed() {
           expect_true_report(reporter.report(setup, inputs).1, program, inputs, 0)
         }
@@ -440,14 +451,14 @@ test "each of many samples gets its own report, whatever is remembered or forgot
     }
   )
 
-  setup = Setup.new(program, 0, false)
+  setup = Setup.new(program, 0)
   limits = Limits {
     small_nodes: [2, 6, 100][rng.below(3)],
     spare_nodes: rng.below(50),
     shared_nodes: rng.below(1 << rng.between(3, 10)),
   }
 
-  var reporter = Reporter { budget: ample, share: ample, limits }
+  var reporter = Reporter { goal: table_only, budget: ample, share: ample, limits }
   for _ in 0..40 {
     inputs = random_inputs(edit rng, program, low: -2, high: 4)
     var out = Findings {}

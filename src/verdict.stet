@@ -4,6 +4,7 @@ import ./batches
 import ./causes { Causes, count_on }
 import ./combination
 import ./diagrams { Budget }
+import ./goal { Style }
 import ./outcome { Outcome }
 import ./roster { Roster }
 import ./setup { Setup }
@@ -18,14 +19,17 @@ pub const unknown_line = "UNKNOWN: the diagrams outgrew their budget\n"
 
 pub fn check(
   setup: Setup,
+  style: Style,
   samples: Roster,
   budget: Budget,
   core_count: Size,
   write: concurrent fn(Str),
 ) -> Verdict {
-  summary = batches.report_all(setup, samples, budget, core_count, write)
+  proved require style.listing.has_verdict()
+
+  summary = batches.report_all(setup, style, samples, budget, core_count, write)
   if summary.suspects.size != samples.count() { panic("each sample is examined once") }
-  write(setup.listing.left_out_lines(summary.suspects))
+  write(style.listing.left_out_lines(summary.suspects))
   if not summary.is_complete {
     write(unknown_line)
     return :unknown
@@ -39,13 +43,7 @@ pub fn check(
 
   write("FAIL: {failing.with_commas()} of {samples.count().with_noun("sample")} can end badly\n")
   found = causes.find(summary.suspects, (chosen, search) => {
-    batches.report_all(
-      setup.searching(search),
-      samples.select(chosen),
-      budget,
-      core_count,
-      _ => {},
-    ).suspects
+    batches.search_all(setup, search, samples.select(chosen), budget, core_count)
   })
 
   write(list_causes(setup, samples, found))
@@ -76,14 +74,13 @@ fn list_causes(setup: Setup, samples: Roster, list: Causes) -> Text {
 
 // Runs the cause on the plain interpreter, so what its line says doesn't rest on either machine.
 fn first_bad_ending(setup: Setup, samples: Roster, cause: [Bool]) -> (Size, Outcome) {
-  rollout = setup.rollout else panic("only a rollout has causes")
-  if not rollout.allows(cause) { panic("a cause is allowed") }
+  if not setup.rollout.allows(cause) { panic("a cause is allowed") }
 
   var inputs = List<Int>()
   for index in 0..samples.count() {
     _ = samples.read(index, edit inputs)
     outcome = alone.run(setup.program, inputs, cause, setup.max_jumps)
-    if rollout.is_bad(outcome) { return (index, outcome) }
+    if setup.rollout.is_bad(outcome) { return (index, outcome) }
   }
 
   panic("a cause ends badly for some sample")

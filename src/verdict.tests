@@ -20,14 +20,13 @@ fn Case.check_on(
   budget: Budget,
   is_brief: Bool = false,
 ) -> (Verdict, Text)? {
-  setup = Setup.new(@program, max_jumps, false).under(@rollout, budget, is_brief) catch _ {
-    return none
-  }
+  setup = Setup.new(@program, max_jumps).under(@rollout, budget) catch _ { return none }
 
   if setup.total.is_zero() { return none }
   with Output = Page {} {
     samples = Roster.of(@people, @program.input_count)
-    verdict = check(setup, samples, budget, core_count, text => Output.add(text))
+    style = Style { listing: if is_brief { :brief } else { :whole } }
+    verdict = check(setup, style, samples, budget, core_count, text => Output.add(text))
     (verdict, Output.contents())
   }
 }
