@@ -125,7 +125,7 @@ branch divides the set of running combinations, and the earliest step that any h
 runs next, joining all that are there. The steps are ordered by the program's flow and not its
 layout, so in a program with no loops each instruction runs at most once (src/schedule.stet).
 
-Two machines work that way, and write the same report (src/reporter.stet).
+Two machines work that way, and write the same report (src/runner.stet).
 - **The one-pass machine** takes programs with no loops and up to 58 flags (src/one_pass.stet). A
   register's alternatives are the leaves of one diagram, so that their labels share every node
   (src/partitions.stet). Several rules share one rebuild of a large diagram (src/splits.stet), the

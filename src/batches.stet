@@ -6,7 +6,7 @@ import cores
 import ./diagrams { Budget }
 import ./findings { Findings }
 import ./goal { Goal, Style }
-import ./reporter { Reporter }
+import ./runner { Runner }
 import ./roster { Roster }
 import ./setup { Setup }
 import ./suspects { Search, Suspects }
@@ -31,7 +31,7 @@ pub fn report_all(
   core_count: Size,
   write: concurrent fn(Str),
 ) -> Summary {
-  claim before Reporter.new(_, given, _) { given == budget }
+  claim before Runner.new(_, given, _) { given == budget }
 
   work = Work { setup, goal: :report(style), samples, budget, core_count }
   work.fold(Summary {}, (edit summary, edit findings, is_finished) => {
@@ -49,7 +49,7 @@ pub fn search_all(
   budget: Budget,
   core_count: Size,
 ) -> List<Suspects> {
-  claim before Reporter.new(_, given, _) { given == budget }
+  claim before Runner.new(_, given, _) { given == budget }
 
   work = Work { setup, goal: :search(search), samples, budget, core_count }
   work.fold(List<Suspects>(), (edit all, edit findings, _) => all.append(findings.take_suspects()))
@@ -98,9 +98,9 @@ fn Work.run_on_one_core<T>(
   end: Size,
   receive: fn(edit T, edit Findings, Bool),
 ) {
-  var reporter = Reporter.new(@goal, @budget), findings = Findings {}, inputs = List<Int>()
+  var runner = Runner.new(@goal, @budget), findings = Findings {}, inputs = List<Int>()
   while progress.reached < end {
-    added = @add_sample(edit reporter, progress.reached, edit inputs, edit findings)
+    added = @add_sample(edit runner, progress.reached, edit inputs, edit findings)
 
     // The next sample may be slow, and this one's report shouldn't wait for it.
     receive(edit progress.total, edit findings, added.is_finished)
@@ -115,7 +115,7 @@ type Added { is_finished: Bool, bytes: Size }
 // `inputs` is only passed in so that its memory is reused.
 fn Work.add_sample(
   self,
-  edit reporter: Reporter,
+  edit runner: Runner,
   index: Size,
   edit inputs: List<Int>,
   edit out: Findings,
@@ -125,12 +125,12 @@ fn Work.add_sample(
     :report(style) => {
       start = out.mark()
       out.text.add(name)
-      is_finished = reporter.run(@setup, inputs, edit out)
+      is_finished = runner.run(@setup, inputs, edit out)
       bytes = out.text.size - start.text_size
       style.listing.end_report(edit out, start, is_last_sample: index + 1 == @samples.count())
       Added { is_finished, bytes }
     }
-    :search(_) => Added { is_finished: reporter.run(@setup, inputs, edit out), bytes: search_bytes }
+    :search(_) => Added { is_finished: runner.run(@setup, inputs, edit out), bytes: search_bytes }
   }
 }
 
@@ -139,16 +139,16 @@ type Batch { start: Size, end: Size }
 // The findings are those of the batch's samples up to `reached`, and `bytes` is the sum of theirs.
 type BatchResult { batch: Batch, reached: Size, findings: Findings, bytes: Size }
 
-// Hands out batches, and keeps the reporters that aren't in use.
+// Hands out batches, and keeps the runners that aren't in use.
 type Dispatcher {
   next: Size,
   end: Size,
   core_count: Size,
   batch_size: Size = 1,
-  idle: List<Box<Reporter>> = [],
+  idle: List<Box<Runner>> = [],
 }
 
-locked port Dispatch = Dispatcher { next_batch, borrow_reporter, finish_batch }
+locked port Dispatch = Dispatcher { next_batch, borrow_runner, finish_batch }
 
 fn Dispatcher.next_batch(edit self) -> Batch? {
   if @next >= @end { return none }
@@ -159,16 +159,16 @@ fn Dispatcher.next_batch(edit self) -> Batch? {
   Batch { start, end: @next }
 }
 
-fn Dispatcher.borrow_reporter(edit self) -> Box<Reporter>? { @idle.pop() }
+fn Dispatcher.borrow_runner(edit self) -> Box<Runner>? { @idle.pop() }
 
 fn Dispatcher.finish_batch(
   edit self,
-  take reporter: Box<Reporter>,
+  take runner: Box<Runner>,
   batch: Batch,
   reached: Size,
   bytes: Size,
 ) {
-  @idle.push(reporter)
+  @idle.push(runner)
   if reached < batch.end {
     @end = min(@end, reached)
   } else {
@@ -183,7 +183,7 @@ fn Work.run_side_by_side<T: Owned>(
   take start: Progress<T>,
   receive: concurrent fn(edit T, edit Findings, Bool),
 ) -> Progress<T> {
-  claim before Reporter.new(_, _, sharers) { sharers == @core_count }
+  claim before Runner.new(_, _, sharers) { sharers == @core_count }
 
   with Dispatch = Dispatcher {
     next: start.reached,
@@ -196,10 +196,9 @@ fn Work.run_side_by_side<T: Owned>(
       :in_order,
       start,
       (take batch) => {
-        var reporter =
-          Dispatch.borrow_reporter() else Box.of(Reporter.new(@goal, @budget, @core_count))
-        done = @run_batch(batch, edit reporter.value)
-        Dispatch.finish_batch(reporter, batch, done.reached, done.bytes)
+        var runner = Dispatch.borrow_runner() else Box.of(Runner.new(@goal, @budget, @core_count))
+        done = @run_batch(batch, edit runner.value)
+        Dispatch.finish_batch(runner, batch, done.reached, done.bytes)
         done
       },
       (edit progress, take done) => {
@@ -214,12 +213,12 @@ fn Work.run_side_by_side<T: Owned>(
   }
 }
 
-fn Work.run_batch(self, batch: Batch, edit reporter: Reporter) -> BatchResult {
+fn Work.run_batch(self, batch: Batch, edit runner: Runner) -> BatchResult {
   var findings = Findings {}, inputs = List<Int>(), reached = batch.start, bytes: Size = 0
   findings.text.reserve(batch_bytes + batch_bytes / 4)
   while reached < batch.end and findings.text.size < max_batch_bytes {
     start = findings.mark()
-    added = @add_sample(edit reporter, reached, edit inputs, edit findings)
+    added = @add_sample(edit runner, reached, edit inputs, edit findings)
     if not added.is_finished {
       findings.truncate(start)
       break

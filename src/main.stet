@@ -13,7 +13,7 @@ import ./diagrams { Budget, Store }
 import ./goal { Style }
 import ./parser
 import ./pool { Pool }
-import ./reporter { Reporter }
+import ./runner { Runner }
 import ./rollout
 import ./roster { Roster }
 import ./samples { Sample }
@@ -128,12 +128,12 @@ fn core_count(options: Options) -> Size {
 }
 
 fn run(options: Options) -> u8 {
-  // Diagrams are only made by reporters, and to count what the rules allow. Each is given the
+  // Diagrams are only made by runners, and to count what the rules allow. Each is given the
   // user's budget.
   claim before allowed.count(_, _, budget) { budget == options.budget }
-  claim before Reporter.new(_, budget, _) { budget == options.budget }
-  claim never uses Store.new except [Reporter.run, allowed.count]
-  claim never uses Pool.new except [Reporter.run]
+  claim before Runner.new(_, budget, _) { budget == options.budget }
+  claim never uses Store.new except [Runner.run, allowed.count]
+  claim never uses Pool.new except [Runner.run]
 
   job = load(options)
   if options.alone is some(flag_list) {

@@ -12,10 +12,10 @@ import ./pool { Limits, Pool }
 import ./setup { Setup }
 
 // It's reused from one sample to the next, and only for one setup.
-pub type Reporter {
+pub type Runner {
   goal: Goal,
   budget: Budget,  // The user's, which decides whether a sample is finished.
-  share: Budget,   // As much of that as this reporter's diagrams may hold.
+  share: Budget,   // As much of that as this runner's diagrams may hold.
   limits: Limits = Limits {},
   kept: OnePassDriver? = none,
   favors_general: Bool = false,
@@ -41,19 +41,19 @@ const reuse_margin = 16
 // too few, the cap grows by as much.
 const cap_growth = 4
 
-// It's one of `core_count` reporters that divide the budget.
-pub fn Reporter.new(take goal: Goal, budget: Budget, core_count: Size = 1) -> Reporter {
+// It's one of `core_count` runners that divide the budget.
+pub fn Runner.new(take goal: Goal, budget: Budget, core_count: Size = 1) -> Runner {
   require core_count > 0
   claim result.budget == budget and result.share * core_count <= budget
 
-  Reporter { goal, budget, share: budget / core_count }
+  Runner { goal, budget, share: budget / core_count }
 }
 
 // Adds the sample's findings. Returns false if the diagrams outgrew its share.
 //
 // A sample is finished if a new machine of either kind can finish it on the whole share, whatever
 // came before. Those are the last two tries, and the others only save time.
-pub fn Reporter.run(edit self, setup: Setup, inputs: [Int], edit out: Findings) -> Bool {
+pub fn Runner.run(edit self, setup: Setup, inputs: [Int], edit out: Findings) -> Bool {
   // Every machine that it makes, of either kind, is held to its share.
   claim before Pool.new(room, _) { room <= old @share }
   claim before Store.new(_, room, _) { room <= old @share }
@@ -92,7 +92,7 @@ pub fn Reporter.run(edit self, setup: Setup, inputs: [Int], edit out: Findings) 
 }
 
 // A try adds nothing if it returns false.
-fn Reporter.try_general(
+fn Runner.try_general(
   self,
   setup: Setup,
   inputs: [Int],
@@ -108,7 +108,7 @@ fn Reporter.try_general(
 }
 
 // Makes a one-pass machine if none is kept, and only keeps it if it finishes the sample.
-fn Reporter.try_kept(edit self, setup: Setup, inputs: [Int], edit out: Findings) -> Bool {
+fn Runner.try_kept(edit self, setup: Setup, inputs: [Int], edit out: Findings) -> Bool {
   proved require not @favors_general
 
   if setup.plan is some(plan) {
@@ -125,7 +125,7 @@ fn Reporter.try_kept(edit self, setup: Setup, inputs: [Int], edit out: Findings)
   false
 }
 
-fn Reporter.kept_budget(self, setup: Setup) -> Budget {
+fn Runner.kept_budget(self, setup: Setup) -> Budget {
   safe = if @goal.has_stats() { @budget } else { @budget / reuse_margin }
   min(min(safe, @share), usual_budget)
 }
@@ -133,7 +133,7 @@ fn Reporter.kept_budget(self, setup: Setup) -> Budget {
 // Under a narrow rollout, a large value in the one-pass machine is mostly about combinations that
 // are ruled out, which the general one never runs. So the kept machine's values have a cap on their
 // size, though flags that no rule names may need it raised.
-fn Reporter.cap(self, setup: Setup) -> Size? {
+fn Runner.cap(self, setup: Setup) -> Size? {
   if setup.plan is none { return none }
   cap = (try setup.narrow_nodes) * @cap_factor
 
@@ -146,7 +146,7 @@ fn Reporter.cap(self, setup: Setup) -> Size? {
 // Every machine is made through one of the next two. They exist for their `proved require`, which
 // shows that the kept machine is dropped first, so that the two can't exceed the share together.
 
-fn Reporter.run_general(
+fn Runner.run_general(
   self,
   setup: Setup,
   inputs: [Int],
@@ -158,7 +158,7 @@ fn Reporter.run_general(
   general_driver.run(setup, @goal, inputs, budget, edit out)
 }
 
-fn Reporter.new_one_pass(
+fn Runner.new_one_pass(
   self,
   setup: Setup,
   plan: Plan,

@@ -20,7 +20,7 @@ const table_only: Goal = :report(Style {})
 const with_suspects: Goal = :report(Style { listing: :whole })
 
 // Expects the very text that the general machine's tally gives, which is the plain version.
-fn Reporter.expect_plain_report(edit self, setup: Setup, inputs: [Int]) {
+fn Runner.expect_plain_report(edit self, setup: Setup, inputs: [Int]) {
   var found = Findings {}, plain = Findings {}
   expect @try_kept(setup, inputs, edit found)
   expect general_driver.run(setup, @goal, inputs, ample, edit plain)
@@ -28,16 +28,16 @@ fn Reporter.expect_plain_report(edit self, setup: Setup, inputs: [Int]) {
 }
 
 test "both machines report a random program alike" (seed: u64, input: Int) {
-  var rng = random.new(seed), reporter = Reporter.new(table_only, ample)
+  var rng = random.new(seed), runner = Runner.new(table_only, ample)
   setup = Setup.new(parser.parse(random_program(edit rng, backward: 0.0)), 0)
-  for each in [input, 0, 1, input] { reporter.expect_plain_report(setup, [each]) }
+  for each in [input, 0, 1, input] { runner.expect_plain_report(setup, [each]) }
 }
 
 test "both machines report a random service alike" (seed: u64) {
-  var rng = random.new(seed), reporter = Reporter.new(table_only, ample)
+  var rng = random.new(seed), runner = Runner.new(table_only, ample)
   setup = Setup.new(parser.parse(random_service(edit rng, flags: 11, rules: 40)), 0)
   for _ in 0..2 {
-    reporter.expect_plain_report(setup, [rng.below(101), rng.below(101)])
+    runner.expect_plain_report(setup, [rng.below(101), rng.below(101)])
   }
 }
 
@@ -48,30 +48,30 @@ test "both machines report the demonstration alike" {
   // With the lower limit, shared values are forgotten every few samples, and their places reused.
   limits = Limits { shared_nodes: each(1500, Limits {}.shared_nodes) }
   var rng = random.new(1)
-  var reporter = Reporter { goal: table_only, budget: ample, share: ample, limits }
-  for person in people { reporter.expect_plain_report(setup, person.inputs) }
+  var runner = Runner { goal: table_only, budget: ample, share: ample, limits }
+  for person in people { runner.expect_plain_report(setup, person.inputs) }
   for _ in 0..200 {
     inputs = [20, 2, 2, 101, 2, 2, 2].map(choices => rng.below(choices))
-    reporter.expect_plain_report(setup, inputs)
+    runner.expect_plain_report(setup, inputs)
   }
 }
 
 test "samples that end in the same way share a report" {
   (program, people) = demo.load()
   setup = Setup.new(program, 100)
-  var reporter = Reporter.new(table_only, ample), inputs = copy people[0].inputs
+  var runner = Runner.new(table_only, ample), inputs = copy people[0].inputs
   for age in [41, 14, 67, 15, 30] {
     inputs[0] = age
-    reporter.expect_plain_report(setup, inputs)
+    runner.expect_plain_report(setup, inputs)
   }
 
-  expect reporter.kept is some(kept) and entry_count(kept.cache) == 2
+  expect runner.kept is some(kept) and entry_count(kept.cache) == 2
 }
 
 test "both machines report the most flags that a pass takes alike" {
-  var text = "set all 1\n", reporter = Reporter.new(table_only, ample)
+  var text = "set all 1\n", runner = Runner.new(table_only, ample)
   for i in 0..weights.max_flags { text.add("flag f{i}\nboth all all f{i}\n") }
-  reporter.expect_plain_report(Setup.new(parser.parse(text + "return ok all=all"), 0), [])
+  runner.expect_plain_report(Setup.new(parser.parse(text + "return ok all=all"), 0), [])
 }
 
 test "a tight budget leaves the report as the general machine has it, or complete" (
@@ -82,8 +82,8 @@ test "a tight budget leaves the report as the general machine has it, or complet
   setup = Setup.new(parser.parse(random_program(edit rng, backward: 0.1)), 20)
   expect general_driver.run(setup, table_only, [input], ample, edit complete)
   for budget in 0..100 by 7 {
-    var reporter = Reporter.new(table_only, budget), found = Findings {}, plain = Findings {}
-    is_complete = reporter.run(setup, [input], edit found)
+    var runner = Runner.new(table_only, budget), found = Findings {}, plain = Findings {}
+    is_complete = runner.run(setup, [input], edit found)
     is_plain_complete = general_driver.run(setup, table_only, [input], budget, edit plain)
     expect is_complete or not is_plain_complete
     expect found == if is_complete { complete } else { plain }
@@ -99,15 +99,15 @@ test "a program that's only small for the general machine stays with it" {
   }
 
   setup = Setup.new(parser.parse("{text}{choices}return ok x=x"), 0)
-  var reporter = Reporter.new(table_only, ample)
+  var runner = Runner.new(table_only, ample)
   for input in [7, 0] {
     var found = Findings {}, plain = Findings {}
-    expect reporter.run(setup, [input], edit found) and reporter.favors_general
+    expect runner.run(setup, [input], edit found) and runner.favors_general
     expect general_driver.run(setup, table_only, [input], ample, edit plain) and found == plain
   }
 }
 
-fn Reporter.report(edit self, setup: Setup, inputs: [Int]) -> (Bool, Text) {
+fn Runner.report(edit self, setup: Setup, inputs: [Int]) -> (Bool, Text) {
   var out = Findings {}
   is_complete = @run(setup, inputs, edit out)
   (is_complete, out.text)
@@ -119,8 +119,8 @@ fn first_report(
   budget: Budget,
   goal: Goal = table_only,
 ) -> (Bool, Text) {
-  var reporter = Reporter.new(goal, budget)
-  reporter.report(setup, inputs)
+  var runner = Runner.new(goal, budget)
+  runner.report(setup, inputs)
 }
 
 // Returns a budget on which the sample is finished if it comes first, and isn't with a node less.
@@ -154,7 +154,7 @@ test "on the edge of the budget, neither earlier samples nor a share changes a r
   edge = tightest_budget(setup, samples[0])
   for budget in [edge, max(edge - 1, 0), 2 * edge] {
     expected = samples.map(inputs => first_report(setup, inputs, budget))
-    var whole = Reporter.new(table_only, budget), half = Reporter.new(table_only, budget, 2)
+    var whole = Runner.new(table_only, budget), half = Runner.new(table_only, budget, 2)
     for i in [1, 0, 2, 0, 0, 3, 1, 0] {
       expect whole.report(setup, samples[i]) == expected[i]
       on_half = half.report(setup, samples[i])
@@ -168,40 +168,40 @@ test "a reused machine only finishes what a new one could with half of the margi
   setup = Setup.new(parser.parse(random_service(edit rng, flags: 9, rules: 20)), 0)
   plan = setup.plan else panic("it has no loop")
   budget = reuse_margin * rng.below(1 << rng.between(4, 11))
-  var reporter = Reporter.new(table_only, budget), out = Findings {}
+  var runner = Runner.new(table_only, budget), out = Findings {}
   for _ in 0..30 {
     inputs = [rng.below(8) * 10, rng.below(8) * 10]
-    if not reporter.try_kept(setup, inputs, edit out) { continue }
+    if not runner.try_kept(setup, inputs, edit out) { continue }
     var fresh = OnePassDriver.new(setup, plan, budget / 2, Limits {}.fitted(budget))
     expect fresh.try_run(setup, plan, table_only, inputs, edit out)
   }
 }
 
 test "a report on nested loops is what running each combination alone gives" (seed: u64) {
-  var rng = random.new(seed), reporter = Reporter.new(table_only, ample)
+  var rng = random.new(seed), runner = Runner.new(table_only, ample)
   program = parser.parse(random_loops(edit rng, flags: rng.between(7, 10), inputs: 3))
   setup = Setup.new(program, rng.below(25))
   for _ in 0..2 {
     inputs = List.filled_by(3, _ => rng.between(-1, 3))
-    expect_true_report(reporter.report(setup, inputs).1, program, inputs, setup.max_jumps)
+    expect_true_report(runner.report(setup, inputs).1, program, inputs, setup.max_jumps)
   }
 }
 
 test "under rules, either machine reports just the allowed combinations" (seed: u64) {
-  var rng = random.new(seed), reporter = Reporter.new(with_suspects, ample)
+  var rng = random.new(seed), runner = Runner.new(with_suspects, ample)
   program = parser.parse(random_mixed(edit rng))
   rules = random_rules(edit rng, program.flags.size, 14)
   setup = Setup.new(program, 10).under(Rollout { rules }, ample)
   if setup.total.is_zero() { return }
   for _ in 0..3 {
     inputs = random_inputs(edit rng, program)
-    expect_true_report(reporter.report(setup, inputs).1, program, inputs, 10, rules)
-    if setup.plan is not none { reporter.expect_plain_report(setup, inputs) }
+    expect_true_report(runner.report(setup, inputs).1, program, inputs, 10, rules)
+    if setup.plan is not none { runner.expect_plain_report(setup, inputs) }
   }
 }
 
 test "flags that a rule holds on or off don't split the one-pass machine's values" {
-  var text = "set x 0\n", rules = List<Rule>(), reporter = Reporter.new(with_suspects, ample)
+  var text = "set x 0\n", rules = List<Rule>(), runner = Runner.new(with_suspects, ample)
   for flag in 0..40 {
     text.add("flag f{flag}\nadd x x x\nadd x x f{flag}\n")
     if flag % 8 != 0 {
@@ -210,7 +210,7 @@ test "flags that a rule holds on or off don't split the one-pass machine's value
   }
 
   setup = Setup.new(parser.parse(text + "return ok x=x"), 0).under(Rollout { rules }, ample)
-  reporter.expect_plain_report(setup, [])
+  runner.expect_plain_report(setup, [])
 }
 
 test "under a narrow rollout, a sample's nodes depend on what's allowed" (seed: u64) {
@@ -247,10 +247,10 @@ test "the cap changes no report or search, on any budget or share" (seed: u64) {
   limits = Limits { small_nodes: [2, 100][rng.below(2)] }
   for goal in [with_suspects, :search(Search { known: [], wanted: 3 })] {
     for budget in [ample, rng.below(1 << rng.between(6, 14))] {
-      var whole = Reporter { goal, budget, share: budget, limits }
-      var quarter = Reporter { goal, budget, share: budget / 4, limits }
+      var whole = Runner { goal, budget, share: budget, limits }
+      var quarter = Runner { goal, budget, share: budget / 4, limits }
       for inputs in samples {
-        var uncapped = Reporter { goal, budget, share: budget, limits }, expected = Findings {}
+        var uncapped = Runner { goal, budget, share: budget, limits }, expected = Findings {}
         is_complete = uncapped.run(without_cap(setup), inputs, edit expected)
 
         var found = Findings {}, on_quarter = Findings {}
@@ -262,11 +262,11 @@ test "the cap changes no report or search, on any budget or share" (seed: u64) {
 }
 
 test "a sample that passes the cap doesn't take later ones off the one-pass machine" {
-  var rng = random.new(1), reporter = Reporter.new(with_suspects, ample)
+  var rng = random.new(1), runner = Runner.new(with_suspects, ample)
   rules = random_narrow_rules(edit rng, 12)
   setup = Setup.new(parser.parse(random_price(edit rng, 12)), 0).under(Rollout { rules }, ample)
-  expect reporter.report(setup, [1_000_000]).0 and reporter.kept is none
-  expect reporter.report(setup, [0]).0 and reporter.kept is not none
+  expect runner.report(setup, [1_000_000]).0 and runner.kept is none
+  expect runner.report(setup, [0]).0 and runner.kept is not none
 }
 
 test "a search finds the simplest bad combinations that nothing earlier covers" (seed: u64) {
@@ -284,7 +284,7 @@ test "a search finds the simplest bad combinations that nothing earlier covers" 
   if setup.total.is_zero() { return }
 
   limits = low_limits(edit rng)
-  var reporter = Reporter { goal: :search(search), budget: ample, share: ample, limits }
+  var runner = Runner { goal: :search(search), budget: ample, share: ample, limits }
   for _ in 0..3 {
     inputs = random_inputs(edit rng, program)
     var left = List
@@ -296,7 +296,7 @@ test "a search finds the simplest bad combinations that nothing earlier covers" 
       })
 
     var out = Findings {}
-    expect reporter.run(setup, inputs, edit out) and out.text == ""
+    expect runner.run(setup, inputs, edit out) and out.text == ""
     [answer] = out.suspects else panic("a sample has one answer")
     for suspect in answer.found {
       expect left.has(suspect)
@@ -310,7 +310,7 @@ test "a search finds the simplest bad combinations that nothing earlier covers" 
       answer.found.size == search.wanted
     }
 
-    if setup.plan is not none { reporter.expect_plain_report(setup, inputs) }
+    if setup.plan is not none { runner.expect_plain_report(setup, inputs) }
   }
 }
 
@@ -386,9 +386,9 @@ fn expect_own_reports(text: Str, samples: [List<Int>]) {
     for most in [0, 5, 20, 1000] {
       for spare_nodes in [0, 1000] {
         limits = Limits { small_nodes, spare_nodes, shared_nodes: most }
-        var reporter = Reporter { goal: table_only, budget: ample, share: ample, limits }
+        var runner = Runner { goal: table_only, budget: ample, share: ample, limits }
         for inputs in samples + samples.reversed() {
-          expect_true_report(reporter.report(setup, inputs).1, program, inputs, 0)
+          expect_true_report(runner.report(setup, inputs).1, program, inputs, 0)
         }
       }
     }
@@ -458,11 +458,11 @@ test "each of many samples gets its own report, whatever is remembered or forgot
     shared_nodes: rng.below(1 << rng.between(3, 10)),
   }
 
-  var reporter = Reporter { goal: table_only, budget: ample, share: ample, limits }
+  var runner = Runner { goal: table_only, budget: ample, share: ample, limits }
   for _ in 0..40 {
     inputs = random_inputs(edit rng, program, low: -2, high: 4)
     var out = Findings {}
-    expect reporter.try_kept(setup, inputs, edit out)
+    expect runner.try_kept(setup, inputs, edit out)
     expect_true_report(out.text, program, inputs, 0)
   }
 }
