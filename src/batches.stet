@@ -6,8 +6,8 @@ import cores
 import ./diagrams { Budget }
 import ./findings { Findings }
 import ./goal { Goal, Style }
-import ./runner { Runner }
 import ./roster { Roster }
+import ./runner { Runner }
 import ./setup { Setup }
 import ./suspects { Search, Suspects }
 
@@ -20,7 +20,7 @@ const search_bytes = 10
 
 pub data Summary {
   is_complete: Bool = true,       // No sample outgrew the budget.
-  suspects: List<Suspects> = [],  // By sample, if there's a rollout.
+  suspects: List<Suspects> = [],  // By sample, if a verdict will follow.
 }
 
 pub fn report_all(
@@ -74,12 +74,8 @@ fn Work.fold<T: Owned>(
       progress = @run_side_by_side(progress, receive)
 
       // If hardly any fit in a share, then trying is wasted work, so it's done less and less often.
-      one_core_samples = if progress.reached - start < @core_count {
-        2 * one_core_samples
-      } else {
-        1
-      }
-
+      fitted = progress.reached - start
+      one_core_samples = if fitted < @core_count { 2 * one_core_samples } else { 1 }
       end = min(progress.reached + one_core_samples, end)
     }
 
@@ -185,11 +181,8 @@ fn Work.run_side_by_side<T: Owned>(
 ) -> Progress<T> {
   claim before Runner.new(_, _, sharers) { sharers == @core_count }
 
-  with Dispatch = Dispatcher {
-    next: start.reached,
-    end: @samples.count(),
-    core_count: @core_count,
-  } {
+  dispatcher = Dispatcher { next: start.reached, end: @samples.count(), core_count: @core_count }
+  with Dispatch = take dispatcher {
     (end, _) = cores.fold_stream(
       0,
       (edit _) => Dispatch.next_batch(),

@@ -13,9 +13,9 @@ import ./diagrams { Budget, Store }
 import ./goal { Style }
 import ./parser
 import ./pool { Pool }
-import ./runner { Runner }
 import ./rollout
 import ./roster { Roster }
+import ./runner { Runner }
 import ./samples { Sample }
 import ./setup { Setup }
 import ./source { Mistake, quoted }

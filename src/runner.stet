@@ -113,7 +113,7 @@ fn Runner.try_kept(edit self, setup: Setup, inputs: [Int], edit out: Findings) -
 
   if setup.plan is some(plan) {
     if @kept is none {
-      room = @kept_budget(setup)
+      room = @kept_budget()
       @kept = @new_one_pass(setup, plan, room, Limits { ..@limits.fitted(room), cap: @cap(setup) })
     }
 
@@ -125,7 +125,7 @@ fn Runner.try_kept(edit self, setup: Setup, inputs: [Int], edit out: Findings) -
   false
 }
 
-fn Runner.kept_budget(self, setup: Setup) -> Budget {
+fn Runner.kept_budget(self) -> Budget {
   safe = if @goal.has_stats() { @budget } else { @budget / reuse_margin }
   min(min(safe, @share), usual_budget)
 }
@@ -138,7 +138,7 @@ fn Runner.cap(self, setup: Setup) -> Size? {
   cap = (try setup.narrow_nodes) * @cap_factor
 
   // There's none once it's so high that the machine would run out of room first.
-  room = @kept_budget(setup)
+  room = @kept_budget()
   highest = if @cap_factor == 1 { room } else { room / pool.nodes_per_alternative }
   if cap <= highest { cap } else { none }
 }
