@@ -36,7 +36,7 @@ pub fn report_all(
   work = Work { setup, goal: :report(style), samples, budget, core_count }
   work.fold(Summary {}, (edit summary, edit findings, is_finished) => {
     write(findings.text)
-    summary.suspects.append(findings.take_suspects())
+    findings.move_suspects_to(edit summary.suspects)
     if not is_finished { summary.is_complete = false }
   })
 }
@@ -52,7 +52,7 @@ pub fn search_all(
   claim before Runner.new(_, given, _) { given == budget }
 
   work = Work { setup, goal: :search(search), samples, budget, core_count }
-  work.fold(List<Suspects>(), (edit all, edit findings, _) => all.append(findings.take_suspects()))
+  work.fold(List<Suspects>(), (edit all, edit findings, _) => findings.move_suspects_to(edit all))
 }
 
 type Work { setup: read Setup, goal: Goal, samples: read Roster, budget: Budget, core_count: Size }
@@ -109,7 +109,7 @@ fn Work.run_on_one_core<T>(
 type Added { is_finished: Bool, bytes: Size }
 
 // `inputs` is only passed in so that its memory is reused.
-fn Work.add_sample(
+inline fn Work.add_sample(
   self,
   edit runner: Runner,
   index: Size,

@@ -21,7 +21,11 @@ pub fn Findings.clear(edit self) {
   @suspects.clear()
 }
 
-pub fn Findings.take_suspects(edit self) -> List<Suspects> { replace(edit @suspects, []) }
+// It keeps the list's memory for the next sample.
+pub fn Findings.move_suspects_to(edit self, edit all: List<Suspects>) {
+  for edit own in @suspects { all.push(replace(edit own, Suspects {})) }
+  @suspects.clear()
+}
 
 pub fn Findings.extend(edit self, more: Findings) {
   @text.add(more.text)
