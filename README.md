@@ -312,12 +312,12 @@ Giving it just the bad combinations is only tested, as are the one-pass machine'
 one list from all the samples. Before it lists a cause, the command checks that it's allowed and ends
 badly on the plain interpreter, and stops if not. The line's sample and outcome come from that run.
 
-**Printing** has two proved steps. The one that leaves a report out only does so under `--brief`, and
-keeps it if its sample is marked as bad or unfinished. It changes neither the text before that report
-nor the marks that the verdict comes from. Marking the samples, finding where a report begins, and
-the rest of `--brief` are only tested. It's also proved that the exit code is only 0, 1 or 3 if
-standard output was flushed after the last of the report, and Stet's runtime said that none was lost.
-That a lost report gives 101, and a closed pipe 141, is only tested.
+**Printing** has two proved steps. Under `--brief`, the step that leaves a report out keeps it if
+its sample is marked as bad or unfinished. It changes neither the text before that report nor the
+marks that the verdict comes from. Marking the samples, finding where a report begins, and the rest
+of `--brief` are only tested. It's also proved that the exit code is only 0, 1 or 3 if standard
+output was flushed after the last of the report, and Stet's runtime said that none was lost. That a
+lost report gives 101, and a closed pipe 141, is only tested.
 
 ### How the proofs work
 `stet prove --thorough` checks them, and the lemmas are in src/proofs/. The claims about a whole run

@@ -20,7 +20,7 @@ pub fn Listing.end_report(self, edit out: Findings, start: Mark, is_last_sample:
   claim out.text.bytes.starts_with((old out.text).bytes[..start.text_size])
 
   // A report is never lost if its sample has a bad example, or wasn't finished.
-  claim if @has_verdict()
+  claim if self is :whole | :brief
       and out.suspects.last() is some(own)
       and (own.found.size > 0 or own.rest is :over_budget) {
     out.text == old out.text + "\n"
